@@ -1,0 +1,66 @@
+// Dates a stage between two visits, from what each visit found.
+import time { Date }
+
+// A visit is `unclear` if the branches that it skipped could have tipped it either way.
+pub type Finding = short | unclear | reached
+
+pub data Sighting { date: Date, finding: Finding }
+
+// The stage came after `last_short`, and no later than `first_reached`. An end that no visit
+// supports is left open.
+pub data Bracket { last_short: Date? = none, first_reached: Date? = none }
+
+// Whether the stage could have come on this day.
+pub fn Bracket.allows(self, date: Date) -> Bool {
+  if @last_short is some(short) and date <= short { return false }
+  if @first_reached is some(reached) and reached < date { return false }
+  true
+}
+
+// The first day that the stage could have come on.
+pub fn Bracket.earliest(self) -> Date? { (try @last_short).plus_days(1) }
+
+// How many days the stage could have come on, or none if an end is open.
+pub fn Bracket.width(self) -> Int? { time.days_between(try @last_short, try @first_reached) }
+
+// Flowers fall, so a visit that's short once the stage has been seen says nothing of when it came.
+spec fn is_short_beforehand(sighting: Sighting, sightings: [Sighting]) -> Bool {
+  sighting.finding == :short
+    and every other in sightings { other.finding != :reached or sighting.date < other.date }
+}
+
+// The sightings may be in any order.
+pub fn Bracket.between(sightings: [Sighting]) -> Bracket {
+  // The stage is dated no later than the first visit that reached it,
+  claim every seen in sightings {
+    if seen.finding == :reached { result.first_reached is some(end) and end <= seen.date }
+  }
+
+  // and after the last that fell short.
+  claim every seen in sightings {
+    if is_short_beforehand(seen, sightings) {
+      result.last_short is some(start) and seen.date <= start
+    }
+  }
+
+  // Each end is a real visit, so the range is never narrower than the evidence.
+  claim if result.first_reached is some(date) {
+    sightings.has(Sighting { date, finding: :reached })
+  }
+
+  claim if result.last_short is some(date) { sightings.has(Sighting { date, finding: :short }) }
+
+  // The range is never empty or backward.
+  claim if result.last_short is some(start) and result.first_reached is some(end) { start < end }
+
+  first_reached = sightings.filter(it => it.finding == :reached).map(it => it.date).min()
+  last_short = sightings
+    .filter(it => it.finding == :short and is_before(it.date, first_reached))
+    .map(it => it.date)
+    .max()
+  Bracket { last_short, first_reached }
+}
+
+fn is_before(date: Date, end: Date?) -> Bool {
+  if end is some(limit) { date < limit } else { true }
+}
