@@ -1,0 +1,29 @@
+// What an observer writes down. season.stet has the rules for how these entries fit together.
+import time { Date }
+
+// A million is far more than anyone can count on a branch, and keeps every total within an Int.
+pub const max_buds = 1_000_000
+
+pub type Buds = Int where 1 <= it <= max_buds, "Enter from 1 to 1,000,000 buds."
+pub type Flowers = Int where 0 <= it <= max_buds, "Enter a count from 0 up to the branch's buds."
+
+pub type BranchId = Int
+
+pub data Branch { name: Text, buds: Buds }
+
+// `counts` has the open flowers on each branch that was counted. One that was skipped is left out.
+pub data Visit { key date: Date, counts: Map<BranchId, Flowers>, note: Text = "" }
+
+pub table EventKind | label: Str {
+  storm             | "Storm"
+  pruning           | "Pruning"
+}
+
+// `lost` has the marked branches that were broken off or cut away.
+pub data Event { date: Date, kind: EventKind, lost: List<BranchId> = [], note: Text = "" }
+
+// Whether the visit counts a branch that this event had already taken. A count on the same day
+// may have come first, so it's allowed.
+pub fn Event.contradicts(self, visit: Visit) -> Bool {
+  @date < visit.date and @lost.any(id => visit.counts.has(id))
+}

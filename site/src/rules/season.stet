@@ -1,0 +1,136 @@
+// One tree's record for one calendar year. Only the methods here can change it.
+import time { Date }
+import ./entries { Branch, BranchId, Event, Visit }
+
+pub type Season {
+  pub readonly year: time.Year,
+  pub readonly branches: Map<BranchId, Branch> = Map(),
+  pub readonly visits: List<Visit> = [],
+  pub readonly events: Map<Int, Event> = Map(),
+}
+  // Every count belongs to a marked branch, and never exceeds the buds recorded for it.
+  claim every visit in @visits {
+    every id, count in visit.counts { @branches.get(id) is some(branch) and count <= branch.buds }
+  }
+  // No branch is counted after the day that it was lost.
+  claim every visit in @visits {
+    every _, event in @events {
+      every id in event.lost { visit.date <= event.date or not visit.counts.has(id) }
+    }
+  }
+  // The visits are in order, with at most one to a day, and everything falls within the year.
+  claim every later in 0..@visits.size {
+    every earlier in 0..later { @visits[earlier].date < @visits[later].date }
+  }
+  claim every visit in @visits { visit.date.year == @year and not visit.counts.is_empty() }
+  claim every _, event in @events { event.date.year == @year }
+
+pub type Refusal =
+  | wrong_year(year: Int)
+  | already_visited(date: Date)
+  | nothing_counted
+  | unknown_branch
+  | too_many_flowers(branch: Branch)
+  | too_few_buds(counted: Int, date: Date)
+  | counted_after_loss(lost_on: Date, counted_on: Date)
+  | branch_in_use
+
+pub fn Season.new(year: time.Year) -> Season { Season { year } }
+
+pub fn Season.visit_on(self, date: Date) -> Visit? { @visits.first_where(it => it.date == date) }
+
+// Whether a storm or pruning took the branch on this day or earlier.
+pub fn Season.is_lost(self, id: BranchId, date: Date) -> Bool {
+  @events.any((_, event) => event.date <= date and event.lost.has(id))
+}
+
+pub fn Season.unused_branch_id(self) -> BranchId { (@branches.keys().max() else 0) + 1 }
+pub fn Season.unused_event_id(self) -> Int { (@events.keys().max() else 0) + 1 }
+
+// Marks a new branch, or corrects one.
+pub fn Season.set_branch(edit self, id: BranchId, branch: Branch) {
+  claim succeeds == every visit in old @visits { (visit.counts.get(id) else 0) <= branch.buds }
+  claim if fails { identical(self, old self) } else { @branches.get(id) == branch }
+
+  for visit in @visits {
+    if visit.counts.get(id) is some(count) and count > branch.buds {
+      fail Refusal.too_few_buds(count, visit.date)
+    }
+  }
+
+  @branches[id] = branch
+}
+
+// This is for a branch that was marked by mistake. One that has a history leaves by an event.
+pub fn Season.remove_branch(edit self, id: BranchId) {
+  if @visits.any(visit => visit.counts.has(id)) or @events.any((_, event) => event.lost.has(id)) {
+    fail Refusal.branch_in_use
+  }
+
+  @branches.retain((other, _) => other != id)
+}
+
+spec fn are_possible_counts(season: Season, visit: Visit) -> Bool {
+  is_within_buds = every id, count in visit.counts {
+    season.branches.get(id) is some(branch) and count <= branch.buds
+  }
+
+  is_before_losses = every _, event in season.events {
+    every id in event.lost { visit.date <= event.date or not visit.counts.has(id) }
+  }
+
+  not visit.counts.is_empty() and is_within_buds and is_before_losses
+}
+
+// Adds a visit, or puts it in place of the one on the day that it's `replacing`.
+pub fn Season.record(edit self, visit: Visit, replacing: Date? = none) {
+  claim if fails { identical(self, old self) } else { @visits.has(visit) }
+
+  // No other visit is ever overwritten.
+  claim every other in old @visits { other.date == replacing or @visits.has(other) }
+
+  // A visit that could have happened is never refused.
+  spec is_free = visit.date == replacing or every other in old @visits { other.date != visit.date }
+  claim succeeds == (is_free and visit.date.year == @year and are_possible_counts(old self, visit))
+
+  @check_counts(visit)
+  if visit.date.year != @year { fail Refusal.wrong_year(@year) }
+  if visit.date != replacing and @visits.any(other => other.date == visit.date) {
+    fail Refusal.already_visited(visit.date)
+  }
+
+  if replacing is some(date) { @remove_visit(date) }
+  position = @visits.find_where(other => visit.date < other.date) else @visits.size
+  @visits.insert(position, visit)
+}
+
+fn Season.check_counts(self, visit: Visit) {
+  claim succeeds == are_possible_counts(self, visit)
+
+  if visit.counts.is_empty() { fail Refusal.nothing_counted }
+  for id, count in visit.counts {
+    branch = @branches.get(id) else fail Refusal.unknown_branch
+    if count > branch.buds { fail Refusal.too_many_flowers(branch) }
+  }
+
+  for _, event in @events {
+    if event.contradicts(visit) { fail Refusal.counted_after_loss(event.date, visit.date) }
+  }
+}
+
+pub fn Season.remove_visit(edit self, date: Date) { @visits.retain(visit => visit.date != date) }
+
+// Logs a new storm or pruning, or corrects one.
+pub fn Season.set_event(edit self, id: Int, event: Event) {
+  claim if fails { identical(self, old self) } else { @events.get(id) == event }
+
+  if event.date.year != @year { fail Refusal.wrong_year(@year) }
+  if event.lost.any(branch => not @branches.has(branch)) { fail Refusal.unknown_branch }
+  for visit in @visits {
+    if event.contradicts(visit) { fail Refusal.counted_after_loss(event.date, visit.date) }
+  }
+
+  @events[id] = event
+}
+
+pub fn Season.remove_event(edit self, id: Int) { @events.retain((other, _) => other != id) }
