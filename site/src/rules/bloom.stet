@@ -1,0 +1,67 @@
+// Turns a season's counts into what each visit found, and those into the dates of each stage.
+import ./bracket { Bracket, Finding, Sighting }
+import ./entries { Visit }
+import ./protocol { Protocol, Stage }
+import ./season { Season }
+
+// One visit's totals. `buds` are on all the branches that the tree still had, and `skipped` of them
+// are on branches that weren't counted.
+pub data Tally { open: Int = 0, skipped: Int = 0, buds: Int = 0 }
+  where 0 <= open and 0 <= skipped and open <= buds - skipped
+
+pub fn tally(season: Season, visit: Visit) -> Tally {
+  var open = 0, skipped = 0, buds = 0
+  for id, branch in season.branches {
+    if visit.counts.get(id) is some(count) {
+      open += count
+      buds += branch.buds
+    } else if not season.is_lost(id, visit.date) {
+      skipped += branch.buds
+      buds += branch.buds
+    }
+  }
+
+  Tally { open, skipped, buds }
+}
+
+pub fn Tally.finding(self, stage: Stage, protocol: Protocol) -> Finding {
+  // A visit decides a stage only if the skipped branches couldn't have changed the answer.
+  claim every open in @open..=@open + @skipped {
+    result == :unclear or protocol.is_reached(stage, open, @buds) == (result == :reached)
+  }
+
+  claim if @skipped == 0 { result != :unclear }
+
+  if protocol.is_reached(stage, @open, @buds) { return :reached }
+  if protocol.is_reached(stage, @open + @skipped, @buds) { :unclear } else { :short }
+}
+
+// No visit finds full bloom without finding first bloom too.
+pub proof fn full_bloom_implies_first(total: Tally, protocol: Protocol) {
+  claim if total.finding(:full, protocol) == :reached {
+    total.finding(:first, protocol) == :reached
+  }
+
+  claim if total.finding(:first, protocol) == :short { total.finding(:full, protocol) == :short }
+}
+
+pub fn date_stage(season: Season, stage: Stage, protocol: Protocol) -> Bracket {
+  claim every visit in season.visits {
+    match finding_at(season, visit, stage, protocol) {
+      :reached => result.first_reached is some(end) and end <= visit.date
+      :short => not result.allows(visit.date)
+      :unclear => true
+    }
+  }
+
+  sightings = season.visits.map(visit => Sighting {
+    date: visit.date,
+    finding: finding_at(season, visit, stage, protocol),
+  })
+
+  Bracket.between(sightings)
+}
+
+pub fn finding_at(season: Season, visit: Visit, stage: Stage, protocol: Protocol) -> Finding {
+  tally(season, visit).finding(stage, protocol)
+}
