@@ -12,7 +12,26 @@ pub type BranchId = Int
 pub data Branch { name: Text, buds: Buds }
 
 // `counts` has the open flowers on each branch that was counted. One that was skipped is left out.
-pub data Visit { key date: Date, counts: Map<BranchId, Flowers>, note: Text = "" }
+pub data Visit {
+  key date: Date,
+  counts: Map<BranchId, Flowers>,
+  note: Text = "",
+  answer: Answer? = none,
+}
+
+// A count that ran backward. It `was` higher when the branch was last counted, on the day `since`.
+pub data Drop { key branch: BranchId, since: Date, was: Flowers, now: Flowers }
+
+pub table Reason | label: Str             | needs: EventKind? {
+  storm          | "Storm damage"         | :storm
+  pruning        | "Pruning"              | :pruning
+  petal_fall     | "Natural petal fall"   | none
+  checked        | "Right, cause unknown" | none
+}
+
+// The observer's explanation of a visit's drops. It keeps the drops that it was given for, so that
+// it lapses if a count is changed later.
+pub data Answer { reason: Reason, drops: List<Drop> }
 
 pub table EventKind | label: Str {
   storm             | "Storm"
