@@ -1,0 +1,25 @@
+import ../fixtures { march }
+
+test "a gap spans exactly the differences that the two ranges allow" {
+  (start, width, original_width, tolerance) = (each(5..=16), each(1..=4), each(1..=4), each(0, 3))
+  original = Bracket { last_short: march(10), first_reached: march(10 + original_width) }
+  young = Bracket { last_short: march(start), first_reached: march(start + width) }
+
+  var differences = List<Int>()
+  for original_day in 11..=10 + original_width {
+    for young_day in start + 1..=start + width { differences.push(young_day - original_day) }
+  }
+
+  apart = Gap.between(original, young)
+  expect apart == Gap { least: differences.min(), most: differences.max() }
+  expect (apart.fit(tolerance) == :inside) == differences.all(it => it.abs() <= tolerance)
+  expect (apart.fit(tolerance) == :outside) == differences.all(it => it.abs() > tolerance)
+}
+
+test "an open range can rule a match out, but never in" {
+  original = Bracket { last_short: march(10), first_reached: march(11) }
+  expect Gap.between(original, Bracket { first_reached: march(11) }).fit(60) == :unsure
+  expect Gap.between(original, Bracket { last_short: march(13) }).fit(3) == :unsure
+  expect Gap.between(original, Bracket { last_short: march(14) }).fit(3) == :outside
+  expect Gap.between(original, Bracket {}).fit(3) == :unsure
+}

@@ -1,0 +1,127 @@
+// Decides whether a young tree can take over from the original.
+import ./bloom
+import ./bracket { Bracket }
+import ./gap { Fit, Gap }
+import ./protocol { Protocol, Stage }
+import ./questions
+import ./season { Season }
+
+pub data StageComparison { original: Bracket, young: Bracket, gap: Gap, fit: Fit }
+
+pub table Standing | label: Str {
+  inside           | "Inside tolerance"
+  outside          | "Outside tolerance"
+  unsure           | "Too uncertain"
+  questioned       | "Has open questions"
+}
+
+pub data SharedSeason {
+  key year: Int,
+  first: StageComparison,
+  full: StageComparison,
+  standing: Standing,
+}
+
+pub fn SharedSeason.at(self, stage: Stage) -> StageComparison {
+  match stage {
+    :first => @first
+    :full => @full
+  }
+}
+
+pub table Verdict | label: Str {
+  recommended     | "Recommended"
+  undecided       | "Not enough evidence yet"
+  mismatched      | "Not recommended"
+}
+
+pub data Comparison { shared: List<SharedSeason>, verdict: Verdict }
+
+pub fn Comparison.count(self, standing: Standing) -> Int {
+  @shared.count(it => it.standing == standing)
+}
+
+table standing_of(first: Fit, full: Fit, has_questions: Bool) -> Standing {
+  :outside | _        | _     => :outside
+  _        | :outside | _     => :outside
+  :inside  | :inside  | false => :inside
+  :inside  | :inside  | true  => :questioned
+  _        | _        | _     => :unsure
+}
+
+fn compare_stage(
+  original: Season,
+  young: Season,
+  stage: Stage,
+  protocol: Protocol,
+) -> StageComparison {
+  original_dates = bloom.date_stage(original, stage, protocol)
+  young_dates = bloom.date_stage(young, stage, protocol)
+  apart = Gap.between(original_dates, young_dates)
+  StageComparison {
+    original: original_dates,
+    young: young_dates,
+    gap: apart,
+    fit: apart.fit(protocol.tolerance_days),
+  }
+}
+
+spec fn fit_at(original: Season, young: Season, stage: Stage, protocol: Protocol) -> Fit {
+  Gap.between(bloom.date_stage(original, stage, protocol), bloom.date_stage(young, stage, protocol))
+    .fit(protocol.tolerance_days)
+}
+
+fn compare_season(original: Season, young: Season, protocol: Protocol) -> SharedSeason {
+  spec first_fit = fit_at(original, young, :first, protocol)
+  spec full_fit = fit_at(original, young, :full, protocol)
+  spec is_settled =
+    questions.count_unanswered(original) == 0 and questions.count_unanswered(young) == 0
+  claim (result.standing == :inside)
+    == (first_fit == :inside and full_fit == :inside and is_settled)
+
+  // Leaving a question open can't hide a bad season.
+  claim (result.standing == :outside) == (first_fit == :outside or full_fit == :outside)
+
+  first = compare_stage(original, young, :first, protocol)
+  full = compare_stage(original, young, :full, protocol)
+  has_questions = questions.count_unanswered(original) > 0 or questions.count_unanswered(young) > 0
+  SharedSeason {
+    year: original.year,
+    first,
+    full,
+    standing: standing_of(first.fit, full.fit, has_questions),
+  }
+}
+
+// A young tree has to agree often enough, and more often than it clearly doesn't.
+fn verdict_on(shared: [SharedSeason], protocol: Protocol) -> Verdict {
+  inside = shared.count(it => it.standing == :inside)
+  outside = shared.count(it => it.standing == :outside)
+  if outside > 0 and outside >= inside { return :mismatched }
+  if inside >= protocol.seasons_needed { :recommended } else { :undecided }
+}
+
+pub fn compare(original: [Season], young: [Season], protocol: Protocol) -> Comparison {
+  spec inside = result.count(:inside)
+  claim (result.verdict == :recommended)
+    == (inside >= protocol.seasons_needed and inside > result.count(:outside))
+
+  // Only the years that both trees have are compared, and none of those is left out.
+  claim every season in result.shared {
+    any ours in original {
+      any theirs in young {
+        ours.year == theirs.year and season == compare_season(ours, theirs, protocol)
+      }
+    }
+  }
+
+  claim result.shared.size == original.count(ours => young.any(theirs => theirs.year == ours.year))
+
+  var shared = List<SharedSeason>()
+  for ours in original {
+    theirs = young.first_where(it => it.year == ours.year) else continue
+    shared.push(compare_season(ours, theirs, protocol))
+  }
+
+  Comparison { verdict: verdict_on(shared, protocol), shared }
+}

@@ -1,0 +1,61 @@
+import time
+import ../fixtures { season_of, visit }
+
+// Each stage is known to within two days, and comes `late` days after the original's.
+fn spring(year: time.Year, late: Int = 0) -> Season {
+  season_of(
+    [
+      visit(8 + late, 0, 0, year),
+      visit(10 + late, 5, 5, year),
+      visit(15 + late, 30, 30, year),
+      visit(17 + late, 55, 35, year),
+    ],
+    year,
+  )
+}
+
+// The original has a season for each of 2018 to 2025, and the young tree's begin in 2020.
+fn judge(lateness: [Int], protocol: Protocol = Protocol {}) -> Comparison {
+  original = List.filled_by(8, index => spring(2018 + index))
+  compare(
+    original,
+    List.filled_by(lateness.size, index => spring(2020 + index, lateness[index])),
+    protocol,
+  )
+}
+
+test "a season is inside only if its worst case is, and outside only if its best case is" {
+  expect judge([2, 3, 4, 5, -2, -5]).shared.map(it => it.standing)
+    == [:inside, :unsure, :unsure, :outside, :inside, :outside]
+}
+
+test "a recommendation needs enough seasons inside the tolerance" {
+  expect judge([]).verdict == :undecided
+  expect judge([0, 1, 3, 3, 3]).verdict == :undecided
+  expect judge([0, 1, -2]).verdict == :recommended
+  expect judge([0, 1, -2], Protocol { seasons_needed: 4 }).verdict == :undecided
+  expect judge([0, 1, -2], Protocol { tolerance_days: 2 }).verdict == :undecided
+}
+
+test "a tree that misses as often as it matches isn't recommended" {
+  expect judge([0, 0, 0, 7, 7]).verdict == :recommended
+  expect judge([0, 0, 0, 7, 7, 7]).verdict == :mismatched
+}
+
+test "only shared years are compared" {
+  found = compare([spring(2022), spring(2023)], [spring(2023), spring(2024)], Protocol {})
+  expect found.shared.map(it => it.year) == [2023]
+}
+
+test "both stages have to match" {
+  slow = season_of([visit(8, 0, 0), visit(10, 5, 5), visit(25, 30, 30), visit(27, 55, 35)])
+  expect compare_season(spring(2025), slow, Protocol {}).standing == :outside
+}
+
+test "an open question holds back a good season, but doesn't hide a bad one" {
+  (late, expected) = each((0, Standing.questioned), (7, Standing.outside))
+  var doubtful = spring(2025, late)
+  doubtful.record(visit(30, 1, 1))
+  expect compare_season(spring(2025), doubtful, Protocol {}).standing == expected
+  expect compare_season(doubtful, spring(2025), Protocol {}).standing == expected
+}
