@@ -1,4 +1,5 @@
 // One tree's record for one calendar year. Only the methods here can change it.
+import json { Json }
 import time { Date }
 import ./entries { Branch, BranchId, Event, Visit }
 
@@ -13,18 +14,23 @@ pub type Season {
     every id, count in visit.counts { @branches.get(id) is some(branch) and count <= branch.buds }
   }
   // No branch is counted after the day that it was lost.
+  // allow(slow-guard): A season has a handful of events, and at most 366 visits.
   claim every visit in @visits {
     every _, event in @events {
       every id in event.lost { visit.date <= event.date or not visit.counts.has(id) }
     }
   }
   // The visits are in order, with at most one to a day, and everything falls within the year.
+  // allow(slow-guard): A season has at most 366 visits.
   claim every later in 0..@visits.size {
     every earlier in 0..later { @visits[earlier].date < @visits[later].date }
   }
   claim every visit in @visits { visit.date.year == @year and not visit.counts.is_empty() }
   claim every _, event in @events { event.date.year == @year }
 
+pub Season is Json
+
+// Why a change wasn't made. Something is `gone` if another tab has deleted it meanwhile.
 pub type Refusal =
   | wrong_year(year: Int)
   | already_visited(date: Date)
@@ -34,6 +40,8 @@ pub type Refusal =
   | too_few_buds(counted: Int, date: Date)
   | counted_after_loss(lost_on: Date, counted_on: Date)
   | branch_in_use
+  | already_started(year: Int)
+  | gone
 
 pub fn Season.new(year: time.Year) -> Season { Season { year } }
 

@@ -1,0 +1,30 @@
+// A watched tree, and its seasons.
+import json { Json }
+import ./season { Season }
+
+pub type TreeId = Int
+
+// `replaces` is the original that this tree has been proposed to succeed.
+pub data Profile { name: Text, place: Text = "", observer: Text = "", replaces: TreeId? = none }
+
+pub type Tree { pub profile: Profile, pub readonly seasons: List<Season> = [] }
+  // The seasons are in order, one to a year, so no year can count twice toward a recommendation.
+  // allow(slow-guard): A tree gains only one season a year.
+  claim every later in 0..@seasons.size {
+    every earlier in 0..later { @seasons[earlier].year < @seasons[later].year }
+  }
+
+pub Tree is Json
+
+pub fn Tree.new(take profile: Profile) -> Tree { Tree { profile } }
+
+pub fn Tree.season_in(self, year: Int) -> Season? { @seasons.first_where(it => it.year == year) }
+
+// Adds a season, in place of any that the tree has for that year.
+pub fn Tree.put_season(edit self, take added: Season) {
+  @remove_season(added.year)
+  position = @seasons.find_where(other => added.year < other.year) else @seasons.size
+  @seasons.insert(position, added)
+}
+
+pub fn Tree.remove_season(edit self, year: Int) { @seasons.retain(it => it.year != year) }
