@@ -1,0 +1,15 @@
+import ../fixtures { march }
+
+test "a range begins the day after the visit that fell short" {
+  expect range(Bracket { last_short: march(20), first_reached: march(24) }) == "Mar 21–24"
+  expect range(Bracket { last_short: march(20), first_reached: march(21) }) == "Mar 21"
+  expect range(Bracket { last_short: Date.of(2024, 2, 28), first_reached: march(2, 2024) })
+    == "Feb 29 – Mar 2"
+}
+
+test "an open range says so" {
+  expect range(Bracket { first_reached: march(24) }) == "Mar 24 or earlier"
+  expect range(Bracket { last_short: march(24) }) == "Not seen by Mar 24"
+  expect range(Bracket {}) == "Unknown"
+  expect certainty(Bracket { last_short: march(24) }) == "Open-ended"
+}
