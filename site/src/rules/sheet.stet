@@ -1,0 +1,10 @@
+// One tree's season, with all that's needed to read it.
+import ./bloom
+import ./bracket { Bracket }
+import ./protocol { Protocol, Stage }
+import ./season { Season }
+import ./tree { Profile, TreeId }
+
+pub data Sheet { tree_id: TreeId, profile: Profile, season: Season, protocol: Protocol }
+
+pub fn Sheet.dates_of(self, stage: Stage) -> Bracket { bloom.date_stage(@season, stage, @protocol) }

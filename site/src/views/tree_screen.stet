@@ -1,0 +1,40 @@
+import router
+import ../rules/sheet { Sheet }
+import ../rules/tree { Tree, TreeId }
+import ../store
+import ./stage_cards { StageCards }
+
+// With no `year`, or one that the tree doesn't have, this shows its latest season.
+pub view TreeScreen(id: TreeId, tree: Tree, year: Int?) {
+  live season = tree.seasons.first_where(it => it.year == year) else tree.seasons.last()
+  live sheet = @season.map(it => Sheet {
+    tree_id: id,
+    profile: tree.profile,
+    season: it,
+    protocol: store.book.protocol,
+  })
+
+  <title>"{tree.profile.name} · Blossom Observer"</title>
+  <header class="screen-only">
+    <hgroup>
+      <h1>{tree.profile.name}</h1>
+      <p>
+        {[tree.profile.place, tree.profile.observer].filter(it => not it.is_empty()).join(" · ")}
+      </p>
+    </hgroup>
+    <div class="row">
+      if @season is some(open) {
+        <select
+          aria-label="Season"
+          value={open.year}
+          on.change={router.push("/?tree={id}&year={value}")}
+        >
+          for choice in tree.seasons.reversed() key choice.year {
+            <option value={choice.year}>"{choice.year} season"</option>
+          }
+        </select>
+      }
+    </div>
+  </header>
+  if @sheet is some(open) { <StageCards sheet={open}/> }
+}
