@@ -5,24 +5,34 @@
 :root {
   --radius: 10px;
   --font-heading: "Iowan Old Style", "Palatino Linotype", Palatino, Georgia, "Liberation Serif", serif;
-  --petal: light-dark(#fdf1f4, #2c1d23);
-  --bark: light-dark(#5d4037, #a88b7d);
+  --petal: #fdf1f4;
+  --sky: #e8f1f8;
+  --bark: #5d4037;
+  --leaf-ink: #456b1f;
+  --leaf-tint: #e2efcc;
+  --blossom-ink: #a82a5d;
+  --blossom-tint: #fbd9e5;
+}
+
+@media screen and (prefers-color-scheme: dark) {
+  :root {
+    --petal: #22171b;
+    --sky: #1c2430;
+    --bark: #b89b8d;
+    --leaf-ink: #b9d98c;
+    --leaf-tint: #34421f;
+    --blossom-ink: #f6a5c3;
+    --blossom-tint: #552438;
+  }
 }
 
 h1 { font-size: 2.25rem; line-height: 1.1 }
-h2 { font-size: 1.35rem }
+h2 { font-family: var(--font-heading); font-size: 1.5rem }
 h3 { font-size: 1.1rem }
 
 /* Each stage keeps its own colors wherever it's drawn. */
-.stage-first {
-  --stage-ink: light-dark(#456b1f, #b9d98c);
-  --stage-tint: light-dark(#e2efcc, #34421f);
-}
-
-.stage-full {
-  --stage-ink: light-dark(#a82a5d, #f6a5c3);
-  --stage-tint: light-dark(#fbd9e5, #552438);
-}
+.stage-first { --stage-ink: var(--leaf-ink); --stage-tint: var(--leaf-tint) }
+.stage-full { --stage-ink: var(--blossom-ink); --stage-tint: var(--blossom-tint) }
 
 .shell.side > header { background: var(--petal) }
 

@@ -1,3 +1,4 @@
+import widgets/tooltips
 import ./store
 import ./views/sidebar { Sidebar }
 import ./views/tree_screen { TreeScreen }
@@ -15,5 +16,6 @@ view Page(tree: Int? = none, year: Int? = none) at "/" {
         <TreeScreen key={id} id={id} tree={open} year={year}/>
       }
     </main>
+    <tooltips.Tooltips/>
   </div>
 }

@@ -16,7 +16,7 @@
   print-color-adjust: exact;
 }
 
-header { display: flex; align-items: baseline; justify-content: space-between; color: var(--stage-ink) }
+header { display: flex; margin: 0; align-items: baseline; justify-content: space-between; color: var(--stage-ink) }
 h2 { color: inherit; font: 600 0.8rem var(--font-sans); letter-spacing: 0.08em; text-transform: uppercase }
 p { margin: 0 }
 .range { font: 600 2rem/1.1 var(--font-heading) }

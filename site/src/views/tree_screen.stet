@@ -2,7 +2,7 @@ import router
 import ../rules/sheet { Sheet }
 import ../rules/tree { Tree, TreeId }
 import ../store
-import ./stage_cards { StageCards }
+import ./field_notes { FieldNotes }
 
 // With no `year`, or one that the tree doesn't have, this shows its latest season.
 pub view TreeScreen(id: TreeId, tree: Tree, year: Int?) {
@@ -36,5 +36,5 @@ pub view TreeScreen(id: TreeId, tree: Tree, year: Int?) {
       }
     </div>
   </header>
-  if @sheet is some(open) { <StageCards sheet={open}/> }
+  if @sheet is some(open) { <FieldNotes key={open.season.year} sheet={open}/> }
 }
