@@ -1,3 +1,4 @@
+import widgets/toasts
 import widgets/tooltips
 import ./store
 import ./views/sidebar { Sidebar }
@@ -16,6 +17,7 @@ view Page(tree: Int? = none, year: Int? = none) at "/" {
         <TreeScreen key={id} id={id} tree={open} year={year}/>
       }
     </main>
+    <toasts.ToastList/>
     <tooltips.Tooltips/>
   </div>
 }

@@ -1,7 +1,59 @@
 // The notebook, as it's saved in the browser. Every change to it goes through this file.
 import storage
+import extra/undo { History }
+import widgets/toasts
 import ./example
+import ./rules/notebook { Notebook }
+import ./rules/season { Refusal, Season }
+import ./rules/sheet { Sheet }
 
-live saved = storage.slot("notebook", example.sample, area: :unsent)
+// Counts can't be made again, so they go in the area that outlasts a crash.
+live saved =
+  storage.slot("notebook", example.sample, area: :unsent, on.outside_change: forget_history())
+
+var history = History<Notebook>.new(max_steps: 100)
 
 pub live book = @saved.value
+pub live can_undo = @history.can_undo()
+pub live can_redo = @history.can_redo()
+
+// `done` tells the person what happened, as in "Visit saved".
+pub fn change<R: Owned, E>(done: Str, make_change: pure fn(edit Notebook) -> R fails E) -> R
+    fails E {
+  (before, outcome) = @saved.change(it => (copy it, make_change(edit it)))
+  @history.record(before)
+  offer_undo(done)
+  outcome
+}
+
+pub fn change_season(sheet: Sheet, done: Str, make_change: pure fn(edit Season) fails Refusal) {
+  change(done, it => it.change_season(sheet.tree_id, sheet.season.year, make_change))
+}
+
+// Only the latest change has a toast, so its button can't undo a different one.
+action offer_undo(done: Text) {
+  restart if running
+
+  if await toasts.show_with_button(done, "Undo", duration: 6s) { step_back() }
+}
+
+fn step_back() {
+  var restored = copy @book
+  if @history.undo(edit restored) { @saved.set(restored) }
+}
+
+pub fn undo_change() {
+  offer_undo.stop()
+  step_back()
+}
+
+pub fn redo_change() {
+  var restored = copy @book
+  if @history.redo(edit restored) { @saved.set(restored) }
+}
+
+// Undo would otherwise erase what another tab has saved.
+fn forget_history() {
+  offer_undo.stop()
+  @history.clear()
+}

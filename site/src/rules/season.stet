@@ -33,6 +33,7 @@ pub Season is Json
 // Why a change wasn't made. Something is `gone` if another tab has deleted it meanwhile.
 pub type Refusal =
   | wrong_year(year: Int)
+  | in_future
   | already_visited(date: Date)
   | nothing_counted
   | unknown_branch

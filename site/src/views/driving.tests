@@ -1,6 +1,6 @@
 // Helpers for the page tests.
 import json
-import test_tabs { BrowserTab, open_tab }
+import test_tabs { BrowserTab, css, open_tab }
 import ../rules/notebook { Notebook }
 import ../rules/season { Season }
 import ../rules/tree { Profile, Tree }
@@ -16,3 +16,18 @@ pub fn open_on(season: Season) -> BrowserTab {
   tab.reload()
   tab
 }
+
+// Opens a form by its button, types in the fields that are named, and saves it.
+pub fn submit(tab: BrowserTab, button: Str, fields: [(Text, Text)]) {
+  tab.click(button)
+  for (label, text) in fields { tab.type(label, text) }
+  tab.click("Save")
+}
+
+pub fn log_visit(tab: BrowserTab, date: Str, on_south: Str, on_north: Str) {
+  submit(tab, "Log a visit", [("Date", date), ("South", on_south), ("North", on_north)])
+}
+
+pub fn ranges(tab: BrowserTab) -> List<Text> { tab.texts(css(".range")) }
+
+pub fn refusal(tab: BrowserTab) -> Text { tab.texts(css("dialog .alert")).join(" ") }

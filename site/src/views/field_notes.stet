@@ -2,6 +2,7 @@ import ../rules/sheet { Sheet }
 import ./bloom_chart { BloomChart }
 import ./branches { Branches }
 import ./stage_cards { StageCards }
+import ./visits { Visits }
 
 pub view FieldNotes(sheet: Sheet) {
   if not sheet.season.visits.is_empty() {
@@ -9,4 +10,5 @@ pub view FieldNotes(sheet: Sheet) {
     <BloomChart sheet={sheet}/>
   }
   <Branches sheet={sheet}/>
+  if not sheet.season.visits.is_empty() { <Visits sheet={sheet}/> }
 }

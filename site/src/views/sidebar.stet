@@ -17,5 +17,25 @@ pub view Sidebar(open_id: TreeId?) {
         </a>
       }
     </nav>
+    <div class="row tools">
+      <button
+        class="ghost icon"
+        aria-label="Undo the last change"
+        data-tip="Undo"
+        disabled={not store.can_undo}
+        on.click={store.undo_change()}
+      >
+        <Icon name={icons.undo_2}/>
+      </button>
+      <button
+        class="ghost icon"
+        aria-label="Redo"
+        data-tip="Redo"
+        disabled={not store.can_redo}
+        on.click={store.redo_change()}
+      >
+        <Icon name={icons.redo_2}/>
+      </button>
+    </div>
   </header>
 }

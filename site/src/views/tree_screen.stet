@@ -3,6 +3,7 @@ import ../rules/sheet { Sheet }
 import ../rules/tree { Tree, TreeId }
 import ../store
 import ./field_notes { FieldNotes }
+import ./visits { LogVisitButton }
 
 // With no `year`, or one that the tree doesn't have, this shows its latest season.
 pub view TreeScreen(id: TreeId, tree: Tree, year: Int?) {
@@ -34,6 +35,7 @@ pub view TreeScreen(id: TreeId, tree: Tree, year: Int?) {
           }
         </select>
       }
+      if @sheet is some(open) { <LogVisitButton key={open.season.year} sheet={open}/> }
     </div>
   </header>
   if @sheet is some(open) { <FieldNotes key={open.season.year} sheet={open}/> }

@@ -1,5 +1,26 @@
 // Counts in words.
 import ../rules/bloom { Tally }
+import ../rules/bracket { Finding }
+import ../rules/entries { BranchId, Visit }
+import ../rules/protocol { Protocol }
+import ../rules/season { Season }
+
+pub fn on_branch(season: Season, visit: Visit, branch: BranchId) -> Text {
+  if visit.counts.get(branch) is some(count) { return "{count}" }
+  if season.is_lost(branch, visit.date) { "lost" } else { "skipped" }
+}
+
+pub fn finding(total: Tally, protocol: Protocol) -> Text {
+  describe(total.finding(:first, protocol), total.finding(:full, protocol))
+}
+
+table describe(first: Finding, full: Finding) -> Str {
+  _        | :reached => "Full bloom"
+  :reached | :unclear => "In bloom, maybe full"
+  :reached | :short   => "In bloom, short of full"
+  :unclear | _        => "Can't tell"
+  :short   | _        => "Short of first bloom"
+}
 
 // This rounds down, so that a visit just short of a threshold never appears to have met it. It's a
 // range if branches were skipped.

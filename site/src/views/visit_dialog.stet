@@ -1,0 +1,100 @@
+import time { Date }
+import ../rules/entries { Branch, BranchId, Flowers, Visit }
+import ../rules/questions
+import ../rules/season { Refusal, Season }
+import ../rules/sheet { Sheet }
+import ../store
+import ../today { local_today }
+import ../words/dates
+import ./form_dialog { FormDialog }
+
+data CountField { key id: BranchId, branch: Branch, count: Flowers? }
+
+// Logs a new visit, or corrects the `original`.
+pub view VisitDialog(sheet: Sheet, original: Visit? = none, on.close) {
+  var date: Date? = if original is some(visit) {
+    visit.date
+  } else {
+    today.suggest_in(sheet.season.year)
+  }
+
+  var fields = sheet.season.branches.map((id, branch) => CountField {
+    id,
+    branch,
+    count: original?.counts.get(id),
+  })
+
+  var note: Text = original?.note else ""
+  var refusal: Refusal? = none
+
+  live counts = Map.of(@fields.filter_map(it => (it.id, try it.count)), entry => entry)
+  live draft = @date.map(day => Visit {
+    date: day,
+    counts: @counts,
+    note: @note.trim(),
+    answer: original?.answer,
+  })
+
+  live others = without(sheet.season, original)
+
+  fn save() {
+    visit = @draft else return
+    if visit.date > local_today() { fail Refusal.in_future }
+    replacing = original?.date
+    store.change_season(sheet, "Visit saved", it => it.record(visit, replacing: replacing))
+    on.close()
+  }
+
+  fn delete() {
+    visit = original else return
+    store.change_season(sheet, "Visit deleted", it => it.remove_visit(visit.date))
+    on.close()
+  }
+
+  <FormDialog
+    title={if original is none { "New visit" } else { "Edit visit" }}
+    refusal={edit @refusal}
+    can_delete={original is not none}
+    on.save={save() catch e { @refusal = e }}
+    on.delete={delete() catch e { @refusal = e }}
+    on.close={on.close()}
+  >
+    <label>"Date" <input type="date" required value={edit @date}/></label>
+    <p class="muted">
+      "Count the open flowers on each branch. Leave one blank if you didn't count it."
+    </p>
+    <div class="counts">
+      for i, field in @fields {
+        warning = doubt_about(field, @others, @draft)
+        <label>
+          {field.branch.name}
+          <input
+            aria-label={field.branch.name}
+            inputmode="numeric"
+            autocomplete="off"
+            value={edit @fields[i].count}
+          />
+          <small aria-live="polite" class.warning={warning is not none}>
+            {warning else "of {field.branch.buds.with_noun("bud", "buds")}"}
+          </small>
+        </label>
+      }
+    </div>
+    <label>"Note" <input value={edit @note} placeholder="Optional"/></label>
+  </FormDialog>
+}
+
+// A visit that's being moved to a later day mustn't be compared with itself.
+fn without(take others: Season, original: Visit?) -> Season {
+  if original is some(visit) { others.remove_visit(visit.date) }
+  others
+}
+
+// The best time to question a count is while the observer is still under the tree.
+fn doubt_about(field: CountField, others: Season, draft: Visit?) -> Text? {
+  if (field.count else 0) > field.branch.buds { return "More than its {field.branch.buds} buds" }
+  visit = try draft
+  if others.is_lost(field.id, visit.date) { return "Logged as lost" }
+  drop = try questions.drops_at(others, visit).first_where(it => it.branch == field.id)
+  "Down from {drop.was} on {dates.day(drop.since)}. Count again?"
+}

@@ -1,0 +1,67 @@
+import fields
+import icons { Icon }
+import time { Date }
+import extra/data_table { Column }
+import ../rules/bloom
+import ../rules/entries { Visit }
+import ../rules/sheet { Sheet }
+import ../words/counts
+import ../words/dates
+
+data Row { date: Date, share: Text, finding: Text, note: Text }
+Row is fields.Fields
+
+fn row_for(sheet: Sheet, visit: Visit) -> Row {
+  total = bloom.tally(sheet.season, visit)
+  Row {
+    date: visit.date,
+    share: counts.share(total),
+    finding: counts.finding(total, sheet.protocol),
+    note: visit.note,
+  }
+}
+
+// A branch's column is named by its id.
+fn columns_for(sheet: Sheet, is_editable: Bool) -> List<Column> {
+  var columns: List<Column> = [data_table.column("date", "Date", sortable: false)]
+  for id, branch in sheet.season.branches {
+    columns.push(data_table.column("{id}", branch.name, numeric: true, has_data: false))
+  }
+
+  columns.push(data_table.column("share", "Open", sortable: false, numeric: true))
+  columns.push(data_table.column("finding", "Finding", sortable: false))
+  columns.push(data_table.column("note", "Note", sortable: false, cell_class: "wrap"))
+  if is_editable { columns.push(data_table.actions_column("Edit")) }
+  columns
+}
+
+pub view VisitTable(sheet: Sheet, is_editable: Bool = false, on.choose: Visit) {
+  live rows = sheet.season.visits.map(visit => row_for(sheet, visit))
+  live columns = columns_for(sheet, is_editable)
+
+  // One page holds a visit for every day of the year.
+  live table = data_table.table(@rows, row => "{row.date}", @columns, query: data_table.Query {
+    page_size: 366,
+  })
+
+  <data_table.Table table={@table} label="Visits" class="visits" empty="No visits yet.">
+    view cell(row, field) {
+      visit = sheet.season.visit_on(row.date) else return
+      if field.to_int() is some(branch) {
+        {counts.on_branch(sheet.season, visit, branch)}
+      } else if field == "date" {
+        {dates.day(row.date)}
+      } else if field == "actions" {
+        <button
+          class="ghost icon small"
+          aria-label="Edit the visit on {dates.day(row.date)}"
+          on.click={on.choose(visit)}
+        >
+          <Icon name={icons.pencil}/>
+        </button>
+      } else {
+        {@table.cell_text(row, field)}
+      }
+    }
+  </data_table.Table>
+}
