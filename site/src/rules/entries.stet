@@ -22,11 +22,11 @@ pub data Visit {
 // A count that ran backward. It `was` higher when the branch was last counted, on the day `since`.
 pub data Drop { key branch: BranchId, since: Date, was: Flowers, now: Flowers }
 
-pub table Reason | label: Str             | needs: EventKind? {
-  storm          | "Storm damage"         | :storm
-  pruning        | "Pruning"              | :pruning
-  petal_fall     | "Natural petal fall"   | none
-  checked        | "Right, cause unknown" | none
+pub table Reason | label: Str               | needs: EventKind? {
+  storm          | "Storm damage"           | :storm
+  pruning        | "Pruning"                | :pruning
+  petal_fall     | "Natural petal fall"     | none
+  checked        | "Checked, cause unknown" | none
 }
 
 // The observer's explanation of a visit's drops. It keeps the drops that it was given for, so that

@@ -53,6 +53,10 @@ pub fn Season.is_lost(self, id: BranchId, date: Date) -> Bool {
   @events.any((_, event) => event.date <= date and event.lost.has(id))
 }
 
+pub fn Season.events_by_date(self) -> List<(Int, Event)> {
+  @events.map((id, event) => (id, copy event)).sorted_by(((_, event)) => event.date)
+}
+
 pub fn Season.unused_branch_id(self) -> BranchId { (@branches.keys().max() else 0) + 1 }
 pub fn Season.unused_event_id(self) -> Int { (@events.keys().max() else 0) + 1 }
 

@@ -1,0 +1,117 @@
+import icons { Icon }
+import time { Date }
+import ../rules/entries { BranchId, Event, EventKind }
+import ../rules/season { Refusal }
+import ../rules/sheet { Sheet }
+import ../store
+import ../today { local_today }
+import ../words/events
+import ./form_dialog { FormDialog }
+
+pub view EventLog(sheet: Sheet) {
+  var is_adding = false
+  var editing: Int? = none
+
+  <section>
+    <header>
+      <h2>"Storms and pruning"</h2>
+      <button on.click={@is_adding = true}>
+        <Icon name={icons.plus}/>"Log a storm or pruning"
+      </button>
+    </header>
+    if sheet.season.events.is_empty() {
+      <p class="muted">
+        "None logged. They explain falling counts, and take lost branches out of the sample."
+      </p>
+    }
+    <ul class="list events">
+      for (id, logged) in sheet.season.events_by_date() key id {
+        <li>
+          <Icon name={if logged.kind == :storm { icons.cloud_rain_wind } else { icons.scissors }}/>
+          <div>
+            <span>{events.title(logged)}</span><small>{events.detail(sheet.season, logged)}</small>
+          </div>
+          <button
+            class="ghost icon small"
+            aria-label="Edit {events.title(logged)}"
+            on.click={@editing = id}
+          >
+            <Icon name={icons.pencil}/>
+          </button>
+        </li>
+      }
+    </ul>
+    if @is_adding {
+      <EventDialog sheet={sheet} on.close={@is_adding = false}/>
+    }
+    if @editing is some(id) {
+      <EventDialog
+        key={id}
+        sheet={sheet}
+        id={id}
+        original={sheet.season.events.get(id)}
+        on.close={@editing = none}
+      />
+    }
+  </section>
+}
+
+view EventDialog(sheet: Sheet, id: Int? = none, original: Event? = none, on.close) {
+  var kind = original?.kind else EventKind.storm
+  var date: Date? = original?.date else today.suggest_in(sheet.season.year)
+  var lost: List<BranchId> = original?.lost else []
+  var note: Text = original?.note else ""
+  var refusal: Refusal? = none
+
+  fn save() {
+    day = @date else return
+    if day > local_today() { fail Refusal.in_future }
+    logged = Event { date: day, kind: @kind, lost: @lost, note: @note.trim() }
+    known_id = id
+    store.change_season(
+      sheet,
+      "{@kind.label} saved",
+      it => it.set_event(known_id else it.unused_event_id(), logged),
+    )
+    on.close()
+  }
+
+  fn delete() {
+    deleted = id else return
+    store.change_season(sheet, "Entry deleted", it => it.remove_event(deleted))
+    on.close()
+  }
+
+  <FormDialog
+    title="Storm or pruning"
+    refusal={edit @refusal}
+    can_delete={id is not none}
+    on.save={save() catch e { @refusal = e }}
+    on.delete={delete() catch e { @refusal = e }}
+    on.close={on.close()}
+  >
+    <label>
+      "What happened"
+      <select value={edit @kind}>
+        for choice in EventKind.all { <option value={choice.name}>{choice.label}</option> }
+      </select>
+    </label>
+    <label>"Date" <input type="date" required value={edit @date}/></label>
+    <fieldset>
+      <legend>"Marked branches that were broken or cut off"</legend>
+      for branch_id, branch in sheet.season.branches {
+        <label>
+          <input
+            type="checkbox"
+            checked={@lost.has(branch_id)}
+            on.change={
+              if checked { @lost.push(branch_id) } else { @lost.retain(it => it != branch_id) }
+            }
+          />
+          {branch.name}
+        </label>
+      }
+    </fieldset>
+    <label>"Note" <input value={edit @note} placeholder="Optional"/></label>
+  </FormDialog>
+}
