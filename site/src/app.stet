@@ -1,8 +1,10 @@
+import widgets/dialog
 import widgets/toasts
 import widgets/tooltips
 import ./store
 import ./views/sidebar { Sidebar }
 import ./views/tree_screen { TreeScreen }
+import ./views/welcome { ExampleNote, Welcome }
 
 // The address says what's open, so a reload or Back returns to it. All of that is in the query,
 // since a host that only serves files has no other paths.
@@ -13,10 +15,14 @@ view Page(tree: Int? = none, year: Int? = none) at "/" {
   <div class="shell side">
     <Sidebar open_id={@open_id}/>
     <main class="flow">
+      if store.book.is_example { <ExampleNote/> }
       if @open_id is some(id) and store.book.trees.get(id) is some(open) {
         <TreeScreen key={id} id={id} tree={open} year={year}/>
+      } else {
+        <Welcome/>
       }
     </main>
+    <dialog.ConfirmDialog/>
     <toasts.ToastList/>
     <tooltips.Tooltips/>
   </div>

@@ -42,6 +42,7 @@ pub type Refusal =
   | counted_after_loss(lost_on: Date, counted_on: Date)
   | branch_in_use
   | already_started(year: Int)
+  | too_far_ahead
   | gone
 
 pub fn Season.new(year: time.Year) -> Season { Season { year } }
@@ -51,6 +52,12 @@ pub fn Season.visit_on(self, date: Date) -> Visit? { @visits.first_where(it => i
 // Whether a storm or pruning took the branch on this day or earlier.
 pub fn Season.is_lost(self, id: BranchId, date: Date) -> Bool {
   @events.any((_, event) => event.date <= date and event.lost.has(id))
+}
+
+// The branches that the tree still has at the season's end.
+pub fn Season.standing_branches(self) -> List<Branch> {
+  standing = @branches.keys().filter(id => not @events.any((_, event) => event.lost.has(id)))
+  standing.map(id => @branches[id])
 }
 
 pub fn Season.events_by_date(self) -> List<(Int, Event)> {

@@ -1,10 +1,14 @@
 // The marked branches, as they stood at any one visit.
+import icons { Icon }
 import ../rules/entries { Branch, BranchId, Visit }
 import ../rules/sheet { Sheet }
 import ../words/dates
 import ./branch_sketch { BranchSketch }
+import ./branch_dialog { BranchDialog }
 
 pub view Branches(sheet: Sheet) {
+  var is_adding = false
+
   // Until the slider is moved, this follows the latest visit.
   var chosen: Int? = none
   live last = sheet.season.visits.size - 1
@@ -21,7 +25,7 @@ pub view Branches(sheet: Sheet) {
     <header>
       <h2>"Marked branches"</h2>
       if @shown is some(visit) and @last > 0 {
-        <div class="replay">
+        <div class="replay end">
           <input
             type="range"
             aria-label="Visit shown"
@@ -34,7 +38,11 @@ pub view Branches(sheet: Sheet) {
           <span>"on {dates.day(visit.date)}"</span>
         </div>
       }
+      <button on.click={@is_adding = true}><Icon name={icons.plus}/>"Mark a branch"</button>
     </header>
+    if @is_adding {
+      <BranchDialog sheet={sheet} on.close={@is_adding = false}/>
+    }
     <ul class="branches">
       for id, branch in sheet.season.branches {
         <BranchCard sheet={sheet} id={id} branch={branch} visit={@shown}/>
@@ -44,6 +52,8 @@ pub view Branches(sheet: Sheet) {
 }
 
 view BranchCard(sheet: Sheet, id: BranchId, branch: Branch, visit: Visit?) {
+  var is_editing = false
+
   count = visit?.counts.get(id)
   is_lost = visit is some(seen) and sheet.season.is_lost(id, seen.date)
 
@@ -59,5 +69,17 @@ view BranchCard(sheet: Sheet, id: BranchId, branch: Branch, visit: Visit?) {
         }
       </small>
     </div>
+    <button class="ghost icon small" aria-label="Edit {branch.name}" on.click={@is_editing = true}>
+      <Icon name={icons.pencil}/>
+    </button>
+    if @is_editing {
+      <BranchDialog
+        key={id}
+        sheet={sheet}
+        id={id}
+        original={branch}
+        on.close={@is_editing = false}
+      />
+    }
   </li>
 }

@@ -7,7 +7,16 @@ import ./event_log { EventLog }
 import ./question_list { QuestionList }
 
 pub view FieldNotes(sheet: Sheet) {
-  if not sheet.season.visits.is_empty() {
+  if sheet.season.visits.is_empty() {
+    <div class="empty">
+      <h2>
+        if sheet.season.branches.is_empty() { "Mark a branch to begin" } else { "No visits yet" }
+      </h2>
+      <p>
+        "Try to log one visit before any flower opens. Without it, first bloom has no earliest date."
+      </p>
+    </div>
+  } else {
     <StageCards sheet={sheet}/>
     <BloomChart sheet={sheet}/>
     <QuestionList sheet={sheet}/>

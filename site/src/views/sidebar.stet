@@ -1,6 +1,7 @@
 import icons { Icon }
 import ../rules/tree { TreeId }
 import ../store
+import ./tree_dialog { AddTreeButton }
 
 pub view Sidebar(open_id: TreeId?) {
   <header>
@@ -18,6 +19,9 @@ pub view Sidebar(open_id: TreeId?) {
       }
     </nav>
     <div class="row tools">
+      <AddTreeButton class="ghost tool" aria-label="Add a tree">
+        <Icon name={icons.plus}/><span class="wide-only">"Add a tree"</span>
+      </AddTreeButton>
       <button
         class="ghost icon"
         aria-label="Undo the last change"

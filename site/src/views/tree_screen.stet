@@ -4,6 +4,8 @@ import ../rules/tree { Tree, TreeId }
 import ../store
 import ./field_notes { FieldNotes }
 import ./visits { LogVisitButton }
+import ./season_dialog { StartSeasonButton }
+import ./tree_menu { TreeMenu }
 
 // With no `year`, or one that the tree doesn't have, this shows its latest season.
 pub view TreeScreen(id: TreeId, tree: Tree, year: Int?) {
@@ -34,9 +36,19 @@ pub view TreeScreen(id: TreeId, tree: Tree, year: Int?) {
             <option value={choice.year}>"{choice.year} season"</option>
           }
         </select>
+        <StartSeasonButton id={id} watched={tree}>"New season"</StartSeasonButton>
       }
+      <TreeMenu id={id} watched={tree} year={@season.map(it => Int(it.year))}/>
       if @sheet is some(open) { <LogVisitButton key={open.season.year} sheet={open}/> }
     </div>
   </header>
-  if @sheet is some(open) { <FieldNotes key={open.season.year} sheet={open}/> }
+  if @sheet is some(open) {
+    <FieldNotes key={open.season.year} sheet={open}/>
+  } else {
+    <div class="empty">
+      <h2>"No seasons yet"</h2>
+      <p>"A season begins with a count of the buds on the branches that you'll watch."</p>
+      <StartSeasonButton class="primary" id={id} watched={tree}>"Start a season"</StartSeasonButton>
+    </div>
+  }
 }

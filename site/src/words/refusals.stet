@@ -18,6 +18,7 @@ pub fn explain(refusal: Refusal) -> Text {
     :branch_in_use =>
       "This branch is in a visit or an event. If the tree has lost it, log the storm or pruning."
     :already_started(year) => "This tree already has a {year} season."
+    :too_far_ahead => "A season can't be started more than a year ahead."
     :gone => "That has been deleted in another tab."
   }
 }

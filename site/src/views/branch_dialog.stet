@@ -1,0 +1,47 @@
+import ../rules/entries { Branch, BranchId, Buds }
+import ../rules/season { Refusal }
+import ../rules/sheet { Sheet }
+import ../store
+import ./form_dialog { FormDialog }
+
+// Marks a new branch, or corrects the one that has this `id`.
+pub view BranchDialog(sheet: Sheet, id: BranchId? = none, original: Branch? = none, on.close) {
+  var name: Text = original?.name else ""
+  var buds: Buds? = original?.buds
+  var refusal: Refusal? = none
+
+  fn save() {
+    branch = Branch { name: @name.trim(), buds: @buds else return }
+    known_id = id
+    store.change_season(
+      sheet,
+      "Branch saved",
+      it => it.set_branch(known_id else it.unused_branch_id(), branch),
+    )
+    on.close()
+  }
+
+  fn delete() {
+    deleted = id else return
+    store.change_season(sheet, "Branch deleted", it => it.remove_branch(deleted))
+    on.close()
+  }
+
+  <FormDialog
+    title="Marked branch"
+    refusal={edit @refusal}
+    can_save={not @name.is_blank()}
+    can_delete={id is not none}
+    on.save={save() catch e { @refusal = e }}
+    on.delete={delete() catch e { @refusal = e }}
+    on.close={on.close()}
+  >
+    <label>"Name" <input value={edit @name} placeholder="South, red ribbon"/></label>
+    <label>"Buds" <input inputmode="numeric" required value={edit @buds}/></label>
+    if id is none and not sheet.season.visits.is_empty() {
+      <p class="muted">
+        "The visits so far will count as having skipped this branch, which may widen the dates."
+      </p>
+    }
+  </FormDialog>
+}

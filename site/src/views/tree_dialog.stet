@@ -1,0 +1,85 @@
+import router
+import widgets/dialog
+import ../rules/season { Refusal }
+import ../rules/tree { Profile, Tree, TreeId }
+import ../store
+import ./form_dialog { FormDialog }
+
+// Adds a tree, or edits the one that has this `id`.
+pub view TreeDialog(id: TreeId? = none, original: Profile = Profile { name: "" }, on.close) {
+  var name = original.name
+  var place = original.place
+  var observer = original.observer
+  var replaces = original.replaces
+  var refusal: Refusal? = none
+  live others = store.book.trees.keys().filter(other => other != id)
+
+  fn save() {
+    profile = Profile {
+      name: @name.trim(),
+      place: @place.trim(),
+      observer: @observer.trim(),
+      replaces: @replaces,
+    }
+
+    if copy id is some(known_id) {
+      store.change("Tree saved", it => it.set_profile(known_id, profile))
+    } else {
+      added = store.change("Tree added", it => it.add_tree(Tree(profile)))
+      router.push("/?tree={added}")
+    }
+
+    on.close()
+  }
+
+  action delete() {
+    skip if running
+
+    deleted = id else return
+    if await dialog.confirm(
+      "Delete {original.name} and all its seasons?",
+      accept: "Delete the tree",
+      is_destructive: true,
+    ) {
+      store.change("Tree deleted", it => it.remove_tree(deleted))
+    }
+  }
+
+  <FormDialog
+    title={if id is none { "New tree" } else { "Edit tree" }}
+    refusal={edit @refusal}
+    can_save={not @name.is_blank()}
+    can_delete={id is not none}
+    on.save={save() catch e { @refusal = e }}
+    on.delete={delete()}
+    on.close={on.close()}
+  >
+    <label>"Name" <input value={edit @name}/></label>
+    <label>"Place" <input value={edit @place} placeholder="Optional"/></label>
+    <label>"Observer" <input value={edit @observer} placeholder="Optional"/></label>
+    if not @others.is_empty() {
+      <label>
+        "Proposed to replace"
+        <select value={edit @replaces}>
+          <option value="">"No other tree"</option>
+          for other, listed in store.book.trees if other != id {
+            <option value={other}>{listed.profile.name}</option>
+          }
+        </select>
+      </label>
+    }
+  </FormDialog>
+}
+
+pub view AddTreeButton(replaces: TreeId? = none, children: view(), ...button) {
+  var is_open = false
+
+  <button ... on.click={@is_open = true}>children()</button>
+  if @is_open {
+    <TreeDialog
+      key={replaces else 0}
+      original={Profile { name: "", replaces }}
+      on.close={@is_open = false}
+    />
+  }
+}

@@ -1,0 +1,41 @@
+// What a newcomer sees: a note above the example, and then the start of their own notebook.
+import router
+import widgets/dialog
+import ../rules/notebook { Notebook }
+import ../store
+import ./branch_sketch { BranchSketch }
+import ./tree_dialog { AddTreeButton }
+
+pub view ExampleNote() {
+  action start_afresh() {
+    skip if running
+
+    detail = "This clears the example, along with anything that you've added to it."
+    if await dialog.confirm(
+      "Start your own notebook?",
+      detail: detail,
+      accept: "Clear the example",
+    ) {
+      store.change("Example cleared", it => it = Notebook.empty())
+      router.replace("/")
+    }
+  }
+
+  <aside class="row example screen-only">
+    <span>"These trees are made up, so try anything."</span>
+    <button class="link" on.click={start_afresh()}>"Start my own notebook"</button>
+  </aside>
+}
+
+pub view Welcome() {
+  <title>"Blossom Observer"</title>
+  <div class="welcome">
+    <BranchSketch open={3} buds={4}/>
+    <h1>"Which cherry tree do you watch?"</h1>
+    <p class="muted">
+      "You needn't visit every day. Count the flowers on a few marked branches whenever you can, "
+      "and get an honest range of dates for first bloom and full bloom."
+    </p>
+    <AddTreeButton class="primary">"Add your first tree"</AddTreeButton>
+  </div>
+}

@@ -1,0 +1,21 @@
+import test_tabs { css, open_tab }
+import ./driving { log_visit, ranges, submit }
+
+test "a newcomer goes from an empty notebook to a dated season" with test_tabs {
+  tab = open_tab("/")
+  tab.click("Start my own notebook")
+  tab.click("Clear the example")
+  submit(tab, "Add your first tree", [("Name", " Gate Cherry ")])
+  expect tab.texts(css("nav a")) == ["Gate Cherry"]
+
+  tab.click("Start a season")
+  submit(tab, "Another branch", [
+    ("Branch 1", "South"), ("Buds on branch 1", "30"), ("Branch 2", "North"),
+    ("Buds on branch 2", "20"),
+  ])
+  expect tab.is_visible("No visits yet")
+  log_visit(tab, "2027-02-20", "0", "0")
+  log_visit(tab, "2027-02-27", "25", "15")
+  expect ranges(tab) == ["Feb 21–27", "Feb 21–27"]
+  expect not tab.is_visible("Start my own notebook")
+}
