@@ -3,12 +3,12 @@ import widgets/toasts
 import widgets/tooltips
 import ./store
 import ./views/sidebar { Sidebar }
-import ./views/tree_screen { TreeScreen }
+import ./views/tree_screen { Part, TreeScreen }
 import ./views/welcome { ExampleNote, Welcome }
 
 // The address says what's open, so a reload or Back returns to it. All of that is in the query,
 // since a host that only serves files has no other paths.
-view Page(tree: Int? = none, year: Int? = none) at "/" {
+view Page(tree: Int? = none, year: Int? = none, edit part: Part = :notes) at "/" {
   live open_id =
     store.book.trees.keys().first_where(id => id == tree) else store.book.trees.keys().first()
 
@@ -17,7 +17,7 @@ view Page(tree: Int? = none, year: Int? = none) at "/" {
     <main class="flow">
       if store.book.is_example { <ExampleNote/> }
       if @open_id is some(id) and store.book.trees.get(id) is some(open) {
-        <TreeScreen key={id} id={id} tree={open} year={year}/>
+        <TreeScreen key={id} id={id} tree={open} year={year} part={edit @part}/>
       } else {
         <Welcome/>
       }

@@ -3,6 +3,7 @@ import json { Json }
 import ./protocol { Protocol }
 import ./season { Refusal, Season }
 import ./tree { Profile, Tree, TreeId }
+import ./succession { Comparison }
 
 pub data Notebook { protocol: Protocol, trees: Map<TreeId, Tree>, is_example: Bool = false }
 pub Notebook is Json
@@ -54,13 +55,27 @@ pub fn Notebook.change_season(
   found.put_season(changed)
 }
 
-pub data Proposal { original: TreeId, key young: TreeId }
+pub data Proposal {
+  key young: TreeId,
+  young_name: Text,
+  original_name: Text,
+  comparison: Comparison,
+}
 
 // The proposals that a tree is part of, on either side.
 pub fn Notebook.proposals_for(self, id: TreeId) -> List<Proposal> {
-  @trees.keys().filter_map(young => {
-    original = try @trees[young].profile.replaces
-    is_pair = original != young and @trees.has(original)
-    if is_pair and (id == original or id == young) { Proposal { original, young } } else { none }
-  })
+  involved = @trees.keys().filter(young => young == id or @trees[young].profile.replaces == id)
+  involved.filter_map(young => @proposal_of(young))
+}
+
+fn Notebook.proposal_of(self, id: TreeId) -> Proposal? {
+  young = try @trees.get(id)
+  if young.profile.replaces == id { return none }
+  original = try @trees.get(try young.profile.replaces)
+  Proposal {
+    young: id,
+    young_name: young.profile.name,
+    original_name: original.profile.name,
+    comparison: succession.compare(original.seasons, young.seasons, @protocol),
+  }
 }

@@ -23,7 +23,8 @@ test "a change to a season that has gone is refused" {
 
 test "a proposal shows on both trees, and goes with the original" {
   var book = pair()
-  expect book.proposals_for(each(1, 2)) == [Proposal { original: 1, young: 2 }]
+  expect book.proposals_for(each(1, 2)).map(it => "{it.young_name} for {it.original_name}")
+    == ["Sapling for Elder"]
   book.remove_tree(1)
   expect book.trees[2].profile.replaces is none
 }

@@ -1,4 +1,4 @@
-figure { margin: 2.75rem 0 0; break-inside: avoid; print-color-adjust: exact }
+figure { margin: 0.5rem 0 0; break-inside: avoid; print-color-adjust: exact }
 
 svg {
   display: block;

@@ -2,8 +2,11 @@ import icons { Icon }
 import ../rules/tree { TreeId }
 import ../store
 import ./tree_dialog { AddTreeButton }
+import ./protocol_dialog { ProtocolDialog }
 
 pub view Sidebar(open_id: TreeId?) {
+  var is_setting_rules = false
+
   <header>
     <a class="brand" href="/">
       <img src="/blossom.svg" alt="" width="28" height="28"/>"Blossom Observer"
@@ -22,6 +25,9 @@ pub view Sidebar(open_id: TreeId?) {
       <AddTreeButton class="ghost tool" aria-label="Add a tree">
         <Icon name={icons.plus}/><span class="wide-only">"Add a tree"</span>
       </AddTreeButton>
+      <button class="ghost tool" aria-label="Team's rules" on.click={@is_setting_rules = true}>
+        <Icon name={icons.sliders_horizontal}/><span class="wide-only">"Team's rules"</span>
+      </button>
       <button
         class="ghost icon"
         aria-label="Undo the last change"
@@ -42,4 +48,5 @@ pub view Sidebar(open_id: TreeId?) {
       </button>
     </div>
   </header>
+  if @is_setting_rules { <ProtocolDialog on.close={@is_setting_rules = false}/> }
 }

@@ -1,4 +1,5 @@
 import router
+import widgets/tabs
 import ../rules/sheet { Sheet }
 import ../rules/tree { Tree, TreeId }
 import ../store
@@ -6,9 +7,15 @@ import ./field_notes { FieldNotes }
 import ./visits { LogVisitButton }
 import ./season_dialog { StartSeasonButton }
 import ./tree_menu { TreeMenu }
+import ./succession_panel { SuccessionPanel }
+
+pub table Part | label: Str {
+  notes        | "Field notes"
+  succession   | "Succession"
+}
 
 // With no `year`, or one that the tree doesn't have, this shows its latest season.
-pub view TreeScreen(id: TreeId, tree: Tree, year: Int?) {
+pub view TreeScreen(id: TreeId, tree: Tree, year: Int?, edit part: Part) {
   live season = tree.seasons.first_where(it => it.year == year) else tree.seasons.last()
   live sheet = @season.map(it => Sheet {
     tree_id: id,
@@ -30,7 +37,7 @@ pub view TreeScreen(id: TreeId, tree: Tree, year: Int?) {
         <select
           aria-label="Season"
           value={open.year}
-          on.change={router.push("/?tree={id}&year={value}")}
+          on.change={router.push("/?tree={id}&year={value}&part={@part.name}")}
         >
           for choice in tree.seasons.reversed() key choice.year {
             <option value={choice.year}>"{choice.year} season"</option>
@@ -43,7 +50,22 @@ pub view TreeScreen(id: TreeId, tree: Tree, year: Int?) {
     </div>
   </header>
   if @sheet is some(open) {
-    <FieldNotes key={open.season.year} sheet={open}/>
+    <tabs.Tabs
+      id="parts"
+      class="screen-only"
+      aria-label="Parts of the record"
+      items={Part.all}
+      selected={@part}
+      on.select={@part = value}
+    >
+      view label(item) { {item.label} }
+    </tabs.Tabs>
+    <tabs.Panel id="parts" class="panel">
+      match @part {
+        :notes => <FieldNotes key={open.season.year} sheet={open}/>
+        :succession => <SuccessionPanel id={id}/>
+      }
+    </tabs.Panel>
   } else {
     <div class="empty">
       <h2>"No seasons yet"</h2>

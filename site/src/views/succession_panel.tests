@@ -1,0 +1,61 @@
+import test_tabs { BrowserTab, css, open_tab }
+import ../fixtures { season_of }
+import ./driving { open_on, ranges, submit }
+
+with test_tabs
+
+fn verdicts_in(tab: BrowserTab) -> List<Text> { tab.texts(css(".verdict strong")) }
+
+test "the table and its bars show how far apart the trees may have been" {
+  tab = open_tab("/?tree=3&part=succession")
+  expect verdicts_in(tab) == ["Not recommended"]
+  expect tab.has_text(
+    css(".verdict p"),
+    "in 0 of 2 shared seasons, and certainly further apart in 2.",
+  )
+
+  row = ".gaps tbody tr:first-child"
+  expect tab.texts(css("{row} > *"))[..4]
+    == ["2025 first bloom", "Mar 25–27", "Mar 18–19", "6 to 9 days earlier"]
+  expect tab.attribute(css("{row} .gap"), "x") == "-9"
+  expect tab.attribute(css("{row} .gap"), "width") == "4"
+  expect tab.attribute(css("{row} .tolerance"), "x") == "-3"
+  expect tab.attribute(css("{row} .tolerance"), "width") == "7"
+  expect tab.texts(css(".gaps tbody tr:last-child > *"))[..4]
+    == ["2026 full bloom", "Apr 1–2", "Mar 25–26", "6 to 8 days earlier"]
+}
+
+test "answering the last question earns the sapling its third season" {
+  tab = open_tab("/?part=succession")
+  expect verdicts_in(tab) == ["Not enough evidence yet", "Not recommended"]
+  expect tab.is_visible("2026 Has open questions")
+  tab.click("Field notes")
+  tab.click("Storm damage")
+  tab.click("Succession")
+  expect verdicts_in(tab) == ["Recommended", "Not recommended"]
+}
+
+test "the team's rules decide the verdict and the dates" {
+  tab = open_tab("/?tree=2&part=succession")
+  submit(tab, "Team's rules", [("Days that a replacement may differ by", "5")])
+  expect verdicts_in(tab) == ["Recommended"]
+  submit(tab, "Team's rules", [("Seasons that it has to match", "4")])
+  expect verdicts_in(tab) == ["Not enough evidence yet"]
+
+  tab.click("Old Ferry Cherry")
+  submit(tab, "Team's rules", [
+    ("Flowers open for first bloom", "30"),
+    ("Percent of buds open for full bloom", "70"),
+  ])
+  expect ranges(tab) == ["Mar 27–29", "Mar 30–31"]
+}
+
+test "a young tree that has just been proposed has no evidence" {
+  tab = open_on(season_of([]))
+  tab.click("Succession")
+  submit(tab, "Add a young tree", [("Name", "Whip")])
+  tab.click("Elder")
+  tab.click("Succession")
+  expect tab.is_visible("Can Whip succeed Elder?")
+  expect tab.is_visible("The two trees have no season in common yet.")
+}

@@ -1,0 +1,44 @@
+// A comparison of two trees in words.
+import ../rules/gap { Gap }
+import ../rules/protocol { Protocol }
+import ../rules/succession { Comparison }
+
+pub fn days(count: Int) -> Text { count.with_noun("day", "days") }
+
+// When the young tree came to a stage, relative to the original.
+pub fn difference(apart: Gap) -> Text {
+  match (apart.least, apart.most) {
+    (some(least), some(most)) if least == most => offset(least)
+    (some(least), some(most)) if least > 0 => "{least} to {offset(most)}"
+    (some(least), some(most)) if most < 0 => "{-most} to {offset(least)}"
+    (some(least), some(most)) => "{offset(least)} to {offset(most)}"
+    (some(least), none) if least > 0 => "at least {offset(least)}"
+    (none, some(most)) if most < 0 => "at least {offset(most)}"
+    else => "can't be told"
+  }
+}
+
+fn offset(late: Int) -> Text {
+  if late == 0 {
+    "same day"
+  } else if late > 0 {
+    "{days(late)} later"
+  } else {
+    "{days(-late)} earlier"
+  }
+}
+
+expect difference(Gap { least: 0, most: 0 }) == "same day"
+expect difference(Gap { least: 2, most: 5 }) == "2 to 5 days later"
+expect difference(Gap { least: none, most: -4 }) == "at least 4 days earlier"
+expect difference(Gap { least: -1, most: none }) == "can't be told"
+
+pub fn reasons(found: Comparison, protocol: Protocol) -> Text {
+  if found.shared.is_empty() { return "The two trees have no season in common yet." }
+  inside = found.count(:inside)
+  outside = found.count(:outside)
+  missed = if outside == 0 { "" } else { ", and certainly further apart in {outside}" }
+  "Certainly within {days(protocol.tolerance_days)} at both stages in {inside} of "
+    + "{found.shared.size.with_noun("shared season", "shared seasons")}{missed}. "
+    + "The team asks for {protocol.seasons_needed} inside the tolerance, and more inside than outside."
+}
