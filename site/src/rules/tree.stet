@@ -7,6 +7,10 @@ pub type TreeId = Int
 // `replaces` is the original that this tree has been proposed to succeed.
 pub data Profile { name: Text, place: Text = "", observer: Text = "", replaces: TreeId? = none }
 
+pub fn Profile.byline(self) -> Text {
+  [@place, @observer].filter(it => not it.is_empty()).join(" · ")
+}
+
 pub type Tree { pub profile: Profile, pub readonly seasons: List<Season> = [] }
   // The seasons are in order, one to a year, so no year can count twice toward a recommendation.
   // allow(slow-guard): A tree gains only one season a year.

@@ -7,7 +7,7 @@ import ./protocol_dialog { ProtocolDialog }
 pub view Sidebar(open_id: TreeId?) {
   var is_setting_rules = false
 
-  <header>
+  <header class="screen-only">
     <a class="brand" href="/">
       <img src="/blossom.svg" alt="" width="28" height="28"/>"Blossom Observer"
     </a>

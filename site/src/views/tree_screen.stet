@@ -8,9 +8,11 @@ import ./visits { LogVisitButton }
 import ./season_dialog { StartSeasonButton }
 import ./tree_menu { TreeMenu }
 import ./succession_panel { SuccessionPanel }
+import ./report_panel { ReportPanel }
 
 pub table Part | label: Str {
   notes        | "Field notes"
+  report       | "Season report"
   succession   | "Succession"
 }
 
@@ -28,9 +30,7 @@ pub view TreeScreen(id: TreeId, tree: Tree, year: Int?, edit part: Part) {
   <header class="screen-only">
     <hgroup>
       <h1>{tree.profile.name}</h1>
-      <p>
-        {[tree.profile.place, tree.profile.observer].filter(it => not it.is_empty()).join(" · ")}
-      </p>
+      <p>{tree.profile.byline()}</p>
     </hgroup>
     <div class="row">
       if @season is some(open) {
@@ -63,6 +63,7 @@ pub view TreeScreen(id: TreeId, tree: Tree, year: Int?, edit part: Part) {
     <tabs.Panel id="parts" class="panel">
       match @part {
         :notes => <FieldNotes key={open.season.year} sheet={open}/>
+        :report => <ReportPanel sheet={open}/>
         :succession => <SuccessionPanel id={id}/>
       }
     </tabs.Panel>

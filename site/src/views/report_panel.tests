@@ -1,0 +1,71 @@
+import csv
+import test_tabs { BrowserTab, css }
+import ../fixtures { march, north, season_of, visit }
+import ../rules/entries { Event }
+import ./driving { open_on }
+
+with test_tabs
+
+fn open_troubled_report() -> BrowserTab {
+  var season =
+    season_of([visit(10, 0, 0), visit(12, 2, none), visit(15, 40, 20), visit(22, 30, none)])
+  season.set_event(1, Event { date: march(20), kind: :storm, lost: [north], note: "Hail" })
+  tab = open_on(season)
+  tab.click("Season report")
+  tab
+}
+
+test "the report states every doubt, on the page and when it's copied" {
+  tab = open_troubled_report()
+  tab.click("Copy as text")
+  expected = """
+    Elder, 2025 season
+
+    Dates
+    - First bloom: Mar 11–15. Still short on Mar 10, and reached by Mar 15.
+    - Full bloom: Not seen by Mar 22. Short on Mar 22, and no visit has found it reached.
+
+    Uncertainty
+    - First bloom could have come on any of 5 days.
+    - Full bloom wasn't seen. Counts fell, so it may have come and gone between visits.
+    - Counts ran backward on Mar 22 (not yet explained). South fell to 30 from 40 on Mar 15.
+    - Some branches weren't counted on Mar 12. Such a visit dates a stage only if they couldn't have changed the answer.
+    - Storm on Mar 20 took 1 marked branch, so later shares come from a smaller sample.
+
+    Visits
+    - Mar 10: South 0, North 0 (0% open).
+    - Mar 12: South 2, North skipped (2–42% open).
+    - Mar 15: South 40, North 20 (60% open).
+    - Mar 22: South 30, North lost (50% open).
+
+    Storms and pruning
+    - Storm on Mar 20. Lost: North. Hail
+
+    Marked branches: South (60 buds), North (40 buds). First bloom is 5 flowers open among them, and full bloom is 80% of their buds. A stage is dated after the last visit that fell short, and no later than the first that reached it.
+
+    """
+  expect tab.copied() == expected
+  expect tab.texts(css(".caveats li")).map(it => "- {it}").join("\n")
+    == expected.lines()[7..12].join("\n")
+}
+
+data StageRow { stage: Text, earliest: Text, latest: Text }
+StageRow is csv.Csv
+
+test "the spreadsheet has each range's first and last day, and leaves an open end blank" {
+  tab = open_troubled_report()
+  tab.click("Download CSV")
+  expect csv.decode<StageRow>(tab.downloads()[0].text(), ',') == [
+    StageRow { stage: "First bloom", earliest: "2025-03-11", latest: "2025-03-15" },
+    StageRow { stage: "Full bloom", earliest: "2025-03-23", latest: "" },
+  ]
+}
+
+test "a report on a season that began too late says so" {
+  tab = open_on(season_of([visit(20, 30, 0), visit(21, 60, 40)]))
+  tab.click("Season report")
+  expect tab.texts(css(".caveats li")) == [
+    "First bloom has no earliest date, since no earlier visit found it short.",
+    "Full bloom is known to the day.",
+  ]
+}

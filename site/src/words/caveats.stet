@@ -1,0 +1,48 @@
+// Everything that a forecaster should know before relying on a season's dates.
+import ../rules/bloom
+import ../rules/protocol { Stage }
+import ../rules/questions { Question }
+import ../rules/sheet { Sheet }
+import ./dates
+import ./events
+
+pub fn of(sheet: Sheet) -> List<Text> {
+  var found = Stage.all.map(stage => about_stage(sheet, stage))
+  for question in questions.raised_by(sheet.season) { found.push(about_question(sheet, question)) }
+
+  partial = sheet.season.visits.filter(visit => bloom.tally(sheet.season, visit).skipped > 0)
+  if not partial.is_empty() {
+    days = partial.map(visit => dates.day(visit.date)).join(", ")
+    found.push(
+      "Some branches weren't counted on {days}. Such a visit dates a stage only if they couldn't have changed the answer."
+    )
+  }
+
+  for (_, logged) in sheet.season.events_by_date() {
+    if logged.lost.is_empty() { continue }
+    lost = logged.lost.size.with_noun("marked branch", "marked branches")
+    found.push("{events.title(logged)} took {lost}, so later shares come from a smaller sample.")
+  }
+
+  found
+}
+
+fn about_stage(sheet: Sheet, stage: Stage) -> Text {
+  found = sheet.dates_of(stage)
+  has_fallen = not questions.raised_by(sheet.season).is_empty()
+  doubt = match found.width() {
+    some(1) => "is known to the day."
+    some(days) => "could have come on any of {days} days."
+    none if found.first_reached is not none =>
+      "has no earliest date, since no earlier visit found it short."
+    none if has_fallen => "wasn't seen. Counts fell, so it may have come and gone between visits."
+    none => "hasn't been seen, so it has no latest date."
+  }
+
+  "{stage.label} {doubt}"
+}
+
+fn about_question(sheet: Sheet, question: Question) -> Text {
+  reason = question.reason.map(it => it.label.lower_ascii()) else "not yet explained"
+  "Counts ran backward on {dates.day(question.date)} ({reason}). {events.drops(sheet.season, question)}"
+}

@@ -1,0 +1,79 @@
+// The season's record as it leaves the page: as text for a message, or CSV for a spreadsheet.
+import csv
+import time { Date }
+import ../rules/bloom
+import ../rules/entries { Visit }
+import ../rules/protocol { Stage }
+import ../rules/sheet { Sheet }
+import ./caveats
+import ./counts
+import ./dates
+import ./events
+
+pub fn title(sheet: Sheet) -> Text { "{sheet.profile.name}, {sheet.season.year} season" }
+
+pub fn method(sheet: Sheet) -> Text {
+  branches = sheet.season.branches.values()
+  sample = branches.map(it => "{it.name} ({it.buds.with_noun("bud", "buds")})").join(", ")
+  "Marked branches: {if branches.is_empty() { "none" } else { sample }}. "
+    + "First bloom is {sheet.protocol.first_bloom_flowers.with_noun("flower", "flowers")} open among them, "
+    + "and full bloom is {sheet.protocol.full_bloom_percent}% of their buds. "
+    + "A stage is dated after the last visit that fell short, and no later than the first that reached it."
+}
+
+pub fn as_text(sheet: Sheet) -> Text {
+  stages = Stage.all.map(stage => {
+    found = sheet.dates_of(stage)
+    "{stage.label}: {dates.range(found)}. {dates.evidence(found)}"
+  })
+
+  logged = sheet.season.events_by_date()
+    .map(((_, it)) => "{events.title(it)}. {events.detail(sheet.season, it)}")
+
+  "{title(sheet)}\n{sheet.profile.byline()}".trim()
+    + section("Dates", stages)
+    + section("Uncertainty", caveats.of(sheet))
+    + section("Visits", sheet.season.visits.map(visit => visit_line(sheet, visit)))
+    + section("Storms and pruning", logged)
+    + "\n\n{method(sheet)}\n"
+}
+
+fn section(heading: Str, lines: [Text]) -> Text {
+  if lines.is_empty() { return "" }
+  "\n\n{heading}\n" + lines.map(line => "- {line.trim()}").join("\n")
+}
+
+fn visit_line(sheet: Sheet, visit: Visit) -> Text {
+  counted = sheet.season.branches.map(
+    (id, branch) => "{branch.name} {counts.on_branch(sheet.season, visit, id)}"
+  )
+  share = counts.share(bloom.tally(sheet.season, visit))
+  "{dates.day(visit.date)}: {counted.join(", ")} ({share} open). {visit.note}"
+}
+
+// There's a row for each stage. An end of a range that's open is left blank.
+pub fn as_csv(sheet: Sheet) -> Text {
+  var writer = csv.Writer.for_people(',')
+  writer.write_row([
+    "tree", "place", "observer", "year", "stage", "earliest", "latest", "uncertainty", "method",
+  ])
+  for stage in Stage.all {
+    found = sheet.dates_of(stage)
+    writer.write_row([
+      sheet.profile.name,
+      sheet.profile.place,
+      sheet.profile.observer,
+      "{sheet.season.year}",
+      stage.label,
+      date_cell(found.earliest()),
+      date_cell(found.first_reached),
+      caveats.of(sheet).join(" "),
+      method(sheet),
+    ])
+  }
+
+  // Excel needs the byte-order mark to read names that aren't ASCII.
+  "\u{feff}{writer.take_text()}"
+}
+
+fn date_cell(date: Date?) -> Text { date.map(it => "{it}") else "" }
