@@ -15,6 +15,11 @@ view Page(tree: Int? = none, year: Int? = none, edit part: Part = :notes) at "/"
   <div class="shell side">
     <Sidebar open_id={@open_id}/>
     <main class="flow">
+      if store.is_unreadable {
+        <p class="alert danger" role="alert">
+          "The saved notebook couldn't be read. If you have a backup, open it from “Back up or share”."
+        </p>
+      }
       if store.book.is_example { <ExampleNote/> }
       if @open_id is some(id) and store.book.trees.get(id) is some(open) {
         <TreeScreen key={id} id={id} tree={open} year={year} part={edit @part}/>

@@ -14,6 +14,7 @@ live saved =
 var history = History<Notebook>.new(max_steps: 100)
 
 pub live book = @saved.value
+pub live is_unreadable = @saved.is_unreadable
 pub live can_undo = @history.can_undo()
 pub live can_redo = @history.can_redo()
 

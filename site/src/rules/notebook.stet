@@ -18,6 +18,16 @@ pub fn Notebook.add_tree(edit self, take added: Tree) -> TreeId {
   id
 }
 
+// The trees get new ids here, and their proposals follow them. The other's rules aren't taken.
+pub fn Notebook.add_trees_of(edit self, other: Notebook) {
+  var new_ids = Map<TreeId, TreeId>()
+  for id, added in other.trees { new_ids[id] = @add_tree(added) }
+  for _, id in new_ids {
+    edit profile = @trees[id].profile
+    if profile.replaces is some(original) { profile.replaces = new_ids.get(original) }
+  }
+}
+
 pub fn Notebook.remove_tree(edit self, id: TreeId) {
   @trees.retain((other, _) => other != id)
 

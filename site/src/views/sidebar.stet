@@ -3,9 +3,11 @@ import ../rules/tree { TreeId }
 import ../store
 import ./tree_dialog { AddTreeButton }
 import ./protocol_dialog { ProtocolDialog }
+import ./backup_dialog { BackupDialog }
 
 pub view Sidebar(open_id: TreeId?) {
   var is_setting_rules = false
+  var is_backing_up = false
 
   <header class="screen-only">
     <a class="brand" href="/">
@@ -28,6 +30,9 @@ pub view Sidebar(open_id: TreeId?) {
       <button class="ghost tool" aria-label="Team's rules" on.click={@is_setting_rules = true}>
         <Icon name={icons.sliders_horizontal}/><span class="wide-only">"Team's rules"</span>
       </button>
+      <button class="ghost tool" aria-label="Back up or share" on.click={@is_backing_up = true}>
+        <Icon name={icons.archive}/><span class="wide-only">"Back up or share"</span>
+      </button>
       <button
         class="ghost icon"
         aria-label="Undo the last change"
@@ -48,5 +53,6 @@ pub view Sidebar(open_id: TreeId?) {
       </button>
     </div>
   </header>
+  if @is_backing_up { <BackupDialog on.close={@is_backing_up = false}/> }
   if @is_setting_rules { <ProtocolDialog on.close={@is_setting_rules = false}/> }
 }

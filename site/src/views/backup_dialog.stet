@@ -1,0 +1,75 @@
+// With no server, a file is both the backup and the way to pass trees between volunteers.
+import browser
+import icons { Icon }
+import json
+import router
+import uploads
+import widgets/dialog
+import ../rules/notebook { Notebook }
+import ../store
+import ../today { local_today }
+
+type Opened = nothing | unreadable | notebook(Notebook)
+
+pub view BackupDialog(on.close) {
+  var opened = Opened.nothing
+
+  action open_file(file: File) {
+    restart if running
+
+    text = await Files.read_text(file)
+    @opened = if json.try_decode<Notebook>(text else "") is some(found) {
+      :notebook(found)
+    } else {
+      :unreadable
+    }
+  }
+
+  fn download() {
+    Files.download(File([json.encode(store.book)], "blossom-notebook-{local_today()}.json"))
+  }
+
+  fn add_trees(found: Notebook) {
+    store.change("Trees added", it => it.add_trees_of(found))
+    on.close()
+  }
+
+  fn restore(found: Notebook) {
+    store.change("Notebook replaced", it => it = found)
+    router.replace("/")
+    on.close()
+  }
+
+  <dialog.Dialog aria-label="Back up or share" on.close={on.close()}>
+    <div class="stack">
+      <h2>"Back up or share"</h2>
+      <p class="muted">
+        "The notebook is kept only in this browser. Download it to keep it safe, or to send it to your team."
+      </p>
+      <div class="row">
+        <button on.click={download()}><Icon name={icons.download}/>"Download the notebook"</button>
+        <uploads.FileButton
+          accept=".json"
+          multiple={false}
+          on.files={for file in value { open_file(file) }}
+        >
+          <Icon name={icons.upload}/>"Open a notebook"
+        </uploads.FileButton>
+      </div>
+      match @opened {
+        :nothing => {}
+        :unreadable => <p class="alert danger" role="alert">
+          "That file isn't a notebook, or it breaks one of the rules."
+        </p>
+        :notebook(found) => {
+          <p role="status">"That notebook has {found.trees.size.with_noun("tree", "trees")}."</p>
+          <div class="row">
+            <button class="primary" on.click={add_trees(found)}>"Add its trees to mine"</button>
+            <button on.click={restore(found)}>"Replace my notebook"</button>
+          </div>
+        }
+      }
+      <div class="row"><button class="ghost end" on.click={on.close()}>"Close"</button></div>
+    </div>
+  </dialog.Dialog>
+}

@@ -1,0 +1,51 @@
+import test_tabs { BrowserTab, css, open_tab, role }
+import ../fixtures { season_of }
+import ./driving { open_on, refusal }
+
+with test_tabs
+
+fn example_file() -> Text {
+  tab = open_tab("/", browser: "another volunteer's")
+  tab.click("Back up or share")
+  tab.click("Download the notebook")
+  tab.downloads()[0].text()
+}
+
+fn offer_file(text: Str) -> BrowserTab {
+  tab = open_on(season_of([]))
+  tab.click("Back up or share")
+  tab.add_file("notebook.json", "application/json", text.bytes)
+  tab.type(css("input[type=file]"), "notebook.json")
+  tab
+}
+
+test "another volunteer's trees join mine, and keep their own proposals" {
+  tab = offer_file(example_file())
+  tab.click("Add its trees to mine")
+  expect tab.texts(css("nav a"))
+    == ["Elder", "Old Ferry Cherry", "Ferry Sapling", "Courtyard Sapling"]
+  tab.click("Ferry Sapling")
+  tab.click("Succession")
+  expect tab.texts(css(".verdict h2")) == ["Can Ferry Sapling succeed Old Ferry Cherry?"]
+}
+
+test "replacing the notebook can be undone" {
+  tab = offer_file(example_file())
+  tab.click("Replace my notebook")
+  expect tab.count(css("nav a")) == 3
+  tab.click("Undo")
+  expect tab.texts(css("nav a")) == ["Elder"]
+}
+
+test "a file that isn't a sound notebook is refused" {
+  tab = offer_file(each("", `{}`, example_file().replace("[1,74]", "[1,79]")))
+  expect refusal(tab) == "That file isn't a notebook, or it breaks one of the rules."
+  expect not tab.is_visible("Replace my notebook")
+}
+
+test "the page says so if what it saved can't be read" {
+  tab = open_tab("/")
+  tab.store(:unsent, "notebook", "damaged")
+  tab.reload()
+  expect tab.has_text(role(:alert), "couldn't be read")
+}
