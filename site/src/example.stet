@@ -13,10 +13,11 @@ const opening = [1, 3, 8, 16, 29, 45, 61, 75, 86, 93, 96]
 const branch_names: List<Text> = ["South", "East", "North"]
 
 fn build() -> Notebook {
-  var book = Notebook { ..Notebook.empty(), is_example: true }
+  var book = Notebook.empty()
   original = book.add_tree(old_tree())
   _ = book.add_tree(ferry_sapling(original))
   _ = book.add_tree(courtyard_sapling(original))
+  for _, edit made in book.trees { made.is_example = true }
   book
 }
 

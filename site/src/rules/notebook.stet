@@ -5,7 +5,7 @@ import ./season { Refusal, Season }
 import ./tree { Profile, Tree, TreeId }
 import ./succession { Comparison }
 
-pub data Notebook { protocol: Protocol, trees: Map<TreeId, Tree>, is_example: Bool = false }
+pub data Notebook { protocol: Protocol, trees: Map<TreeId, Tree> }
 pub Notebook is Json
 
 pub fn Notebook.empty() -> Notebook { Notebook { protocol: Protocol {}, trees: Map() } }
@@ -35,6 +35,13 @@ pub fn Notebook.remove_tree(edit self, id: TreeId) {
   for _, edit other in @trees {
     if other.profile.replaces == id { other.profile.replaces = none }
   }
+}
+
+// The person's own trees stay. If they have none, any rules that they tried out go too.
+pub fn Notebook.clear_example(edit self) {
+  made_up = @trees.keys().filter(id => @trees[id].is_example)
+  for id in made_up { @remove_tree(id) }
+  if @trees.is_empty() { @protocol = Protocol {} }
 }
 
 pub fn Notebook.set_profile(edit self, id: TreeId, take profile: Profile) {

@@ -11,7 +11,11 @@ pub fn Profile.byline(self) -> Text {
   [@place, @observer].filter(it => not it.is_empty()).join(" · ")
 }
 
-pub type Tree { pub profile: Profile, pub readonly seasons: List<Season> = [] }
+pub type Tree {
+  pub profile: Profile,
+  pub is_example: Bool = false,
+  pub readonly seasons: List<Season> = [],
+}
   // The seasons are in order, one to a year, so no year can count twice toward a recommendation.
   // allow(slow-guard): A tree gains only one season a year.
   claim every later in 0..@seasons.size {

@@ -1,7 +1,6 @@
 // What a newcomer sees: a note above the example, and then the start of their own notebook.
 import router
 import widgets/dialog
-import ../rules/notebook { Notebook }
 import ../store
 import ./branch_sketch { BranchSketch }
 import ./tree_dialog { AddTreeButton }
@@ -10,19 +9,19 @@ pub view ExampleNote() {
   action start_afresh() {
     skip if running
 
-    detail = "This clears the example, along with anything that you've added to it."
+    detail = "This removes the made-up trees and their seasons. Any tree that you've added stays."
     if await dialog.confirm(
       "Start your own notebook?",
       detail: detail,
       accept: "Clear the example",
     ) {
-      store.change("Example cleared", it => it = Notebook.empty())
+      store.change("Example cleared", it => it.clear_example())
       router.replace("/")
     }
   }
 
   <aside class="row example screen-only">
-    <span>"These trees are made up, so try anything."</span>
+    <span>"This tree is made up, so try anything."</span>
     <button class="link" on.click={start_afresh()}>"Start my own notebook"</button>
   </aside>
 }

@@ -19,3 +19,12 @@ test "a newcomer goes from an empty notebook to a dated season" with test_tabs {
   expect ranges(tab) == ["Feb 21–27", "Feb 21–27"]
   expect not tab.is_visible("Start my own notebook")
 }
+
+test "clearing the example keeps a tree that was added beside it" with test_tabs {
+  tab = open_tab("/")
+  submit(tab, "Add a tree", [("Name", "Gate Cherry")])
+  tab.click("Ferry Sapling")
+  tab.click("Start my own notebook")
+  tab.click("Clear the example")
+  expect tab.texts(css("nav a")) == ["Gate Cherry"]
+}
