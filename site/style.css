@@ -39,7 +39,7 @@ h3 { font-size: 1.1rem }
 main > header { margin-bottom: 0.75rem }
 h1, h2, p { overflow-wrap: anywhere }
 
-.panel { display: grid; grid-template-columns: minmax(0, 1fr); gap: 1.25rem; margin-top: 0; padding-top: 1.25rem }
+.panel { display: grid; grid-template-columns: minmax(0, 1fr); gap: 1.25rem; margin-top: 0; padding-top: 0.25rem }
 .panel section { margin-top: 1rem }
 .panel section > header { display: flex; flex-wrap: wrap; align-items: center; gap: 0.75rem; margin-bottom: 0.75rem }
 .panel section > header > h2 { flex: 1 0 auto; margin: 0 }

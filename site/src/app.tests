@@ -22,3 +22,22 @@ test "the tree and the season that are open outlast a reload" {
 test "an address for a tree that has gone opens the first one" {
   expect open_tab("/?tree=9&year=1999").texts(css("h1")) == ["Old Ferry Cherry"]
 }
+
+test "a visit after the petals fall isn't described as still short" {
+  expect open_tab("/").has_text(css(".visits tbody tr:last-child"), "After full bloom")
+}
+
+test "each part fits a phone" {
+  set_time_limit(120s)
+  tab = open_tab("/")
+  tab.resize(360, 740)
+  for part in ["Field notes", "Season report", "Succession"] {
+    tab.click(part)
+    expect not tab.overflows_horizontally(css("html"))
+  }
+}
+
+test "the page stands up to random use" {
+  set_time_limit(120s)
+  open_tab(each("/", "/?tree=2&part=succession")).run_random_steps(150)
+}

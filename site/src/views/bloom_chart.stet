@@ -68,7 +68,7 @@ view Grid(axis: Axis, threshold: Int) {
 }
 
 view EventMarks(sheet: Sheet, axis: Axis) {
-  for id, logged in sheet.season.events if axis.first <= logged.date <= axis.last {
+  for _, logged in sheet.season.events if axis.first <= logged.date <= axis.last {
     x = axis.x(logged.date)
     <g class="event-mark">
       <line x1="{x}%" x2="{x}%" y2="100%"/>

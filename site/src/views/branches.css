@@ -25,3 +25,8 @@ small { display: block }
 .replay { display: flex; align-items: center; gap: 0.75rem }
 .replay input { width: 11rem }
 .replay span { min-width: 5rem; color: var(--muted-foreground) }
+
+@media (max-width: 40rem) {
+  .replay { flex: 1 0 100%; order: 1 }
+  .replay input { flex: 1 }
+}

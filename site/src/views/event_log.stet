@@ -49,7 +49,7 @@ pub view EventLog(sheet: Sheet) {
         key={id}
         sheet={sheet}
         id={id}
-        original={sheet.season.events.get(id)}
+        original={copy sheet.season.events.get(id)}
         on.close={@editing = none}
       />
     }

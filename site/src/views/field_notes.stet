@@ -18,8 +18,8 @@ pub view FieldNotes(sheet: Sheet) {
     </div>
   } else {
     <StageCards sheet={sheet}/>
-    <BloomChart sheet={sheet}/>
     <QuestionList sheet={sheet}/>
+    <BloomChart sheet={sheet}/>
   }
   <Branches sheet={sheet}/>
   if not sheet.season.visits.is_empty() { <Visits sheet={sheet}/> }

@@ -10,3 +10,4 @@
 .question.open { padding-block: 1rem; background: var(--warning-soft) }
 h2 { margin: 0; color: var(--warning); font-size: 1.2rem }
 p { margin: 0 }
+.open button:not(:hover) { background: var(--background) }

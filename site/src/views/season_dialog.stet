@@ -12,9 +12,8 @@ data BranchField { name: Text = "", buds: Buds? = none }
 
 // The branches keep their names from the latest season, but their buds have to be counted afresh.
 fn starting_fields(watched: Tree) -> List<BranchField> {
-  names =
-    watched.seasons.last().map(it => it.standing_branches().map(branch => branch.name)) else []
-  if names.is_empty() { [BranchField {}] } else { names.map(name => BranchField { name }) }
+  latest = watched.seasons.last() else return [BranchField {}]
+  latest.standing_branches().map(branch => BranchField { name: branch.name })
 }
 
 view SeasonDialog(id: TreeId, watched: Tree, on.close) {

@@ -11,7 +11,7 @@ test "the table and its bars show how far apart the trees may have been" {
   expect verdicts_in(tab) == ["Not recommended"]
   expect tab.has_text(
     css(".verdict p"),
-    "in 0 of 2 shared seasons, and certainly further apart in 2.",
+    "Of 2 shared seasons, 0 counted inside the tolerance of 3 days, and 2 outside.",
   )
 
   row = ".gaps tbody tr:first-child"

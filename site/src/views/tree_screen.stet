@@ -1,3 +1,4 @@
+import icons { Icon }
 import router
 import widgets/tabs
 import ../rules/sheet { Sheet }
@@ -43,7 +44,9 @@ pub view TreeScreen(id: TreeId, tree: Tree, year: Int?, edit part: Part) {
             <option value={choice.year}>"{choice.year} season"</option>
           }
         </select>
-        <StartSeasonButton id={id} watched={tree}>"New season"</StartSeasonButton>
+        <StartSeasonButton id={id} watched={tree} aria-label="New season">
+          <Icon name={icons.calendar_plus}/><span class="wide-only">"New season"</span>
+        </StartSeasonButton>
       }
       <TreeMenu id={id} watched={tree} year={@season.map(it => Int(it.year))}/>
       if @sheet is some(open) { <LogVisitButton key={open.season.year} sheet={open}/> }

@@ -13,10 +13,11 @@ Row is fields.Fields
 
 fn row_for(sheet: Sheet, visit: Visit) -> Row {
   total = bloom.tally(sheet.season, visit)
+  is_past = sheet.dates_of(:full).first_reached is some(date) and date < visit.date
   Row {
     date: visit.date,
     share: counts.share(total),
-    finding: counts.finding(total, sheet.protocol),
+    finding: if is_past { "After full bloom" } else { counts.finding(total, sheet.protocol) },
     note: visit.note,
   }
 }

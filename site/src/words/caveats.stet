@@ -32,6 +32,7 @@ fn about_stage(sheet: Sheet, stage: Stage) -> Text {
   has_fallen = not questions.raised_by(sheet.season).is_empty()
   doubt = match found.width() {
     some(1) => "is known to the day."
+    some(2) => "could have come on either of 2 days."
     some(days) => "could have come on any of {days} days."
     none if found.first_reached is not none =>
       "has no earliest date, since no earlier visit found it short."

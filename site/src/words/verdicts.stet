@@ -35,10 +35,7 @@ expect difference(Gap { least: -1, most: none }) == "can't be told"
 
 pub fn reasons(found: Comparison, protocol: Protocol) -> Text {
   if found.shared.is_empty() { return "The two trees have no season in common yet." }
-  inside = found.count(:inside)
-  outside = found.count(:outside)
-  missed = if outside == 0 { "" } else { ", and certainly further apart in {outside}" }
-  "Certainly within {days(protocol.tolerance_days)} at both stages in {inside} of "
-    + "{found.shared.size.with_noun("shared season", "shared seasons")}{missed}. "
-    + "The team asks for {protocol.seasons_needed} inside the tolerance, and more inside than outside."
+  shared = found.shared.size.with_noun("shared season", "shared seasons")
+  "Of {shared}, {found.count(:inside)} counted inside the tolerance of {days(protocol.tolerance_days)}, and {found.count(:outside)} outside. "
+    + "The team asks for at least {protocol.seasons_needed} inside, and more inside than outside."
 }
