@@ -54,6 +54,19 @@ pub fn date_stage(season: Season, stage: Stage, protocol: Protocol) -> Bracket {
     }
   }
 
+  // Each end is the date of a visit that found what it stands for.
+  claim if result.first_reached is some(end) {
+    any visit in season.visits {
+      visit.date == end and finding_at(season, visit, stage, protocol) == :reached
+    }
+  }
+
+  claim if result.last_short is some(start) {
+    any visit in season.visits {
+      visit.date == start and finding_at(season, visit, stage, protocol) == :short
+    }
+  }
+
   sightings = season.visits.map(visit => Sighting {
     date: visit.date,
     finding: finding_at(season, visit, stage, protocol),

@@ -41,3 +41,28 @@ test "a lost branch leaves the sample from that day, and not before" {
 test "a tree in full bloom has had its first, however few buds are marked" {
   expect Tally { open: 4, buds: 4 }.finding(:first, Protocol {}) == :reached
 }
+
+type Growth = Int where 0 <= it <= 30
+type Attendance = away | south_only | north_only | both
+data Day { on_south: Growth, on_north: Growth, attendance: Attendance }
+
+test "however irregular the visits, each range holds the true date" (days: [Day; 12]) {
+  var season = season_of([]), on_south = 0, on_north = 0
+  var totals = List<Int>()
+  for index, day in days {
+    on_south = min(on_south + day.on_south, 60)
+    on_north = min(on_north + day.on_north, 40)
+    totals.push(on_south + on_north)
+    match day.attendance {
+      :away => {}
+      :south_only => season.record(visit(index + 1, on_south, none))
+      :north_only => season.record(visit(index + 1, none, on_north))
+      :both => season.record(visit(index + 1, on_south, on_north))
+    }
+  }
+
+  for (stage, needed) in [(Stage.first, 5), (Stage.full, 80)] {
+    true_day = (totals.find_where(open => open >= needed) else days.size) + 1
+    expect date_stage(season, stage, Protocol {}).allows(march(true_day))
+  }
+}

@@ -59,3 +59,14 @@ test "a young tree that has just been proposed has no evidence" {
   expect tab.is_visible("Can Whip succeed Elder?")
   expect tab.is_visible("The two trees have no season in common yet.")
 }
+
+test "a proposal can be moved to another tree, or withdrawn" {
+  tab = open_tab("/?tree=3&part=succession")
+  (choice, heading) = each(
+    ("Ferry Sapling", "Can Courtyard Sapling succeed Ferry Sapling?"),
+    ("No other tree", "No replacement has been proposed"),
+  )
+  tab.click("Tree and seasons")
+  submit(tab, "Edit this tree", [("Proposed to replace", choice)])
+  expect tab.texts(css("h2")) == [heading]
+}

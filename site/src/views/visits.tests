@@ -91,3 +91,8 @@ test "two tabs keep each other's visits, and neither can undo the other's" {
   expect ranges(tab)[0] == "Mar 11–14" and ranges(other)[0] == "Mar 11–14"
   expect tab.is_disabled("Undo the last change")
 }
+
+test "the table lists every visit of a busy season" {
+  tab = open_on(season_of(List.filled_by(31, index => visit(index + 1, index, 0))))
+  expect tab.count(css(".visits tbody tr")) == 31
+}
