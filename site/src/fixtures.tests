@@ -7,6 +7,8 @@ pub fn march(day: Int, year: Int = 2025) -> Date {
   Date.of(year, 3, day) else panic("March has no such day")
 }
 
+pub fn april(day: Int) -> Date { Date.of(2025, 4, day) else panic("April has no such day") }
+
 pub const south = 1
 pub const north = 2
 
@@ -24,5 +26,16 @@ pub fn season_of(visits: [Visit], year: time.Year = 2025) -> Season {
   made.set_branch(south, Branch { name: "South", buds: 60 })
   made.set_branch(north, Branch { name: "North", buds: 40 })
   for entry in visits { made.record(entry) }
+  made
+}
+
+// A season with one branch of 100 buds, and the flowers that were open on it on each date.
+pub fn one_branch(counts: [(Date, Flowers)]) -> Season {
+  var made = Season(2025)
+  made.set_branch(south, Branch { name: "South", buds: 100 })
+  for (date, count) in counts {
+    made.record(Visit { date, counts: Map.of([count], it => (south, it)) })
+  }
+
   made
 }

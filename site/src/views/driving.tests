@@ -1,4 +1,5 @@
 // Helpers for the page tests.
+import csv
 import json
 import test_tabs { BrowserTab, css, open_tab }
 import ../rules/notebook { Notebook }
@@ -10,7 +11,23 @@ pub fn open_on(season: Season) -> BrowserTab {
   var book = Notebook.empty()
   id = book.add_tree(Tree(Profile { name: "Elder" }))
   book.start_season(id, season)
+  open_book(book)
+}
 
+// Opens the page on a young tree, which has been proposed to replace the original.
+pub fn open_on_pair(original: Season, young: Season) -> BrowserTab {
+  var book = Notebook.empty()
+  original_id = book.add_tree(Tree(Profile { name: "Elder" }))
+  book.start_season(original_id, original)
+  young_id = book.add_tree(Tree(Profile { name: "Whip", replaces: original_id }))
+  book.start_season(young_id, young)
+
+  tab = open_book(book)
+  tab.click("Whip")
+  tab
+}
+
+fn open_book(book: Notebook) -> BrowserTab {
   tab = open_tab("/")
   tab.store(:unsent, "notebook", json.encode(book))
   tab.reload()
@@ -31,3 +48,12 @@ pub fn log_visit(tab: BrowserTab, date: Str, on_south: Str, on_north: Str) {
 pub fn ranges(tab: BrowserTab) -> List<Text> { tab.texts(css(".range")) }
 
 pub fn refusal(tab: BrowserTab) -> Text { tab.texts(css("dialog .alert")).join(" ") }
+
+pub data StageRow { stage: Text, earliest: Text, latest: Text }
+pub StageRow is csv.Csv
+
+// The report has to be open.
+pub fn download_rows(tab: BrowserTab) -> List<StageRow> {
+  tab.click("Download CSV")
+  csv.decode<StageRow>(tab.downloads()[0].text(), ',')
+}

@@ -1,8 +1,7 @@
-import csv
 import test_tabs { BrowserTab, css }
 import ../fixtures { march, north, season_of, visit }
 import ../rules/entries { Event }
-import ./driving { open_on }
+import ./driving { StageRow, download_rows, open_on }
 
 with test_tabs
 
@@ -49,13 +48,8 @@ test "the report states every doubt, on the page and when it's copied" {
     == expected.lines()[7..12].join("\n")
 }
 
-data StageRow { stage: Text, earliest: Text, latest: Text }
-StageRow is csv.Csv
-
 test "the spreadsheet has each range's first and last day, and leaves an open end blank" {
-  tab = open_troubled_report()
-  tab.click("Download CSV")
-  expect csv.decode<StageRow>(tab.downloads()[0].text(), ',') == [
+  expect download_rows(open_troubled_report()) == [
     StageRow { stage: "First bloom", earliest: "2025-03-11", latest: "2025-03-15" },
     StageRow { stage: "Full bloom", earliest: "2025-03-23", latest: "" },
   ]

@@ -1,0 +1,90 @@
+// What each part of the page says of a season whose peak may have come between visits.
+import test_tabs { BrowserTab, css }
+import time { Date }
+import ../fixtures { april, march, one_branch }
+import ../rules/entries { Flowers }
+import ./driving { StageRow, download_rows, open_on_pair, ranges }
+
+with test_tabs
+
+// The original came to first bloom on Mar 24–25, and to full bloom on Mar 31 – Apr 1.
+fn open_young(counts: [(Date, Flowers)]) -> BrowserTab {
+  original = one_branch([(march(23), 0), (march(25), 8), (march(30), 70), (april(1), 90)])
+  open_on_pair(original, one_branch(counts))
+}
+
+// The young tree's full bloom, its gap from the original's, the season's standing and the verdict.
+fn judgment(tab: BrowserTab) -> List<Text> {
+  tab.click("Succession")
+  cells = tab.texts(css(".gaps tbody tr:last-child > *"))
+  cells[2..4] + tab.texts(css(".verdict li")) + tab.texts(css(".verdict strong"))
+}
+
+fn come_and_gone(tab: BrowserTab) -> List<Text> {
+  tab.click("Season report")
+  tab.texts(css(".caveats li")).filter(it => it.contains("may have come and gone"))
+}
+
+test "a missed peak doesn't condemn a tree, whether or not the fall is explained" {
+  tab = open_young([(march(23), 0), (march(25), 8), (march(30), 70), (april(8), 30)])
+  if each(false, true) { tab.click("Natural petal fall") }
+  expect ranges(tab) == ["Mar 24–25", "Possibly missed, after Mar 25"]
+  expect judgment(tab) == [
+    "Possibly missed, after Mar 25",
+    "can't be told",
+    "2025 Too uncertain",
+    "Not enough evidence yet",
+  ]
+  expect come_and_gone(tab) == [
+    "Full bloom wasn't seen. Counts fell after the highest visit, on Mar 30, so it may have come and gone between visits.",
+  ]
+  expect download_rows(tab)[1]
+    == StageRow { stage: "Full bloom", earliest: "2025-03-26", latest: "" }
+}
+
+test "a tree that was short long before its highest visit is still late" {
+  tab = open_young([
+    (march(23), 0), (march(25), 8), (april(6), 30), (april(9), 70), (april(16), 20),
+  ])
+  expect judgment(tab) == [
+    "Possibly missed, after Apr 6",
+    "at least 6 days later",
+    "2025 Outside tolerance",
+    "Not recommended",
+  ]
+}
+
+test "a fall before the highest visit is no sign of a missed peak" {
+  tab = open_young([(march(23), 0), (march(25), 8), (march(27), 6), (march(30), 60)])
+  expect ranges(tab) == ["Mar 24–25", "Not seen by Mar 30"]
+  expect come_and_gone(tab).is_empty()
+  expect download_rows(tab)[1]
+    == StageRow { stage: "Full bloom", earliest: "2025-03-31", latest: "" }
+}
+
+test "a stage that was reached after a fall keeps its range" {
+  tab = open_young([
+    (march(23), 0), (march(25), 8), (march(30), 70), (april(1), 60), (april(3), 85),
+  ])
+  expect ranges(tab) == ["Mar 24–25", "Apr 2–3"]
+  expect come_and_gone(tab).is_empty()
+}
+
+test "the earlier of two equal visits is the highest, and may leave both ends open" {
+  tab = open_young([(march(30), 70), (april(2), 70), (april(8), 30)])
+  expect ranges(tab) == ["Mar 30 or earlier", "Possibly missed"]
+  expect come_and_gone(tab) == [
+    "Full bloom wasn't seen. Counts fell after the highest visit, on Mar 30, so it may have come and gone between visits.",
+  ]
+  expect download_rows(tab)[1] == StageRow { stage: "Full bloom", earliest: "", latest: "" }
+}
+
+test "both stages can be missed" {
+  tab = open_young([(march(20), 0), (march(23), 3), (april(15), 0)])
+  expect ranges(tab) == ["Possibly missed, after Mar 20", "Possibly missed, after Mar 20"]
+  expect judgment(tab)[2] == "2025 Too uncertain"
+  expect come_and_gone(tab) == [
+    "First bloom wasn't seen. Counts fell after the highest visit, on Mar 23, so it may have come and gone between visits.",
+    "Full bloom wasn't seen. Counts fell after the highest visit, on Mar 23, so it may have come and gone between visits.",
+  ]
+}
