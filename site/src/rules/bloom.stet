@@ -1,7 +1,9 @@
 // Turns a season's counts into what each visit found, and those into the dates of each stage.
+import time { Date }
 import ./bracket { Bracket, Finding, Sighting }
 import ./entries { Visit }
 import ./protocol { Protocol, Stage }
+import ./questions
 import ./season { Season }
 
 // One visit's totals. `buds` are on all the branches that the tree still had, and `skipped` of them
@@ -45,7 +47,39 @@ pub proof fn full_bloom_implies_first(total: Tally, protocol: Protocol) {
   claim if total.finding(:first, protocol) == :short { total.finding(:full, protocol) == :short }
 }
 
+// The highest visit has the most open flowers in all, and is the earliest on a tie.
+spec fn is_highest(season: Season, visit: Visit) -> Bool {
+  open = tally(season, visit).open
+  every other in season.visits {
+    if other.date < visit.date {
+      tally(season, other).open < open
+    } else {
+      tally(season, other).open <= open
+    }
+  }
+}
+
+// Whether the stage is possibly missed, and `peak` is the season's highest visit.
+pub spec fn is_missed_at(season: Season, peak: Visit, stage: Stage, protocol: Protocol) -> Bool {
+  is_highest(season, peak)
+    and (every visit in season.visits { finding_at(season, visit, stage, protocol) != :reached })
+    and any later in season.visits {
+      peak.date < later.date and questions.ran_backward(season, later)
+    }
+}
+
+pub spec fn is_missed(season: Season, stage: Stage, protocol: Protocol) -> Bool {
+  any peak in season.visits { is_missed_at(season, peak, stage, protocol) }
+}
+
 pub fn date_stage(season: Season, stage: Stage, protocol: Protocol) -> Bracket {
+  // A possibly missed stage could have come on the highest visit's day, or on any later one.
+  claim every peak in season.visits {
+    if is_missed_at(season, peak, stage, protocol) {
+      every day: Date { day < peak.date or result.allows(day) }
+    }
+  }
+
   claim every visit in season.visits {
     match finding_at(season, visit, stage, protocol) {
       :reached => result.first_reached is some(end) and end <= visit.date

@@ -1,5 +1,5 @@
-import ../fixtures { march, north, season_of, visit }
-import ./entries { Event }
+import ../fixtures { march, north, one_branch, season_of, visit }
+import ./entries { Event, Flowers }
 
 fn days_of(season: Season, stage: Stage, protocol: Protocol = Protocol {}) -> (Int?, Int?) {
   found = date_stage(season, stage, protocol)
@@ -63,6 +63,29 @@ test "however irregular the visits, each range holds the true date" (days: [Day;
 
   for (stage, needed) in [(Stage.first, 5), (Stage.full, 80)] {
     true_day = (totals.find_where(open => open >= needed) else days.size) + 1
+    expect date_stage(season, stage, Protocol {}).allows(march(true_day))
+  }
+}
+
+type Height = Int where 0 <= it <= 100
+type Summit = Int where 0 <= it < 10
+
+test "once a count is seen to fall, the range holds the true date, even if the peak was missed" (
+  heights: [Height; 10],
+  summit: Summit,
+  is_visited: [Bool; 10],
+) {
+  // The flowers open up to a peak, and then fall.
+  truth = heights[..summit].sorted() + heights[summit..].sorted().reversed()
+  var seen = List<(Date, Flowers)>()
+  for index, open in truth {
+    if is_visited[index] { seen.push((march(index + 1), open)) }
+  }
+
+  season = one_branch(seen)
+  if questions.raised_by(season).is_empty() { return }
+  for (stage, needed) in [(Stage.first, 5), (Stage.full, 80)] {
+    true_day = (truth.find_where(open => open >= needed) else continue) + 1
     expect date_stage(season, stage, Protocol {}).allows(march(true_day))
   }
 }

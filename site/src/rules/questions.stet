@@ -27,6 +27,14 @@ spec fn is_previous_count(season: Season, earlier: Visit, date: Date, branch: Br
   }
 }
 
+pub spec fn ran_backward(season: Season, visit: Visit) -> Bool {
+  any branch, count in visit.counts {
+    any earlier in season.visits {
+      is_previous_count(season, earlier, visit.date, branch) and count < earlier.counts[branch]
+    }
+  }
+}
+
 // The visit may be one that's still being typed.
 pub fn drops_at(season: Season, visit: Visit) -> List<Drop> {
   season.branches.keys().filter_map(branch => drop_at(season, visit, branch))

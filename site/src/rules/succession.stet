@@ -1,4 +1,5 @@
 // Decides whether a young tree can take over from the original.
+import time { Date }
 import ./bloom
 import ./bracket { Bracket }
 import ./gap { Fit, Gap }
@@ -49,12 +50,25 @@ table standing_of(first: Fit, full: Fit, has_questions: Bool) -> Standing {
   _        | _        | _     => :unsure
 }
 
+// Whether the stage is possibly missed, and the season's highest visit came by this day.
+spec fn is_missed_by(season: Season, day: Date, stage: Stage, protocol: Protocol) -> Bool {
+  any peak in season.visits { peak.date <= day and bloom.is_missed_at(season, peak, stage, protocol) }
+}
+
 fn compare_stage(
   original: Season,
   young: Season,
   stage: Stage,
   protocol: Protocol,
 ) -> StageComparison {
+  // A missed peak isn't held against a tree that may have bloomed together with the other.
+  claim if result.fit == :outside {
+    every day: Date {
+      not (result.original.allows(day) and is_missed_by(young, day, stage, protocol))
+        and not (result.young.allows(day) and is_missed_by(original, day, stage, protocol))
+    }
+  }
+
   original_dates = bloom.date_stage(original, stage, protocol)
   young_dates = bloom.date_stage(young, stage, protocol)
   apart = Gap.between(original_dates, young_dates)
@@ -81,6 +95,13 @@ fn compare_season(original: Season, young: Season, protocol: Protocol) -> Shared
 
   // Leaving a question open can't hide a bad season.
   claim (result.standing == :outside) == (first_fit == :outside or full_fit == :outside)
+
+  // Nor can a missed peak make a good one.
+  claim every stage: Stage {
+    if bloom.is_missed(original, stage, protocol) or bloom.is_missed(young, stage, protocol) {
+      result.standing != :inside
+    }
+  }
 
   first = compare_stage(original, young, :first, protocol)
   full = compare_stage(original, young, :full, protocol)

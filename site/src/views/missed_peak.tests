@@ -3,7 +3,7 @@ import test_tabs { BrowserTab, css }
 import time { Date }
 import ../fixtures { april, march, one_branch }
 import ../rules/entries { Flowers }
-import ./driving { StageRow, download_rows, open_on_pair, ranges }
+import ./driving { StageRow, download_rows, open_on, open_on_pair, ranges }
 
 with test_tabs
 
@@ -87,4 +87,20 @@ test "both stages can be missed" {
     "First bloom wasn't seen. Counts fell after the highest visit, on Mar 23, so it may have come and gone between visits.",
     "Full bloom wasn't seen. Counts fell after the highest visit, on Mar 23, so it may have come and gone between visits.",
   ]
+}
+
+test "the highest visit and later ones are called short only if no count fell after it" {
+  open = [3, each(0, 3, 40, 70), each(0, 3, 40, 70)]
+  days = [10, 15, 20]
+  highest = open.find(open.max() else 0) else panic("one count is the highest")
+  has_fallen = [1, 2].any(later => highest < later and open[later] < open[later - 1])
+  short_days = if has_fallen { days[..highest] } else { days[..] }
+
+  tab = open_on(one_branch([0, 1, 2].map(index => (march(days[index]), open[index]))))
+  tab.click(each("Field notes", "Season report"))
+  rows = tab.texts(css(".visits tbody tr")).filter(it => it.lower_ascii().contains("short"))
+  expect days.filter(day => rows.any(it => it.starts_with("Mar {day}"))) == short_days
+
+  card = tab.texts(css(".stage-card.stage-full"))[0].lower_ascii()
+  expect days.last_where(day => card.contains("short on mar {day}")) == short_days.last()
 }
