@@ -76,14 +76,17 @@ pub fn date_stage(season: Season, stage: Stage, protocol: Protocol) -> Bracket {
   // A possibly missed stage could have come on the highest visit's day, or on any later one.
   claim every peak in season.visits {
     if is_missed_at(season, peak, stage, protocol) {
-      every day: Date { day < peak.date or result.allows(day) }
+      result.missed_peak == peak.date and every day: Date { day < peak.date or result.allows(day) }
     }
   }
+
+  // No other stage is called possibly missed.
+  claim if result.missed_peak is not none { is_missed(season, stage, protocol) }
 
   claim every visit in season.visits {
     match finding_at(season, visit, stage, protocol) {
       :reached => result.first_reached is some(end) and end <= visit.date
-      :short => not result.allows(visit.date)
+      :short => result.may_be_past_peak(visit.date) or not result.allows(visit.date)
       :unclear => true
     }
   }
@@ -106,7 +109,14 @@ pub fn date_stage(season: Season, stage: Stage, protocol: Protocol) -> Bracket {
     finding: finding_at(season, visit, stage, protocol),
   })
 
-  Bracket.between(sightings)
+  Bracket.between(sightings, peak: peak_before_fall(season))
+}
+
+// The day of the highest visit, if a count ran backward at a later one.
+fn peak_before_fall(season: Season) -> Date? {
+  highest = try season.visits.max_by(visit => tally(season, visit).open)
+  has_fallen = season.visits.any(it => highest.date < it.date and questions.has_drops(season, it))
+  if has_fallen { highest.date } else { none }
 }
 
 pub fn finding_at(season: Season, visit: Visit, stage: Stage, protocol: Protocol) -> Finding {

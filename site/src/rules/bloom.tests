@@ -42,6 +42,33 @@ test "a tree in full bloom has had its first, however few buds are marked" {
   expect Tally { open: 4, buds: 4 }.finding(:first, Protocol {}) == :reached
 }
 
+test "the highest visit goes by flowers counted, and not by their share" {
+  var season =
+    season_of([visit(10, 0, 0), visit(14, 30, 30), visit(17, 45, none), visit(20, 44, none)])
+  season.set_event(1, Event { date: march(15), kind: :storm, lost: [north] })
+  expect date_stage(season, :full, Protocol {})
+    == Bracket { last_short: march(10), missed_peak: march(14) }
+}
+
+test "one branch's fall is a sign of a missed peak only if it's after the highest visit" {
+  var season = season_of([visit(10, 10, 10), visit(14, 50, 9)])
+  expect date_stage(season, :full, Protocol {}) == Bracket { last_short: march(14) }
+
+  // The total holds, but the north branch falls again.
+  season.record(visit(18, 51, 8))
+  expect date_stage(season, :full, Protocol {})
+    == Bracket { last_short: march(10), missed_peak: march(14) }
+}
+
+test "a total that drops because a branch was skipped or lost isn't a fall" {
+  var season = season_of([visit(10, 10, 30), visit(14, 12, none)])
+  if each(false, true) {
+    season.set_event(1, Event { date: march(12), kind: :storm, lost: [north] })
+  }
+
+  expect date_stage(season, :full, Protocol {}) == Bracket { last_short: march(14) }
+}
+
 type Growth = Int where 0 <= it <= 30
 type Attendance = away | south_only | north_only | both
 data Day { on_south: Growth, on_north: Growth, attendance: Attendance }

@@ -7,14 +7,24 @@ pub type Finding = short | unclear | reached
 pub data Sighting { date: Date, finding: Finding }
 
 // The stage came after `last_short`, and no later than `first_reached`. An end that no visit
-// supports is left open.
-pub data Bracket { last_short: Date? = none, first_reached: Date? = none }
+// supports is left open. If the stage is possibly missed, `missed_peak` is the day of the season's
+// highest visit.
+pub data Bracket {
+  last_short: Date? = none,
+  first_reached: Date? = none,
+  missed_peak: Date? = none,
+}
 
 // Whether the stage could have come on this day.
 pub fn Bracket.allows(self, date: Date) -> Bool {
   if @last_short is some(short) and date <= short { return false }
   if @first_reached is some(reached) and reached < date { return false }
   true
+}
+
+// Even the highest visit may be past a missed peak, so neither it nor a later one counts as short.
+pub fn Bracket.may_be_past_peak(self, date: Date) -> Bool {
+  @missed_peak is some(peak) and peak <= date
 }
 
 // The first day that the stage could have come on.
@@ -29,19 +39,22 @@ spec fn is_short_beforehand(sighting: Sighting, sightings: [Sighting]) -> Bool {
     and every other in sightings { other.finding != :reached or sighting.date < other.date }
 }
 
-// The sightings may be in any order.
-pub fn Bracket.between(sightings: [Sighting]) -> Bracket {
+// The sightings may be in any order. `peak` is the highest visit's day, if a count fell after it.
+pub fn Bracket.between(sightings: [Sighting], peak: Date? = none) -> Bracket {
   // The stage is dated no later than the first visit that reached it,
   claim every seen in sightings {
     if seen.finding == :reached { result.first_reached is some(end) and end <= seen.date }
   }
 
-  // and after the last that fell short.
+  // and after the last that fell short, unless that may have been past a missed peak.
   claim every seen in sightings {
-    if is_short_beforehand(seen, sightings) {
+    if is_short_beforehand(seen, sightings) and not result.may_be_past_peak(seen.date) {
       result.last_short is some(start) and seen.date <= start
     }
   }
+
+  // Only a stage that no visit reached can have been missed.
+  claim result.missed_peak == if result.first_reached is none { peak } else { none }
 
   // Each end is a real visit, so the range is never narrower than the evidence.
   claim if result.first_reached is some(date) {
@@ -54,11 +67,16 @@ pub fn Bracket.between(sightings: [Sighting]) -> Bracket {
   claim if result.last_short is some(start) and result.first_reached is some(end) { start < end }
 
   first_reached = sightings.filter(it => it.finding == :reached).map(it => it.date).min()
+  missed_peak = if first_reached is none { peak } else { none }
   last_short = sightings
-    .filter(it => it.finding == :short and is_before(it.date, first_reached))
+    .filter(
+      it => it.finding == :short
+        and is_before(it.date, first_reached)
+        and is_before(it.date, missed_peak)
+    )
     .map(it => it.date)
     .max()
-  Bracket { last_short, first_reached }
+  Bracket { last_short, first_reached, missed_peak }
 }
 
 fn is_before(date: Date, end: Date?) -> Bool {

@@ -15,6 +15,12 @@ fn drop_at(season: Season, visit: Visit, branch: BranchId) -> Drop? {
     }
   }
 
+  // A branch's first count, or one that was skipped, is never questioned.
+  claim if result is not none {
+    visit.counts.has(branch)
+      and any earlier in season.visits { is_previous_count(season, earlier, visit.date, branch) }
+  }
+
   now = try visit.counts.get(branch)
   previous = try season.visits.last_where(it => it.date < visit.date and it.counts.has(branch))
   was = try previous.counts.get(branch)
@@ -38,6 +44,13 @@ pub spec fn ran_backward(season: Season, visit: Visit) -> Bool {
 // The visit may be one that's still being typed.
 pub fn drops_at(season: Season, visit: Visit) -> List<Drop> {
   season.branches.keys().filter_map(branch => drop_at(season, visit, branch))
+}
+
+pub fn has_drops(season: Season, visit: Visit) -> Bool {
+  proved require season.visits.has(visit)
+  claim result == ran_backward(season, visit)
+
+  not drops_at(season, visit).is_empty()
 }
 
 // A storm or pruning can only be blamed if one was logged between the two counts.

@@ -52,7 +52,9 @@ table standing_of(first: Fit, full: Fit, has_questions: Bool) -> Standing {
 
 // Whether the stage is possibly missed, and the season's highest visit came by this day.
 spec fn is_missed_by(season: Season, day: Date, stage: Stage, protocol: Protocol) -> Bool {
-  any peak in season.visits { peak.date <= day and bloom.is_missed_at(season, peak, stage, protocol) }
+  any peak in season.visits {
+    peak.date <= day and bloom.is_missed_at(season, peak, stage, protocol)
+  }
 }
 
 fn compare_stage(

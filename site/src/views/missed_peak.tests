@@ -36,7 +36,7 @@ test "a missed peak doesn't condemn a tree, whether or not the fall is explained
     "Not enough evidence yet",
   ]
   expect come_and_gone(tab) == [
-    "Full bloom wasn't seen. Counts fell after the highest visit, on Mar 30, so it may have come and gone between visits.",
+    "Full bloom wasn't seen, and may have come and gone between visits. The highest visit was on Mar 30, and a count fell later.",
   ]
   expect download_rows(tab)[1]
     == StageRow { stage: "Full bloom", earliest: "2025-03-26", latest: "" }
@@ -73,8 +73,10 @@ test "a stage that was reached after a fall keeps its range" {
 test "the earlier of two equal visits is the highest, and may leave both ends open" {
   tab = open_young([(march(30), 70), (april(2), 70), (april(8), 30)])
   expect ranges(tab) == ["Mar 30 or earlier", "Possibly missed"]
+  expect tab.texts(css(".stage-full .evidence"))
+    == ["The highest visit, on Mar 30, may already have been past the peak."]
   expect come_and_gone(tab) == [
-    "Full bloom wasn't seen. Counts fell after the highest visit, on Mar 30, so it may have come and gone between visits.",
+    "Full bloom wasn't seen, and may have come and gone between visits. The highest visit was on Mar 30, and a count fell later.",
   ]
   expect download_rows(tab)[1] == StageRow { stage: "Full bloom", earliest: "", latest: "" }
 }
@@ -84,8 +86,8 @@ test "both stages can be missed" {
   expect ranges(tab) == ["Possibly missed, after Mar 20", "Possibly missed, after Mar 20"]
   expect judgment(tab)[2] == "2025 Too uncertain"
   expect come_and_gone(tab) == [
-    "First bloom wasn't seen. Counts fell after the highest visit, on Mar 23, so it may have come and gone between visits.",
-    "Full bloom wasn't seen. Counts fell after the highest visit, on Mar 23, so it may have come and gone between visits.",
+    "First bloom wasn't seen, and may have come and gone between visits. The highest visit was on Mar 23, and a count fell later.",
+    "Full bloom wasn't seen, and may have come and gone between visits. The highest visit was on Mar 23, and a count fell later.",
   ]
 }
 
@@ -103,4 +105,17 @@ test "the highest visit and later ones are called short only if no count fell af
 
   card = tab.texts(css(".stage-card.stage-full"))[0].lower_ascii()
   expect days.last_where(day => card.contains("short on mar {day}")) == short_days.last()
+}
+
+test "a visit that may be past the peak says so, and whether the tree was in bloom" {
+  tab = open_young([
+    (march(23), 0), (march(25), 8), (march(30), 70), (april(8), 30), (april(15), 0),
+  ])
+  expect tab.texts(css(".visits tbody tr > :nth-child(4)")) == [
+    "Short of first bloom",
+    "In bloom, short of full",
+    "In bloom, maybe past peak",
+    "In bloom, maybe past peak",
+    "Maybe past peak",
+  ]
 }

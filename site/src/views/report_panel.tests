@@ -22,11 +22,11 @@ test "the report states every doubt, on the page and when it's copied" {
 
     Dates
     - First bloom: Mar 11–15. Still short on Mar 10, and reached by Mar 15.
-    - Full bloom: Not seen by Mar 22. Short on Mar 22, and no visit has found it reached.
+    - Full bloom: Possibly missed, after Mar 12. Still short on Mar 12. The highest visit, on Mar 15, may already have been past the peak.
 
     Uncertainty
     - First bloom could have come on any of 5 days.
-    - Full bloom wasn't seen. Counts fell, so it may have come and gone between visits.
+    - Full bloom wasn't seen, and may have come and gone between visits. The highest visit was on Mar 15, and a count fell later.
     - Counts ran backward on Mar 22 (not yet explained). South fell to 30 from 40 on Mar 15.
     - Some branches weren't counted on Mar 12. Such a visit dates a stage only if they couldn't have changed the answer.
     - Storm on Mar 20 took 1 marked branch, so later shares come from a smaller sample.
@@ -51,7 +51,7 @@ test "the report states every doubt, on the page and when it's copied" {
 test "the spreadsheet has each range's first and last day, and leaves an open end blank" {
   expect download_rows(open_troubled_report()) == [
     StageRow { stage: "First bloom", earliest: "2025-03-11", latest: "2025-03-15" },
-    StageRow { stage: "Full bloom", earliest: "2025-03-23", latest: "" },
+    StageRow { stage: "Full bloom", earliest: "2025-03-13", latest: "" },
   ]
 }
 

@@ -3,6 +3,7 @@ import icons { Icon }
 import time { Date }
 import extra/data_table { Column }
 import ../rules/bloom
+import ../rules/bracket { Bracket }
 import ../rules/entries { Visit }
 import ../rules/sheet { Sheet }
 import ../words/counts
@@ -11,13 +12,15 @@ import ../words/dates
 data Row { date: Date, share: Text, finding: Text, note: Text }
 Row is fields.Fields
 
-fn row_for(sheet: Sheet, visit: Visit) -> Row {
+// Full bloom's dates serve for both stages: if first bloom is possibly missed, so is full bloom.
+fn row_for(sheet: Sheet, full_bloom: Bracket, visit: Visit) -> Row {
   total = bloom.tally(sheet.season, visit)
-  is_past = sheet.dates_of(:full).first_reached is some(date) and date < visit.date
+  is_past = full_bloom.first_reached is some(date) and date < visit.date
+  finding = counts.finding(total, sheet.protocol, full_bloom.may_be_past_peak(visit.date))
   Row {
     date: visit.date,
     share: counts.share(total),
-    finding: if is_past { "After full bloom" } else { counts.finding(total, sheet.protocol) },
+    finding: if is_past { "After full bloom" } else { finding },
     note: visit.note,
   }
 }
@@ -37,7 +40,8 @@ fn columns_for(sheet: Sheet, is_editable: Bool) -> List<Column> {
 }
 
 pub view VisitTable(sheet: Sheet, is_editable: Bool = false, on.choose: Visit) {
-  live rows = sheet.season.visits.map(visit => row_for(sheet, visit))
+  live full_bloom = sheet.dates_of(:full)
+  live rows = sheet.season.visits.map(visit => row_for(sheet, @full_bloom, visit))
   live columns = columns_for(sheet, is_editable)
 
   // One page holds a visit for every day of the year.

@@ -29,14 +29,16 @@ pub fn of(sheet: Sheet) -> List<Text> {
 
 fn about_stage(sheet: Sheet, stage: Stage) -> Text {
   found = sheet.dates_of(stage)
-  has_fallen = not questions.raised_by(sheet.season).is_empty()
+  if found.missed_peak is some(peak) {
+    return "{stage.label} wasn't seen, and may have come and gone between visits. The highest visit was on {dates.day(peak)}, and a count fell later."
+  }
+
   doubt = match found.width() {
     some(1) => "is known to the day."
     some(2) => "could have come on either of 2 days."
     some(days) => "could have come on any of {days} days."
     none if found.first_reached is not none =>
       "has no earliest date, since no earlier visit found it short."
-    none if has_fallen => "wasn't seen. Counts fell, so it may have come and gone between visits."
     none => "hasn't been seen, so it has no latest date."
   }
 

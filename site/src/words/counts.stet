@@ -10,16 +10,18 @@ pub fn on_branch(season: Season, visit: Visit, branch: BranchId) -> Text {
   if season.is_lost(branch, visit.date) { "lost" } else { "skipped" }
 }
 
-pub fn finding(total: Tally, protocol: Protocol) -> Text {
-  describe(total.finding(:first, protocol), total.finding(:full, protocol))
+pub fn finding(total: Tally, protocol: Protocol, may_be_past_peak: Bool) -> Text {
+  describe(total.finding(:first, protocol), total.finding(:full, protocol), may_be_past_peak)
 }
 
-table describe(first: Finding, full: Finding) -> Str {
-  _        | :reached => "Full bloom"
-  :reached | :unclear => "In bloom, maybe full"
-  :reached | :short   => "In bloom, short of full"
-  :unclear | _        => "Can't tell"
-  :short   | _        => "Short of first bloom"
+table describe(first: Finding, full: Finding, may_be_past_peak: Bool) -> Str {
+  _        | :reached | _     => "Full bloom"
+  :reached | :unclear | _     => "In bloom, maybe full"
+  :reached | :short   | false => "In bloom, short of full"
+  :reached | :short   | true  => "In bloom, maybe past peak"
+  :unclear | _        | _     => "Can't tell"
+  :short   | _        | false => "Short of first bloom"
+  :short   | _        | true  => "Maybe past peak"
 }
 
 // This rounds down, so that a visit just short of a threshold never appears to have met it. It's a

@@ -7,9 +7,12 @@ pub fn day(date: Date) -> Text { "{month(date)} {date.day}" }
 pub fn month(date: Date) -> Str { time.month_names[date.month - 1].first_bytes(3) }
 
 pub fn range(dates: Bracket) -> Text {
+  is_missed = dates.missed_peak is not none
   match (dates.last_short, dates.first_reached) {
     (some(_), some(end)) => span(dates.earliest() else end, end)
     (none, some(end)) => "{day(end)} or earlier"
+    (some(short), none) if is_missed => "Possibly missed, after {day(short)}"
+    (none, none) if is_missed => "Possibly missed"
     (some(short), none) => "Not seen by {day(short)}"
     (none, none) => "Unknown"
   }
@@ -29,6 +32,11 @@ pub fn certainty(dates: Bracket) -> Text {
 }
 
 pub fn evidence(dates: Bracket) -> Text {
+  if dates.missed_peak is some(peak) {
+    before = dates.last_short.map(short => "Still short on {day(short)}. ") else ""
+    return "{before}The highest visit, on {day(peak)}, may already have been past the peak."
+  }
+
   match (dates.last_short, dates.first_reached) {
     (some(short), some(end)) => "Still short on {day(short)}, and reached by {day(end)}."
     (none, some(end)) => "Reached by {day(end)}, and no earlier visit found it short."
