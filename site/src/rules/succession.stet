@@ -125,9 +125,15 @@ fn verdict_on(shared: [SharedSeason], protocol: Protocol) -> Verdict {
 }
 
 pub fn compare(original: [Season], young: [Season], protocol: Protocol) -> Comparison {
-  spec inside = result.count(:inside)
-  claim (result.verdict == :recommended)
-    == (inside >= protocol.seasons_needed and inside > result.count(:outside))
+  spec inside = result.shared.count(it => it.standing == :inside)
+  spec outside = result.shared.count(it => it.standing == :outside)
+  claim (result.verdict == :recommended) == (inside >= protocol.seasons_needed and inside > outside)
+  claim (result.verdict == :mismatched) == (outside > 0 and outside >= inside)
+
+  // A tree is never turned down for want of evidence, or while it matches more often than not.
+  claim if result.verdict == :mismatched {
+    inside * 2 <= result.shared.size and any season in result.shared { season.standing == :outside }
+  }
 
   // Only the years that both trees have are compared, and none of those is left out.
   claim every season in result.shared {
@@ -139,6 +145,12 @@ pub fn compare(original: [Season], young: [Season], protocol: Protocol) -> Compa
   }
 
   claim result.shared.size == original.count(ours => young.any(theirs => theirs.year == ours.year))
+
+  // No year stands in for another, so a good season can't be counted twice.
+  claim result.shared.map(it => it.year)
+    == original
+      .filter(ours => young.any(theirs => theirs.year == ours.year))
+      .map(it => Int(it.year))
 
   var shared = List<SharedSeason>()
   for ours in original {

@@ -42,6 +42,23 @@ test "a tree that misses as often as it matches isn't recommended" {
   expect judge([0, 0, 0, 7, 7, 7]).verdict == :mismatched
 }
 
+test "a tree that matches more often than it misses is never turned down" {
+  expect judge([0, 0, 7]).verdict == :undecided
+  expect judge([0, 0, 0, 7, 7], Protocol { seasons_needed: 4 }).verdict == :undecided
+}
+
+test "each mix of seasons gets its verdict, and an uncertain season counts for neither side" {
+  // There's a row for each number of seasons outside, and a column for each number inside.
+  expected = [
+    [Verdict.undecided, :undecided, :undecided, :recommended],
+    [Verdict.mismatched, :mismatched, :undecided, :recommended],
+    [Verdict.mismatched, :mismatched, :mismatched, :recommended],
+  ]
+  (inside, outside, unsure) = (each(0..=3), each(0..=2), each(0, 1))
+  lateness = List.filled(inside, 0) + List.filled(outside, 7) + List.filled(unsure, 3)
+  expect judge(lateness).verdict == expected[outside][inside]
+}
+
 test "only shared years are compared" {
   found = compare([spring(2022), spring(2023)], [spring(2023), spring(2024)], Protocol {})
   expect found.shared.map(it => it.year) == [2023]
