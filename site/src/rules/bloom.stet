@@ -1,7 +1,7 @@
 // Turns a season's counts into what each visit found, and those into the dates of each stage.
 import time { Date }
 import ./bracket { Bracket, Finding, Sighting }
-import ./entries { Visit }
+import ./entries { BranchId, Visit }
 import ./protocol { Protocol, Stage }
 import ./questions
 import ./season { Season }
@@ -11,7 +11,26 @@ import ./season { Season }
 pub data Tally { open: Int = 0, skipped: Int = 0, buds: Int = 0 }
   where 0 <= open and 0 <= skipped and open <= buds - skipped
 
+// Whether the tree still had the branch for this visit. It did if the visit counted it, since a
+// count on the day of a loss may have come first.
+spec fn is_in_sample(season: Season, visit: Visit, id: BranchId) -> Bool {
+  visit.counts.has(id)
+    or every _, event in season.events { visit.date < event.date or not event.lost.has(id) }
+}
+
 pub fn tally(season: Season, visit: Visit) -> Tally {
+  spec marked = season.branches.entry_list()
+  claim result.open == marked.sum(it => visit.counts.get(it.key) else 0)
+  claim result.buds
+    == marked.sum(it => if is_in_sample(season, visit, it.key) { it.value.buds } else { 0 })
+
+  // Every bud in the sample was either looked at or skipped.
+  claim result.buds - result.skipped
+    == marked.sum(it => if visit.counts.has(it.key) { it.value.buds } else { 0 })
+
+  // A recorded visit always has buds to take a share of.
+  claim if season.visits.has(visit) { result.buds > result.skipped }
+
   var open = 0, skipped = 0, buds = 0
   for id, branch in season.branches {
     if visit.counts.get(id) is some(count) {
@@ -32,7 +51,12 @@ pub fn Tally.finding(self, stage: Stage, protocol: Protocol) -> Finding {
     result == :unclear or protocol.is_reached(stage, open, @buds) == (result == :reached)
   }
 
+  // Otherwise it always does.
   claim if @skipped == 0 { result != :unclear }
+  claim if result == :unclear {
+    not protocol.is_reached(stage, @open, @buds)
+      and protocol.is_reached(stage, @open + @skipped, @buds)
+  }
 
   if protocol.is_reached(stage, @open, @buds) { return :reached }
   if protocol.is_reached(stage, @open + @skipped, @buds) { :unclear } else { :short }

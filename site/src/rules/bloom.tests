@@ -38,6 +38,19 @@ test "a lost branch leaves the sample from that day, and not before" {
   expect days_of(season, :full) == (15, 18)
 }
 
+test "a branch that's counted on the day it's lost is still in that day's sample" {
+  var season = season_of([visit(18, 48, 10), visit(19, 48, none)])
+  season.set_event(1, Event { date: march(18), kind: :storm, lost: [north] })
+  expect season.visits.map(it => tally(season, it))
+    == [Tally { open: 58, buds: 100 }, Tally { open: 48, buds: 60 }]
+}
+
+test "a share that isn't a whole number of flowers is rounded up" {
+  // 80% of 63 buds is 50.4 flowers.
+  expect Tally { open: 50, buds: 63 }.finding(:full, Protocol {}) == :short
+  expect Tally { open: 51, buds: 63 }.finding(:full, Protocol {}) == :reached
+}
+
 test "a tree in full bloom has had its first, however few buds are marked" {
   expect Tally { open: 4, buds: 4 }.finding(:first, Protocol {}) == :reached
 }

@@ -20,6 +20,15 @@ pub table Stage | label: Str {
 
 // Whether a tree with this many of its marked buds open is at the stage or past it.
 pub fn Protocol.is_reached(self, stage: Stage, open: Int, buds: Int) -> Bool {
+  // Full bloom takes the team's share of the buds, rounded up to a whole flower.
+  spec for_full = (buds * @full_bloom_percent + 99) / 100
+  spec needed = if stage == :full { for_full } else { min(@first_bloom_flowers, for_full) }
+  claim if buds >= 0 { result == (open >= needed) }
+
+  // A bare tree is at neither stage, and one whose buds are all open is at both.
+  claim if buds > 0 and open == 0 { not result }
+  claim if buds > 0 and open == buds { result }
+
   is_full = open * 100 >= buds * @full_bloom_percent
   match stage {
     // With very few buds marked, full bloom could otherwise come before first bloom.
