@@ -83,17 +83,44 @@ spec fn is_highest(season: Season, visit: Visit) -> Bool {
   }
 }
 
+spec fn falls_after(season: Season, peak: Visit) -> Bool {
+  any later in season.visits {
+    peak.date < later.date and questions.ran_backward(season, later)
+  }
+}
+
 // Whether the stage is possibly missed, and `peak` is the season's highest visit.
 pub spec fn is_missed_at(season: Season, peak: Visit, stage: Stage, protocol: Protocol) -> Bool {
   is_highest(season, peak)
     and (every visit in season.visits { finding_at(season, visit, stage, protocol) != :reached })
-    and any later in season.visits {
-      peak.date < later.date and questions.ran_backward(season, later)
-    }
+    and falls_after(season, peak)
 }
 
 pub spec fn is_missed(season: Season, stage: Stage, protocol: Protocol) -> Bool {
   any peak in season.visits { is_missed_at(season, peak, stage, protocol) }
+}
+
+// Whether the stage could have come on this day, and stayed.
+spec fn agrees_with_visits(season: Season, day: Date, stage: Stage, protocol: Protocol) -> Bool {
+  every visit in season.visits {
+    finding_at(season, visit, stage, protocol) != if visit.date < day { :reached } else { :short }
+  }
+}
+
+spec fn counts_as_short(
+  season: Season,
+  visit: Visit,
+  found: Bracket,
+  stage: Stage,
+  protocol: Protocol,
+) -> Bool {
+  is_beforehand = if (found.first_reached else found.missed_peak) is some(end) {
+    visit.date < end
+  } else {
+    true
+  }
+
+  is_beforehand and finding_at(season, visit, stage, protocol) == :short
 }
 
 pub fn date_stage(season: Season, stage: Stage, protocol: Protocol) -> Bracket {
@@ -112,6 +139,21 @@ pub fn date_stage(season: Season, stage: Stage, protocol: Protocol) -> Bracket {
       :reached => result.first_reached is some(end) and end <= visit.date
       :short => result.may_be_past_peak(visit.date) or not result.allows(visit.date)
       :unclear => true
+    }
+  }
+
+  // A day that agrees with every visit is never ruled out.
+  claim every day: Date {
+    if agrees_with_visits(season, day, stage, protocol) { result.allows(day) }
+  }
+
+  // The range is never empty or backward, and a stage that was seen is never called missed.
+  claim if result.first_reached is some(end) { result.allows(end) and result.missed_peak is none }
+
+  // A range opens after every short visit that came before the stage was seen, or may have passed.
+  claim every visit in season.visits {
+    if counts_as_short(season, visit, result, stage, protocol) {
+      result.last_short is some(start) and visit.date <= start
     }
   }
 
@@ -136,13 +178,35 @@ pub fn date_stage(season: Season, stage: Stage, protocol: Protocol) -> Bracket {
   Bracket.between(sightings, peak: peak_before_fall(season))
 }
 
+// Full bloom is never dated before first bloom, and is possibly missed whenever first bloom is.
+pub proof fn stages_come_in_order(season: Season, protocol: Protocol) {
+  claim if date_stage(season, :first, protocol) returns first {
+    if date_stage(season, :full, protocol) returns full {
+      (if full.first_reached is some(later) { first.first_reached is some(end) and end <= later })
+        and (if first.missed_peak is not none { full.missed_peak == first.missed_peak })
+    }
+  }
+}
+
 // The day of the highest visit, if a count ran backward at a later one.
 fn peak_before_fall(season: Season) -> Date? {
+  claim every peak in season.visits {
+    (result == peak.date) == (is_highest(season, peak) and falls_after(season, peak))
+  }
+
+  claim if result is some(day) {
+    any peak in season.visits { peak.date == day }
+  }
+
   highest = try season.visits.max_by(visit => tally(season, visit).open)
   has_fallen = season.visits.any(it => highest.date < it.date and questions.has_drops(season, it))
   if has_fallen { highest.date } else { none }
 }
 
 pub fn finding_at(season: Season, visit: Visit, stage: Stage, protocol: Protocol) -> Finding {
+  spec total = tally(season, visit)
+  claim (result == :reached) == protocol.is_reached(stage, total.open, total.buds)
+  claim (result == :short) == not protocol.is_reached(stage, total.open + total.skipped, total.buds)
+
   tally(season, visit).finding(stage, protocol)
 }

@@ -28,7 +28,24 @@ pub fn Bracket.may_be_past_peak(self, date: Date) -> Bool {
 }
 
 // The first day that the stage could have come on.
-pub fn Bracket.earliest(self) -> Date? { (try @last_short).plus_days(1) }
+pub fn Bracket.earliest(self) -> Date? {
+  claim if result is some(first) {
+    every day: Date {
+      @allows(day) == (first <= day and is_by(day, @first_reached))
+    }
+  }
+
+  // A range that has both ends always has a first day.
+  claim if @last_short is some(start) and @first_reached is some(end) and start < end {
+    result is not none
+  }
+
+  (try @last_short).plus_days(1)
+}
+
+spec fn is_by(date: Date, end: Date?) -> Bool {
+  if end is some(limit) { date <= limit } else { true }
+}
 
 // How many days the stage could have come on, or none if an end is open.
 pub fn Bracket.width(self) -> Int? { time.days_between(try @last_short, try @first_reached) }
