@@ -44,3 +44,32 @@ pub proof fn fit_holds_for_true_dates(
   claim if Gap.between(original, young).fit(tolerance) == :inside { apart <= tolerance }
   claim if Gap.between(original, young).fit(tolerance) == :outside { apart > tolerance }
 }
+
+// Whether even the first day that `second` allows is too long after the last that `first` does.
+spec fn surely_lags(first: Bracket, second: Bracket, tolerance: Tolerance) -> Bool {
+  first.first_reached is some(end)
+    and second.last_short is some(short)
+    and time.days_between(end, short) + 1 > tolerance
+}
+
+// Whether even the last day that `second` allows is soon enough after the first that `first` does.
+spec fn surely_keeps_up(first: Bracket, second: Bracket, tolerance: Tolerance) -> Bool {
+  first.last_short is some(short)
+    and second.first_reached is some(end)
+    and time.days_between(short, end) <= tolerance + 1
+}
+
+// A fit is never left `unsure` when the ranges settle it.
+pub proof fn fit_is_decided_when_it_can_be(
+  original: Bracket,
+  young: Bracket,
+  tolerance: Tolerance,
+) {
+  require original.width() is not some(..=0) and young.width() is not some(..=0)
+
+  spec fit = Gap.between(original, young).fit(tolerance)
+  claim (fit == :inside)
+    == (surely_keeps_up(original, young, tolerance) and surely_keeps_up(young, original, tolerance))
+  claim (fit == :outside)
+    == (surely_lags(original, young, tolerance) or surely_lags(young, original, tolerance))
+}

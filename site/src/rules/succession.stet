@@ -63,6 +63,21 @@ fn compare_stage(
   stage: Stage,
   protocol: Protocol,
 ) -> StageComparison {
+  // Each tree is shown with its own dates.
+  claim result.original == bloom.date_stage(original, stage, protocol)
+  claim result.young == bloom.date_stage(young, stage, protocol)
+  claim result.gap == Gap.between(result.original, result.young)
+
+  // Whichever days in the two ranges were the true ones, a fit that isn't `unsure` is right.
+  claim every original_day: Date {
+    every young_day: Date {
+      if result.original.allows(original_day) and result.young.allows(young_day) {
+        is_close = time.days_between(original_day, young_day).abs() <= protocol.tolerance_days
+        result.fit != if is_close { :outside } else { :inside }
+      }
+    }
+  }
+
   // A missed peak isn't held against a tree that may have bloomed together with the other.
   claim if result.fit == :outside {
     every day: Date {
@@ -95,10 +110,17 @@ fn compare_season(original: Season, young: Season, protocol: Protocol) -> Shared
   claim (result.standing == :inside)
     == (first_fit == :inside and full_fit == :inside and is_settled)
 
+  claim result.first == compare_stage(original, young, :first, protocol)
+  claim result.full == compare_stage(original, young, :full, protocol)
+
   // Leaving a question open can't hide a bad season.
   claim (result.standing == :outside) == (first_fit == :outside or full_fit == :outside)
 
-  // Nor can a missed peak make a good one.
+  // A season is put down to its questions only if answering them would make it count.
+  claim (result.standing == :questioned)
+    == (first_fit == :inside and full_fit == :inside and not is_settled)
+
+  // A missed peak can't make a good season.
   claim every stage: Stage {
     if bloom.is_missed(original, stage, protocol) or bloom.is_missed(young, stage, protocol) {
       result.standing != :inside

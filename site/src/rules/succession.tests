@@ -69,6 +69,24 @@ test "both stages have to match" {
   expect compare_season(spring(2025), slow, Protocol {}).standing == :outside
 }
 
+test "either stage alone can put a season outside, or keep it from counting" {
+  (first_late, full_late, expected) = each(
+    (-7, 0, Standing.outside),
+    (0, 7, Standing.outside),
+    (3, 7, Standing.outside),
+    (-7, 3, Standing.outside),
+    (3, 0, Standing.unsure),
+    (0, 3, Standing.unsure),
+  )
+  young = season_of([
+    visit(8 + first_late, 0, 0),
+    visit(10 + first_late, 5, 5),
+    visit(15 + full_late, 30, 30),
+    visit(17 + full_late, 55, 35),
+  ])
+  expect compare_season(spring(2025), young, Protocol {}).standing == expected
+}
+
 test "an open question holds back a good season, but doesn't hide a bad one" {
   (late, expected) = each((0, Standing.questioned), (7, Standing.outside))
   var doubtful = spring(2025, late)
