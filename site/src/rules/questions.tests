@@ -41,3 +41,44 @@ test "a storm explains a fall only if it came between the counts" {
   season.remove_event(1)
   expect count_unanswered(season) == 1
 }
+
+test "a storm or pruning has to come between the two counts of every branch that fell" {
+  // The south branch fell some time after the 10th, and the north after the 14th.
+  var season = season_of([visit(10, 20, 5), visit(14, none, 9), visit(18, 15, 8)])
+  (kind, reason) = each((EventKind.storm, Reason.storm), (EventKind.pruning, Reason.pruning))
+  day = each(9, 12, 13, 14, 18, 19)
+  season.set_event(1, Event { date: march(day), kind })
+
+  question = raised_by(season)[0]
+  expect question.drops.map(it => it.since) == [march(10), march(14)]
+  is_between = day is 14..=18
+  expect Reason.all.filter(it => can_explain(season, it, question.date, question.drops))
+    == if is_between { [reason, :petal_fall, :checked] } else { [Reason.petal_fall, :checked] }
+
+  answer(edit season, question, reason)
+  expect count_unanswered(season) == if is_between { 0 } else { 1 }
+}
+
+test "each visit that fell needs an answer of its own" {
+  var season = season_of([visit(10, 20, 9), visit(12, 15, 8), visit(14, 10, 8), visit(16, 9, 8)])
+  expect count_unanswered(season) == 3
+  answer(edit season, raised_by(season)[1], :petal_fall)
+  expect raised_by(season).map(it => it.reason) == [none, some(Reason.petal_fall), none]
+  expect count_unanswered(season) == 2
+}
+
+test "an answer doesn't cover a drop that the observer hadn't seen" {
+  var season = season_of([visit(10, 20, 0), visit(12, 15, 3)])
+  asked = raised_by(season)[0]
+  season.record(visit(11, none, 4))
+  answer(edit season, asked, :checked)
+  expect count_unanswered(season) == 1
+}
+
+test "an answer doesn't bring back a visit that was deleted meanwhile" {
+  var season = season_of([visit(10, 20, 0), visit(12, 15, 0)])
+  asked = raised_by(season)[0]
+  season.remove_visit(march(12))
+  answer(edit season, asked, :checked)
+  expect season.visits == [visit(10, 20, 0)]
+}

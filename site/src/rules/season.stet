@@ -108,6 +108,7 @@ pub fn Season.record(edit self, visit: Visit, replacing: Date? = none) {
 
   // No other visit is ever overwritten.
   claim every other in old @visits { other.date == replacing or @visits.has(other) }
+  claim identical(@branches, old @branches) and identical(@events, old @events)
 
   // A visit that could have happened is never refused.
   spec is_free = visit.date == replacing or every other in old @visits { other.date != visit.date }

@@ -86,6 +86,11 @@ fn compare_stage(
     }
   }
 
+  // Nor does it count in a tree's favor.
+  claim if bloom.is_missed(original, stage, protocol) or bloom.is_missed(young, stage, protocol) {
+    result.fit != :inside
+  }
+
   original_dates = bloom.date_stage(original, stage, protocol)
   young_dates = bloom.date_stage(young, stage, protocol)
   apart = Gap.between(original_dates, young_dates)

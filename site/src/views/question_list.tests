@@ -24,6 +24,13 @@ test "a storm can be blamed once it's logged, and only while it is" {
   expect tab.is_visible(asked)
 }
 
+test "a storm isn't offered if it came before one of the fallen branches was last counted" {
+  tab = open_on(season_of([visit(18, 30, 5), visit(22, none, 9), visit(24, 4, 8)]))
+  submit(tab, "Log a storm or pruning", [("Date", "2025-03-20")])
+  expect tab.texts(css(".question button"))
+    == ["Natural petal fall", "Checked, cause unknown", "Correct the count"]
+}
+
 test "an answer outlasts a new note, and can be taken back" {
   tab = open_on(season_of([visit(20, 30, 5), visit(24, 4, 9)]))
   tab.click("Natural petal fall")
