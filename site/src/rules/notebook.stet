@@ -10,31 +10,47 @@ pub Notebook is Json
 
 pub fn Notebook.empty() -> Notebook { Notebook { protocol: Protocol {}, trees: Map() } }
 
+fn Notebook.next_id(self) -> TreeId { (@trees.keys().max() else 0) + 1 }
+
+// A tree's original may be missing, if it was deleted or a file left it out. Its id can be given
+// out again, and a proposal mustn't pass to a different tree.
+fn Notebook.withdraw_stale_proposals(edit self) {
+  known = Set.of(@trees.keys())
+  for _, edit young in @trees {
+    if young.profile.replaces is some(id) and not known.has(id) { young.profile.replaces = none }
+  }
+}
+
 pub fn Notebook.add_tree(edit self, take added: Tree) -> TreeId {
   claim not (old @trees).has(result)
 
-  id = (@trees.keys().max() else 0) + 1
+  @withdraw_stale_proposals()
+  if added.profile.replaces is some(original) and not @trees.has(original) {
+    added.profile.replaces = none
+  }
+
+  id = @next_id()
   @trees[id] = added
   id
 }
 
 // The trees get new ids here, and their proposals follow them. The other's rules aren't taken.
 pub fn Notebook.add_trees_of(edit self, other: Notebook) {
-  var new_ids = Map<TreeId, TreeId>()
-  for id, added in other.trees { new_ids[id] = @add_tree(added) }
-  for _, id in new_ids {
-    edit profile = @trees[id].profile
-    if profile.replaces is some(original) { profile.replaces = new_ids.get(original) }
+  @withdraw_stale_proposals()
+  first_id = @next_id()
+  for position in 0..other.trees.size {
+    var added = copy other.trees.value_at(position)
+    if added.profile.replaces is some(original) {
+      added.profile.replaces = other.trees.position(original).map(it => first_id + it)
+    }
+
+    @trees[first_id + position] = added
   }
 }
 
 pub fn Notebook.remove_tree(edit self, id: TreeId) {
   @trees.retain((other, _) => other != id)
-
-  // The id may be given out again, and a proposal mustn't pass to a different tree.
-  for _, edit other in @trees {
-    if other.profile.replaces == id { other.profile.replaces = none }
-  }
+  @withdraw_stale_proposals()
 }
 
 // The person's own trees stay. If they have none, any rules that they tried out go too.
@@ -47,6 +63,7 @@ pub fn Notebook.clear_example(edit self) {
 pub fn Notebook.set_profile(edit self, id: TreeId, take profile: Profile) {
   edit found = @trees.get(id) else fail Refusal.gone
   found.profile = profile
+  @withdraw_stale_proposals()
 }
 
 pub fn Notebook.start_season(edit self, id: TreeId, take started: Season) {

@@ -41,3 +41,45 @@ test "a saved notebook that breaks a rule isn't read" {
   expect saved.contains(right)
   expect json.try_decode<Notebook>(saved.replace(right, wrong)) is none
 }
+
+fn tree_named(name: Str, replaces: TreeId? = none) -> Tree { Tree(Profile { name, replaces }) }
+
+// A file can have any ids, and can name an original that it doesn't have.
+fn file_of(trees: List<(TreeId, Tree)>) -> Notebook {
+  Notebook { protocol: Protocol { tolerance_days: 9 }, trees: Map.of_pairs(trees) }
+}
+
+fn proposals_in(book: Notebook) -> List<Text> {
+  found = book.trees.keys().flat_map(id => book.proposals_for(id).filter(it => it.young == id))
+  found.map(it => "{it.young_name} for {it.original_name}")
+}
+
+test "a proposal for a tree that's missing doesn't pass to one that's added" {
+  var book = file_of([(1, tree_named("Whip", replaces: 2))])
+  if each(false, true) {
+    _ = book.add_tree(tree_named("Gate"))
+  } else {
+    book.add_trees_of(file_of([(7, tree_named("Gate"))]))
+  }
+
+  expect book.trees.keys() == [1, 2] and proposals_in(book).is_empty()
+}
+
+test "a new tree isn't proposed to replace itself, if it gets its deleted original's id" {
+  var book = pair()
+  book.remove_tree(2)
+  id = book.add_tree(tree_named("Whip", replaces: 2))
+  expect id == 2 and book.trees[id].profile.replaces is none
+}
+
+test "another notebook's proposals follow its trees, and never point at mine" {
+  var book = pair()
+  book.add_trees_of(file_of([
+    (9, tree_named("Whip", replaces: 2)),
+    (2, tree_named("Gate")),
+    (5, tree_named("Orphan", replaces: each(1, 3, 4, 8))),
+  ]))
+  expect book.trees.map((_, it) => it.profile.replaces) == [none, some(1), some(4), none, none]
+  expect proposals_in(book) == ["Sapling for Elder", "Whip for Gate"]
+  expect book.trees.filter((id, _) => id <= 2) == pair().trees and book.protocol == pair().protocol
+}

@@ -70,3 +70,21 @@ test "a proposal can be moved to another tree, or withdrawn" {
   submit(tab, "Edit this tree", [("Proposed to replace", choice)])
   expect tab.texts(css("h2")) == [heading]
 }
+
+test "a proposal for a tree that another tab has deleted doesn't pass to the next tree added" {
+  tab = open_tab("/?tree=2&part=succession")
+  tab.click("Tree and seasons")
+  tab.click("Edit this tree")
+  tab.type("Proposed to replace", "Courtyard Sapling")
+
+  other = open_tab("/?tree=3")
+  other.click("Tree and seasons")
+  other.click("Edit this tree")
+  other.click("Delete")
+  other.click("Delete the tree")
+
+  expect tab.value("Proposed to replace") == ""
+  tab.click("Save")
+  submit(other, "Add a tree", [("Name", "Gate Cherry")])
+  expect tab.texts(css("h2")) == ["No replacement has been proposed"]
+}

@@ -14,6 +14,13 @@ pub view TreeDialog(id: TreeId? = none, original: Profile = Profile { name: "" }
   var refusal: Refusal? = none
   live others = store.book.trees.keys().filter(other => other != id)
 
+  // Another tab may delete the chosen tree while this form is open.
+  task forget_deleted_choice {
+    restart on @others
+
+    if @replaces is some(chosen) and not @others.has(chosen) { @replaces = none }
+  }
+
   fn save() {
     profile = Profile {
       name: @name.trim(),
