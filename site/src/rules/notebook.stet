@@ -10,19 +10,53 @@ pub Notebook is Json
 
 pub fn Notebook.empty() -> Notebook { Notebook { protocol: Protocol {}, trees: Map() } }
 
+// The tree's original, if it has one and this notebook has that.
+spec fn Notebook.original_of(self, young: Tree) -> TreeId? {
+  id = try young.profile.replaces
+  if @trees.has(id) { id } else { none }
+}
+
+// Whether `now` is the same tree with the same seasons, and is proposed to replace this one.
+spec fn is_kept(was: Tree, now: Tree, replaces: TreeId?) -> Bool {
+  identical(now.seasons, was.seasons)
+    and now.is_example == was.is_example
+    and now.profile == Profile { ..was.profile, replaces }
+}
+
+// Whether the rules and every tree are still there, and no proposal has passed to another tree.
+spec fn keeps_all(was: Notebook, now: Notebook) -> Bool {
+  now.protocol == was.protocol and every id, before in was.trees {
+    now.trees.get(id) is some(after) and is_kept(before, after, was.original_of(before))
+  }
+}
+
 fn Notebook.next_id(self) -> TreeId { (@trees.keys().max() else 0) + 1 }
 
 // A tree's original may be missing, if it was deleted or a file left it out. Its id can be given
 // out again, and a proposal mustn't pass to a different tree.
 fn Notebook.withdraw_stale_proposals(edit self) {
+  claim keeps_all(old self, self) and @trees.keys() == (old @trees).keys()
+
   known = Set.of(@trees.keys())
   for _, edit young in @trees {
+    invariant every id, was in old @trees {
+      @trees.get(id) is some(now)
+        and is_kept(
+          was,
+          now,
+          if _rest.has(id) { was.profile.replaces } else { (old self).original_of(was) },
+        )
+    }
+
     if young.profile.replaces is some(id) and not known.has(id) { young.profile.replaces = none }
   }
 }
 
 pub fn Notebook.add_tree(edit self, take added: Tree) -> TreeId {
-  claim not (old @trees).has(result)
+  claim not (old @trees).has(result) and @trees.size == old @trees.size + 1
+  claim @trees.get(result) is some(now)
+    and is_kept(old added, now, (old self).original_of(old added))
+  claim keeps_all(old self, self)
 
   @withdraw_stale_proposals()
   if added.profile.replaces is some(original) and not @trees.has(original) {
@@ -34,11 +68,40 @@ pub fn Notebook.add_tree(edit self, take added: Tree) -> TreeId {
   id
 }
 
+// Whether this notebook has the other's tree at this position, with ids that count from `first_id`.
+spec fn Notebook.has_copy(self, other: Notebook, position: Int, first_id: TreeId) -> Bool {
+  was = other.trees.value_at(position)
+  now = @trees.get(first_id + position) else return false
+  has_same_original = match other.original_of(was) {
+    some(id) =>
+      now.profile.replaces is some(new_id) and other.trees.position(id) == new_id - first_id
+    none => now.profile.replaces is none
+  }
+
+  has_same_original and is_kept(was, now, now.profile.replaces)
+}
+
 // The trees get new ids here, and their proposals follow them. The other's rules aren't taken.
 pub fn Notebook.add_trees_of(edit self, other: Notebook) {
+  claim keeps_all(old self, self) and @trees.size == old @trees.size + other.trees.size
+
+  // The other's trees come after mine, in their order.
+  claim every position in 0..other.trees.size { @has_copy(other, position, (old self).next_id()) }
+
+  // None of them ends up proposed to replace a tree of mine, or one of mine to replace theirs.
+  claim every id, young in @trees {
+    if young.profile.replaces is some(original) {
+      @trees.has(original) and (old @trees).has(original) == (old @trees).has(id)
+    }
+  }
+
   @withdraw_stale_proposals()
   first_id = @next_id()
   for position in 0..other.trees.size {
+    invariant keeps_all(old self, self) and @trees.size == old @trees.size + position
+    invariant every id, _ in @trees { (old @trees).has(id) or first_id <= id < first_id + position }
+    invariant every done in 0..position { @has_copy(other, done, first_id) }
+
     var added = copy other.trees.value_at(position)
     if added.profile.replaces is some(original) {
       added.profile.replaces = other.trees.position(original).map(it => first_id + it)
@@ -49,6 +112,15 @@ pub fn Notebook.add_trees_of(edit self, other: Notebook) {
 }
 
 pub fn Notebook.remove_tree(edit self, id: TreeId) {
+  claim @protocol == old @protocol
+  claim every other: TreeId {
+    @trees.has(other) == (other != id and (old @trees).has(other))
+  }
+
+  claim every other, now in @trees {
+    (old @trees).get(other) is some(was) and is_kept(was, now, @original_of(was))
+  }
+
   @trees.retain((other, _) => other != id)
   @withdraw_stale_proposals()
 }
@@ -96,13 +168,38 @@ pub data Proposal {
   comparison: Comparison,
 }
 
+// Whether this compares a young tree with the different tree that it was proposed to replace, each
+// on its own side, by the team's rules.
+spec fn Notebook.is_fair(self, proposal: Proposal) -> Bool {
+  young = @trees.get(proposal.young) else return false
+  original_id = young.profile.replaces else return false
+  original = @trees.get(original_id) else return false
+  original_id != proposal.young
+    and proposal.young_name == young.profile.name
+    and proposal.original_name == original.profile.name
+    and proposal.comparison == succession.compare(original.seasons, young.seasons, @protocol)
+}
+
 // The proposals that a tree is part of, on either side.
 pub fn Notebook.proposals_for(self, id: TreeId) -> List<Proposal> {
+  claim every proposal in result { @is_fair(proposal) }
+  claim every young, proposed in @trees {
+    is_involved = @original_of(proposed) is some(original)
+      and original != young
+      and (young == id or original == id)
+    is_involved == any proposal in result { proposal.young == young }
+  }
+
   involved = @trees.keys().filter(young => young == id or @trees[young].profile.replaces == id)
   involved.filter_map(young => @proposal_of(young))
 }
 
 fn Notebook.proposal_of(self, id: TreeId) -> Proposal? {
+  // A tree always matches itself, so that mustn't pass for evidence.
+  claim (result is not none)
+    == (@trees.get(id) is some(young) and @original_of(young) is some(original) and original != id)
+  claim if result is some(found) { found.young == id and @is_fair(found) }
+
   young = try @trees.get(id)
   if young.profile.replaces == id { return none }
   original = try @trees.get(try young.profile.replaces)

@@ -83,3 +83,14 @@ test "another notebook's proposals follow its trees, and never point at mine" {
   expect proposals_in(book) == ["Sapling for Elder", "Whip for Gate"]
   expect book.trees.filter((id, _) => id <= 2) == pair().trees and book.protocol == pair().protocol
 }
+
+test "a tree that names itself as its original gets no verdict" {
+  var book = pair()
+  book.set_profile(1, Profile { name: "Elder", replaces: 1 })
+  expect book.proposals_for(each(1, 2)).map(it => it.young_name) == ["Sapling"]
+}
+
+test "a proposal shows on no third tree" {
+  var book = pair()
+  expect book.proposals_for(book.add_tree(tree_named("Gate"))).is_empty()
+}
