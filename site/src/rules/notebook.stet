@@ -127,24 +127,61 @@ pub fn Notebook.remove_tree(edit self, id: TreeId) {
 
 // The person's own trees stay. If they have none, any rules that they tried out go too.
 pub fn Notebook.clear_example(edit self) {
-  made_up = @trees.keys().filter(id => @trees[id].is_example)
-  for id in made_up { @remove_tree(id) }
+  claim every id, was in old @trees {
+    if @trees.get(id) is some(now) {
+      not was.is_example and is_kept(was, now, @original_of(was))
+    } else {
+      was.is_example
+    }
+  }
+
+  claim @protocol == if @trees.is_empty() { Protocol {} } else { old @protocol }
+
+  @trees.retain((_, it) => not it.is_example)
+  @withdraw_stale_proposals()
   if @trees.is_empty() { @protocol = Protocol {} }
 }
 
 pub fn Notebook.set_profile(edit self, id: TreeId, take profile: Profile) {
+  claim succeeds == (old @trees).has(id)
+  claim every other, was in old @trees {
+    @trees.get(other) is some(now) and identical(now.seasons, was.seasons)
+  }
+
   edit found = @trees.get(id) else fail Refusal.gone
   found.profile = profile
   @withdraw_stale_proposals()
 }
 
+spec fn Notebook.has_season(self, id: TreeId, wanted: Season) -> Bool {
+  @trees.get(id) is some(found) and found.seasons.has(wanted)
+}
+
+// Whether every season is still there and unchanged, apart from this tree's in this year.
+spec fn keeps_other_seasons(was: Notebook, now: Notebook, id: TreeId, year: Int) -> Bool {
+  every owner, before in was.trees {
+    every kept in before.seasons {
+      (owner == id and kept.year == year) or now.has_season(owner, kept)
+    }
+  }
+}
+
 pub fn Notebook.start_season(edit self, id: TreeId, take started: Season) {
+  // A new season never takes the place of one that's there.
+  claim succeeds
+    == ((old @trees).get(id) is some(was)
+      and every other in was.seasons { other.year != old started.year })
+  claim if fails { identical(self, old self) } else { @has_season(id, old started) }
+  claim keeps_other_seasons(old self, self, id, old started.year)
+
   edit found = @trees.get(id) else fail Refusal.gone
   if found.season_in(started.year) is not none { fail Refusal.already_started(started.year) }
   found.put_season(started)
 }
 
 pub fn Notebook.remove_season(edit self, id: TreeId, year: Int) {
+  claim keeps_other_seasons(old self, self, id, year)
+
   if edit @trees.get(id) is some(found) { found.remove_season(year) }
 }
 
@@ -155,6 +192,9 @@ pub fn Notebook.change_season(
   year: Int,
   change: fn(edit Season) fails Refusal,
 ) {
+  claim if fails { identical(self, old self) }
+  claim every other, was in old @trees { other == id or @trees.get(other) == was }
+
   edit found = @trees.get(id) else fail Refusal.gone
   var changed = found.season_in(year) else fail Refusal.gone
   change(edit changed)

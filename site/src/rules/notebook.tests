@@ -94,3 +94,41 @@ test "a proposal shows on no third tree" {
   var book = pair()
   expect book.proposals_for(book.add_tree(tree_named("Gate"))).is_empty()
 }
+
+test "a change to a tree that has gone is refused" {
+  var book = pair()
+  expect book.set_profile(3, Profile { name: "Gate" }) fails :gone
+  expect book.start_season(3, Season(2025)) fails :gone
+  expect book.change_season(3, 2025, it => it.record(visit(21, 1, 1))) fails :gone
+  expect book == pair()
+}
+
+test "a change that's refused partway through leaves nothing behind" {
+  var book = pair()
+  expect book.change_season(1, 2025, it => {
+    it.record(visit(21, 1, 1))
+    it.record(visit(23, 61, 1))
+  }) fails :too_many_flowers(_)
+
+  expect book == pair()
+}
+
+test "changing or deleting one season leaves the tree's others" {
+  var book = pair()
+  for year in [2026, 2023, 2024] { book.start_season(1, season_of([], year)) }
+  book.change_season(1, 2023, it => it.record(visit(21, 1, 1, year: 2023)))
+  book.remove_season(1, 2024)
+  expect book.trees[1].seasons.map(it => "{it.year}: {it.visits.size}")
+    == ["2023: 1", "2025: 2", "2026: 0"]
+}
+
+test "clearing the example withdraws proposals for it, and resets the rules only if no tree is left" {
+  var book = file_of([(1, tree_named("Elder")), (2, tree_named("Whip", replaces: 1))])
+  book.trees[1].is_example = true
+  book.clear_example()
+  expect book == file_of([(2, tree_named("Whip"))])
+
+  book.trees[2].is_example = true
+  book.clear_example()
+  expect book == Notebook.empty()
+}

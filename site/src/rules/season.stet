@@ -64,13 +64,27 @@ pub fn Season.events_by_date(self) -> List<(Int, Event)> {
   @events.map((id, event) => (id, copy event)).sorted_by(((_, event)) => event.date)
 }
 
-pub fn Season.unused_branch_id(self) -> BranchId { (@branches.keys().max() else 0) + 1 }
-pub fn Season.unused_event_id(self) -> Int { (@events.keys().max() else 0) + 1 }
+pub fn Season.unused_branch_id(self) -> BranchId {
+  claim not @branches.has(result)
+
+  (@branches.keys().max() else 0) + 1
+}
+
+pub fn Season.unused_event_id(self) -> Int {
+  claim not @events.has(result)
+
+  (@events.keys().max() else 0) + 1
+}
 
 // Marks a new branch, or corrects one.
 pub fn Season.set_branch(edit self, id: BranchId, branch: Branch) {
   claim succeeds == every visit in old @visits { (visit.counts.get(id) else 0) <= branch.buds }
   claim if fails { identical(self, old self) } else { @branches.get(id) == branch }
+  claim every other: BranchId {
+    other == id or @branches.get(other) == (old @branches).get(other)
+  }
+
+  claim identical(self, Season { ..old self, branches: @branches })
 
   for visit in @visits {
     if visit.counts.get(id) is some(count) and count > branch.buds {
@@ -83,6 +97,12 @@ pub fn Season.set_branch(edit self, id: BranchId, branch: Branch) {
 
 // This is for a branch that was marked by mistake. One that has a history leaves by an event.
 pub fn Season.remove_branch(edit self, id: BranchId) {
+  claim every other: BranchId {
+    @branches.get(other) == if succeeds and other == id { none } else { (old @branches).get(other) }
+  }
+
+  claim identical(self, Season { ..old self, branches: @branches })
+
   if @visits.any(visit => visit.counts.has(id)) or @events.any((_, event) => event.lost.has(id)) {
     fail Refusal.branch_in_use
   }
@@ -108,7 +128,14 @@ pub fn Season.record(edit self, visit: Visit, replacing: Date? = none) {
 
   // No other visit is ever overwritten.
   claim every other in old @visits { other.date == replacing or @visits.has(other) }
-  claim identical(@branches, old @branches) and identical(@events, old @events)
+  claim identical(self, Season { ..old self, visits: @visits })
+
+  // A visit that's moved leaves no copy behind.
+  claim if succeeds {
+    every kept in @visits {
+      kept == visit or (kept.date != replacing and (old @visits).has(kept))
+    }
+  }
 
   // A visit that could have happened is never refused.
   spec is_free = visit.date == replacing or every other in old @visits { other.date != visit.date }
@@ -139,11 +166,29 @@ fn Season.check_counts(self, visit: Visit) {
   }
 }
 
-pub fn Season.remove_visit(edit self, date: Date) { @visits.retain(visit => visit.date != date) }
+pub fn Season.remove_visit(edit self, date: Date) {
+  claim identical(@visits, (old @visits).filter(visit => visit.date != date))
+  claim identical(self, Season { ..old self, visits: @visits })
+
+  @visits.retain(visit => visit.date != date)
+}
 
 // Logs a new storm or pruning, or corrects one.
 pub fn Season.set_event(edit self, id: Int, event: Event) {
   claim if fails { identical(self, old self) } else { @events.get(id) == event }
+  claim every other: Int {
+    other == id or @events.get(other) == (old @events).get(other)
+  }
+
+  claim identical(self, Season { ..old self, events: @events })
+
+  // An event that could have happened is never refused.
+  spec are_possible_losses = every branch in event.lost {
+    (old @branches).has(branch)
+      and every visit in old @visits { visit.date <= event.date or not visit.counts.has(branch) }
+  }
+
+  claim succeeds == (event.date.year == @year and are_possible_losses)
 
   if event.date.year != @year { fail Refusal.wrong_year(@year) }
   if event.lost.any(branch => not @branches.has(branch)) { fail Refusal.unknown_branch }
@@ -154,4 +199,12 @@ pub fn Season.set_event(edit self, id: Int, event: Event) {
   @events[id] = event
 }
 
-pub fn Season.remove_event(edit self, id: Int) { @events.retain((other, _) => other != id) }
+pub fn Season.remove_event(edit self, id: Int) {
+  claim every other: Int {
+    @events.get(other) == if other == id { none } else { (old @events).get(other) }
+  }
+
+  claim identical(self, Season { ..old self, events: @events })
+
+  @events.retain((other, _) => other != id)
+}

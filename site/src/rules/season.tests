@@ -50,3 +50,22 @@ test "a branch with a history can't be removed" {
   season.remove_branch(north)
   expect season.branches.keys() == [south]
 }
+
+test "an event needs a day in the season's year, and can only take a marked branch" {
+  var season = season_of([])
+  storm = Event { date: march(20), kind: :storm }
+  expect season.set_event(1, Event { ..storm, date: march(20, year: 2024) }) fails :wrong_year(2025)
+  expect season.set_event(1, Event { ..storm, lost: [south, 3] }) fails :unknown_branch
+  expect season.events.is_empty()
+}
+
+test "logging or deleting one event leaves the others" {
+  var season = season_of([])
+  for day in [20, 12, 16] {
+    season.set_event(season.unused_event_id(), Event { date: march(day), kind: :storm })
+  }
+
+  season.remove_event(1)
+  season.set_event(season.unused_event_id(), Event { date: march(14), kind: :pruning })
+  expect season.events_by_date().map(((_, it)) => it.date.day) == [12, 14, 16]
+}

@@ -30,6 +30,9 @@ pub fn Tree.season_in(self, year: Int) -> Season? { @seasons.first_where(it => i
 
 // Adds a season, in place of any that the tree has for that year.
 pub fn Tree.put_season(edit self, take added: Season) {
+  claim @seasons.has(old added)
+  claim every other in old @seasons { other.year == old added.year or @seasons.has(other) }
+
   @remove_season(added.year)
   position = @seasons.find_where(other => added.year < other.year) else @seasons.size
   @seasons.insert(position, added)
