@@ -1,10 +1,19 @@
 import widgets/dialog
 import widgets/toasts
 import widgets/tooltips
+import ./rules/season { Season }
 import ./store
+import ./today { local_today }
 import ./views/sidebar { Sidebar }
 import ./views/tree_screen { Part, TreeScreen }
 import ./views/welcome { ExampleNote, Welcome }
+
+// Nothing on the page logs a storm, a pruning or a visit for a day that hasn't come. Answering a
+// question saves a visit that's already there, whatever its date.
+claim before Season.set_event(_, _, logged) { any local_today returned now { logged.date <= now } }
+claim before Season.record(changed, visit, _) {
+  changed.visits.any(it => it.date == visit.date) or any local_today returned now { visit.date <= now }
+}
 
 // The address says what's open, so a reload or Back returns to it. All of that is in the query,
 // since a host that only serves files has no other paths.

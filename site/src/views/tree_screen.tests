@@ -20,6 +20,17 @@ test "a new season keeps the standing branches' names, and asks for their buds a
   expect tab.texts(css(".branch strong, .branch small")) == ["South", "70 buds, not counted"]
 }
 
+test "next year's season can be started, but not the one after" {
+  tab = open_on(season_of([]))
+  submit(tab, "New season", [
+    ("Year", "2029"), ("Buds on branch 1", "70"), ("Buds on branch 2", "50"),
+  ])
+  expect refusal(tab) == "A season can't be started more than a year ahead."
+  tab.type("Year", "2028")
+  tab.click("Save")
+  expect tab.value("Season") == "2028"
+}
+
 test "a season or a tree is deleted only after a yes" {
   tab = open_on(season_of([visit(20, 0, 0)]))
   for choice in ["Cancel", "Delete the season"] {

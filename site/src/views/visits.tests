@@ -1,4 +1,4 @@
-import test_tabs { css, open_tab }
+import test_tabs { css, open_blank_tab, open_tab }
 import ../fixtures { season_of, visit }
 import ./driving { log_visit, open_on, ranges, refusal, submit }
 
@@ -49,6 +49,19 @@ test "a visit is for today unless it's changed, and can't be for tomorrow" {
   tab.click("Cancel")
   submit(tab, "Log a visit", [("South", "9")])
   expect ranges(tab) == ["Mar 1 or earlier", "Not seen by Mar 1"]
+}
+
+test "today is the observer's day, and not the day in UTC" {
+  // It's just after 09:00 UTC on March 1, which is still February in Honolulu.
+  open_on(season_of([], year: 2027)).close()
+  tab = open_blank_tab()
+  tab.set_time_zone("Pacific/Honolulu")
+  tab.visit("/")
+  tab.click(each("Log a visit", "Log a storm or pruning"))
+  expect tab.value("Date") == "2027-02-28"
+  tab.type("Date", "2027-03-01")
+  tab.click("Save")
+  expect refusal(tab) == "That day hasn't come yet."
 }
 
 test "a count that runs backward is questioned as it's typed" {
