@@ -10,9 +10,13 @@ import ./views/welcome { ExampleNote, Welcome }
 
 // Nothing on the page logs a storm, a pruning or a visit for a day that hasn't come. Answering a
 // question saves a visit that's already there, whatever its date.
-claim before Season.set_event(_, _, logged) { any local_today returned now { logged.date <= now } }
+claim before Season.set_event(_, _, logged) {
+  any local_today returned now { logged.date <= now }
+}
+
 claim before Season.record(changed, visit, _) {
-  changed.visits.any(it => it.date == visit.date) or any local_today returned now { visit.date <= now }
+  changed.visits.any(it => it.date == visit.date)
+    or any local_today returned now { visit.date <= now }
 }
 
 // The address says what's open, so a reload or Back returns to it. All of that is in the query,

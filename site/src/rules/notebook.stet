@@ -180,6 +180,10 @@ pub fn Notebook.start_season(edit self, id: TreeId, take started: Season) {
 }
 
 pub fn Notebook.remove_season(edit self, id: TreeId, year: Int) {
+  claim if @trees.get(id) is some(now) {
+    every kept in now.seasons { kept.year != year }
+  }
+
   claim keeps_other_seasons(old self, self, id, year)
 
   if edit @trees.get(id) is some(found) { found.remove_season(year) }

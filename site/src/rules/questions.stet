@@ -148,14 +148,12 @@ pub fn count_unanswered(season: Season) -> Int {
 
 // Answers the question as the observer saw it. With no reason, it takes the answer back.
 pub fn answer(edit season: Season, question: Question, reason: Reason?) {
-  // An answer changes no count, and no other visit.
+  // The answer is kept with its visit, and changes no count and no other visit.
   claim identical(season.branches, old season.branches)
     and identical(season.events, old season.events)
-  claim every before in old season.visits {
-    any after in season.visits {
-      after == before
-        or (before.date == question.date and after == Visit { ..before, answer: after.answer })
-    }
+  claim every was in old season.visits {
+    kept = reason.map(it => Answer { reason: it, drops: question.drops })
+    season.visits.has(if was.date == question.date { Visit { ..was, answer: kept } } else { was })
   }
 
   // It's never refused, so the page needs no way to say that it was.
