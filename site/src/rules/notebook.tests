@@ -132,3 +132,58 @@ test "clearing the example withdraws proposals for it, and resets the rules only
   book.clear_example()
   expect book == Notebook.empty()
 }
+
+// With so few ids, steps often name a tree that has gone, or one that has taken over its id.
+type FewIds = Int where 1 <= it <= 4
+
+type Step =
+  | add(replaces: FewIds?)
+  | propose(young: FewIds, replaces: FewIds?)
+  | remove(FewIds)
+  | take_in(first_replaces: FewIds?, second_replaces: FewIds?)
+
+fn name_of(book: Notebook, id: TreeId?) -> Text? {
+  book.trees.get(try id).map(it => copy it.profile.name)
+}
+
+// The model goes by names, which are never used twice, and gives each tree's original.
+test "a proposal stays with the tree that it was made for, whatever is added or deleted" (
+  steps: List<Step>,
+) {
+  var book = Notebook.empty(), model = Map<Text, Text?>()
+  for turn, step in steps {
+    (name, second) = ("Tree {turn}", "Second {turn}")
+    match step {
+      :add(replaces) => {
+        model[name] = name_of(book, replaces)
+        _ = book.add_tree(tree_named(name, replaces: replaces))
+      }
+      :propose(young, replaces) => if name_of(book, young) is some(known) {
+        model[known] = name_of(book, replaces)
+        book.set_profile(young, Profile { name: known, replaces })
+      }
+      :remove(id) => {
+        if name_of(book, id) is some(known) { model.retain((other, _) => other != known) }
+        book.remove_tree(id)
+      }
+      :take_in(first_replaces, second_replaces) => {
+        file = file_of([
+          (3, tree_named(name, replaces: first_replaces)),
+          (1, tree_named(second, replaces: second_replaces)),
+        ])
+        model[name] = name_of(file, first_replaces)
+        model[second] = name_of(file, second_replaces)
+        book.add_trees_of(file)
+      }
+    }
+
+    expect book.trees.map((_, it) => copy it.profile.name) == model.keys()
+    expect proposals_in(book) == model.filter_map((young, original) => {
+      if original is some(named) and named != young and model.has(named) {
+        "{young} for {named}"
+      } else {
+        none
+      }
+    })
+  }
+}

@@ -1,0 +1,89 @@
+// Compares a season's dates with a slow, plain reading of the README, which shares no code with
+// them.
+import ../fixtures { march, north, season_of, visit }
+import ./entries { Event }
+import ./questions
+
+// Counts come in steps of ten, so that they often tie or land on a threshold.
+type SouthTens = Int where 0 <= it <= 6
+type NorthTens = Int where 0 <= it <= 4
+type Tens = Int where 1 <= it <= 10
+type DayIndex = Int where 0 <= it < 6
+
+// A day with neither count had no visit.
+data Day { on_south: SouthTens?, on_north: NorthTens? }
+data Diary { days: [Day; 6], north_lost_on: DayIndex?, first_bloom: Tens, full_bloom: Tens }
+
+// The flowers counted on the south branch, which is 0, or the north, which is 1.
+fn Diary.count(self, day: Int, branch: Int) -> Int? {
+  if branch == 0 { return @days[day].on_south.map(tens => tens * 10) }
+  if day > (@north_lost_on else day) { none } else { @days[day].on_north.map(tens => tens * 10) }
+}
+
+fn Diary.visited(self) -> List<Int> {
+  [0, 1, 2, 3, 4, 5].filter(day => @count(day, 0) is not none or @count(day, 1) is not none)
+}
+
+fn Diary.total(self, day: Int) -> Int { (@count(day, 0) else 0) + (@count(day, 1) else 0) }
+
+// Whether the tree was at the stage, if the skipped branches were all in flower or all bare.
+fn Diary.is_at(self, day: Int, stage: Stage, are_skipped_open: Bool) -> Bool {
+  has_north = @count(day, 1) is not none or day < (@north_lost_on else 6)
+  var open = @count(day, 0) else if are_skipped_open { 60 } else { 0 }
+  if has_north {
+    open += @count(day, 1) else if are_skipped_open { 40 } else { 0 }
+  }
+
+  if open >= @full_bloom * if has_north { 10 } else { 6 } { return true }
+  stage == :first and open >= @first_bloom * 10
+}
+
+fn Diary.fell_on(self, day: Int) -> Bool {
+  [0, 1].any(branch => {
+    earlier = @visited().filter(it => it < day).filter_map(it => @count(it, branch))
+    @count(day, branch) is some(now) and earlier.last() is some(was) and now < was
+  })
+}
+
+fn Diary.dates_of(self, stage: Stage) -> Bracket {
+  visited = @visited()
+  reached = visited.first_where(day => @is_at(day, stage, false))
+  highest = visited.first_where(day => visited.all(other => @total(other) <= @total(day)))
+  is_missed = reached is none and visited.any(day => day > (highest else day) and @fell_on(day))
+  peak = if is_missed { highest } else { none }
+  short =
+    visited.last_where(day => day < (reached else peak else 6) and not @is_at(day, stage, true))
+  Bracket {
+    last_short: short.map(day => march(day + 1)),
+    first_reached: reached.map(day => march(day + 1)),
+    missed_peak: peak.map(day => march(day + 1)),
+  }
+}
+
+// The visits are entered latest first, as when someone copies up an old notebook.
+fn Diary.as_sheet(self) -> Sheet {
+  var season = season_of([])
+  for day in reverse @visited() {
+    season.record(visit(day + 1, @count(day, 0), @count(day, 1)))
+  }
+
+  if @north_lost_on is some(day) {
+    season.set_event(1, Event { date: march(day + 1), kind: :storm, lost: [north] })
+  }
+
+  protocol = Protocol {
+    first_bloom_flowers: @first_bloom * 10,
+    full_bloom_percent: @full_bloom * 10,
+  }
+
+  Sheet { tree_id: 1, profile: Profile { name: "Elder" }, season, protocol }
+}
+
+test "the dates and questions agree with a plain model, through skips, losses and falls" (
+  diary: Diary,
+) {
+  sheet = diary.as_sheet()
+  for stage in Stage.all { expect sheet.dates_of(stage) == diary.dates_of(stage) }
+  expect questions.raised_by(sheet.season).map(it => it.date)
+    == diary.visited().filter(day => diary.fell_on(day)).map(day => march(day + 1))
+}
