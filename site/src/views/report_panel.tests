@@ -1,7 +1,8 @@
+import csv
 import test_tabs { BrowserTab, css }
 import ../fixtures { march, north, season_of, visit }
 import ../rules/entries { Event }
-import ./driving { StageRow, download_rows, open_on }
+import ./driving { StageRow, download_rows, open_on, submit }
 
 with test_tabs
 
@@ -62,4 +63,56 @@ test "a report on a season that began too late says so" {
     "First bloom has no earliest date, since no earlier visit found it short.",
     "Full bloom is known to the day.",
   ]
+}
+
+test "the report gives the observer's own answer, and no caveat for a storm that took no branch" {
+  var season = season_of([visit(10, 0, 0), visit(12, 30, 9), visit(14, 29, 20)])
+  season.set_event(1, Event { date: march(13), kind: :storm })
+  tab = open_on(season)
+  answer = each("Storm damage", "Checked, cause unknown")
+  tab.click(answer)
+  tab.click("Season report")
+  expect tab.texts(css(".caveats li")) == [
+    "First bloom could have come on either of 2 days.",
+    "Full bloom hasn't been seen, so it has no latest date.",
+    "Counts ran backward on Mar 14 ({answer.lower_ascii()}). South fell to 29 from 30 on Mar 12.",
+  ]
+}
+
+// The columns that are the same for both stages.
+data Heading { tree: Text, place: Text, observer: Text, year: Int, uncertainty: Text, method: Text }
+Heading is csv.Csv
+
+test "each row of the spreadsheet names its tree, and has every doubt and the team's own rules" {
+  tab = open_troubled_report()
+  submit(tab, "Team's rules", [
+    ("Flowers open for first bloom", "1"),
+    ("Percent of buds open for full bloom", "55"),
+  ])
+  tab.click("Tree and seasons")
+  submit(tab, "Edit this tree", [("Place", `Gate, "east"`), ("Observer", "Hana")])
+  expect tab.attribute(css(".threshold line"), "y1") == "45%"
+
+  doubts = tab.texts(css(".caveats li"))
+  expect doubts.size == 5
+  method = "Marked branches: South (60 buds), North (40 buds). First bloom is 1 flower open among them, and full bloom is 55% of their buds. A stage is dated after the last visit that fell short, and no later than the first that reached it."
+  tab.click("Download CSV")
+  about = Heading {
+    tree: "Elder",
+    place: `Gate, "east"`,
+    observer: "Hana",
+    year: 2025,
+    uncertainty: doubts.join(" "),
+    method,
+  }
+
+  expect csv.decode<Heading>(tab.downloads()[0].text(), ',') == [about, about]
+}
+
+test "a tree's name can't run as a formula in the team's spreadsheet" {
+  tab = open_troubled_report()
+  tab.click("Tree and seasons")
+  submit(tab, "Edit this tree", [("Name", "=1+1")])
+  tab.click("Download CSV")
+  expect csv.decode<Heading>(tab.downloads()[0].text(), ',')[0].tree == "'=1+1"
 }

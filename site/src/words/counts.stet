@@ -24,6 +24,9 @@ table describe(first: Finding, full: Finding, may_be_past_peak: Bool) -> Str {
   :short   | _        | true  => "Maybe past peak"
 }
 
+expect finding(Tally { open: 2, skipped: 40, buds: 100 }, Protocol {}, each(false, true))
+  == "Can't tell"
+
 // This rounds down, so that a visit just short of a threshold never appears to have met it. It's a
 // range if branches were skipped.
 pub fn share(total: Tally) -> Text {
