@@ -1,6 +1,6 @@
 import test_tabs { BrowserTab, css, open_tab }
-import ../fixtures { season_of }
-import ./driving { open_on, ranges, submit }
+import ../fixtures { april, march, one_branch, season_of }
+import ./driving { open_on, open_on_pair, ranges, submit }
 
 with test_tabs
 
@@ -23,6 +23,37 @@ test "the table and its bars show how far apart the trees may have been" {
   expect tab.attribute(css("{row} .tolerance"), "width") == "7"
   expect tab.texts(css(".gaps tbody tr:last-child > *"))[..4]
     == ["2026 full bloom", "Apr 1–2", "Mar 25–26", "6 to 8 days earlier"]
+}
+
+test "each stage's bar has its own fit, and runs to the edge if its range is open" {
+  // The original came to first bloom on Mar 24–25, and to full bloom on Mar 31 – Apr 1.
+  original = one_branch([(march(23), 0), (march(25), 8), (march(30), 70), (april(1), 90)])
+  (young, expected) = each(
+    (one_branch([(march(23), 0), (march(25), 8), (april(6), 30)]), "inside -1 3, outside 6 3"),
+    (one_branch([(march(22), 90)]), "unsure -11 10, outside -11 3"),
+  )
+  tab = open_on_pair(original, young)
+  tab.click("Succession")
+
+  // Each bar's fit, its left end and its width, in days.
+  bars = [1, 2].map(row => {
+    (svg, bar) =
+      (css(".gaps tbody tr:nth-child({row}) svg"), css(".gaps tbody tr:nth-child({row}) .gap"))
+    [tab.attribute(svg, "aria-label"), tab.attribute(bar, "x"), tab.attribute(bar, "width")]
+      .map(it => it else "")
+      .join(" ")
+  })
+
+  expect bars.join(", ") == expected
+}
+
+test "the reasons give the team's own numbers, and don't count a season with an open question" {
+  tab = open_tab("/?tree=2&part=succession")
+  submit(tab, "Team's rules", [("Seasons that it has to match", "5")])
+  expect tab.texts(css(".verdict p")) == [
+    "Of 4 shared seasons, 2 counted inside the tolerance of 3 days, and 0 outside. The team asks for at least 5 inside, and more inside than outside.",
+  ]
+  expect tab.attribute(css(".gaps tbody tr:first-child .tolerance"), "width") == "7"
 }
 
 test "answering the last question earns the sapling its third season" {

@@ -31,7 +31,9 @@ fn offset(late: Int) -> Text {
 expect difference(Gap { least: 0, most: 0 }) == "same day"
 expect difference(Gap { least: 2, most: 5 }) == "2 to 5 days later"
 expect difference(Gap { least: none, most: -4 }) == "at least 4 days earlier"
-expect difference(Gap { least: -1, most: none }) == "can't be told"
+expect difference(Gap { least: -1, most: 2 }) == "1 day earlier to 2 days later"
+expect difference(Gap { least: each(-1, 0), most: none }) == "can't be told"
+expect difference(Gap { least: none, most: each(0, 1) }) == "can't be told"
 
 pub fn reasons(found: Comparison, protocol: Protocol) -> Text {
   if found.shared.is_empty() { return "The two trees have no season in common yet." }
