@@ -1,4 +1,5 @@
-import ../fixtures { season_of, visit }
+import ../fixtures { march, north, season_of, visit }
+import ./entries { Event }
 
 fn pair() -> Notebook {
   var book = Notebook.empty()
@@ -39,6 +40,25 @@ test "a saved notebook that breaks a rule isn't read" {
   (right, wrong) = each(("[1,57]", "[1,61]"), ("2025-03-22", "2025-03-20"), (":2023", ":2025"))
   saved = json.encode(book)
   expect saved.contains(right)
+  expect json.try_decode<Notebook>(saved.replace(right, wrong)) is none
+}
+
+test "nor is one that counts a lost or unmarked branch, or has an entry in the wrong year" {
+  var book = pair()
+  book.change_season(1, 2025, it => it.set_event(1, Event {
+    date: march(25),
+    kind: :storm,
+    lost: [north],
+  }))
+
+  (right, wrong) = each(
+    ("2025-03-25", "2025-03-21"),
+    ("[1,57]", "[3,57]"),
+    ("2025-03-25", "2026-03-25"),
+    ("2025-03-20", "2024-03-20"),
+  )
+  saved = json.encode(book)
+  expect json.try_decode<Notebook>(saved) == book and saved.contains(right)
   expect json.try_decode<Notebook>(saved.replace(right, wrong)) is none
 }
 

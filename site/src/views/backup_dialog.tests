@@ -1,6 +1,6 @@
 import test_tabs { BrowserTab, css, open_tab, role }
 import ../fixtures { season_of }
-import ./driving { open_on, refusal }
+import ./driving { open_on, ranges, refusal, submit }
 
 with test_tabs
 
@@ -35,6 +35,24 @@ test "replacing the notebook can be undone" {
   expect tab.count(css("nav a")) == 3
   tab.click("Undo")
   expect tab.texts(css("nav a")) == ["Elder"]
+}
+
+test "a backup brings back everything, and the team's rules come only with a replacement" {
+  other = open_tab("/", browser: "another volunteer's")
+  other.click("Storm damage")
+  submit(other, "Team's rules", [("Days that a replacement may differ by", "5")])
+  other.click("Back up or share")
+  other.click("Download the notebook")
+
+  tab = offer_file(other.downloads()[0].text())
+  is_replaced = each(false, true)
+  tab.click(if is_replaced { "Replace my notebook" } else { "Add its trees to mine" })
+  expect (tab.stored(:unsent, "notebook") == other.stored(:unsent, "notebook")) == is_replaced
+  tab.click("Old Ferry Cherry")
+  expect ranges(tab) == ["Mar 24–26", "Apr 1–2"]
+  expect tab.is_visible("Counts fell on Apr 5: storm damage.")
+  tab.click("Team's rules")
+  expect tab.value("Days that a replacement may differ by") == if is_replaced { "5" } else { "3" }
 }
 
 test "a file that isn't a sound notebook is refused" {

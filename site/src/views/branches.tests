@@ -25,3 +25,15 @@ test "a branch's buds can be corrected, but not to fewer than a count" {
   submit(tab, "Mark a branch", [("Name", "West"), ("Buds", "25")])
   expect ranges(tab)[1] == "Unknown"
 }
+
+test "a branch can be deleted only if it has no history" {
+  tab = open_on(season_of([visit(15, 30, none)]))
+  tab.click("Edit South")
+  tab.click("Delete")
+  expect refusal(tab)
+    == "This branch is in a visit or an event. If the tree has lost it, log the storm or pruning."
+  tab.click("Cancel")
+  tab.click("Edit North")
+  tab.click("Delete")
+  expect tab.texts(css(".branch strong")) == ["South"]
+}

@@ -1,4 +1,4 @@
-import test_tabs { css }
+import test_tabs { css, open_tab }
 import ../fixtures { march, north, season_of, visit }
 import ../rules/entries { Event }
 import ./driving { open_on, refusal, submit }
@@ -48,4 +48,27 @@ test "a season or a tree is deleted only after a yes" {
   expect tab.is_visible("Add your first tree")
   tab.click("Undo")
   expect tab.texts(css("h1")) == ["Elder"]
+}
+
+test "the season that's deleted is the one that's open" {
+  tab = open_tab("/?tree=2&year=2024")
+  tab.click("Tree and seasons")
+  tab.click("Delete the 2024 season")
+  tab.click("Delete the season")
+  expect tab.texts(css("select option")) == ["2026 season", "2025 season", "2023 season"]
+}
+
+test "a new season takes its branches from the latest" {
+  tab = open_tab("/")
+  submit(tab, "Edit South", [("Name", "Riverside")])
+  tab.click("New season")
+  expect tab.value("Branch 1") == "Riverside"
+}
+
+test "a tree can't be proposed to replace itself" {
+  tab = open_tab("/?tree=2")
+  tab.click("Tree and seasons")
+  tab.click("Edit this tree")
+  expect tab.texts(css("dialog option"))
+    == ["No other tree", "Old Ferry Cherry", "Courtyard Sapling"]
 }

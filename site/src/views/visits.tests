@@ -1,5 +1,6 @@
-import test_tabs { css, open_blank_tab, open_tab }
-import ../fixtures { season_of, visit }
+import test_tabs { css, open_blank_tab, open_tab, wait }
+import ../fixtures { march, north, season_of, visit }
+import ../rules/entries { Event }
 import ./driving { log_visit, open_on, ranges, refusal, submit }
 
 with test_tabs
@@ -51,6 +52,12 @@ test "a visit is for today unless it's changed, and can't be for tomorrow" {
   expect ranges(tab) == ["Mar 1 or earlier", "Not seen by Mar 1"]
 }
 
+test "a visit in a past season starts with no date" {
+  tab = open_on(season_of([]))
+  tab.click("Log a visit")
+  expect tab.value("Date") == ""
+}
+
 test "today is the observer's day, and not the day in UTC" {
   // It's just after 09:00 UTC on March 1, which is still February in Honolulu.
   open_on(season_of([], year: 2027)).close()
@@ -78,6 +85,18 @@ test "a count that runs backward is questioned as it's typed" {
   expect tab.texts(css(".counts small")) == ["of 60 buds", "of 40 buds"]
 }
 
+test "a count above the buds, or on a lost branch, is questioned as it's typed" {
+  var season = season_of([])
+  season.set_event(1, Event { date: march(21), kind: :storm, lost: [north] })
+  tab = open_on(season)
+  tab.click("Log a visit")
+  tab.type("Date", "2025-03-22")
+  tab.type("South", "60")
+  expect tab.texts(css(".counts small")) == ["of 60 buds", "Logged as lost"]
+  tab.type("South", "61")
+  expect tab.texts(css(".counts small")) == ["More than its 60 buds", "Logged as lost"]
+}
+
 test "a visit can be moved or deleted, and either can be undone" {
   tab = open_on(season_of([visit(10, 0, 0), visit(20, 9, 9)]))
   submit(tab, "Edit the visit on Mar 10", [("Date", "2025-03-08")])
@@ -93,6 +112,16 @@ test "a visit can be moved or deleted, and either can be undone" {
   expect ranges(tab)[0] == "Mar 9–20"
 }
 
+test "a change that's been undone no longer offers to undo the one before" {
+  tab = open_on(season_of([]))
+  log_visit(tab, "2025-03-10", "0", "0")
+  log_visit(tab, "2025-03-14", "9", "0")
+  expect tab.is_visible("Visit saved")
+  tab.click("Undo the last change")
+  wait(1s)
+  expect not tab.is_visible("Visit saved") and ranges(tab)[0] == "Not seen by Mar 10"
+}
+
 test "two tabs keep each other's visits, and neither can undo the other's" {
   tab = open_on(season_of([]))
   other = open_tab("/")
@@ -103,6 +132,8 @@ test "two tabs keep each other's visits, and neither can undo the other's" {
   other.click("Save")
   expect ranges(tab)[0] == "Mar 11–14" and ranges(other)[0] == "Mar 11–14"
   expect tab.is_disabled("Undo the last change")
+  wait(1s)
+  expect other.is_visible("Visit saved") and not tab.is_visible("Visit saved")
 }
 
 test "the table lists every visit of a busy season" {
