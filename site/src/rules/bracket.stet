@@ -82,6 +82,7 @@ pub fn Bracket.between(sightings: [Sighting], peak: Date? = none) -> Bracket {
 
   // The range is never empty or backward.
   claim if result.last_short is some(start) and result.first_reached is some(end) { start < end }
+  claim if result.last_short is some(start) and result.missed_peak is some(day) { start < day }
 
   first_reached = sightings.filter(it => it.finding == :reached).map(it => it.date).min()
   missed_peak = if first_reached is none { peak } else { none }

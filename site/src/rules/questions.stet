@@ -143,6 +143,11 @@ pub fn raised_by(season: Season) -> List<Question> {
 pub fn count_unanswered(season: Season) -> Int {
   claim result == season.visits.count(visit => has_open_question(season, visit))
 
+  prove every visit in season.visits {
+    has_open_question(season, visit)
+      == (question_at(season, visit) is some(asked) and asked.reason is none)
+  }
+
   raised_by(season).count(it => it.reason is none)
 }
 
