@@ -54,35 +54,71 @@ The owner has settled these as they're answered here.
   tree that's still short long after the other reached a stage is outside, even if a storm stripped it.
   But if that stage is possibly missed, only its visits before the highest can show it short.
 - **Do bad seasons count against a tree?** Yes. It also needs more seasons inside than outside.
+  Once a season is outside and it hasn't, it's "Not recommended". Any other tree that falls short has
+  "Not enough evidence yet".
 - **What is a season?** A calendar year, with at most one visit a day, so it can't span New Year.
 
 ## The rules, and how they're checked
 
-These are proved, in site/src/rules/, for every call that returns:
+### Proved
 
+- **A visit's totals are the sums over its branches,** with a skipped branch unknown and a lost one
+  left out. A stage is reached exactly when the open flowers meet the team's threshold, with a share
+  rounded up to a whole flower. Full bloom counts as first bloom too. A visit decides a stage exactly
+  when its skipped buds couldn't have changed the answer.
 - **A stage that was reached is dated after the last earlier visit that fell short, and no later than
   the first that reached it.** One that wasn't is dated after the last visit that counts as short.
-  Each end is a real visit, or is left open. A visit decides a stage only if its skipped buds
-  couldn't have changed the answer, and never finds full bloom without first bloom. Adding up a
-  visit's branches, and the comparison with the team's thresholds, are only tested.
+  Each end is a real visit, or is left open. A range is never backward, and never rules out a day
+  that agrees with every visit. Full bloom's range never ends before first bloom's.
 - **A possibly missed stage's range allows the highest visit's day and every later day, and its season
   never counts inside the tolerance.** Nor does that stage put the season outside, if the other
   tree's range allows one of those days. A stage is found possibly missed exactly when the rule above
-  says so, given the visits' totals and findings.
-- **A count never exceeds its branch's buds,** whichever of the two is edited. No branch is counted
-  after the day that it was lost, and saving a visit never overwrites another. On a notebook that's
-  read from a file or from storage, the limits on counts are checked at each reading.
-- **A count is found to run backward exactly when it's below that branch's previous count.** Making
-  questions of those, and reopening an answer when its counts or its storm change, are only tested.
+  says so.
+- **A count never exceeds its branch's buds,** whichever of the two is edited, and no branch is
+  counted after the day that it was lost. A season takes any visit, storm or pruning that fits it.
+- **A visit is questioned exactly when a count is below that branch's previous count.** The question
+  is open unless its answer was given for just the drops that it has now. A storm or pruning answers
+  it only while one is logged between the two counts of every branch that fell.
 - **A replacement is recommended exactly when enough shared seasons are inside the tolerance,** and
-  they outnumber those outside. A season that's inside is within the tolerance at both stages,
-  whichever days in the ranges were the true ones. An open question that was found keeps a season
-  from counting inside, and never from counting outside. Pairing up the trees is only tested.
+  they outnumber those outside. It's "Not recommended" exactly when some season is outside, and no
+  more are inside than outside. Each shared year counts once.
+- **A season is inside exactly when its worst case is, at both stages, and neither tree has an open
+  question.** It's outside exactly when its best case isn't within the tolerance at some stage, with
+  or without questions. Both hold whichever days in the ranges were the true ones.
+- **A young tree is compared with the original that it names, and never with itself.** Adding,
+  deleting or taking in trees never passes a proposal to a different tree. One whose original is
+  missing is withdrawn. Another volunteer's trees keep their seasons, and change none of yours.
+- **Saving or deleting a visit, event or branch leaves the season's other entries alone,** and an
+  answer changes no count. Starting or deleting a season leaves the other seasons, and clearing the
+  example leaves your own trees.
+- **Nothing on the page logs a new visit, a storm or a pruning for a day after today.** The claims
+  for this are in site/src/app.stet, and the others are in site/src/rules/.
+
+### Where the proofs stop
+
+- They're about calls that return. Arithmetic is checked at run time, and an overflow ends the call.
+  That would take some 10^17 buds, or a file that was edited by hand to have an id near 2^63.
+- They end at the rules' answers. That a form passes on what was typed, that a changed season is put
+  back and saved, and that the screen shows the right answer, are only tested.
+- Finding today's date in the observer's time zone is only tested. Dates in a file aren't compared
+  with today's, since another volunteer may be a day ahead.
+- They're about one change at a time. If two tabs edit the same entry, the later save wins.
+
+### Checked at run time
+
+A notebook that's read from a file or from storage is refused if a count exceeds its buds or is on a
+lost or unmarked branch, if an entry is in the wrong year, or if visits or seasons are out of order or
+repeated.
+
+### Only tested
 
 Everything else is only tested: the wording, the report and its CSV, the chart and drawings, the
-forms, the refusal of future dates, saving, undo, two tabs at once, and backups. Tests with
-generated seasons check that each range holds the true date, while counts rise and once one is seen
-to fall. The printed layout was only looked at.
+forms, the limit of a year ahead on a new season, saving, undo, two tabs at once, and backups. The
+printed layout was only looked at.
+
+Generated seasons check that each range holds the true date, while counts rise and once one is seen
+to fall. Two plain models, which share no logic with the rules, check a season's dates and questions
+(rules/sheet.tests) and which tree each proposal is for (rules/notebook.tests).
 
 ## The code
 
