@@ -143,12 +143,7 @@ pub fn raised_by(season: Season) -> List<Question> {
 pub fn count_unanswered(season: Season) -> Int {
   claim result == season.visits.count(visit => has_open_question(season, visit))
 
-  prove every visit in season.visits {
-    has_open_question(season, visit)
-      == (question_at(season, visit) is some(asked) and asked.reason is none)
-  }
-
-  raised_by(season).count(it => it.reason is none)
+  season.visits.count(visit => question_at(season, visit) is some(asked) and asked.reason is none)
 }
 
 // Answers the question as the observer saw it. With no reason, it takes the answer back.
