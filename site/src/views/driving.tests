@@ -27,7 +27,7 @@ pub fn open_on_pair(original: Season, young: Season) -> BrowserTab {
   tab
 }
 
-fn open_book(book: Notebook) -> BrowserTab {
+pub fn open_book(book: Notebook) -> BrowserTab {
   tab = open_tab("/")
   tab.store(:unsent, "notebook", json.encode(book))
   tab.reload()
