@@ -1,11 +1,37 @@
 // What has to fit a phone or a sheet of paper. Each test asks about the layout, which moves it to
 // Chromium, where a click has to reach its target.
 import test_tabs { css }
+import ../fixtures { march }
+import ../rules/entries { Branch, BranchId, Flowers, Visit }
 import ../rules/notebook { Notebook }
+import ../rules/season { Season }
 import ../rules/tree { Profile, Tree }
 import ./driving { open_book }
 
 with test_tabs
+
+// People name things with a word, with a phrase, or with a code that has no spaces.
+const names: List<Text> = ["Gate", "South, red ribbon", "PrunusYedoensisSomeiYoshino2019"]
+
+fn crowded_book(name: Str, trees: Int, branches: Int) -> Notebook {
+  var season = Season(2025)
+  for id in 1..=branches {
+    season.set_branch(id, Branch { name: "{name} {id}", buds: 400 })
+  }
+
+  for (day, open) in [(10, 0), (20, 300), (24, 200)] {
+    var counts = Map<BranchId, Flowers>()
+    for id in 1..=branches { counts[id] = open }
+    season.record(Visit { date: march(day), counts, note: name })
+  }
+
+  var book = Notebook.empty()
+  for number in 1..=trees {
+    book.start_season(book.add_tree(Tree(Profile { name: "{name} {number}" })), season)
+  }
+
+  book
+}
 
 test "a sixth tree can be opened on a phone" {
   set_time_limit(120s)
@@ -19,4 +45,22 @@ test "a sixth tree can be opened on a phone" {
   expect not tab.overflows_horizontally(css("html"))
   tab.click("Riverside Cherry 6")
   expect tab.texts(css("h1")) == ["Riverside Cherry 6"]
+}
+
+test "on a phone every tree can be opened and counted, however many and whatever their names" {
+  set_time_limit(120s)
+  (name, trees) = (names[each(0..names.size)], each(2, 12))
+  tab = open_book(crowded_book(name, trees, 4))
+  tab.resize(360, 740)
+  for number in [trees, 1] {
+    tab.click(css("nav a", text: "{name} {number}"))
+    expect tab.texts(css("h1")) == ["{name} {number}"]
+    expect not tab.overflows_horizontally(css("html, nav a"))
+  }
+
+  for form in ["Log a visit", "Log a storm or pruning", "New season"] {
+    tab.click(form)
+    expect not tab.overflows_horizontally(css("dialog, dialog label"))
+    tab.click("Cancel")
+  }
 }
