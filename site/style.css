@@ -37,7 +37,7 @@ h3 { font-size: 1.1rem }
 .shell.side > header { background: var(--petal) }
 
 main > header { margin-bottom: 0.75rem }
-h1, h2, p { overflow-wrap: anywhere }
+h1, h2, p, label { overflow-wrap: anywhere }
 
 .panel { display: grid; grid-template-columns: minmax(0, 1fr); gap: 1.25rem; margin-top: 0; padding-top: 0.25rem }
 .panel section { margin-top: 1rem }
