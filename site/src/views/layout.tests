@@ -1,6 +1,6 @@
 // What has to fit a phone or a sheet of paper. Each test asks about the layout, which moves it to
 // Chromium, where a click has to reach its target.
-import test_tabs { css }
+import test_tabs { BrowserTab, css }
 import ../fixtures { march }
 import ../rules/entries { Branch, BranchId, Flowers, Visit }
 import ../rules/notebook { Notebook }
@@ -63,4 +63,19 @@ test "on a phone every tree can be opened and counted, however many and whatever
     expect not tab.overflows_horizontally(css("dialog, dialog label"))
     tab.click("Cancel")
   }
+}
+
+// A sheet of A4 with the usual margins is about 700 pixels wide.
+fn open_printout(book: Notebook) -> BrowserTab {
+  tab = open_book(book)
+  tab.click("Season report")
+  tab.resize(700, 1000)
+  tab.set_printing(true)
+  tab
+}
+
+test "a printed report has room for the notes beside four named branches" {
+  set_time_limit(120s)
+  tab = open_printout(crowded_book("South, red ribbon", 1, 4))
+  expect not tab.overflows_horizontally(css("html"))
 }
