@@ -79,3 +79,10 @@ test "a printed report has room for the notes beside four named branches" {
   tab = open_printout(crowded_book("South, red ribbon", 1, 4))
   expect not tab.overflows_horizontally(css("html"))
 }
+
+test "nothing in a printed report is cut off, however many branches and whatever their names" {
+  set_time_limit(120s)
+  tab = open_printout(crowded_book(names[each(0..names.size)], 1, each(2, 10)))
+  expect not tab.overflows_horizontally(css("html, .visits, .visits :is(td, th), .caveats"))
+  expect tab.is_visible("Note") and not tab.is_visible("Download CSV")
+}
