@@ -37,7 +37,7 @@ h3 { font-size: 1.1rem }
 .shell.side > header { background: var(--petal) }
 
 main > header { margin-bottom: 0.75rem }
-h1, h2, p, label { overflow-wrap: anywhere }
+h1, h2, p, label, .paper > ul { overflow-wrap: anywhere }
 
 .panel { display: grid; grid-template-columns: minmax(0, 1fr); gap: 1.25rem; margin-top: 0; padding-top: 0.25rem }
 .panel section { margin-top: 1rem }
@@ -46,4 +46,9 @@ h1, h2, p, label { overflow-wrap: anywhere }
 
 @media print {
   .screen-only { display: none !important }
+
+  /* Paper can't scroll, so the visits' columns have to share its width. */
+  .visits :is(th, td) { padding-inline: 0.3rem; font-size: 0.8rem; white-space: normal }
+  .visits thead th { min-width: 2.6rem; overflow-wrap: anywhere }
+  .visits .wrap { min-width: 6rem; overflow-wrap: anywhere }
 }
