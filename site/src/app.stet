@@ -33,6 +33,11 @@ view Page(tree: Int? = none, year: Int? = none, edit part: Part = :notes) at "/"
           "The saved notebook couldn't be read. If you have a backup, open it from “Back up or share”."
         </p>
       }
+      if store.is_unsaved {
+        <p class="alert danger screen-only" role="alert">
+          "This browser couldn't save your latest changes. Before you close the page, download the notebook from “Back up or share”."
+        </p>
+      }
       if @open_id is some(id) and store.book.trees.get(id) is some(open) {
         if open.is_example { <ExampleNote/> }
         <TreeScreen key={id} id={id} tree={open} year={year} part={edit @part}/>

@@ -8,13 +8,19 @@ import ./rules/season { Refusal, Season }
 import ./rules/sheet { Sheet }
 
 // Counts can't be made again, so they go in the area that outlasts a crash.
-live saved =
-  storage.slot("notebook", example.sample, area: :unsent, on.outside_change: forget_history())
+live saved = storage.slot(
+  "notebook",
+  example.sample,
+  area: :unsent,
+  shows_notice: false,
+  on.outside_change: forget_history(),
+)
 
 var history = History<Notebook>.new(max_steps: 100)
 
 pub live book = @saved.value
 pub live is_unreadable = @saved.is_unreadable
+pub live is_unsaved = @saved.has_failed
 pub live can_undo = @history.can_undo()
 pub live can_redo = @history.can_redo()
 
@@ -23,7 +29,7 @@ pub fn change<R: Owned, E>(done: Str, make_change: pure fn(edit Notebook) -> R f
     fails E {
   (before, outcome) = @saved.change(it => (copy it, make_change(edit it)))
   @history.record(before)
-  offer_undo(done)
+  offer_undo(if @saved.has_failed { "Not saved in this browser" } else { done })
   outcome
 }
 

@@ -1,5 +1,6 @@
+import random
 import test_tabs { css, open_tab, wait }
-import ./fixtures { season_of }
+import ./fixtures { march, season_of }
 import ./views/driving { log_visit, open_on }
 
 with test_tabs
@@ -17,16 +18,17 @@ test "a visit that the browser had no room for isn't called saved" {
 
 type Step = log | undo | redo | fill_storage | free_storage
 
-test "whenever a reload would lose something, the page says so, until a save goes through" (
-  steps: [Step; 6],
-) {
+// A few long runs cost much less than many short ones, since each has to open the page.
+test "whenever a reload would lose something, the page says so, until a save goes through" {
   set_time_limit(120s)
+  var draws = random.new(each(1, 2, 3, 4))
   tab = open_on(season_of([]))
   fresh = open_tab("/")
   var is_full = false
-  for index, step in steps {
+  for day in 1..=31 {
+    step = Step.all[draws.below(Step.all.size)]
     match step {
-      :log => log_visit(tab, "2025-03-1{index}", "{index}", "0")
+      :log => log_visit(tab, "{march(day)}", "{day}", "0")
       :undo | :redo => {
         button = if step == :undo { "Undo the last change" } else { "Redo" }
         if tab.is_disabled(button) { continue }
