@@ -1,9 +1,68 @@
 // What becomes of an open form when another tab changes the notebook.
-import test_tabs { open_tab }
-import ../fixtures { season_of }
-import ./driving { open_on, submit }
+import json
+import test_tabs { BrowserTab, css, open_tab }
+import ../fixtures { march, season_of, visit }
+import ../rules/entries { Branch, Event }
+import ../rules/notebook { Notebook }
+import ../rules/tree { Profile, Tree }
+import ./driving { open_book, open_on, submit }
 
 with test_tabs
+
+const elder = 1
+const whip = 2
+const west = 3
+
+// Elder's count fell on Mar 24, and its west branch has never been counted. Whip has no season.
+fn starting_book() -> Notebook {
+  var season = season_of([visit(10, 0, 0), visit(20, 30, 9), visit(24, 20, 9)])
+  season.set_branch(west, Branch { name: "West", buds: 50 })
+  season.set_event(1, Event { date: march(12), kind: :storm })
+
+  var book = Notebook.empty()
+  for name in ["Elder", "Whip"] { _ = book.add_tree(Tree(Profile { name })) }
+  book.start_season(elder, season)
+  book
+}
+
+// Every form on the page, with the clicks that open it and a field to type 17 in.
+table Form      | clicks: List<Text>                     | field: Str {
+  new_visit     | ["Log a visit"]                        | "West"
+  edit_visit    | ["Edit the visit on Mar 20"]           | "West"
+  correct_count | ["Correct the count"]                  | "West"
+  new_event     | ["Log a storm or pruning"]             | "Note"
+  edit_event    | ["Edit Storm on Mar 12"]               | "Note"
+  new_branch    | ["Mark a branch"]                      | "Buds"
+  edit_branch   | ["Edit West"]                          | "Buds"
+  new_season    | ["New season"]                         | "Buds on branch 1"
+  first_season  | ["Whip", "Start a season"]             | "Buds on branch 1"
+  new_tree      | ["Add a tree"]                         | "Name"
+  young_tree    | ["Succession", "Add a young tree"]     | "Name"
+  edit_tree     | ["Tree and seasons", "Edit this tree"] | "Place"
+  rules         | ["Team's rules"]                       | "Seasons that it has to match"
+}
+
+// Opens the form, and fills in enough for it to be saved.
+fn fill_in(form: Form) -> BrowserTab {
+  tab = open_book(starting_book())
+  for target in form.clicks { tab.click(target) }
+  tab.type(form.field, "17")
+  match form {
+    :new_visit | :new_event => tab.type("Date", "2025-03-28")
+    :new_branch => tab.type("Name", "East")
+    :new_season => for number in [2, 3] { tab.type("Buds on branch {number}", "40") }
+    else => {}
+  }
+
+  tab
+}
+
+// The page hears this as another tab's save.
+fn save_elsewhere(tab: BrowserTab, book: Notebook) {
+  tab.store(:unsent, "notebook", json.encode(book))
+}
+
+fn saved_in(tab: BrowserTab) -> Text { tab.stored(:unsent, "notebook") else "" }
 
 test "counts that are being typed outlast a new season in another tab" {
   tab = open_on(season_of([]))
@@ -11,4 +70,39 @@ test "counts that are being typed outlast a new season in another tab" {
   tab.type("North", "30")
   submit(open_tab("/"), "New season", [("Buds on branch 1", "70"), ("Buds on branch 2", "50")])
   expect tab.is_visible("New visit") and tab.value("North") == "30"
+}
+
+test "every form stays open and can be saved, whatever another tab adds meanwhile" {
+  set_time_limit(120s)
+  form = Form.all[each(0..Form.all.size)]
+  tab = fill_in(form)
+
+  // The new visit also takes over the question about Mar 24.
+  var book = starting_book()
+  book.change_season(elder, 2025, it => {
+    it.record(visit(22, 15, 9))
+    it.set_event(2, Event { date: march(21), kind: :pruning })
+    it.set_branch(4, Branch { name: "Crown", buds: 80 })
+  })
+
+  for id in [elder, whip] { book.start_season(id, season_of([], year: 2026)) }
+  _ = book.add_tree(Tree(Profile { name: "Gate", replaces: elder }))
+  save_elsewhere(tab, book)
+
+  expect tab.is_visible("Save") and tab.value(form.field) == "17"
+  expect not saved_in(tab).contains("17")
+  tab.click("Save")
+  expect not tab.is_visible("Save")
+  for added in ["17", "2025-03-22", "pruning", "Crown", "2026", "Gate"] {
+    expect saved_in(tab).contains(added)
+  }
+}
+
+test "so does the form for a first tree" {
+  tab = open_book(Notebook.empty())
+  tab.click("Add your first tree")
+  tab.type("Name", "Gate")
+  save_elsewhere(tab, starting_book())
+  tab.click("Save")
+  expect tab.texts(css("nav a")) == ["Elder", "Whip", "Gate"]
 }
