@@ -5,6 +5,7 @@ import ./rules/season { Season }
 import ./store
 import ./today { local_today }
 import ./views/sidebar { Sidebar }
+import ./views/tree_dialog { AddTreeDialog }
 import ./views/tree_screen { Part, TreeScreen }
 import ./views/welcome { ExampleNote, Welcome }
 
@@ -45,6 +46,7 @@ view Page(tree: Int? = none, year: Int? = none, edit part: Part = :notes) at "/"
         <Welcome/>
       }
     </main>
+    <AddTreeDialog/>
     <dialog.ConfirmDialog/>
     <toasts.ToastList/>
     <tooltips.Tooltips/>

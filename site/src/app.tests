@@ -41,3 +41,13 @@ test "the page stands up to random use" {
   set_time_limit(120s)
   open_tab(each("/", "/?tree=2&part=succession")).run_random_steps(150)
 }
+
+test "a tree's link leads to its latest season, even one that was just started" {
+  tab = open_tab("/?tree=1")
+  tab.click("New season")
+  for number in 1..=3 { tab.type("Buds on branch {number}", "50") }
+  tab.click("Save")
+  tab.type("Season", "2024 season")
+  tab.click("Old Ferry Cherry")
+  expect tab.value("Season") == "2027"
+}

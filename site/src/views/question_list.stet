@@ -1,6 +1,6 @@
 // Asks about each visit whose counts ran backward.
 import icons { Icon }
-import ../rules/entries { Reason }
+import ../rules/entries { Reason, Visit }
 import ../rules/questions { Question }
 import ../rules/sheet { Sheet }
 import ../store
@@ -9,14 +9,21 @@ import ../words/events
 import ./visit_dialog { VisitDialog }
 
 pub view QuestionList(sheet: Sheet) {
+  var correcting: Visit? = none
+
   for question in questions.raised_by(sheet.season) {
-    <QuestionCard sheet={sheet} question={question}/>
+    <QuestionCard
+      sheet={sheet}
+      question={question}
+      on.correct={@correcting = sheet.season.visit_on(question.date)}
+    />
+  }
+  if @correcting is some(visit) {
+    <VisitDialog key={visit.date} sheet={sheet} original={visit} on.close={@correcting = none}/>
   }
 }
 
-view QuestionCard(sheet: Sheet, question: Question) {
-  var is_correcting = false
-
+view QuestionCard(sheet: Sheet, question: Question, on.correct) {
   fn answer(reason: Reason?) {
     done = if reason is none { "Question reopened" } else { "Answer saved" }
     asked = copy question
@@ -40,18 +47,10 @@ view QuestionCard(sheet: Sheet, question: Question) {
             if questions.can_explain(sheet.season, reason, question.date, question.drops) {
           <button class="small" on.click={answer(reason)}>{reason.label}</button>
         }
-        <button class="small" on.click={@is_correcting = true}>
+        <button class="small" on.click={on.correct()}>
           <Icon name={icons.pencil}/>"Correct the count"
         </button>
       </div>
     }
   </article>
-  if @is_correcting {
-    <VisitDialog
-      key={question.date}
-      sheet={sheet}
-      original={sheet.season.visit_on(question.date)}
-      on.close={@is_correcting = false}
-    />
-  }
 }

@@ -16,7 +16,7 @@ fn starting_fields(watched: Tree) -> List<BranchField> {
   latest.standing_branches().map(branch => BranchField { name: branch.name })
 }
 
-view SeasonDialog(id: TreeId, watched: Tree, on.close) {
+pub view SeasonDialog(id: TreeId, watched: Tree, on.close) {
   var year: time.Year? = local_today().year
   var fields = starting_fields(watched)
   var refusal: Refusal? = none
@@ -76,13 +76,4 @@ view SeasonDialog(id: TreeId, watched: Tree, on.close) {
       </button>
     </div>
   </FormDialog>
-}
-
-pub view StartSeasonButton(id: TreeId, watched: Tree, children: view(), ...button) {
-  var is_open = false
-
-  <button ... on.click={@is_open = true}>children()</button>
-  if @is_open {
-    <SeasonDialog key={id} id={id} watched={watched} on.close={@is_open = false}/>
-  }
 }

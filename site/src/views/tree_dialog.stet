@@ -78,15 +78,16 @@ pub view TreeDialog(id: TreeId? = none, original: Profile = Profile { name: "" }
   </FormDialog>
 }
 
-pub view AddTreeButton(replaces: TreeId? = none, children: view(), ...button) {
-  var is_open = false
+// The form outlasts its button, which may be in an empty screen that another tab fills.
+var adding: Profile? = none
 
-  <button ... on.click={@is_open = true}>children()</button>
-  if @is_open {
-    <TreeDialog
-      key={replaces else 0}
-      original={Profile { name: "", replaces }}
-      on.close={@is_open = false}
-    />
+pub view AddTreeButton(replaces: TreeId? = none, children: view(), ...button) {
+  <button ... on.click={@adding = Profile { name: "", replaces }}>children()</button>
+}
+
+// Draw this once, in a part of the page that's always there.
+pub view AddTreeDialog() {
+  if @adding is some(blank) {
+    <TreeDialog key={blank.replaces else 0} original={blank} on.close={@adding = none}/>
   }
 }
