@@ -5,7 +5,7 @@ import ../fixtures { march, season_of, visit }
 import ../rules/entries { Branch, Event }
 import ../rules/notebook { Notebook }
 import ../rules/tree { Profile, Tree }
-import ./driving { open_book, open_on, submit }
+import ./driving { open_book, open_on, ranges, submit }
 
 with test_tabs
 
@@ -105,4 +105,44 @@ test "so does the form for a first tree" {
   save_elsewhere(tab, starting_book())
   tab.click("Save")
   expect tab.texts(css("nav a")) == ["Elder", "Whip", "Gate"]
+}
+
+test "saving a storm doesn't overwrite a pruning that another tab logged in its place" {
+  tab = fill_in(:edit_event)
+  other = open_tab("/")
+  other.click("Edit Storm on Mar 12")
+  other.click("Delete")
+  submit(other, "Log a storm or pruning", [("What happened", "Pruning"), ("Date", "2025-03-20")])
+  tab.click("Save")
+  expect other.texts(css(".events span")) == ["Pruning on Mar 20"]
+}
+
+test "a count doesn't pass to a branch that another tab marked in place of the one counted" {
+  tab = fill_in(:new_visit)
+  other = open_tab("/")
+  other.click("Edit West")
+  other.click("Delete")
+  submit(other, "Mark a branch", [("Name", "Crown"), ("Buds", "80")])
+  tab.click("Save")
+  expect other.texts(css(".branch small"))[2] == "80 buds, not counted"
+}
+
+test "a visit that another tab has moved isn't saved again on its old day" {
+  tab = fill_in(:edit_visit)
+  other = open_tab("/")
+  submit(other, "Edit the visit on Mar 20", [("Date", "2025-03-22")])
+  tab.click("Save")
+  expect ranges(other)[0] == "Mar 22 or earlier"
+}
+
+test "a yes to deleting one tree doesn't delete another that was added meanwhile" {
+  tabs = [open_tab("/?tree=3"), open_tab("/?tree=3")]
+  for tab in tabs {
+    for target in ["Tree and seasons", "Edit this tree", "Delete"] { tab.click(target) }
+  }
+
+  tabs[1].click("Delete the tree")
+  submit(tabs[1], "Add a tree", [("Name", "Gate Cherry")])
+  tabs[0].click("Delete the tree")
+  expect tabs[1].texts(css("nav a")) == ["Old Ferry Cherry", "Ferry Sapling", "Gate Cherry"]
 }
