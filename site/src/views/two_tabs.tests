@@ -4,8 +4,9 @@ import test_tabs { BrowserTab, css, open_tab }
 import ../fixtures { march, season_of, visit }
 import ../rules/entries { Branch, Event }
 import ../rules/notebook { Notebook }
+import ../rules/protocol { Protocol }
 import ../rules/tree { Profile, Tree }
-import ./driving { open_book, open_on, ranges, submit }
+import ./driving { open_book, open_on, ranges, refusal, submit }
 
 with test_tabs
 
@@ -145,4 +146,97 @@ test "a yes to deleting one tree doesn't delete another that was added meanwhile
   submit(tabs[1], "Add a tree", [("Name", "Gate Cherry")])
   tabs[0].click("Delete the tree")
   expect tabs[1].texts(css("nav a")) == ["Old Ferry Cherry", "Ferry Sapling", "Gate Cherry"]
+}
+
+// To a form, something that's renamed looks the same as something else that has taken its id.
+type Change =
+  | recount_visits
+  | delete_visits
+  | redate_event
+  | delete_event
+  | recount_buds
+  | rename_branch
+  | move_trees
+  | rename_trees
+  | change_rules
+
+fn Change.apply(self, edit book: Notebook) {
+  book.change_season(elder, 2025, it => match self {
+    :recount_visits => for (day, open) in [(20, 31), (24, 21)] {
+      it.record(visit(day, open, 9), replacing: march(day))
+    }
+    :delete_visits => for day in [20, 24] { it.remove_visit(march(day)) }
+    :redate_event => it.set_event(1, Event { date: march(13), kind: :storm })
+    :delete_event => it.remove_event(1)
+    :recount_buds => it.set_branch(west, Branch { ..it.branches[west], buds: 55 })
+    :rename_branch => it.set_branch(west, Branch { ..it.branches[west], name: "Crown" })
+    else => {}
+  })
+
+  match self {
+    :move_trees => for _, edit moved in book.trees { moved.profile.place = "Weir" }
+    :rename_trees => for _, edit renamed in book.trees { renamed.profile.name += " II" }
+    :change_rules => book.protocol = Protocol { tolerance_days: 1 }
+    else => {}
+  }
+}
+
+// Whether the change is to what the form would overwrite, or to what its entry belongs to.
+table concerns(form: Form, change: Change) -> Bool {
+  :rules                             | :change_rules                     => true
+  :rules or :new_tree or :young_tree | _                                 => false
+  _                                  | :rename_trees                     => true
+  :edit_tree                         | :move_trees                       => true
+  :edit_tree or :new_season or :first_season | _                         => false
+  _                                  | :rename_branch                    => true
+  :edit_visit or :correct_count      | :recount_visits or :delete_visits => true
+  :edit_event                        | :redate_event or :delete_event    => true
+  :edit_branch                       | :recount_buds                     => true
+  _                                  | _                                 => false
+}
+
+test "a form neither saves nor deletes once what it's about has changed, and says why" {
+  set_time_limit(120s)
+  (form, change) = (Form.all[each(0..Form.all.size)], Change.all[each(0..Change.all.size)])
+  if not concerns(form, change) { return }
+  tab = fill_in(form)
+  var book = starting_book()
+  change.apply(edit book)
+  save_elsewhere(tab, book)
+
+  has_delete = form is :edit_visit | :correct_count | :edit_event | :edit_branch
+  for button in ["Save", "Delete"] {
+    if button == "Delete" and not has_delete { continue }
+    tab.click(button)
+    expect saved_in(tab) == json.encode(book)
+    expect refusal(tab).contains("changed after you opened it") and tab.value(form.field) == "17"
+  }
+}
+
+test "a form can still be saved after any change that isn't about it" {
+  set_time_limit(120s)
+  form = Form.all[each(0..Form.all.size)]
+  tab = fill_in(form)
+  var book = starting_book()
+  for change in Change.all.filter(it => not concerns(form, it)) { change.apply(edit book) }
+  save_elsewhere(tab, book)
+  tab.click("Save")
+  expect not tab.is_visible("Save") and saved_in(tab).contains("17")
+}
+
+test "a yes deletes nothing if the notebook has changed since the question" {
+  set_time_limit(120s)
+  tab = open_book(starting_book())
+  clicks: List<Text> = each(
+    ["Tree and seasons", "Edit this tree", "Delete", "Delete the tree"],
+    ["Tree and seasons", "Delete the 2025 season", "Delete the season"],
+  )
+  for target in clicks[..clicks.size - 1] { tab.click(target) }
+
+  var book = starting_book()
+  each(Change.recount_visits, Change.rename_trees).apply(edit book)
+  save_elsewhere(tab, book)
+  tab.click(clicks[clicks.size - 1])
+  expect saved_in(tab) == json.encode(book)
+  expect tab.screen().contains("changed after you opened it")
 }
