@@ -1,11 +1,14 @@
 // The notebook, as it's saved in the browser. Every change to it goes through this file.
 import storage
 import extra/undo { History }
+import widgets/dialog
 import widgets/toasts
 import ./example
 import ./rules/notebook { Notebook }
 import ./rules/season { Refusal, Season }
+import ./rules/seen { Entry, Seen }
 import ./rules/sheet { Sheet }
+import ./words/refusals
 
 // Counts can't be made again, so they go in the area that outlasts a crash.
 live saved = storage.slot(
@@ -25,16 +28,54 @@ pub live can_undo = @history.can_undo()
 pub live can_redo = @history.can_redo()
 
 // `done` tells the person what happened, as in "Visit saved".
-pub fn change<R: Owned, E>(done: Str, make_change: pure fn(edit Notebook) -> R fails E) -> R
-    fails E {
-  (before, outcome) = @saved.change(it => (copy it, make_change(edit it)))
+pub fn change<R: Owned>(
+  seen: Seen,
+  done: Str,
+  make_change: pure fn(edit Notebook) -> R fails Refusal,
+) -> R {
+  (before, outcome) = @saved.change(it => {
+    if not seen.is_still_in(it) { fail Refusal.changed }
+    (copy it, make_change(edit it))
+  })
+
   @history.record(before)
   offer_undo(if @saved.has_failed { "Not saved in this browser" } else { done })
   outcome
 }
 
-pub fn change_season(sheet: Sheet, done: Str, make_change: pure fn(edit Season) fails Refusal) {
-  change(done, it => it.change_season(sheet.tree_id, sheet.season.year, make_change))
+// `opened` is the season as the form first showed it, and `edited` is the entry that it's changing.
+pub fn change_season(
+  opened: Sheet,
+  edited: Entry?,
+  done: Str,
+  make_change: pure fn(edit Season) fails Refusal,
+) {
+  change(
+    :season(opened, edited),
+    done,
+    it => it.change_season(opened.tree_id, opened.season.year, make_change),
+  )
+}
+
+// Asks before a change that removes something, and returns whether it was made.
+pub fn remove_if_confirmed(
+  question: Str,
+  detail: Str = "",
+  accept: Str,
+  done: Str,
+  remove: pure fn(edit Notebook),
+) -> Bool {
+  seen = Seen.notebook(@book)
+  if not await dialog.confirm(question, detail: detail, accept: accept, is_destructive: true) {
+    return false
+  }
+
+  change(seen, done, it => remove(edit it)) catch e {
+    toasts.show(refusals.explain(e), kind: :error)
+    return false
+  }
+
+  true
 }
 
 // Only the latest change has a toast, so its button can't undo a different one.

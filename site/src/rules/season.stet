@@ -30,7 +30,8 @@ pub type Season {
 
 pub Season is Json
 
-// Why a change wasn't made. Something is `gone` if another tab has deleted it meanwhile.
+// Why a change wasn't made. Something is `gone` if another tab has deleted it meanwhile, and
+// `changed` if it's no longer as the person saw it.
 pub type Refusal =
   | wrong_year(year: Int)
   | in_future
@@ -44,6 +45,7 @@ pub type Refusal =
   | already_started(year: Int)
   | too_far_ahead
   | gone
+  | changed
 
 pub fn Season.new(year: time.Year) -> Season { Season { year } }
 

@@ -30,12 +30,12 @@ pub view BackupDialog(on.close) {
   }
 
   fn add_trees(found: Notebook) {
-    store.change("Trees added", it => it.add_trees_of(found))
+    store.change(:nothing, "Trees added", it => it.add_trees_of(found))
     on.close()
   }
 
   fn restore(found: Notebook) {
-    store.change("Notebook replaced", it => it = found)
+    store.change(:nothing, "Notebook replaced", it => it = found)
     router.replace("/")
     on.close()
   }

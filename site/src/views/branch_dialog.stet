@@ -1,11 +1,13 @@
 import ../rules/entries { Branch, BranchId, Buds }
 import ../rules/season { Refusal }
+import ../rules/seen { Entry }
 import ../rules/sheet { Sheet }
 import ../store
 import ./form_dialog { FormDialog }
 
 // Marks a new branch, or corrects the one that has this `id`.
 pub view BranchDialog(sheet: Sheet, id: BranchId? = none, original: Branch? = none, on.close) {
+  var opened = sheet
   var name: Text = original?.name else ""
   var buds: Buds? = original?.buds
   var refusal: Refusal? = none
@@ -14,7 +16,8 @@ pub view BranchDialog(sheet: Sheet, id: BranchId? = none, original: Branch? = no
     branch = Branch { name: @name.trim(), buds: @buds else return }
     known_id = id
     store.change_season(
-      sheet,
+      @opened,
+      id.map(it => Entry.branch(it)),
       "Branch saved",
       it => it.set_branch(known_id else it.unused_branch_id(), branch),
     )
@@ -23,7 +26,12 @@ pub view BranchDialog(sheet: Sheet, id: BranchId? = none, original: Branch? = no
 
   fn delete() {
     deleted = id else return
-    store.change_season(sheet, "Branch deleted", it => it.remove_branch(deleted))
+    store.change_season(
+      @opened,
+      :branch(deleted),
+      "Branch deleted",
+      it => it.remove_branch(deleted),
+    )
     on.close()
   }
 

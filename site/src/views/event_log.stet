@@ -2,6 +2,7 @@ import icons { Icon }
 import time { Date }
 import ../rules/entries { BranchId, Event, EventKind }
 import ../rules/season { Refusal }
+import ../rules/seen { Entry }
 import ../rules/sheet { Sheet }
 import ../store
 import ../today { local_today }
@@ -57,6 +58,7 @@ pub view EventLog(sheet: Sheet) {
 }
 
 view EventDialog(sheet: Sheet, id: Int? = none, original: Event? = none, on.close) {
+  var opened = sheet
   var kind = original?.kind else EventKind.storm
   var date: Date? = original?.date else today.suggest_in(sheet.season.year)
   var lost: List<BranchId> = original?.lost else []
@@ -69,7 +71,8 @@ view EventDialog(sheet: Sheet, id: Int? = none, original: Event? = none, on.clos
     logged = Event { date: day, kind: @kind, lost: @lost, note: @note.trim() }
     known_id = id
     store.change_season(
-      sheet,
+      @opened,
+      id.map(it => Entry.event(it)),
       "{@kind.label} saved",
       it => it.set_event(known_id else it.unused_event_id(), logged),
     )
@@ -78,7 +81,7 @@ view EventDialog(sheet: Sheet, id: Int? = none, original: Event? = none, on.clos
 
   fn delete() {
     deleted = id else return
-    store.change_season(sheet, "Entry deleted", it => it.remove_event(deleted))
+    store.change_season(@opened, :event(deleted), "Entry deleted", it => it.remove_event(deleted))
     on.close()
   }
 

@@ -1,12 +1,15 @@
 import ../rules/protocol { FlowerThreshold, Percent, Protocol, SeasonCount, Tolerance }
+import ../rules/season { Refusal }
 import ../store
 import ./form_dialog { FormDialog }
 
 pub view ProtocolDialog(on.close) {
+  var opened = store.book.protocol
   var flowers: FlowerThreshold? = store.book.protocol.first_bloom_flowers
   var percent: Percent? = store.book.protocol.full_bloom_percent
   var tolerance: Tolerance? = store.book.protocol.tolerance_days
   var seasons: SeasonCount? = store.book.protocol.seasons_needed
+  var refusal: Refusal? = none
 
   fn save() {
     agreed = Protocol {
@@ -16,11 +19,16 @@ pub view ProtocolDialog(on.close) {
       seasons_needed: @seasons else return,
     }
 
-    store.change("Rules saved", it => it.protocol = agreed)
+    store.change(:rules(@opened), "Rules saved", it => it.protocol = agreed)
     on.close()
   }
 
-  <FormDialog title="The team's rules" on.save={save()} on.close={on.close()}>
+  <FormDialog
+    title="The team's rules"
+    refusal={edit @refusal}
+    on.save={save() catch e { @refusal = e }}
+    on.close={on.close()}
+  >
     <p class="muted">"These apply to every tree, in past seasons too."</p>
     <label>
       "Flowers open for first bloom" <input inputmode="numeric" required value={edit @flowers}/>

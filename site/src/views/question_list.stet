@@ -27,7 +27,12 @@ view QuestionCard(sheet: Sheet, question: Question, on.correct) {
   fn answer(reason: Reason?) {
     done = if reason is none { "Question reopened" } else { "Answer saved" }
     asked = copy question
-    store.change_season(sheet, done, it => questions.answer(edit it, asked, reason))
+    store.change_season(
+      sheet,
+      :visit(asked.date),
+      done,
+      it => questions.answer(edit it, asked, reason),
+    )
   }
 
   <article class="question" class.open={question.reason is none} tabindex="-1">

@@ -17,6 +17,7 @@ fn starting_fields(watched: Tree) -> List<BranchField> {
 }
 
 pub view SeasonDialog(id: TreeId, watched: Tree, on.close) {
+  var opened_name = watched.profile.name
   var year: time.Year? = local_today().year
   var fields = starting_fields(watched)
   var refusal: Refusal? = none
@@ -31,7 +32,7 @@ pub view SeasonDialog(id: TreeId, watched: Tree, on.close) {
     }
 
     tree_id = id
-    store.change("Season started", it => it.start_season(tree_id, started))
+    store.change(:tree(id, @opened_name), "Season started", it => it.start_season(tree_id, started))
     router.push("/?tree={id}&year={started.year}")
     on.close()
   }

@@ -1,5 +1,4 @@
 import router
-import widgets/dialog
 import ../rules/season { Refusal }
 import ../rules/tree { Profile, Tree, TreeId }
 import ../store
@@ -7,6 +6,7 @@ import ./form_dialog { FormDialog }
 
 // Adds a tree, or edits the one that has this `id`.
 pub view TreeDialog(id: TreeId? = none, original: Profile = Profile { name: "" }, on.close) {
+  var opened = original
   var name = original.name
   var place = original.place
   var observer = original.observer
@@ -30,9 +30,13 @@ pub view TreeDialog(id: TreeId? = none, original: Profile = Profile { name: "" }
     }
 
     if copy id is some(known_id) {
-      store.change("Tree saved", it => it.set_profile(known_id, profile))
+      store.change(
+        :profile(known_id, @opened),
+        "Tree saved",
+        it => it.set_profile(known_id, profile),
+      )
     } else {
-      added = store.change("Tree added", it => it.add_tree(Tree(profile)))
+      added = store.change(:nothing, "Tree added", it => it.add_tree(Tree(profile)))
       router.push("/?tree={added}")
     }
 
@@ -43,13 +47,12 @@ pub view TreeDialog(id: TreeId? = none, original: Profile = Profile { name: "" }
     skip if running
 
     deleted = id else return
-    if await dialog.confirm(
+    _ = await store.remove_if_confirmed(
       "Delete {original.name} and all its seasons?",
       accept: "Delete the tree",
-      is_destructive: true,
-    ) {
-      store.change("Tree deleted", it => it.remove_tree(deleted))
-    }
+      done: "Tree deleted",
+      remove: it => it.remove_tree(deleted),
+    )
   }
 
   <FormDialog

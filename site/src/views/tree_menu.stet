@@ -1,5 +1,4 @@
 import icons { Icon }
-import widgets/dialog
 import widgets/menus
 import ../rules/tree { Tree, TreeId }
 import ../store
@@ -12,13 +11,12 @@ pub view TreeMenu(id: TreeId, watched: Tree, year: Int?) {
   action delete_season(tree_id: TreeId, deleted: Int) {
     skip if running
 
-    if await dialog.confirm(
+    _ = await store.remove_if_confirmed(
       "Delete the {deleted} season and its visits?",
       accept: "Delete the season",
-      is_destructive: true,
-    ) {
-      store.change("Season deleted", it => it.remove_season(tree_id, deleted))
-    }
+      done: "Season deleted",
+      remove: it => it.remove_season(tree_id, deleted),
+    )
   }
 
   <menus.Menu aria-label="Tree and seasons" class="icon">

@@ -2,6 +2,7 @@ import time { Date }
 import ../rules/entries { Branch, BranchId, Flowers, Visit }
 import ../rules/questions
 import ../rules/season { Refusal, Season }
+import ../rules/seen { Entry }
 import ../rules/sheet { Sheet }
 import ../store
 import ../today { local_today }
@@ -12,6 +13,7 @@ data CountField { key id: BranchId, branch: Branch, count: Flowers? }
 
 // Logs a new visit, or corrects the `original`.
 pub view VisitDialog(sheet: Sheet, original: Visit? = none, on.close) {
+  var opened = sheet
   var date: Date? = if original is some(visit) {
     visit.date
   } else {
@@ -41,13 +43,23 @@ pub view VisitDialog(sheet: Sheet, original: Visit? = none, on.close) {
     visit = @draft else return
     if visit.date > local_today() { fail Refusal.in_future }
     replacing = original?.date
-    store.change_season(sheet, "Visit saved", it => it.record(visit, replacing: replacing))
+    store.change_season(
+      @opened,
+      replacing.map(it => Entry.visit(it)),
+      "Visit saved",
+      it => it.record(visit, replacing: replacing),
+    )
     on.close()
   }
 
   fn delete() {
     visit = original else return
-    store.change_season(sheet, "Visit deleted", it => it.remove_visit(visit.date))
+    store.change_season(
+      @opened,
+      :visit(visit.date),
+      "Visit deleted",
+      it => it.remove_visit(visit.date),
+    )
     on.close()
   }
 

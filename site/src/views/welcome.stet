@@ -1,6 +1,5 @@
 // What a newcomer sees: a note above the example, and then the start of their own notebook.
 import router
-import widgets/dialog
 import ../store
 import ./branch_sketch { BranchSketch }
 import ./tree_dialog { AddTreeButton }
@@ -10,12 +9,13 @@ pub view ExampleNote() {
     skip if running
 
     detail = "This removes the made-up trees and their seasons. Any tree that you've added stays."
-    if await dialog.confirm(
+    if await store.remove_if_confirmed(
       "Start your own notebook?",
       detail: detail,
       accept: "Clear the example",
+      done: "Example cleared",
+      remove: it => it.clear_example(),
     ) {
-      store.change("Example cleared", it => it.clear_example())
       router.replace("/")
     }
   }

@@ -20,5 +20,6 @@ pub fn explain(refusal: Refusal) -> Text {
     :already_started(year) => "This tree already has a {year} season."
     :too_far_ahead => "A season can't be started more than a year ahead."
     :gone => "That has been deleted in another tab."
+    :changed => "That was changed after you opened it, perhaps in another tab. Open it again."
   }
 }
