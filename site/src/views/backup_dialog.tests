@@ -67,3 +67,10 @@ test "the page says so if what it saved can't be read" {
   tab.reload()
   expect tab.has_text(role(:alert), "couldn't be read")
 }
+
+test "one stray click doesn't replace the notebook" {
+  tab = offer_file(example_file())
+  tab.click("Replace my notebook")
+  tab.reload()
+  expect tab.texts(css("nav a")) == ["Elder"]
+}

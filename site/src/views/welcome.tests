@@ -28,3 +28,19 @@ test "clearing the example keeps a tree that was added beside it" with test_tabs
   tab.click("Clear the example")
   expect tab.texts(css("nav a")) == ["Gate Cherry"]
 }
+
+test "clearing the example warns that the team's rules go with it" with test_tabs {
+  tab = open_tab("/")
+  submit(tab, "Team's rules", [("Days that a replacement may differ by", "1")])
+  tab.click("Start my own notebook")
+  expect tab.has_text(css("dialog"), "team's rules")
+}
+
+test "clearing the example names a made-up tree that someone has taken over" with test_tabs {
+  tab = open_tab("/?tree=3")
+  tab.click("Tree and seasons")
+  submit(tab, "Edit this tree", [("Name", "Gate Cherry")])
+  tab.click("Ferry Sapling")
+  tab.click("Start my own notebook")
+  expect tab.has_text(css("dialog"), "Gate Cherry")
+}
