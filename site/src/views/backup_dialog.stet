@@ -8,6 +8,7 @@ import widgets/dialog
 import ../rules/notebook { Notebook }
 import ../store
 import ../today { local_today }
+import ../words/losses
 
 type Opened = nothing | unreadable | notebook(Notebook)
 
@@ -34,10 +35,19 @@ pub view BackupDialog(on.close) {
     on.close()
   }
 
-  fn restore(found: Notebook) {
-    store.change(:nothing, "Notebook replaced", it => it = found)
-    router.replace("/")
-    on.close()
+  action restore(found: Notebook) {
+    skip if running
+
+    if await store.remove_if_confirmed(
+      "Replace your notebook with that one?",
+      detail: losses.warning(store.book, found),
+      accept: "Replace it",
+      done: "Notebook replaced",
+      remove: it => it = found,
+    ) {
+      router.replace("/")
+      await on.close()
+    }
   }
 
   <dialog.Dialog aria-label="Back up or share" on.close={on.close()}>

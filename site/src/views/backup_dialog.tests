@@ -32,6 +32,7 @@ test "another volunteer's trees join mine, and keep their own proposals" {
 test "replacing the notebook can be undone" {
   tab = offer_file(example_file())
   tab.click("Replace my notebook")
+  tab.click("Replace it")
   expect tab.count(css("nav a")) == 3
   tab.click("Undo")
   expect tab.texts(css("nav a")) == ["Elder"]
@@ -47,6 +48,7 @@ test "a backup brings back everything, and the team's rules come only with a rep
   tab = offer_file(other.downloads()[0].text())
   is_replaced = each(false, true)
   tab.click(if is_replaced { "Replace my notebook" } else { "Add its trees to mine" })
+  if is_replaced { tab.click("Replace it") }
   expect (tab.stored(:unsent, "notebook") == other.stored(:unsent, "notebook")) == is_replaced
   tab.click("Old Ferry Cherry")
   expect ranges(tab) == ["Mar 24–26", "Apr 1–2"]
@@ -73,4 +75,14 @@ test "one stray click doesn't replace the notebook" {
   tab.click("Replace my notebook")
   tab.reload()
   expect tab.texts(css("nav a")) == ["Elder"]
+}
+
+test "going back to an older backup warns of the trees that have changed since" {
+  tab = open_tab("/")
+  tab.click("Storm damage")
+  tab.click("Back up or share")
+  tab.add_file("notebook.json", "application/json", example_file().bytes)
+  tab.type(css("input[type=file]"), "notebook.json")
+  tab.click("Replace my notebook")
+  expect tab.is_visible("This removes Old Ferry Cherry, with anything that you've entered there.")
 }

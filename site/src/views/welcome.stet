@@ -1,6 +1,7 @@
 // What a newcomer sees: a note above the example, and then the start of their own notebook.
 import router
 import ../store
+import ../words/losses
 import ./branch_sketch { BranchSketch }
 import ./tree_dialog { AddTreeButton }
 
@@ -8,10 +9,11 @@ pub view ExampleNote() {
   action start_afresh() {
     skip if running
 
-    detail = "This removes the made-up trees and their seasons. Any tree that you've added stays."
+    var cleared = copy store.book
+    cleared.clear_example()
     if await store.remove_if_confirmed(
       "Start your own notebook?",
-      detail: detail,
+      detail: "{losses.warning(store.book, cleared)} Any tree that you've added stays.",
       accept: "Clear the example",
       done: "Example cleared",
       remove: it => it.clear_example(),
