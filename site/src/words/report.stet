@@ -18,7 +18,15 @@ pub fn method(sheet: Sheet) -> Text {
   "Marked branches: {if branches.is_empty() { "none" } else { sample }}. "
     + "First bloom is {sheet.protocol.first_bloom_flowers.with_noun("flower", "flowers")} open among them, "
     + "and full bloom is {sheet.protocol.full_bloom_percent}% of their buds. "
+    + first_bloom_exception(sheet)
     + "A stage is dated after the last visit that fell short, and no later than the first that reached it."
+}
+
+fn first_bloom_exception(sheet: Sheet) -> Text {
+  date = sheet.dates_of(:first).first_reached else return ""
+  visit = sheet.season.visit_on(date) else panic("a range ends on a visit")
+  if bloom.tally(sheet.season, visit).open >= sheet.protocol.first_bloom_flowers { return "" }
+  "Full bloom counts as first bloom too, even with fewer flowers than that. "
 }
 
 pub fn as_text(sheet: Sheet) -> Text {
