@@ -148,6 +148,20 @@ pub fn Notebook.set_profile(edit self, id: TreeId, take profile: Profile) {
     @trees.get(other) is some(now) and identical(now.seasons, was.seasons)
   }
 
+  // The tree gets these details, and no other tree's details or proposal change.
+  claim if succeeds {
+    @protocol == old @protocol and every other, was in old @trees {
+      wanted = if other == id { old profile } else { was.profile }
+      replaces = if wanted.replaces is some(original) and @trees.has(original) {
+        wanted.replaces
+      } else {
+        none
+      }
+
+      @trees.get(other) is some(now) and now.profile == Profile { ..wanted, replaces }
+    }
+  }
+
   edit found = @trees.get(id) else fail Refusal.gone
   found.profile = profile
   @withdraw_stale_proposals()
@@ -198,6 +212,13 @@ pub fn Notebook.change_season(
 ) {
   claim if fails { identical(self, old self) }
   claim every other, was in old @trees { other == id or @trees.get(other) == was }
+
+  // A season is put back, and takes the place of no other year's.
+  claim if succeeds {
+    any Tree.put_season(_, added) returned _ {
+      @has_season(id, added) and keeps_other_seasons(old self, self, id, added.year)
+    }
+  }
 
   edit found = @trees.get(id) else fail Refusal.gone
   var changed = found.season_in(year) else fail Refusal.gone

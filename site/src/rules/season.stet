@@ -99,6 +99,9 @@ pub fn Season.set_branch(edit self, id: BranchId, branch: Branch) {
 
 // This is for a branch that was marked by mistake. One that has a history leaves by an event.
 pub fn Season.remove_branch(edit self, id: BranchId) {
+  spec is_counted = any visit in old @visits { visit.counts.has(id) }
+  spec is_lost = any _, event in old @events { event.lost.has(id) }
+  claim fails == (is_counted or is_lost)
   claim every other: BranchId {
     @branches.get(other) == if succeeds and other == id { none } else { (old @branches).get(other) }
   }

@@ -3,7 +3,9 @@ import ../rules/notebook { Notebook }
 
 pub fn warning(before: Notebook, after: Notebook) -> Text {
   lost = before.trees.values().filter(was => {
-    not after.trees.any((_, now) => now.profile.name == was.profile.name and now.seasons == was.seasons)
+    not after.trees.any(
+      (_, now) => now.profile.name == was.profile.name and now.seasons == was.seasons
+    )
   })
 
   var sentences = List<Text>()
@@ -12,6 +14,9 @@ pub fn warning(before: Notebook, after: Notebook) -> Text {
     sentences.push("This removes {names}, with anything that you've entered there.")
   }
 
-  if after.protocol != before.protocol { sentences.push("You'll lose the team's rules as they're set now.") }
+  if after.protocol != before.protocol {
+    sentences.push("You'll lose the team's rules as they're set now.")
+  }
+
   sentences.join(" ")
 }
