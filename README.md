@@ -5,9 +5,23 @@ ranges for first bloom and full bloom, and checks whether a young tree can succe
 runs in the browser, with no server. It's written in Stet, whose pages are experimental.
 
     stet run --watch    # serves the page, with Node 22.15 or later
-    stet test           # runs the tests, two of which need Chromium
+    stet test           # runs the tests, some of which need Chromium
     stet prove          # proves the claims
     stet release        # writes the site to site/dist, to be served at the top of a site
+
+## Open questions for the owner
+
+- **Should a peak that nobody saw fall be able to turn a tree down?** Counts of 0, 8 and 30 in 100 on
+  Mar 23, Mar 25 and Apr 8 read "Not seen by Apr 8", and that one season makes the tree "Not
+  recommended", though it may have peaked on Apr 1. A visit could record whether petals are falling,
+  or a stage that was never reached could count for neither side.
+- **Should a file's future dates be refused?** They're taken, since another volunteer may be a day
+  ahead. So seasons from a wrong clock or an edited file, dated 2030, can earn a recommendation.
+- **Should an unreadable notebook be offered as a download?** The page says that it couldn't be read,
+  and shows the example. The next save moves it to the storage key `notebook.unread`, which only the
+  browser's own tools can reach.
+- **Should the example's report say that it's made up?** It doesn't once it's printed, copied or
+  downloaded.
 
 ## Using it
 
@@ -21,6 +35,15 @@ verdict under **Succession** change. Then choose **Start my own notebook**.
 
 The notebook is kept only in your browser. **Back up or share** saves it as a file, or takes in
 another volunteer's trees. Those are added beside yours, and aren't merged with trees of the same name.
+It can also replace the whole notebook.
+
+- Deleting a tree or a season, clearing the example and replacing the notebook each ask first, and
+  name what goes. Clearing the example resets the team's rules, unless you have a tree of your own.
+  Undo lasts until a reload, or until another tab saves.
+- If the browser can't save, a warning stays until it can. The changes can still be downloaded.
+- A form is refused if what it would overwrite has changed since it opened, or if its tree or one of
+  its branches has been renamed. What was typed stays in view. A yes removes nothing if the notebook
+  has changed since the question.
 
 ## A missed peak
 
@@ -86,23 +109,26 @@ The owner has settled these as they're answered here.
   question.** It's outside exactly when its best case isn't within the tolerance at some stage, with
   or without questions. Both hold whichever days in the ranges were the true ones.
 - **A young tree is compared with the original that it names, and never with itself.** Adding,
-  deleting or taking in trees never passes a proposal to a different tree. One whose original is
-  missing is withdrawn. Another volunteer's trees keep their seasons, and change none of yours.
+  editing, deleting or taking in trees never passes a proposal to a different tree, and withdraws one
+  whose original is missing. Another volunteer's trees keep their seasons, and change none of yours.
 - **Saving or deleting a visit, event or branch leaves the season's other entries alone,** and an
   answer changes no count. Starting or deleting a season leaves the other seasons, and clearing the
-  example leaves your own trees.
+  example leaves the trees that you added.
 - **Nothing on the page logs a new visit, a storm or a pruning for a day after today.** The claims
   for this are in site/src/app.stet, and the others are in site/src/rules/.
 
 ### Where the proofs stop
 
 - They're about calls that return. Arithmetic is checked at run time, and an overflow ends the call.
-  That would take some 10^17 buds, or a file that was edited by hand to have an id near 2^63.
-- They end at the rules' answers. That a form passes on what was typed, that a changed season is put
-  back and saved, and that the screen shows the right answer, are only tested.
+  That would take some 10^17 buds, or a file that was edited by hand to have an id near 2^63, after
+  which nothing more of that kind can be added.
+- They end at the rules' answers. That a form passes on what was typed, that the season which is put
+  back has the change in it and is saved, and that the screen shows the right answer, are only tested.
 - Finding today's date in the observer's time zone is only tested. Dates in a file aren't compared
   with today's, since another volunteer may be a day ahead.
-- They're about one change at a time. If two tabs edit the same entry, the later save wins.
+- They're about one change at a time, and know an entry by its id or date. That it's still the entry
+  which the form showed is checked on every save, and that each form asks for the right check is only
+  tested. The browser has no lock, so of two saves within a few milliseconds, one may be lost.
 
 ### Checked at run time
 
@@ -113,8 +139,9 @@ repeated.
 ### Only tested
 
 Everything else is only tested: the wording, the report and its CSV, the chart and drawings, the
-forms, the limit of a year ahead on a new season, saving, undo, two tabs at once, and backups. The
-printed layout was only looked at.
+forms, the limit of a year ahead on a new season, saving and its failures, undo, two tabs at once,
+the questions before a removal, backups, and that the page fits a phone and the printout a sheet's
+width. Where a printout breaks between sheets isn't tested.
 
 Generated seasons check that each range holds the true date, while counts rise and once one is seen
 to fall. Two plain models, which share no logic with the rules, check a season's dates and questions
@@ -123,7 +150,8 @@ to fall. Two plain models, which share no logic with the rules, check a season's
 ## The code
 
 In site/src/, rules/ has the rules, with no vars or views. words/ turns their answers into
-sentences, views/ draws them, and store.stet saves each change.
+sentences, views/ draws them, and store.stet saves each change, once rules/seen.stet finds that what
+it's about is still as the person saw it.
 
 The page uses Stet's look, data tables, dialogs, toasts, tabs, menus, tooltips, file button, icons
 and undo. The chart is plain SVG, since this copy of Stet has no part for one, and it fits a phone
