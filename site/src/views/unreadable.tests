@@ -1,5 +1,8 @@
 // What the page does with a saved notebook that it can't read.
+import json
+import random
 import test_tabs { BrowserTab, css, open_tab, wait }
+import ../rules/notebook { Notebook }
 import ./driving { submit }
 
 with test_tabs
@@ -55,4 +58,72 @@ test "a second unreadable notebook is offered beside the first" {
   tab.reload()
   add_tree(tab, "Well Cherry")
   expect offered_in(tab) == ["damaged 1", "damaged 2"]
+}
+
+type Step =
+  | damage
+  | damage_unheard
+  | change
+  | change_with_no_room
+  | undo
+  | reload
+  | open_backup
+  | discard
+  | think_again
+
+// Each is unreadable in its own way, and a download mustn't tidy any of them.
+const damaged: List<Text> = ["", " damaged\r\n", "\u{feff}桜 🌸", `{"trees":[`, `{}`]
+
+// The model is just the texts that have been damaged, and not since discarded with a yes.
+test "every tab offers each unreadable notebook, whatever happens, until a yes discards it" {
+  set_time_limit(120s)
+  var draws = random.new(each(1, 2, 5))
+  tabs = [open_tab("/"), open_tab("/")]
+  var owed = Set<Text>(), discarded = Set<Text>()
+  for turn in 0..30 {
+    tab = tabs[draws.below(2)]
+    step = if owed.is_empty() { Step.damage } else { Step.all[draws.below(Step.all.size)] }
+    was_unsaved = tab.has_text(css("main"), "couldn't save")
+    match step {
+      :damage | :damage_unheard => {
+        text = damaged[draws.below(damaged.size)]
+        tab.store(:unsent, "notebook", text, is_heard: step == :damage)
+        owed.add(text)
+        if step == :damage_unheard { add_tree(tab, "Tree {turn}") }
+      }
+      :change | :change_with_no_room => {
+        tab.set_storage_full(step == :change_with_no_room)
+        add_tree(tab, "Tree {turn}")
+        tab.set_storage_full(false)
+      }
+      :undo => if tab.is_enabled("Undo the last change") { tab.click("Undo the last change") }
+      :reload => tab.reload()
+      :open_backup => {
+        tab.click("Back up or share")
+        tab.add_file("{turn}.json", "application/json", json.encode(Notebook.empty()).bytes)
+        tab.type(css("input[type=file]"), "{turn}.json")
+        tab.click("Replace my notebook")
+        tab.click("Replace it")
+      }
+      :discard | :think_again => {
+        (offered, trees) = (offered_in(tab), tab.texts(css("nav a")))
+        chosen = draws.below(offered.size)
+        press(tab, chosen, "Discard it")
+        tab.click(if step == :discard { "Discard the notebook" } else { "Cancel" })
+        if step == :discard {
+          _ = owed.swap_remove(offered[chosen])
+          discarded.add(offered[chosen])
+        }
+
+        expect tab.texts(css("nav a")) == trees
+      }
+    }
+
+    // A slot that couldn't save remembers the text that was in its way, and copies it at each try.
+    if was_unsaved and step is :damage_unheard | :change | :open_backup {
+      for text in offered_in(tab).filter(it => discarded.has(it)) { owed.add(text) }
+    }
+
+    for open in tabs { expect offered_in(open).sorted() == owed.keys().sorted() }
+  }
 }
