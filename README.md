@@ -17,9 +17,6 @@ runs in the browser, with no server. It's written in Stet, whose pages are exper
   or a stage that was never reached could count for neither side.
 - **Should a file's future dates be refused?** They're taken, since another volunteer may be a day
   ahead. So seasons from a wrong clock or an edited file, dated 2030, can earn a recommendation.
-- **Should an unreadable notebook be offered as a download?** The page says that it couldn't be read,
-  and shows the example. The next save moves it to the storage key `notebook.unread`, which only the
-  browser's own tools can reach.
 - **Should the example's report say that it's made up?** It doesn't once it's printed, copied or
   downloaded.
 
@@ -41,6 +38,10 @@ It can also replace the whole notebook.
   name what goes. Clearing the example resets the team's rules, unless you have a tree of your own.
   Undo lasts until a reload, or until another tab saves.
 - If the browser can't save, a warning stays until it can. The changes can still be downloaded.
+- A saved notebook that can't be read gets a warning, which offers it as a download, exactly as it was
+  saved. Each such notebook has its own. It isn't printed, and stays until you choose **Discard it**
+  and confirm, which can't be undone and leaves the notebook that the page shows. Another tab that
+  was already unable to save may bring a discarded one back, until that tab is reloaded.
 - A form is refused if what it would overwrite has changed since it opened, or if its tree or one of
   its branches has been renamed. What was typed stays in view. A yes removes nothing if the notebook
   has changed since the question.
@@ -114,8 +115,11 @@ The owner has settled these as they're answered here.
 - **Saving or deleting a visit, event or branch leaves the season's other entries alone,** and an
   answer changes no count. Starting or deleting a season leaves the other seasons, and clearing the
   example leaves the trees that you added.
-- **Nothing on the page logs a new visit, a storm or a pruning for a day after today.** The claims
-  for this are in site/src/app.stet, and the others are in site/src/rules/.
+- **Nothing on the page logs a new visit, a storm or a pruning for a day after today.**
+- **The page deletes no key from the browser's storage without a yes.** That the yes was about that
+  unreadable notebook, and that none is overwritten, are only tested.
+
+The last two are claimed in site/src/app.stet, and the others in site/src/rules/.
 
 ### Where the proofs stop
 
@@ -151,7 +155,7 @@ to fall. Two plain models, which share no logic with the rules, check a season's
 
 In site/src/, rules/ has the rules, with no vars or views. words/ turns their answers into
 sentences, views/ draws them, and store.stet saves each change, once rules/seen.stet finds that what
-it's about is still as the person saw it.
+it's about is still as the person saw it. unreadable.stet keeps the notebooks that can't be read.
 
 The page uses Stet's look, data tables, dialogs, toasts, tabs, menus, tooltips, file button, icons
 and undo. The chart is plain SVG, since this copy of Stet has no part for one, and it fits a phone

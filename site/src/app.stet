@@ -7,6 +7,7 @@ import ./today { local_today }
 import ./views/sidebar { Sidebar }
 import ./views/tree_dialog { AddTreeDialog }
 import ./views/tree_screen { Part, TreeScreen }
+import ./views/unreadable_warnings { UnreadableWarnings }
 import ./views/welcome { ExampleNote, Welcome }
 
 // Nothing on the page logs a storm, a pruning or a visit for a day that hasn't come. Answering a
@@ -20,6 +21,9 @@ claim before Season.record(changed, visit, _) {
     or any local_today returned now { visit.date <= now }
 }
 
+// No key is deleted from the browser's storage without a yes.
+claim before Storage.set(_, _, text) { text is not none or dialog.confirm returned true }
+
 // The address says what's open, so a reload or Back returns to it. All of that is in the query,
 // since a host that only serves files has no other paths.
 view Page(tree: Int? = none, year: Int? = none, edit part: Part = :notes) at "/" {
@@ -29,11 +33,7 @@ view Page(tree: Int? = none, year: Int? = none, edit part: Part = :notes) at "/"
   <div class="shell side">
     <Sidebar open_id={@open_id}/>
     <main class="flow">
-      if store.is_unreadable {
-        <p class="alert danger" role="alert">
-          "The saved notebook couldn't be read. If you have a backup, open it from “Back up or share”."
-        </p>
-      }
+      <UnreadableWarnings/>
       if store.is_unsaved {
         <p class="alert danger screen-only" role="alert">
           "This browser couldn't save your latest changes. Before you close the page, download the notebook from “Back up or share”."

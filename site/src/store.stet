@@ -8,11 +8,14 @@ import ./rules/notebook { Notebook }
 import ./rules/season { Refusal, Season }
 import ./rules/seen { Entry, Seen }
 import ./rules/sheet { Sheet }
+import ./unreadable
 import ./words/refusals
+
+const notebook_key = "notebook"
 
 // Counts can't be made again, so they go in the area that outlasts a crash.
 live saved = storage.slot(
-  "notebook",
+  notebook_key,
   example.sample,
   area: :unsent,
   shows_notice: false,
@@ -20,9 +23,9 @@ live saved = storage.slot(
 )
 
 var history = History<Notebook>.new(max_steps: 100)
+pub var unreadable_texts: List<Text> = []
 
 pub live book = @saved.value
-pub live is_unreadable = @saved.is_unreadable
 pub live is_unsaved = @saved.has_failed
 pub live can_undo = @history.can_undo()
 pub live can_redo = @history.can_redo()
@@ -38,6 +41,7 @@ pub fn change<R: Owned>(
     (copy it, make_change(edit it))
   })
 
+  find_unreadable()
   @history.record(before)
   offer_undo(if @saved.has_failed { "Not saved in this browser" } else { done })
   outcome
@@ -87,7 +91,7 @@ action offer_undo(done: Text) {
 
 fn step_back() {
   var restored = copy @book
-  if @history.undo(edit restored) { @saved.set(restored) }
+  if @history.undo(edit restored) { put_back(restored) }
 }
 
 pub fn undo_change() {
@@ -97,11 +101,55 @@ pub fn undo_change() {
 
 pub fn redo_change() {
   var restored = copy @book
-  if @history.redo(edit restored) { @saved.set(restored) }
+  if @history.redo(edit restored) { put_back(restored) }
+}
+
+fn put_back(restored: Notebook) {
+  @saved.set(restored)
+  find_unreadable()
 }
 
 // Undo would otherwise erase what another tab has saved.
 fn forget_history() {
   offer_undo.stop()
   @history.clear()
+}
+
+// The copies' keys begin with the notebook's, so this hears of those too.
+live other_tabs = storage.watch(notebook_key, on.outside_change: find_unreadable())
+
+task follow_unreadable {
+  restart on @saved.is_unreadable
+
+  find_unreadable()
+}
+
+// Any save can turn one up, since a tab that was asleep hasn't heard what was written meanwhile.
+fn find_unreadable() {
+  // A slot whose save has failed stops following what's stored.
+  is_suspect = @saved.is_unreadable or @saved.has_failed
+  in_place = if is_suspect { unreadable.text_at(notebook_key) } else { none }
+  @unreadable_texts = unreadable.gather(in_place)
+}
+
+pub fn discard_if_confirmed(text: Str) {
+  if not await dialog.confirm(
+    "Discard the unreadable notebook?",
+    detail: "Unless you've downloaded it, nobody will be able to repair it. This can't be undone.",
+    accept: "Discard the notebook",
+    is_destructive: true,
+  ) {
+    return
+  }
+
+  // Emptying its place would bring back the example. But the page may be showing the last notebook
+  // that it could read, or changes that had no room, so that's saved instead.
+  shown = copy @book
+  is_in_place = unreadable.text_at(notebook_key) == text
+  if is_in_place { _ = Storage.set(:unsent, notebook_key, none) }
+
+  // The copies go second, or another tab would make a new one.
+  unreadable.remove_copies(text)
+  if is_in_place and (shown != example.sample or @is_unsaved) { @saved.set(shown) }
+  find_unreadable()
 }

@@ -127,3 +127,65 @@ test "every tab offers each unreadable notebook, whatever happens, until a yes d
     for open in tabs { expect offered_in(open).sorted() == owed.keys().sorted() }
   }
 }
+
+test "with no room for a copy it's still offered, and discarding it keeps the unsaved changes" {
+  tab = open_tab("/")
+  tab.store(:unsent, "notebook", "damaged", is_heard: false)
+  tab.set_storage_full(true)
+  tab.reload()
+  add_tree(tab, "Gate Cherry")
+  expect offered_in(tab) == ["damaged"] and tab.stored_keys(:unsent) == ["notebook"]
+
+  is_freed = each(false, true)
+  tab.set_storage_full(not is_freed)
+  tab.click("Discard it")
+  tab.click("Discard the notebook")
+  expect warnings_in(tab) == 0 and tab.texts(css("nav a")).has("Gate Cherry")
+  expect tab.has_text(css("main"), "couldn't save") == not is_freed
+}
+
+test "discarding one that was damaged under an open page keeps the notebook that the page shows" {
+  tab = open_tab("/")
+  add_tree(tab, "Gate Cherry")
+  tab.store(:unsent, "notebook", "damaged")
+  tab.click("Discard it")
+  tab.click("Discard the notebook")
+  tab.reload()
+  expect warnings_in(tab) == 0 and tab.texts(css("nav a")).has("Gate Cherry")
+}
+
+test "a yes discards only the notebook that it was about, whatever another tab does meanwhile" {
+  tab = open_damaged("damaged 1")
+  tab.click("Discard it")
+
+  other = open_tab("/")
+  other.click("Discard it")
+  other.click("Discard the notebook")
+  other.store(:unsent, "notebook", "damaged 2")
+  is_saved_over = each(false, true)
+  if is_saved_over { add_tree(other, "Gate Cherry") }
+
+  tab.click("Discard the notebook")
+  tab.reload()
+  expect offered_in(tab) == ["damaged 2"]
+  expect tab.texts(css("nav a")).has("Gate Cherry") == is_saved_over
+}
+
+test "discarding the copy of a notebook that has since become readable leaves the notebook" {
+  tab = open_tab("/")
+  add_tree(tab, "Gate Cherry")
+  tab.store(:unsent, "notebook.unread", tab.stored(:unsent, "notebook"))
+  tab.click("Discard it")
+  tab.click("Discard the notebook")
+  tab.reload()
+  expect warnings_in(tab) == 0 and tab.texts(css("nav a")).has("Gate Cherry")
+}
+
+test "the warning fits a phone, and isn't printed" {
+  set_time_limit(120s)
+  tab = open_damaged("damaged")
+  tab.resize(360, 740)
+  expect warnings_in(tab) == 1 and not tab.overflows_horizontally(css("html, main .alert"))
+  tab.set_printing(true)
+  expect warnings_in(tab) == 0 and not tab.is_visible("Download the unreadable notebook")
+}
