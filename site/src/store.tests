@@ -49,3 +49,16 @@ test "whenever a reload would lose something, the page says so, until a save goe
     if step == :log { expect tab.is_visible("Visit saved") == is_kept }
   }
 }
+
+test "undo in a tab that couldn't save doesn't erase what another tab has saved since" {
+  tab = open_on(season_of([]))
+  tab.set_storage_full(true)
+  log_visit(tab, "2025-03-10", "0", "0")
+  tab.set_storage_full(false)
+
+  other = open_tab("/")
+  log_visit(other, "2025-03-14", "9", "0")
+  tab.click("Undo the last change")
+  other.reload()
+  expect other.is_visible("Edit the visit on Mar 14")
+}
