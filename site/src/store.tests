@@ -1,6 +1,8 @@
+import json
 import random
 import test_tabs { css, open_tab, wait }
-import ./fixtures { march, season_of }
+import ./fixtures { march, season_of, visit }
+import ./rules/tree { Profile, Tree }
 import ./views/driving { log_visit, open_on }
 
 with test_tabs
@@ -61,4 +63,29 @@ test "undo in a tab that couldn't save doesn't erase what another tab has saved 
   tab.click("Undo the last change")
   other.reload()
   expect other.is_visible("Edit the visit on Mar 14")
+}
+
+test "no command erases a save that the tab hasn't heard of" {
+  set_time_limit(120s)
+  (is_asleep, command) = (each(false, true), each("Undo", "Undo the last change", "Redo", "Save"))
+  tab = open_on(season_of([]))
+  tab.set_storage_full(not is_asleep)
+  log_visit(tab, "2025-03-10", "0", "0")
+  log_visit(tab, "2025-03-12", "1", "0")
+  if command == "Redo" { tab.click("Undo the last change") }
+  tab.set_storage_full(false)
+
+  var theirs = Notebook.empty()
+  theirs.start_season(
+    theirs.add_tree(Tree(Profile { name: "Elder" })),
+    season_of([visit(14, 9, 0)]),
+  )
+  tab.store(:unsent, "notebook", json.encode(theirs), is_heard: not is_asleep)
+  if command == "Save" { log_visit(tab, "2025-03-20", "9", "9") } else { tab.click(command) }
+
+  // Nor does a second try, once the tab has had a look at what's saved.
+  if command != "Save" and tab.is_enabled("Redo") { tab.click("Redo") }
+  if tab.is_enabled("Undo the last change") { tab.click("Undo the last change") }
+  tab.reload()
+  expect tab.is_visible("Edit the visit on Mar 14")
 }
