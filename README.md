@@ -36,7 +36,7 @@ It can also replace the whole notebook.
 
 - Deleting a tree or a season, clearing the example and replacing the notebook each ask first, and
   name what goes. Clearing the example resets the team's rules, unless you have a tree of your own.
-  Undo lasts until a reload, or until another tab saves.
+  Undo lasts until a reload, or until another tab saves, whose work it leaves alone.
 - If the browser can't save, a warning stays until it can. The changes can still be downloaded.
 - A saved notebook that can't be read gets a warning, which offers it as a download, exactly as it was
   saved. Each such notebook has its own. It isn't printed, and stays until you choose **Discard it**

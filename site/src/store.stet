@@ -104,8 +104,10 @@ pub fn redo_change() {
   if @history.redo(edit restored) { put_back(restored) }
 }
 
+// A tab that's asleep, or can't save, keeps its history when another tab saves.
 fn put_back(restored: Notebook) {
-  @saved.set(restored)
+  shown = copy @book
+  @saved.change(it => if it == shown { it = restored })
   find_unreadable()
 }
 
