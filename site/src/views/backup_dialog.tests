@@ -1,21 +1,16 @@
 import test_tabs { BrowserTab, css, open_tab, role }
 import ../fixtures { season_of }
-import ./driving { open_on, ranges, refusal, submit }
+import ./driving { download_notebook, open_file, open_on, ranges, refusal, submit }
 
 with test_tabs
 
 fn example_file() -> Text {
-  tab = open_tab("/", browser: "another volunteer's")
-  tab.click("Back up or share")
-  tab.click("Download the notebook")
-  tab.downloads()[0].text()
+  download_notebook(open_tab("/", browser: "another volunteer's"))
 }
 
 fn offer_file(text: Str) -> BrowserTab {
   tab = open_on(season_of([]))
-  tab.click("Back up or share")
-  tab.add_file("notebook.json", "application/json", text.bytes)
-  tab.type(css("input[type=file]"), "notebook.json")
+  open_file(tab, text)
   tab
 }
 
@@ -80,9 +75,7 @@ test "one stray click doesn't replace the notebook" {
 test "going back to an older backup warns of the trees that have changed since" {
   tab = open_tab("/")
   tab.click("Storm damage")
-  tab.click("Back up or share")
-  tab.add_file("notebook.json", "application/json", example_file().bytes)
-  tab.type(css("input[type=file]"), "notebook.json")
+  open_file(tab, example_file())
   tab.click("Replace my notebook")
   expect tab.is_visible("This removes Old Ferry Cherry, with anything that you've entered there.")
 }

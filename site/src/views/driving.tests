@@ -34,6 +34,20 @@ pub fn open_book(book: Notebook) -> BrowserTab {
   tab
 }
 
+// Chooses a file with this text under "Back up or share".
+pub fn open_file(tab: BrowserTab, text: Str) {
+  tab.click("Back up or share")
+  tab.add_file("notebook.json", "application/json", text.bytes)
+  tab.type(css("input[type=file]"), "notebook.json")
+}
+
+pub fn download_notebook(tab: BrowserTab) -> Text {
+  tab.click("Back up or share")
+  tab.click("Download the notebook")
+  tab.click("Close")
+  tab.downloads().last()?.text() else panic("nothing was downloaded")
+}
+
 // Opens a form by its button, types in the fields that are named, and saves it.
 pub fn submit(tab: BrowserTab, button: Str, fields: [(Text, Text)]) {
   tab.click(button)

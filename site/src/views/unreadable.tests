@@ -3,7 +3,7 @@ import json
 import random
 import test_tabs { BrowserTab, css, open_tab, wait }
 import ../rules/notebook { Notebook }
-import ./driving { submit }
+import ./driving { open_file, submit }
 
 with test_tabs
 
@@ -99,9 +99,7 @@ test "every tab offers each unreadable notebook, whatever happens, until a yes d
       :undo => if tab.is_enabled("Undo the last change") { tab.click("Undo the last change") }
       :reload => tab.reload()
       :open_backup => {
-        tab.click("Back up or share")
-        tab.add_file("{turn}.json", "application/json", json.encode(Notebook.empty()).bytes)
-        tab.type(css("input[type=file]"), "{turn}.json")
+        open_file(tab, json.encode(Notebook.empty()))
         tab.click("Replace my notebook")
         tab.click("Replace it")
       }
