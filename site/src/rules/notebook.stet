@@ -30,6 +30,11 @@ spec fn keeps_all(was: Notebook, now: Notebook) -> Bool {
   }
 }
 
+// Whether every tree is still there, and is made up just if it was before.
+spec fn keeps_origins(was: Notebook, now: Notebook) -> Bool {
+  every id, before in was.trees { now.trees.get(id)?.is_example == before.is_example }
+}
+
 fn Notebook.next_id(self) -> TreeId { (@trees.keys().max() else 0) + 1 }
 
 // A tree's original may be missing, if it was deleted or a file left it out. Its id can be given
@@ -144,6 +149,7 @@ pub fn Notebook.clear_example(edit self) {
 
 pub fn Notebook.set_profile(edit self, id: TreeId, take profile: Profile) {
   claim succeeds == (old @trees).has(id)
+  claim keeps_origins(old self, self)
   claim every other, was in old @trees {
     @trees.get(other) is some(now) and identical(now.seasons, was.seasons)
   }
@@ -187,6 +193,7 @@ pub fn Notebook.start_season(edit self, id: TreeId, take started: Season) {
       and every other in was.seasons { other.year != old started.year })
   claim if fails { identical(self, old self) } else { @has_season(id, old started) }
   claim keeps_other_seasons(old self, self, id, old started.year)
+  claim keeps_origins(old self, self)
 
   edit found = @trees.get(id) else fail Refusal.gone
   if found.season_in(started.year) is not none { fail Refusal.already_started(started.year) }
@@ -199,6 +206,7 @@ pub fn Notebook.remove_season(edit self, id: TreeId, year: Int) {
   }
 
   claim keeps_other_seasons(old self, self, id, year)
+  claim keeps_origins(old self, self)
 
   if edit @trees.get(id) is some(found) { found.remove_season(year) }
 }
@@ -212,6 +220,7 @@ pub fn Notebook.change_season(
 ) {
   claim if fails { identical(self, old self) }
   claim every other, was in old @trees { other == id or @trees.get(other) == was }
+  claim keeps_origins(old self, self)
 
   // A season is put back, and takes the place of no other year's.
   claim if succeeds {

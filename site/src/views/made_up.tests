@@ -1,8 +1,10 @@
 // The example's reports mustn't pass for real ones.
 import csv
-import test_tabs { BrowserTab, css, open_tab }
+import test_tabs { BrowserTab, css, open_tab, wait }
+import ../example
 import ../fixtures { season_of, visit }
-import ./driving { download_notebook, open_file, open_on, submit }
+import ../rules/tree { Profile, Tree }
+import ./driving { download_notebook, log_visit, open_book, open_file, open_on, submit }
 
 with test_tabs
 
@@ -44,5 +46,43 @@ test "a made-up tree says so, even renamed and passed on, and a real one beside 
     tab.set_printing(true)
     expect tab.has_text(css("body"), sentence) == is_made_up
     tab.set_printing(false)
+  }
+}
+
+type Change = nothing | rename | new_season | new_visit | restore
+
+test "every report says that it's made up exactly when its tree is, whatever is done to the tree" {
+  set_time_limit(120s)
+
+  // The real tree has the same name and counts as a made-up one, and is proposed to replace it.
+  var book = example.sample
+  real = book.add_tree(Tree(Profile { ..book.trees[3].profile, replaces: 3 }))
+  book.start_season(real, book.trees[3].seasons[1])
+
+  tab = open_book(book)
+  change = Change.all[each(0..Change.all.size)]
+  for id in book.trees.keys() {
+    tab.visit("/?tree={id}&part=report")
+    match change {
+      :nothing => {}
+      :rename => rename(tab, "Tree {id}")
+      :new_season => {
+        submit(tab, "New season", [1, 2, 3].map(it => ("Buds on branch {it}", "50")))
+        tab.click("Season report")
+      }
+      :new_visit => log_visit(tab, "2026-02-01", "0", "0")
+      :restore => {
+        open_file(tab, download_notebook(tab))
+        tab.click("Replace my notebook")
+        tab.click("Replace it")
+        tab.visit("/?tree={id}&part=report")
+      }
+    }
+
+    for season in tab.texts(css("select[aria-label=Season] option")) {
+      tab.type("Season", season)
+      wait(2s)  // A browser takes only so many downloads at once.
+      expect admissions(tab) == List.filled(4, id != real)
+    }
   }
 }
