@@ -17,13 +17,13 @@ runs in the browser, with no server. It's written in Stet, whose pages are exper
   or a stage that was never reached could count for neither side.
 - **Should a file's future dates be refused?** They're taken, since another volunteer may be a day
   ahead. So seasons from a wrong clock or an edited file, dated 2030, can earn a recommendation.
-- **Should the example's report say that it's made up?** It doesn't once it's printed, copied or
-  downloaded.
 
 ## Using it
 
 The page opens on a made-up example. Answer the old tree's question about April 5, and watch the
-verdict under **Succession** change. Then choose **Start my own notebook**.
+verdict under **Succession** change. Then choose **Start my own notebook**. An example tree's report
+begins its uncertainty with "This is a made-up example, not an observation.", on screen, in print, in
+the copied text and in each CSV row. That holds after the tree is renamed or passed on in a file.
 
 1. Add a tree and start a season, counting the buds on a few marked branches.
 2. **Log a visit** whenever you can, along with any storm or pruning. Answer the page's questions.
@@ -115,6 +115,8 @@ The owner has settled these as they're answered here.
 - **Saving or deleting a visit, event or branch leaves the season's other entries alone,** and an
   answer changes no count. Starting or deleting a season leaves the other seasons, and clearing the
   example leaves the trees that you added.
+- **Editing a tree or its seasons, or taking it in from a file, never changes whether it's made up.**
+  That the file keeps the mark, and that the report then says so, are only tested.
 - **Nothing on the page logs a new visit, a storm or a pruning for a day after today.**
 - **The page deletes no key from the browser's storage without a yes.** That the yes was about that
   unreadable notebook, and that none is overwritten, are only tested.

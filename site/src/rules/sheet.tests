@@ -76,7 +76,7 @@ fn Diary.as_sheet(self) -> Sheet {
     full_bloom_percent: @full_bloom * 10,
   }
 
-  Sheet { tree_id: 1, profile: Profile { name: "Elder" }, season, protocol }
+  Sheet { tree_id: 1, profile: Profile { name: "Elder" }, is_example: false, season, protocol }
 }
 
 test "the dates and questions agree with a plain model, through skips, losses and falls" (

@@ -3,6 +3,7 @@ header { display: flex; align-items: center; justify-content: space-between; gap
 h2 { font-size: 1.8rem }
 h3 { margin: 1rem 0 0; font: 600 1.25rem var(--font-heading); break-after: avoid }
 ul, p { margin: 0 }
+.made-up > li:first-child { font-weight: 700 }
 
 @media screen and (min-width: 48rem) {
   .paper {

@@ -38,7 +38,7 @@ view Paper(sheet: Sheet) {
     </header>
     <StageCards sheet={sheet}/>
     <h3>"Uncertainty"</h3>
-    <ul class="caveats">
+    <ul class="caveats" class.made-up={sheet.is_example}>
       for i, caveat in caveats.of(sheet) key i { <li>{caveat}</li> }
     </ul>
     <h3>"Visits"</h3>

@@ -30,6 +30,7 @@ pub view TreeScreen(id: TreeId, tree: Tree, year: Int?, edit part: Part) {
   live sheet = @season.map(it => Sheet {
     tree_id: id,
     profile: tree.profile,
+    is_example: tree.is_example,
     season: it,
     protocol: store.book.protocol,
   })

@@ -7,7 +7,9 @@ import ./dates
 import ./events
 
 pub fn of(sheet: Sheet) -> List<Text> {
-  var found = Stage.all.map(stage => about_stage(sheet, stage))
+  var found = List<Text>()
+  if sheet.is_example { found.push("This is a made-up example, not an observation.") }
+  for stage in Stage.all { found.push(about_stage(sheet, stage)) }
   for question in questions.raised_by(sheet.season) { found.push(about_question(sheet, question)) }
 
   partial = sheet.season.visits.filter(visit => bloom.tally(sheet.season, visit).skipped > 0)

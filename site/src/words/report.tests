@@ -9,7 +9,7 @@ const exception = "Full bloom counts as first bloom too, even with fewer flowers
 fn sheet_of(open: [(Int, Flowers)], protocol: Protocol) -> Sheet {
   var season = season_of(open.map(((day, count)) => visit(day, count, none)))
   season.set_event(1, Event { date: march(15), kind: :storm, lost: [north] })
-  Sheet { tree_id: 1, profile: Profile { name: "Elder" }, season, protocol }
+  Sheet { tree_id: 1, profile: Profile { name: "Elder" }, is_example: false, season, protocol }
 }
 
 test "the method doesn't say 50 flowers of a first bloom that was dated by 48" {
