@@ -1,0 +1,54 @@
+// A file can't bring in a day that hasn't come.
+import clock { FakeClock }
+import json
+import test_tabs { BrowserTab, css, open_tab }
+import time { Date }
+import ../fixtures { season_of, visit }
+import ../rules/entries { Event, Visit }
+import ../rules/notebook { Notebook }
+import ../rules/season { Season }
+import ./driving { book_of, open_book, open_file, refusal }
+
+with test_tabs
+
+// It's 10:30 UTC on Jan 9, 2027.
+with Clock = FakeClock { ms: 1_799_490_600_000 }
+
+fn january(day: Int) -> Date { Date.of(2027, 1, day) else panic("January has no such day") }
+
+fn choices_in(tab: BrowserTab) -> List<Text> {
+  ["Add its trees to mine", "Replace my notebook"]
+    .filter(it => tab.is_visible(it))
+    .map(it => copy it)
+}
+
+fn ahead_of_time() -> Notebook {
+  var stormy = season_of([], year: 2027)
+  stormy.set_event(1, Event { date: january(11), kind: :storm })
+  book_of([("Elder", season_of([visit(23, 0, 0, year: 2030)], year: 2030)), ("Young", stormy)])
+}
+
+test "a file with days that haven't come is refused, naming the earliest and its tree" {
+  tab = open_tab("/")
+  open_file(tab, json.encode(ahead_of_time()))
+  expect choices_in(tab).is_empty() and tab.stored_keys(:unsent).is_empty()
+  expect refusal(tab)
+    == "Young has an entry on Jan 11, 2027, which hasn't come yet. Ask whoever sent the file to correct it."
+}
+
+test "a file may reach tomorrow, and have an empty season in any year" {
+  var season = season_of([], year: 2027)
+  season.record(Visit { ..visit(1, 0, 0), date: january(10) })
+  var book = book_of([("Elder", season)])
+  book.start_season(1, Season(each(2028, 9999)))
+
+  tab = open_tab("/")
+  open_file(tab, json.encode(book))
+  expect choices_in(tab) == ["Add its trees to mine", "Replace my notebook"]
+}
+
+test "a notebook that's already in the browser opens, whatever its dates" {
+  tab = open_book(ahead_of_time())
+  expect tab.texts(css("nav a")) == ["Elder", "Young"] and tab.count(css(".alert")) == 0
+  expect tab.is_visible("Edit the visit on Mar 23")
+}
