@@ -1,12 +1,14 @@
 // A file can't bring in a day that hasn't come.
 import clock { FakeClock }
 import json
-import test_tabs { BrowserTab, css, open_tab }
+import random
+import test_tabs { BrowserTab, css, open_blank_tab, open_tab }
 import time { Date }
 import ../fixtures { season_of, visit }
-import ../rules/entries { Event, Visit }
+import ../rules/entries { Event, EventKind, Visit }
 import ../rules/notebook { Notebook }
 import ../rules/season { Season }
+import ../rules/tree { Profile, Tree }
 import ./driving { book_of, open_book, open_file, refusal }
 
 with test_tabs
@@ -51,4 +53,57 @@ test "a notebook that's already in the browser opens, whatever its dates" {
   tab = open_book(ahead_of_time())
   expect tab.texts(css("nav a")) == ["Elder", "Young"] and tab.count(css(".alert")) == 0
   expect tab.is_visible("Edit the visit on Mar 23")
+}
+
+// With no kind, it's a visit.
+fn enter(edit watched: Tree, date: Date, kind: EventKind?) {
+  var season = watched.season_in(date.year) else season_of([], year: date.year)
+  match kind {
+    some(logged) => season.set_event(season.unused_event_id(), Event { date, kind: logged })
+    none => season.record(Visit { ..visit(1, 0, 0), date }, replacing: date)
+  }
+
+  watched.put_season(season)
+}
+
+test "a file is refused exactly when any entry is past the observer's tomorrow, and says which" {
+  set_time_limit(120s)
+  (zone, tomorrow) = each(("Pacific/Pago_Pago", 9), ("UTC", 10), ("Pacific/Kiritimati", 11))
+  var draws = random.new(tomorrow)
+  tab = open_blank_tab()
+  tab.set_time_zone(zone)
+  tab.visit("/")
+
+  kinds = [none, some(EventKind.storm), some(EventKind.pruning)]
+  for _ in 0..40 {
+    // The ids are out of order, so that "first in the file" can't be taken for the lowest.
+    var book = Notebook.empty(), earliest: (Date, Text)? = none
+    for id in [7, 2, 5] {
+      var watched = Tree(Profile { name: "Tree {id}" })
+      for _ in 0..draws.below(3) {
+        date = Date {
+          ..january(8 + draws.below(5)),
+          year: [2026, 2027, 2027, 2028][draws.below(4)],
+        }
+
+        enter(edit watched, date, kinds[draws.below(3)])
+        if date > january(tomorrow) and (earliest is none or date < (earliest?.0 else date)) {
+          earliest = (date, "Tree {id} has an entry on Jan {date.day}, {date.year},")
+        }
+      }
+
+      book.trees[id] = watched
+    }
+
+    open_file(tab, json.encode(book))
+    if earliest is some((_, named)) {
+      expect choices_in(tab).is_empty() and refusal(tab).starts_with(named)
+    } else {
+      expect choices_in(tab).size == 2 and refusal(tab) == ""
+    }
+
+    tab.click("Close")
+  }
+
+  expect tab.stored_keys(:unsent).is_empty()
 }
