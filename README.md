@@ -15,8 +15,6 @@ runs in the browser, with no server. It's written in Stet, whose pages are exper
   Mar 23, Mar 25 and Apr 8 read "Not seen by Apr 8", and that one season makes the tree "Not
   recommended", though it may have peaked on Apr 1. A visit could record whether petals are falling,
   or a stage that was never reached could count for neither side.
-- **Should a file's future dates be refused?** They're taken, since another volunteer may be a day
-  ahead. So seasons from a wrong clock or an edited file, dated 2030, can earn a recommendation.
 
 ## Using it
 
@@ -37,6 +35,9 @@ It can also replace the whole notebook.
 - Deleting a tree or a season, clearing the example and replacing the notebook each ask first, and
   name what goes. Clearing the example resets the team's rules, unless you have a tree of your own.
   Undo lasts until a reload, or until another tab saves, whose work it leaves alone.
+- A file is refused if it has a visit, storm or pruning later than tomorrow, by your own calendar.
+  The page names the earliest such date and its tree. An empty season is fine in any year. A notebook
+  that's already in the browser opens whatever its dates, so a wrong clock can't lock you out.
 - If the browser can't save, a warning stays until it can. The changes can still be downloaded.
 - A saved notebook that can't be read gets a warning, which offers it as a download, exactly as it was
   saved. Each such notebook has its own. It isn't printed, and stays until you choose **Discard it**
@@ -117,6 +118,9 @@ The owner has settled these as they're answered here.
   example leaves the trees that you added.
 - **Editing a tree or its seasons, or taking it in from a file, never changes whether it's made up.**
   That the file keeps the mark, and that the report then says so, are only tested.
+- **A file is found too late exactly when it has an entry after tomorrow.** The date named is the
+  earliest such, and the tree is the first in the file to have it. That the page then offers neither
+  adding nor replacing is only tested.
 - **Nothing on the page logs a new visit, a storm or a pruning for a day after today.**
 - **The page deletes no key from the browser's storage without a yes.** That the yes was about that
   unreadable notebook, and that none is overwritten, are only tested.
@@ -130,8 +134,7 @@ The last two are claimed in site/src/app.stet, and the others in site/src/rules/
   which nothing more of that kind can be added.
 - They end at the rules' answers. That a form passes on what was typed, that the season which is put
   back has the change in it and is saved, and that the screen shows the right answer, are only tested.
-- Finding today's date in the observer's time zone is only tested. Dates in a file aren't compared
-  with today's, since another volunteer may be a day ahead.
+- Finding today's date in the observer's time zone is only tested.
 - They're about one change at a time, and know an entry by its id or date. That it's still the entry
   which the form showed is checked on every save, and that each form asks for the right check is only
   tested. The browser has no lock, so of two saves within a few milliseconds, one may be lost.

@@ -5,6 +5,12 @@ import ./protocol { Protocol, Stage }
 import ./season { Season }
 import ./tree { Profile, TreeId }
 
-pub data Sheet { tree_id: TreeId, profile: Profile, is_example: Bool, season: Season, protocol: Protocol }
+pub data Sheet {
+  tree_id: TreeId,
+  profile: Profile,
+  is_example: Bool,
+  season: Season,
+  protocol: Protocol,
+}
 
 pub fn Sheet.dates_of(self, stage: Stage) -> Bracket { bloom.date_stage(@season, stage, @protocol) }

@@ -5,12 +5,14 @@ import json
 import router
 import uploads
 import widgets/dialog
+import ../rules/intake { Flaw }
 import ../rules/notebook { Notebook }
 import ../store
 import ../today { local_today }
 import ../words/losses
+import ../words/refusals
 
-type Opened = nothing | unreadable | notebook(Notebook)
+type Opened = nothing | refused(Flaw) | notebook(Notebook)
 
 pub view BackupDialog(on.close) {
   var opened = Opened.nothing
@@ -19,10 +21,10 @@ pub view BackupDialog(on.close) {
     restart if running
 
     text = await Files.read_text(file)
-    @opened = if json.try_decode<Notebook>(text else "") is some(found) {
-      :notebook(found)
-    } else {
-      :unreadable
+    @opened = match json.try_decode<Notebook>(text else "") {
+      some(found) if intake.flaw_in(found, local_today()) is some(flaw) => :refused(flaw)
+      some(found) => :notebook(found)
+      none => :refused(:unsound)
     }
   }
 
@@ -68,9 +70,7 @@ pub view BackupDialog(on.close) {
       </div>
       match @opened {
         :nothing => {}
-        :unreadable => <p class="alert danger" role="alert">
-          "That file isn't a notebook, or it breaks one of the rules."
-        </p>
+        :refused(flaw) => <p class="alert danger" role="alert">{refusals.explain_file(flaw)}</p>
         :notebook(found) => {
           <p role="status">"That notebook has {found.trees.size.with_noun("tree", "trees")}."</p>
           <div class="row">

@@ -30,7 +30,10 @@ pub fn open_on_pair(original: Season, young: Season) -> BrowserTab {
 // A notebook of trees that have these names, and one season each.
 pub fn book_of(trees: [(Text, Season)]) -> Notebook {
   var book = Notebook.empty()
-  for (name, season) in trees { book.start_season(book.add_tree(Tree(Profile { name })), season) }
+  for (name, season) in trees {
+    book.start_season(book.add_tree(Tree(Profile { name })), season)
+  }
+
   book
 }
 

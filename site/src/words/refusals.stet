@@ -1,4 +1,5 @@
-// Tells a person why an entry wasn't taken, and what to do about it.
+// Tells a person why an entry or a file wasn't taken, and what to do about it.
+import ../rules/intake { Flaw }
 import ../rules/season { Refusal }
 import ./dates
 
@@ -21,5 +22,12 @@ pub fn explain(refusal: Refusal) -> Text {
     :too_far_ahead => "A season can't be started more than a year ahead."
     :gone => "That has been deleted in another tab."
     :changed => "That was changed after you opened it, perhaps in another tab. Open it again."
+  }
+}
+
+pub fn explain_file(flaw: Flaw) -> Text {
+  match flaw {
+    :unsound => "That file isn't a notebook, or it breaks one of the rules."
+    :too_late(name, date) => "{name} has an entry on {dates.day(date)}, {date.year}, which hasn't come yet. Ask whoever sent the file to correct it."
   }
 }
