@@ -58,6 +58,7 @@ fn Notebook.withdraw_stale_proposals(edit self) {
 }
 
 pub fn Notebook.add_tree(edit self, take added: Tree) -> TreeId {
+  claim never panics
   claim not (old @trees).has(result) and @trees.size == old @trees.size + 1
   claim @trees.get(result) is some(now)
     and is_kept(old added, now, (old self).original_of(old added))
@@ -88,6 +89,7 @@ spec fn Notebook.has_copy(self, other: Notebook, position: Int, first_id: TreeId
 
 // The trees get new ids here, and their proposals follow them. The other's rules aren't taken.
 pub fn Notebook.add_trees_of(edit self, other: Notebook) {
+  claim never panics
   claim keeps_all(old self, self) and @trees.size == old @trees.size + other.trees.size
 
   // The other's trees come after mine, in their order.

@@ -67,12 +67,14 @@ pub fn Season.events_by_date(self) -> List<(Int, Event)> {
 }
 
 pub fn Season.unused_branch_id(self) -> BranchId {
+  claim never panics
   claim not @branches.has(result)
 
   (@branches.keys().max() else 0) + 1
 }
 
 pub fn Season.unused_event_id(self) -> Int {
+  claim never panics
   claim not @events.has(result)
 
   (@events.keys().max() else 0) + 1

@@ -1,13 +1,14 @@
 // Files that were edited by hand, which have to be refused or else work like any other.
 import json
 import test_tabs { BrowserTab, css, open_tab }
+import ../example
 import ../fixtures { march }
 import ../rules/entries { Branch, Event, Visit }
 import ../rules/notebook { Notebook }
 import ../rules/protocol { Protocol }
 import ../rules/season { Season }
 import ../rules/tree { Profile, Tree }
-import ./driving { open_book, open_file, submit }
+import ./driving { download_notebook, log_visit, open_book, open_file, submit }
 
 with test_tabs
 
@@ -37,4 +38,42 @@ test "a tree can be added after one that has the largest id" {
   tab = restore(book_with_ids(largest, 1, 1))
   submit(tab, "Add a tree", [("Name", "Whip")])
   expect tab.texts(css("nav a")) == ["Elder", "Whip"]
+}
+
+test "whatever its ids, a notebook can be added to, read and backed up" {
+  set_time_limit(120s)
+  id = each(largest, largest - 1, largest - 3, 0, -1, -largest - 1)
+  book = book_with_ids(id, id, id)
+  tab = if each(false, true) { open_book(book) } else { restore(book) }
+
+  for name in ["North", "East"] {
+    submit(tab, "Mark a branch", [("Name", name), ("Buds", "50")])
+    submit(tab, "Log a storm or pruning", [("Date", "2025-03-14")])
+  }
+
+  log_visit(tab, "2025-03-20", "90", "50")
+  expect tab.count(css(".events li")) == 3
+  expect tab.texts(css(".visits tbody tr > :nth-child(-n+4)"))
+    == ["Mar 10", "7", "skipped", "skipped", "Mar 20", "90", "50", "skipped"]
+
+  tab.click("Succession")
+  submit(tab, "Add a young tree", [("Name", "Whip")])
+  open_file(tab, json.encode(example.sample))
+  tab.click("Add its trees to mine")
+  submit(tab, "Add a tree", [("Name", "Gate")])
+  expect tab.texts(css("h1")) == ["Gate"]
+
+  open_file(tab, download_notebook(tab))
+  tab.click("Replace my notebook")
+  tab.click("Replace it")
+  expect tab.texts(css("nav a"))
+    == ["Elder", "Whip", "Old Ferry Cherry", "Ferry Sapling", "Courtyard Sapling", "Gate"]
+  for (name, question) in [
+    ("Elder", "Can Whip succeed Elder?"),
+    ("Ferry Sapling", "Can Ferry Sapling succeed Old Ferry Cherry?"),
+  ] {
+    tab.click(name)
+    tab.click("Succession")
+    expect tab.texts(css(".verdict h2")) == [question]
+  }
 }
