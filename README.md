@@ -113,6 +113,8 @@ The owner has settled these as they're answered here.
 - **A young tree is compared with the original that it names, and never with itself.** Adding,
   editing, deleting or taking in trees never passes a proposal to a different tree, and withdraws one
   whose original is missing. Another volunteer's trees keep their seasons, and change none of yours.
+- **Whatever ids a notebook has, adding a tree or taking in a file's trees never crashes,** and nor
+  does finding an id for a new branch, storm or pruning. A new id is never one that's in use.
 - **Saving or deleting a visit, event or branch leaves the season's other entries alone,** and an
   answer changes no count. Starting or deleting a season leaves the other seasons, and clearing the
   example leaves the trees that you added.
@@ -130,8 +132,7 @@ The last two are claimed in site/src/app.stet, and the others in site/src/rules/
 ### Where the proofs stop
 
 - They're about calls that return. Arithmetic is checked at run time, and an overflow ends the call.
-  That would take some 10^17 buds, or a file that was edited by hand to have an id near 2^63, after
-  which nothing more of that kind can be added.
+  That would take some 10^17 buds.
 - They end at the rules' answers. That a form passes on what was typed, that the season which is put
   back has the change in it and is saved, and that the screen shows the right answer, are only tested.
 - Finding today's date in the observer's time zone is only tested.

@@ -1,5 +1,6 @@
 // Everything that the page keeps: the team's rules and the trees.
 import json { Json }
+import ./ids
 import ./protocol { Protocol }
 import ./season { Refusal, Season }
 import ./tree { Profile, Tree, TreeId }
@@ -35,8 +36,6 @@ spec fn keeps_origins(was: Notebook, now: Notebook) -> Bool {
   every id, before in was.trees { now.trees.get(id)?.is_example == before.is_example }
 }
 
-fn Notebook.next_id(self) -> TreeId { (@trees.keys().max() else 0) + 1 }
-
 // A tree's original may be missing, if it was deleted or a file left it out. Its id can be given
 // out again, and a proposal mustn't pass to a different tree.
 fn Notebook.withdraw_stale_proposals(edit self) {
@@ -69,18 +68,17 @@ pub fn Notebook.add_tree(edit self, take added: Tree) -> TreeId {
     added.profile.replaces = none
   }
 
-  id = @next_id()
+  id = ids.unused(@trees.keys())
   @trees[id] = added
   id
 }
 
-// Whether this notebook has the other's tree at this position, with ids that count from `first_id`.
-spec fn Notebook.has_copy(self, other: Notebook, position: Int, first_id: TreeId) -> Bool {
+// Whether this notebook has the other's tree at this position, where `new_ids` has each one's id.
+spec fn Notebook.has_copy(self, other: Notebook, position: Int, new_ids: [TreeId]) -> Bool {
   was = other.trees.value_at(position)
-  now = @trees.get(first_id + position) else return false
+  now = @trees.get(new_ids[position]) else return false
   has_same_original = match other.original_of(was) {
-    some(id) =>
-      now.profile.replaces is some(new_id) and other.trees.position(id) == new_id - first_id
+    some(id) => other.trees.position(id) is some(at) and now.profile.replaces == new_ids[at]
     none => now.profile.replaces is none
   }
 
@@ -93,7 +91,9 @@ pub fn Notebook.add_trees_of(edit self, other: Notebook) {
   claim keeps_all(old self, self) and @trees.size == old @trees.size + other.trees.size
 
   // The other's trees come after mine, in their order.
-  claim every position in 0..other.trees.size { @has_copy(other, position, (old self).next_id()) }
+  claim every position in 0..other.trees.size {
+    @has_copy(other, position, @trees.keys()[old @trees.size..])
+  }
 
   // None of them ends up proposed to replace a tree of mine, or one of mine to replace theirs.
   claim every id, young in @trees {
@@ -103,18 +103,18 @@ pub fn Notebook.add_trees_of(edit self, other: Notebook) {
   }
 
   @withdraw_stale_proposals()
-  first_id = @next_id()
+  new_ids = ids.several_unused(@trees.keys(), other.trees.size)
   for position in 0..other.trees.size {
     invariant keeps_all(old self, self) and @trees.size == old @trees.size + position
-    invariant every id, _ in @trees { (old @trees).has(id) or first_id <= id < first_id + position }
-    invariant every done in 0..position { @has_copy(other, done, first_id) }
+    invariant @trees.keys() == (old @trees).keys() + new_ids[..position]
+    invariant every done in 0..position { @has_copy(other, done, new_ids) }
 
     var added = copy other.trees.value_at(position)
     if added.profile.replaces is some(original) {
-      added.profile.replaces = other.trees.position(original).map(it => first_id + it)
+      added.profile.replaces = other.trees.position(original).map(it => new_ids[it])
     }
 
-    @trees[first_id + position] = added
+    @trees[new_ids[position]] = added
   }
 }
 

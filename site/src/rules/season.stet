@@ -2,6 +2,7 @@
 import json { Json }
 import time { Date }
 import ./entries { Branch, BranchId, Event, Visit }
+import ./ids
 
 pub type Season {
   pub readonly year: time.Year,
@@ -70,14 +71,14 @@ pub fn Season.unused_branch_id(self) -> BranchId {
   claim never panics
   claim not @branches.has(result)
 
-  (@branches.keys().max() else 0) + 1
+  ids.unused(@branches.keys())
 }
 
 pub fn Season.unused_event_id(self) -> Int {
   claim never panics
   claim not @events.has(result)
 
-  (@events.keys().max() else 0) + 1
+  ids.unused(@events.keys())
 }
 
 // Marks a new branch, or corrects one.
