@@ -8,7 +8,7 @@ import ../rules/notebook { Notebook }
 import ../rules/protocol { Protocol }
 import ../rules/season { Season }
 import ../rules/tree { Profile, Tree }
-import ./driving { download_notebook, log_visit, open_book, open_file, submit }
+import ./driving { download_notebook, log_visit, open_book, open_file, refusal, submit }
 
 with test_tabs
 
@@ -76,4 +76,24 @@ test "whatever its ids, a notebook can be added to, read and backed up" {
     tab.click("Succession")
     expect tab.texts(css(".verdict h2")) == [question]
   }
+}
+
+const unsound = "That file isn't a notebook, or it breaks one of the rules."
+
+fn with_lost_branch() -> Text {
+  json.encode(book_with_ids(1, 1, 1)).replace(`"lost":[]`, `"lost":[9]`)
+}
+
+test "a file whose storm lost a branch that was never marked is refused" {
+  tab = open_tab("/")
+  open_file(tab, with_lost_branch())
+  expect refusal(tab) == unsound and tab.stored_keys(:unsent).is_empty()
+  expect not tab.is_visible("Add its trees to mine") and not tab.is_visible("Replace my notebook")
+}
+
+test "the same notebook still opens if it's already in the browser" {
+  tab = open_tab("/")
+  tab.store(:unsent, "notebook", with_lost_branch())
+  tab.reload()
+  expect tab.has_text(css(".events"), "Lost: An unmarked branch") and tab.count(css(".alert")) == 0
 }
