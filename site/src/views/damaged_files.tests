@@ -2,13 +2,13 @@
 import json
 import test_tabs { BrowserTab, css, open_tab }
 import ../example
-import ../fixtures { march }
-import ../rules/entries { Branch, Event, Visit }
+import ../fixtures { march, season_of }
+import ../rules/entries { Branch, Event, EventKind, Visit }
 import ../rules/notebook { Notebook }
 import ../rules/protocol { Protocol }
 import ../rules/season { Season }
 import ../rules/tree { Profile, Tree }
-import ./driving { download_notebook, log_visit, open_book, open_file, refusal, submit }
+import ./driving { book_of, download_notebook, log_visit, open_book, open_file, refusal, submit }
 
 with test_tabs
 
@@ -96,4 +96,29 @@ test "the same notebook still opens if it's already in the browser" {
   tab.store(:unsent, "notebook", with_lost_branch())
   tab.reload()
   expect tab.has_text(css(".events"), "Lost: An unmarked branch") and tab.count(css(".alert")) == 0
+}
+
+test "a file is taken exactly when each loss is one that the form could have logged" {
+  set_time_limit(120s)
+
+  // The 2025 season marks branches 1 and 2, and only the 2024 season marks branch 3.
+  var earlier = Season(2024), later = season_of([])
+  earlier.set_branch(3, Branch { name: "West", buds: 10 })
+  later.set_event(1, Event { date: march(12), kind: :storm, lost: [1] })
+  later.set_event(2, Event { date: march(14), kind: each(EventKind.storm, EventKind.pruning) })
+  var book = book_of([("Elder", season_of([])), ("Young", later)])
+  book.start_season(2, earlier)
+
+  tab = open_tab("/")
+  ids = ["", "0", "1", "2", "3"]
+  for first in ids {
+    for second in ids {
+      lost = [first, second].filter(it => it != "").join(",")
+      open_file(tab, json.encode(book).replace(`"lost":[]`, "\"lost\":[{lost}]"))
+      is_possible = lost is "" | "1" | "2" | "1,2" | "2,1"
+      expect tab.is_visible("Replace my notebook") == is_possible
+      expect refusal(tab) == if is_possible { "" } else { unsound }
+      tab.click("Close")
+    }
+  }
 }
