@@ -36,8 +36,10 @@ It can also replace the whole notebook.
   name what goes. Clearing the example resets the team's rules, unless you have a tree of your own.
   Undo lasts until a reload, or until another tab saves, whose work it leaves alone.
 - A file is refused if it has a visit, storm or pruning later than tomorrow, by your own calendar.
-  The page names the earliest such date and its tree. An empty season is fine in any year. A notebook
-  that's already in the browser opens whatever its dates, so a wrong clock can't lock you out.
+  The page names the earliest such date and its tree. An empty season is fine in any year.
+- A file is also refused if a storm or pruning lost a branch that its season never marked, or lists
+  one twice. Neither refusal applies to a notebook that's already in the browser, so a wrong clock
+  can't lock you out.
 - If the browser can't save, a warning stays until it can. The changes can still be downloaded.
 - A saved notebook that can't be read gets a warning, which offers it as a download, exactly as it was
   saved. Each such notebook has its own. It isn't printed, and stays until you choose **Discard it**
@@ -120,9 +122,9 @@ The owner has settled these as they're answered here.
   example leaves the trees that you added.
 - **Editing a tree or its seasons, or taking it in from a file, never changes whether it's made up.**
   That the file keeps the mark, and that the report then says so, are only tested.
-- **A file is found too late exactly when it has an entry after tomorrow.** The date named is the
-  earliest such, and the tree is the first in the file to have it. That the page then offers neither
-  adding nor replacing is only tested.
+- **A file that reads as a notebook is turned down exactly when it has an entry after tomorrow, or a
+  loss of an unmarked or repeated branch.** The date named is the earliest such, and the tree is the
+  first in the file to have it. That the page then offers neither adding nor replacing is only tested.
 - **Nothing on the page logs a new visit, a storm or a pruning for a day after today.**
 - **The page deletes no key from the browser's storage without a yes.** That the yes was about that
   unreadable notebook, and that none is overwritten, are only tested.

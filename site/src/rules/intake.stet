@@ -32,11 +32,24 @@ spec fn is_first_ahead(book: Notebook, position: Int, date: Date, today: Date) -
     }
 }
 
+// A report counts the branches that each event lost, so they have to be different, marked ones.
+spec fn are_real_losses(season: Season) -> Bool {
+  every _, event in season.events {
+    every id in event.lost { season.branches.has(id) and event.lost.count(it => it == id) == 1 }
+  }
+}
+
 pub fn flaw_in(book: Notebook, today: Date) -> Flaw? {
-  claim (result is none) == every _, watched in book.trees {
-    every day: Date { not is_ahead(watched, day, today) }
+  spec is_too_late = any _, watched in book.trees {
+    any day: Date { is_ahead(watched, day, today) }
   }
 
+  spec is_sound = every _, watched in book.trees {
+    every season in watched.seasons { are_real_losses(season) }
+  }
+
+  claim (result is some(:too_late(_, _))) == is_too_late
+  claim (result is none) == (is_sound and not is_too_late)
   claim if result is some(:too_late(name, date)) {
     any position in 0..book.trees.size {
       is_first_ahead(book, position, date, today)
@@ -44,8 +57,23 @@ pub fn flaw_in(book: Notebook, today: Date) -> Flaw? {
     }
   }
 
-  (position, date) = try earliest_in_book(book, today)
-  :too_late(book.trees.value_at(position).profile.name, date)
+  if earliest_in_book(book, today) is some((position, date)) {
+    return :too_late(book.trees.value_at(position).profile.name, date)
+  }
+
+  if book.trees.any((_, it) => it.seasons.any(has_false_loss)) { :unsound } else { none }
+}
+
+fn has_false_loss(season: Season) -> Bool {
+  claim result == not are_real_losses(season)
+
+  for _, event in season.events {
+    for at, id in event.lost {
+      if not season.branches.has(id) or event.lost[..at].has(id) { return true }
+    }
+  }
+
+  false
 }
 
 fn earliest_in_book(book: Notebook, today: Date) -> (Int, Date)? {
