@@ -9,13 +9,6 @@ runs in the browser, with no server. It's written in Stet, whose pages are exper
     stet prove          # proves the claims
     stet release        # writes the site to site/dist, to be served at the top of a site
 
-## Open questions for the owner
-
-- **Should a peak that nobody saw fall be able to turn a tree down?** Counts of 0, 8 and 30 in 100 on
-  Mar 23, Mar 25 and Apr 8 read "Not seen by Apr 8", and that one season makes the tree "Not
-  recommended", though it may have peaked on Apr 1. A visit could record whether petals are falling,
-  or a stage that was never reached could count for neither side.
-
 ## Using it
 
 The page opens on a made-up example. Answer the old tree's question about April 5, and watch the
@@ -62,9 +55,15 @@ did, so the page uses one simple rule.
 - The range reads "Possibly missed, after Mar 25", naming the last such short visit, or "Possibly
   missed" if there is none. The CSV and Succession use that open-ended range.
 - The report says "may have come and gone" exactly for these stages, and names the highest visit.
+  Its method then adds how the short visits were chosen, and otherwise doesn't.
 
 The rule has a limit: **if no count is seen to fall, a missed peak looks like a late one.** So does
-one whose only fall is at or before the highest visit.
+one whose only fall is at or before the highest visit. So where a stage is outside the tolerance and
+either tree's range for it reads "Not seen by", the proposal names that tree, stage and year, and says
+that only a count that falls can show a peak between visits. The verdict stands.
+
+Also, the highest visit goes by flowers counted, so one that skipped a branch can lose to a later one,
+and the range may then start after the true peak.
 
 ## What the brief left open
 
