@@ -27,6 +27,11 @@ pub fn Bracket.may_be_past_peak(self, date: Date) -> Bool {
   @missed_peak is some(peak) and peak <= date
 }
 
+// Whether a visit found the stage short, and it has been neither reached nor possibly missed.
+pub fn Bracket.is_not_seen_yet(self) -> Bool {
+  @last_short is not none and @first_reached is none and @missed_peak is none
+}
+
 // The first day that the stage could have come on.
 pub fn Bracket.earliest(self) -> Date? {
   claim if result is some(first) {

@@ -42,6 +42,7 @@ view ProposalCard(proposal: Proposal) {
           </li>
         }
       </ul>
+      for i, note in verdicts.unseen_stages(proposal) key i { <p class="unseen">{note}</p> }
     </div>
     if not found.shared.is_empty() {
       <GapTable shared={found.shared} tolerance={protocol.tolerance_days}/>

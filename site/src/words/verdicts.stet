@@ -1,6 +1,7 @@
 // A comparison of two trees in words.
 import ../rules/gap { Gap }
-import ../rules/protocol { Protocol }
+import ../rules/notebook { Proposal }
+import ../rules/protocol { Protocol, Stage }
 import ../rules/succession { Comparison }
 
 pub fn days(count: Int) -> Text { count.with_noun("day", "days") }
@@ -40,4 +41,28 @@ pub fn reasons(found: Comparison, protocol: Protocol) -> Text {
   shared = found.shared.size.with_noun("shared season", "shared seasons")
   "Of {shared}, {found.count(:inside)} counted inside the tolerance of {days(protocol.tolerance_days)}, and {found.count(:outside)} outside. "
     + "The team asks for at least {protocol.seasons_needed} inside, and more inside than outside."
+}
+
+// Each stage that counts against the proposal though one tree was never seen to reach it.
+pub fn unseen_stages(proposal: Proposal) -> List<Text> {
+  var found = List<Text>()
+  for season in proposal.comparison.shared {
+    for stage in Stage.all {
+      compared = season.at(stage)
+      if compared.fit != :outside { continue }
+      name = if compared.young.is_not_seen_yet() {
+        proposal.young_name
+      } else if compared.original.is_not_seen_yet() {
+        proposal.original_name
+      } else {
+        continue
+      }
+
+      found.push(
+        "{name} wasn't seen at {stage.label.lower_ascii()} in {season.year}. If its peak passed between visits, only a count that falls can show it."
+      )
+    }
+  }
+
+  found
 }
