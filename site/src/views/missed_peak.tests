@@ -1,4 +1,5 @@
 // What each part of the page says of a season whose peak may have come between visits.
+import csv
 import test_tabs { BrowserTab, css }
 import time { Date }
 import ../fixtures { april, march, one_branch }
@@ -118,4 +119,36 @@ test "a visit that may be past the peak says so, and whether the tree was in blo
     "In bloom, maybe past peak",
     "Maybe past peak",
   ]
+}
+
+data MethodCell { method: Text }
+MethodCell is csv.Csv
+
+test "the method says how a missed peak is dated, wherever it's given, only if there is one" {
+  usual = "Marked branches: South (100 buds). First bloom is 5 flowers open among them, and full bloom is 80% of their buds. A stage is dated after the last visit that fell short, and no later than the first that reached it."
+  added = " If no visit reached a stage and a count fell after the highest visit, only visits before the highest count as short."
+
+  // The counts on Mar 25, Apr 8 and Apr 10. In the last two, a fall is no sign of a missed peak.
+  (open, is_missed) = each(
+    ([8, 30, 30], false),
+    ([8, 30, 10], true),
+    ([1, 3, 0], true),
+    ([8, 90, 10], false),
+    ([8, 6, 30], false),
+  )
+  tab = open_young([
+    (march(23), 0),
+    (march(25), open[0]),
+    (april(8), open[1]),
+    (april(10), open[2]),
+  ])
+  tab.click("Season report")
+  tab.click("Copy as text")
+  tab.click("Download CSV")
+
+  method = if is_missed { usual + added } else { usual }
+  expect tab.texts(css(".paper > p")) == [method]
+  expect (tab.copied() else "").ends_with("\n{method}\n")
+  expect csv.decode<MethodCell>(tab.downloads()[0].text(), ',').map(it => copy it.method)
+    == [method, method]
 }

@@ -41,7 +41,7 @@ test "the report states every doubt, on the page and when it's copied" {
     Storms and pruning
     - Storm on Mar 20. Lost: North. Hail
 
-    Marked branches: South (60 buds), North (40 buds). First bloom is 5 flowers open among them, and full bloom is 80% of their buds. A stage is dated after the last visit that fell short, and no later than the first that reached it.
+    Marked branches: South (60 buds), North (40 buds). First bloom is 5 flowers open among them, and full bloom is 80% of their buds. A stage is dated after the last visit that fell short, and no later than the first that reached it. If no visit reached a stage and a count fell after the highest visit, only visits before the highest count as short.
 
     """
   expect tab.copied() == expected

@@ -20,6 +20,12 @@ pub fn method(sheet: Sheet) -> Text {
     + "and full bloom is {sheet.protocol.full_bloom_percent}% of their buds. "
     + first_bloom_exception(sheet)
     + "A stage is dated after the last visit that fell short, and no later than the first that reached it."
+    + missed_peak_exception(sheet)
+}
+
+fn missed_peak_exception(sheet: Sheet) -> Text {
+  if Stage.all.all(stage => sheet.dates_of(stage).missed_peak is none) { return "" }
+  " If no visit reached a stage and a count fell after the highest visit, only visits before the highest count as short."
 }
 
 fn first_bloom_exception(sheet: Sheet) -> Text {
