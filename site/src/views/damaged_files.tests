@@ -1,9 +1,10 @@
 // Files that were edited by hand, which have to be refused or else work like any other.
 import json
 import test_tabs { BrowserTab, css, open_tab }
+import time { Date }
 import ../example
 import ../fixtures { march, season_of }
-import ../rules/entries { Branch, Event, EventKind, Visit }
+import ../rules/entries { Answer, Branch, Buds, Drop, Event, EventKind, Visit, max_buds }
 import ../rules/notebook { Notebook }
 import ../rules/protocol { Protocol }
 import ../rules/season { Season }
@@ -119,6 +120,55 @@ test "a file is taken exactly when each loss is one that the form could have log
       expect tab.is_visible("Replace my notebook") == is_possible
       expect refusal(tab) == if is_possible { "" } else { unsound }
       tab.click("Close")
+    }
+  }
+}
+
+// The year's first and last days, with an answer about a branch that isn't there.
+fn odd_season(year: time.Year, buds: Buds) -> Season {
+  (first, last) = (Date { year, month: 1, day: 1 }, Date { year, month: 12, day: 31 })
+  stray = Drop { branch: 9, since: last, was: 0, now: max_buds }
+  var season = Season(year)
+  season.set_branch(-1, Branch { name: "", buds })
+  season.record(Visit { date: first, counts: Map.of([buds], it => (-1, it)) })
+  season.record(Visit {
+    date: last,
+    counts: Map.of([0], it => (-1, it)),
+    answer: Answer { reason: :storm, drops: [stray, stray] },
+  })
+
+  season.set_event(-1, Event { date: last, kind: :pruning, lost: [-1] })
+  season
+}
+
+test "every part of the page can show the oddest trees that a file is allowed" {
+  set_time_limit(120s)
+  var book = Notebook.empty()
+  for (id, replaces) in [(1, 2), (2, 1), (3, 3), (4, largest)] {
+    var odd = Tree(Profile { name: "", replaces })
+    for season in [odd_season(0, 1), odd_season(2024, max_buds), Season(9999)] {
+      odd.put_season(season)
+    }
+
+    book.trees[id] = odd
+  }
+
+  tab = restore(book)
+  for id in book.trees.keys() {
+    for year in [0, 2024, 9999] {
+      tab.visit("/?tree={id}&year={year}")
+      expect tab.count(css(".visits tbody tr button")) == if year == 9999 { 0 } else { 2 }
+      for form in ["Log a visit", "Log a storm or pruning", "New season"] {
+        if year == 9999 and form == "Log a visit" { continue }  // It has no branch to count.
+        tab.click(form)
+        tab.click("Cancel")
+      }
+
+      tab.click("Season report")
+      tab.click("Copy as text")
+      expect (tab.copied() else "").contains("{year} season")
+      tab.click("Succession")
+      expect tab.count(css(".proposal")) == if id <= 2 { 2 } else { 0 }
     }
   }
 }
