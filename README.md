@@ -32,15 +32,15 @@ It can also replace the whole notebook.
   The page names the earliest such date and its tree. An empty season is fine in any year.
 - A file is also refused if a storm or pruning lost a branch that its season never marked, or lists
   one twice. Neither refusal applies to a notebook that's already in the browser, so a wrong clock
-  can't lock you out.
+  can't lock you out. Its backup is a file, though, and is refused like any other.
 - If the browser can't save, a warning stays until it can. The changes can still be downloaded.
 - A saved notebook that can't be read gets a warning, which offers it as a download, exactly as it was
   saved. Each such notebook has its own. It isn't printed, and stays until you choose **Discard it**
   and confirm, which can't be undone and leaves the notebook that the page shows. Another tab that
   was already unable to save may bring a discarded one back, until that tab is reloaded.
 - A form is refused if what it would overwrite has changed since it opened, or if its tree or one of
-  its branches has been renamed. What was typed stays in view. A yes removes nothing if the notebook
-  has changed since the question.
+  its branches has been renamed. What was typed stays in view. A yes removes no tree or season if
+  the notebook has changed since the question.
 
 ## A missed peak
 
@@ -58,7 +58,7 @@ did, so the page uses one simple rule.
   Its method then adds how the short visits were chosen, and otherwise doesn't.
 
 The rule has a limit: **if no count is seen to fall, a missed peak looks like a late one.** So does
-one whose only fall is at or before the highest visit. So where a stage is outside the tolerance and
+one whose only fall is at or before the highest visit. Where a stage is outside the tolerance and
 either tree's range for it reads "Not seen by", the proposal names that tree, stage and year, and says
 that only a count that falls can show a peak between visits. The verdict stands.
 
@@ -114,8 +114,9 @@ The owner has settled these as they're answered here.
 - **A young tree is compared with the original that it names, and never with itself.** Adding,
   editing, deleting or taking in trees never passes a proposal to a different tree, and withdraws one
   whose original is missing. Another volunteer's trees keep their seasons, and change none of yours.
-- **Whatever ids a notebook has, adding a tree or taking in a file's trees never crashes,** and nor
-  does finding an id for a new branch, storm or pruning. A new id is never one that's in use.
+- **Whatever ids a notebook has, the rules for adding a tree or a file's trees never crash,** and nor
+  does finding an id for a new branch, storm or pruning. A new id is never one that's in use. That the
+  rest of the page can show any file that it takes is only tested.
 - **Saving or deleting a visit, event or branch leaves the season's other entries alone,** and an
   answer changes no count. Starting or deleting a season leaves the other seasons, and clearing the
   example leaves the trees that you added.
@@ -151,8 +152,8 @@ repeated.
 
 Everything else is only tested: the wording, the report and its CSV, the chart and drawings, the
 forms, the limit of a year ahead on a new season, saving and its failures, undo, two tabs at once,
-the questions before a removal, backups, and that the page fits a phone and the printout a sheet's
-width. Where a printout breaks between sheets isn't tested.
+the questions before a removal, backups, keeping unreadable notebooks, and that the page fits a phone
+and the printout a sheet's width. Where a printout breaks between sheets isn't tested.
 
 Generated seasons check that each range holds the true date, while counts rise and once one is seen
 to fall. Two plain models, which share no logic with the rules, check a season's dates and questions
@@ -162,7 +163,8 @@ to fall. Two plain models, which share no logic with the rules, check a season's
 
 In site/src/, rules/ has the rules, with no vars or views. words/ turns their answers into
 sentences, views/ draws them, and store.stet saves each change, once rules/seen.stet finds that what
-it's about is still as the person saw it. unreadable.stet keeps the notebooks that can't be read.
+it's about is still as the person saw it. rules/intake.stet has the checks that are only for files,
+and unreadable.stet keeps the notebooks that can't be read.
 
 The page uses Stet's look, data tables, dialogs, toasts, tabs, menus, tooltips, file button, icons
 and undo. The chart is plain SVG, since this copy of Stet has no part for one, and it fits a phone
