@@ -35,7 +35,9 @@ spec fn is_first_ahead(book: Notebook, position: Int, date: Date, today: Date) -
 // A report counts the branches that each event lost, so they have to be different, marked ones.
 spec fn are_real_losses(season: Season) -> Bool {
   every _, event in season.events {
-    every id in event.lost { season.branches.has(id) and event.lost.count(it => it == id) == 1 }
+    every id in event.lost {
+      season.branches.has(id) and event.lost.count(it => it == id) == 1
+    }
   }
 }
 
