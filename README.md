@@ -22,8 +22,8 @@ the copied text and in each CSV row. That holds after the tree is renamed or pas
 4. Propose a young tree as another's replacement, and compare them under **Succession**.
 
 The notebook is kept only in your browser. **Back up or share** saves it as a file, or takes in
-another volunteer's trees. Those are added beside yours, and aren't merged with trees of the same name.
-It can also replace the whole notebook.
+another volunteer's. You can merge that into yours (see below), add its trees beside yours whatever
+their names, or replace the whole notebook.
 
 - Deleting a tree or a season, clearing the example and replacing the notebook each ask first, and
   name what goes. Clearing the example resets the team's rules, unless you have a tree of your own.
@@ -41,6 +41,48 @@ It can also replace the whole notebook.
 - A form is refused if what it would overwrite has changed since it opened, or if its tree or one of
   its branches has been renamed. What was typed stays in view. A yes removes no tree or season if
   the notebook has changed since the question.
+
+## Merging a teammate's notebook
+
+**Merge into mine** shows a preview first. For each season that would change, that has the visits,
+storms and prunings that come in, both ranges before and after, and how many questions will be open.
+It lists what's left out and why, and says "Nothing new" if nothing would change. **Merge** saves just
+what it showed, and one Undo reverses it. It's refused if another tab has since changed the team's
+rules, a paired tree's details or its seasons in the file's years, or how the trees' names pair up.
+
+These must always hold:
+
+- Merging the same file again, into the same trees with the same choices, changes nothing.
+- A merge removes or alters no count, note or loss of yours, except in a visit where you chose
+  **Take theirs**.
+- Every count in the file ends up on the right tree, day and branch, or the preview says why not.
+
+And these are the rules:
+
+- **Trees.** Names match ignoring case and outer spaces. A file's tree starts paired with yours of that
+  name, or as new if you have none. If you have one and the name repeats on either side, it starts as
+  left out. You can change each, but can't pair two with one. Made-up trees take no part. Your rules,
+  and your trees' details and proposals, stay. A new tree's proposal follows its original, and is
+  withdrawn if that's left out.
+- **Seasons.** A year that you lack is copied whole. In a shared year, branches pair by name, and the
+  season is left out unless they pair one to one. Where buds differ, yours stand.
+- **Visits.** One is left out if a count exceeds your buds, or it counts a branch after the day that you
+  lost it. Otherwise one on a day that you lack is added, even tomorrow's. One with just your counts
+  is the same visit, and yours takes its note if it has none. Any other is a clash. **Keep mine** leaves
+  theirs out and **Take theirs** replaces yours, each with its note and its answer.
+- **Counted by.** A visit that joins one of your trees keeps the name that it has, or else gets that
+  tree's observer in the file. Field notes and the report show it, but the CSV doesn't. A new tree
+  brings its own observer, so its visits gain no name.
+- **Storms and prunings** come after visits, earliest first. One is left out if the merged season later
+  counts a branch that it lost. Otherwise it joins yours of that kind and date, keeping your note if
+  you have one, or else is added. Of several such, it joins the first with a note, or else the first.
+  It takes no branch that's already lost, and counts as coming in if it adds anything.
+- **Questions** come from the merged counts. An answer stands only where it still fits, and yours wins
+  if both do.
+
+Merging has a limit: **a file can't show what was deleted or moved.** So a visit that you deleted comes
+back if theirs still has it, and one that you moved comes back on its old day. The same goes for a
+storm, a pruning, a note or an answer.
 
 ## A missed peak
 
