@@ -12,11 +12,13 @@ pub type BranchId = Int
 pub data Branch { name: Text, buds: Buds }
 
 // `counts` has the open flowers on each branch that was counted. One that was skipped is left out.
+// `counted_by` names the teammate whose visit this was, if a merge brought it in.
 pub data Visit {
   key date: Date,
   counts: Map<BranchId, Flowers>,
   note: Text = "",
   answer: Answer? = none,
+  counted_by: Text? = none,
 }
 
 // A count that ran backward. It `was` higher when the branch was last counted, on the day `since`.

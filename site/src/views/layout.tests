@@ -22,7 +22,8 @@ fn crowded_book(name: Str, trees: Int, branches: Int) -> Notebook {
   for (day, open) in [(10, 0), (20, 300), (24, 200)] {
     var counts = Map<BranchId, Flowers>()
     for id in 1..=branches { counts[id] = open }
-    season.record(Visit { date: march(day), counts, note: name })
+    counted_by: Text? = if day == 20 { name } else { none }
+    season.record(Visit { date: march(day), counts, note: name, counted_by })
   }
 
   var book = Notebook.empty()

@@ -35,6 +35,7 @@ pub view VisitDialog(sheet: Sheet, original: Visit? = none, on.close) {
     counts: @counts,
     note: @note.trim(),
     answer: original?.answer,
+    counted_by: original?.counted_by,
   })
 
   live others = without(sheet.season, original)

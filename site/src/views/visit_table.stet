@@ -56,6 +56,8 @@ pub view VisitTable(sheet: Sheet, is_editable: Bool = false, on.choose: Visit) {
         {counts.on_branch(sheet.season, visit, branch)}
       } else if field == "date" {
         {dates.day(row.date)}
+      } else if field == "note" and counts.credit(visit) is some(credit) {
+        <span>{row.note}<small class="credit muted">{credit}</small></span>
       } else if field == "actions" {
         <button
           class="ghost icon small"

@@ -10,6 +10,8 @@ pub fn on_branch(season: Season, visit: Visit, branch: BranchId) -> Text {
   if season.is_lost(branch, visit.date) { "lost" } else { "skipped" }
 }
 
+pub fn credit(visit: Visit) -> Text? { visit.counted_by.map(name => "Counted by {name}") }
+
 pub fn finding(total: Tally, protocol: Protocol, may_be_past_peak: Bool) -> Text {
   describe(total.finding(:first, protocol), total.finding(:full, protocol), may_be_past_peak)
 }

@@ -62,7 +62,8 @@ fn visit_line(sheet: Sheet, visit: Visit) -> Text {
     (id, branch) => "{branch.name} {counts.on_branch(sheet.season, visit, id)}"
   )
   share = counts.share(bloom.tally(sheet.season, visit))
-  "{dates.day(visit.date)}: {counted.join(", ")} ({share} open). {visit.note}"
+  credit = counts.credit(visit).map(it => "{it}. ") else ""
+  "{dates.day(visit.date)}: {counted.join(", ")} ({share} open). {credit}{visit.note}"
 }
 
 // There's a row for each stage. An end of a range that's open is left blank.

@@ -1,0 +1,1 @@
+.credit { display: block; overflow-wrap: anywhere }
