@@ -1,6 +1,7 @@
 // Short ways to write test data.
 import time { Date }
-import ./rules/entries { Branch, BranchId, Flowers, Visit }
+import ./rules/entries { Branch, BranchId, Buds, Event, EventKind, Flowers, Reason, Visit }
+import ./rules/questions
 import ./rules/season { Season }
 
 pub fn march(day: Int, year: Int = 2025) -> Date {
@@ -37,5 +38,53 @@ pub fn one_branch(counts: [(Date, Flowers)]) -> Season {
     made.record(Visit { date, counts: Map.of([count], it => (south, it)) })
   }
 
+  made
+}
+
+// A season whose branches have these names and buds, and ids that count up from 1.
+pub fn marked(branches: [(Text, Buds)], year: time.Year = 2025) -> Season {
+  var made = Season(year)
+  for (name, buds) in branches { made.set_branch(made.unused_branch_id(), Branch { name, buds }) }
+  made
+}
+
+pub fn id_of(season: Season, name: Str) -> BranchId {
+  season.branches.keys().first_where(id => season.branches[id].name.equals_no_case_ascii(name))
+    else panic("no branch has that name")
+}
+
+// Logs a visit, in place of any on that day, to a season whose branches are A and B.
+pub fn count(edit season: Season, date: Date, on_a: Flowers?, on_b: Flowers?, note: Str = "") {
+  var counts = Map<BranchId, Flowers>()
+  if on_a is some(flowers) { counts[id_of(season, "A")] = flowers }
+  if on_b is some(flowers) { counts[id_of(season, "B")] = flowers }
+  season.record(Visit { date, counts, note }, replacing: date)
+}
+
+pub fn log(edit season: Season, kind: EventKind, date: Date, lost: [Text], note: Str = "") {
+  event = Event { date, kind, lost: lost.map(name => id_of(season, name)), note }
+  season.set_event(season.unused_event_id(), event)
+}
+
+pub fn answer_on(edit season: Season, date: Date, reason: Reason) {
+  asked = questions.raised_by(season).first_where(it => it.date == date) else panic("no question")
+  questions.answer(edit season, asked, reason)
+}
+
+// Two volunteers' seasons on the same tree. They marked its branches in different orders.
+pub fn my_spring() -> Season {
+  var made = marked([("A", 50), ("B", 50)])
+  count(edit made, march(20), 0, 0)
+  count(edit made, march(27), 10, 10)
+  count(edit made, april(4), 45, 45)
+  made
+}
+
+pub fn their_spring() -> Season {
+  var made = marked([("b", 50), ("a", 50)])
+  count(edit made, march(24), 1, 1)
+  count(edit made, march(27), 10, 10)
+  count(edit made, march(31), 30, 35)
+  count(edit made, april(2), 40, 42)
   made
 }
