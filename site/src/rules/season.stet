@@ -160,7 +160,7 @@ pub fn Season.record(edit self, visit: Visit, replacing: Date? = none) {
   @visits.insert(position, visit)
 }
 
-fn Season.check_counts(self, visit: Visit) {
+pub fn Season.check_counts(self, visit: Visit) {
   claim succeeds == are_possible_counts(self, visit)
 
   if visit.counts.is_empty() { fail Refusal.nothing_counted }
