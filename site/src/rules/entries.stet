@@ -43,6 +43,8 @@ pub table EventKind | label: Str {
 // `lost` has the marked branches that were broken off or cut away.
 pub data Event { date: Date, kind: EventKind, lost: List<BranchId> = [], note: Text = "" }
 
+pub fn Event.is_like(self, other: Event) -> Bool { @kind == other.kind and @date == other.date }
+
 // Whether the visit counts a branch that this event had already taken. A count on the same day
 // may have come first, so it's allowed.
 pub fn Event.contradicts(self, visit: Visit) -> Bool {

@@ -121,7 +121,8 @@ fn question_at(season: Season, visit: Visit) -> Question? {
   Question { date: visit.date, reason: standing_reason(season, visit, drops), drops }
 }
 
-fn standing_reason(season: Season, visit: Visit, drops: [Drop]) -> Reason? {
+// The visit's answer, if it fits these drops.
+pub fn standing_reason(season: Season, visit: Visit, drops: [Drop]) -> Reason? {
   given = try visit.answer
   still_fits = given.drops == drops and can_explain(season, given.reason, visit.date, drops)
   if still_fits { given.reason } else { none }
