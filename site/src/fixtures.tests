@@ -1,8 +1,10 @@
 // Short ways to write test data.
 import time { Date }
 import ./rules/entries { Branch, BranchId, Buds, Event, EventKind, Flowers, Reason, Visit }
+import ./rules/notebook { Notebook }
 import ./rules/questions
 import ./rules/season { Season }
+import ./rules/tree { Profile, Tree }
 
 pub fn march(day: Int, year: Int = 2025) -> Date {
   Date.of(year, 3, day) else panic("March has no such day")
@@ -88,3 +90,14 @@ pub fn their_spring() -> Season {
   count(edit made, april(2), 40, 42)
   made
 }
+
+pub fn watched_by(observer: Str, name: Str, seasons: [Season]) -> Notebook {
+  var book = Notebook.empty()
+  id = book.add_tree(Tree(Profile { name, observer }))
+  for season in seasons { book.start_season(id, season) }
+  book
+}
+
+pub fn my_book(season: Season) -> Notebook { watched_by("Observer 1", "Elder", [season]) }
+
+pub fn their_book(season: Season) -> Notebook { watched_by("Observer 2", " elder", [season]) }

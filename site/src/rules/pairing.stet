@@ -62,6 +62,11 @@ fn has_another(book: Notebook, id: TreeId, name: Str) -> Bool {
   book.trees.any((other, _) => other != id and is_named(book, other, name))
 }
 
+// Where a proposal's original goes. The file may not have it.
+pub fn Pairing.destination_of(self, original: TreeId?) -> Destination {
+  @choices.get(original else return :left_out)?.destination else :left_out
+}
+
 pub fn Pairing.can_send(self, id: TreeId, destination: Destination) -> Bool {
   if not is_real(@file, id) { return false }
   :mine(target) = destination else return true

@@ -181,6 +181,12 @@ pub fn Season.remove_visit(edit self, date: Date) {
   @visits.retain(visit => visit.date != date)
 }
 
+// Names who counted each visit that names nobody yet.
+pub fn Season.credit(edit self, observer: Str) {
+  if observer.is_blank() { return }
+  @visits = @visits.map(it => Visit { ..it, counted_by: it.counted_by else Text(observer) })
+}
+
 // Logs a new storm or pruning, or corrects one.
 pub fn Season.set_event(edit self, id: Int, event: Event) {
   claim if fails { identical(self, old self) } else { @events.get(id) == event }
