@@ -1,5 +1,6 @@
 // Merges a teammate's notebook into mine. The preview and the save go by the same plans.
 import time { Date }
+import ./entries { EventKind }
 import ./incoming { BudGap }
 import ./notebook { Notebook }
 import ./pairing { Destination, Pairing }
@@ -19,6 +20,22 @@ pub fn SeasonPlan.to_save(self) -> Season? {
     :copied(theirs) => theirs
     :shared(mine, _, merged) if merged.season != mine => merged.season
     else => none
+  }
+}
+
+pub fn SeasonPlan.visits_in(self) -> Int {
+  match self {
+    :copied(theirs) => theirs.visits.size
+    :shared(_, _, merged) => merged.visits_in()
+    :unpaired(_, _) => 0
+  }
+}
+
+pub fn SeasonPlan.events_in(self, kind: EventKind) -> Int {
+  match self {
+    :copied(theirs) => theirs.events.count((_, it) => it.kind == kind)
+    :shared(_, _, merged) => merged.events_in(kind)
+    :unpaired(_, _) => 0
   }
 }
 

@@ -10,7 +10,14 @@ pub fn on_branch(season: Season, visit: Visit, branch: BranchId) -> Text {
   if season.is_lost(branch, visit.date) { "lost" } else { "skipped" }
 }
 
+pub fn by_branch(season: Season, visit: Visit) -> Text {
+  season.branches.map((id, branch) => "{branch.name} {on_branch(season, visit, id)}").join(", ")
+}
+
 pub fn credit(visit: Visit) -> Text? { visit.counted_by.map(name => "Counted by {name}") }
+
+// Who counted the visit, and its note.
+pub fn remarks(visit: Visit) -> Text { (credit(visit).map(it => "{it}. ") else "") + visit.note }
 
 pub fn finding(total: Tally, protocol: Protocol, may_be_past_peak: Bool) -> Text {
   describe(total.finding(:first, protocol), total.finding(:full, protocol), may_be_past_peak)

@@ -8,8 +8,11 @@ pub fn title(logged: Event) -> Text { "{logged.kind.label} on {dates.day(logged.
 
 pub fn detail(season: Season, logged: Event) -> Text {
   if logged.lost.is_empty() { return logged.note }
-  names = logged.lost.map(id => branch_name(season, id)).join(", ")
-  "Lost: {names}. {logged.note}".trim()
+  "Lost: {branch_names(season, logged.lost)}. {logged.note}".trim()
+}
+
+pub fn branch_names(season: Season, ids: [BranchId]) -> Text {
+  ids.map(id => branch_name(season, id)).join(", ")
 }
 
 pub fn drops(season: Season, question: Question) -> Text {

@@ -58,12 +58,9 @@ fn section(heading: Str, lines: [Text]) -> Text {
 }
 
 fn visit_line(sheet: Sheet, visit: Visit) -> Text {
-  counted = sheet.season.branches.map(
-    (id, branch) => "{branch.name} {counts.on_branch(sheet.season, visit, id)}"
-  )
+  counted = counts.by_branch(sheet.season, visit)
   share = counts.share(bloom.tally(sheet.season, visit))
-  credit = counts.credit(visit).map(it => "{it}. ") else ""
-  "{dates.day(visit.date)}: {counted.join(", ")} ({share} open). {credit}{visit.note}"
+  "{dates.day(visit.date)}: {counted} ({share} open). {counts.remarks(visit)}"
 }
 
 // There's a row for each stage. An end of a range that's open is left blank.

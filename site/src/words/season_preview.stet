@@ -1,0 +1,126 @@
+// What a merge would do with one of the file's seasons, in words.
+import ../rules/bloom
+import ../rules/entries { Event }
+import ../rules/merge { SeasonPlan }
+import ../rules/protocol { Protocol, Stage }
+import ../rules/questions
+import ../rules/season { Season }
+import ../rules/season_merge { EventArrival, VisitArrival }
+import ./counts
+import ./dates
+import ./events
+import ./refusals
+
+pub fn coming_in(plan: SeasonPlan) -> Text {
+  visits = plan.visits_in().with_noun("visit", "visits")
+  storms = plan.events_in(:storm).with_noun("storm", "storms")
+  prunings = plan.events_in(:pruning).with_noun("pruning", "prunings")
+  "{visits}, {storms} and {prunings} come in."
+}
+
+pub fn range_before(plan: SeasonPlan, stage: Stage, protocol: Protocol) -> Text {
+  :shared(mine, _, _) = plan else return "No season"
+  dates.range(bloom.date_stage(mine, stage, protocol))
+}
+
+pub fn open_questions(season: Season) -> Text {
+  "{questions.count_unanswered(season).with_noun("question", "questions")} will be open."
+}
+
+// Buds that differ, and what my own entries gain.
+pub fn remarks(plan: SeasonPlan) -> List<Text> {
+  :shared(mine, bud_gaps, merged) = plan else return []
+  var found = bud_gaps.map(
+    it => "{it.mine.name} keeps your {it.mine.buds.with_noun("bud", "buds")}. The file has {it.their_buds}."
+  )
+
+  for arrival in merged.visits {
+    if arrival.fate is :same(kept) and kept.note.is_empty() and not arrival.theirs.note.is_empty() {
+      found.push("Your visit on {dates.day(kept.date)} takes their note: {arrival.theirs.note}")
+    }
+  }
+
+  for id, was in mine.events {
+    now = merged.season.events[id]
+    gained = now.lost.filter(it => not was.lost.has(it))
+    if not gained.is_empty() {
+      found.push("Your {title(was)} takes their loss of {events.branch_names(mine, gained)}.")
+    }
+
+    if now.note != was.note { found.push("Your {title(was)} takes their note: {now.note}") }
+  }
+
+  found + merged.answered.map(it => "The question about {dates.day(it)} takes their answer.")
+}
+
+// All that's left out and why, apart from the clashes.
+pub fn left_out(plan: SeasonPlan) -> List<Text> {
+  match plan {
+    :copied(_) => []
+    :unpaired(mine, theirs) => [
+      "This season is left out, since its branches don't pair one to one. Yours: {marked(mine)}. Theirs: {marked(theirs)}.",
+    ]
+    :shared(mine, _, merged) => merged.visits.filter_map(it => lost_from_visit(mine, it))
+      + merged.events.flat_map(it => lost_from_event(merged.season, it))
+  }
+}
+
+fn marked(season: Season) -> Text {
+  if season.branches.is_empty() {
+    "none"
+  } else {
+    events.branch_names(season, season.branches.keys())
+  }
+}
+
+fn lost_from_visit(mine: Season, arrival: VisitArrival) -> Text? {
+  theirs = arrival.theirs
+  day = dates.day(theirs.date)
+  match arrival.fate {
+    :left_out(reason) => "Their visit on {day} ({counts.by_branch(mine, theirs)}) is left out. "
+      + match reason {
+        :counted_after_loss(lost_on, _) => {
+          lost = theirs.counts.keys().filter(id => mine.is_lost(id, lost_on))
+          "You lost {events.branch_names(mine, lost)} by {dates.day(lost_on)}."
+        }
+        else => refusals.explain(reason)
+      }
+    :same(kept)
+      if not kept.note.is_empty() and not theirs.note.is_empty() and kept.note != theirs.note =>
+        "Their note on {day} is left out, since that visit has yours: {theirs.note}"
+    else => none
+  }
+}
+
+fn lost_from_event(merged: Season, arrival: EventArrival) -> List<Text> {
+  theirs = arrival.theirs
+  if arrival.fate is :left_out(reason) {
+    why = match reason {
+      :counted_after_loss(_, day) => {
+        counted = theirs.lost.filter(id => merged.visit_on(day)?.counts.has(id) == true)
+        "It lost {events.branch_names(merged, counted)}, which has a count on {dates.day(day)}."
+      }
+      else => refusals.explain(reason)
+    }
+
+    return ["Their {title(theirs)} is left out. {why}"]
+  }
+
+  alike = merged.events.values().filter(it => it.is_like(theirs))
+  var found = List<Text>()
+  not_taken = theirs.lost.filter(id => not alike.any(it => it.lost.has(id)))
+  if not not_taken.is_empty() {
+    names = events.branch_names(merged, not_taken)
+    found.push(
+      "The loss of {names} is left out of their {title(theirs)}, since it's already logged."
+    )
+  }
+
+  if not theirs.note.is_empty() and not alike.any(it => it.note == theirs.note) {
+    found.push("The note on their {title(theirs)} is left out, since yours has one: {theirs.note}")
+  }
+
+  found
+}
+
+fn title(logged: Event) -> Text { "{logged.kind.name} on {dates.day(logged.date)}" }
