@@ -14,6 +14,12 @@ pub type SeasonPlan =
   | shared(mine: Season, bud_gaps: List<BudGap>, merged: Merged)
   | unpaired(mine: Season, theirs: Season)
 
+pub fn SeasonPlan.year(self) -> Int {
+  match self {
+    :copied(season) | :shared(season, _, _) | :unpaired(season, _) => season.year
+  }
+}
+
 // It's none if my season stays as it is.
 pub fn SeasonPlan.to_save(self) -> Season? {
   match self {

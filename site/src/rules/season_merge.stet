@@ -108,7 +108,7 @@ fn take_answers(edit merged: Season, arrivals: [VisitArrival]) -> List<Date> {
     arrival = arrivals.first_where(it => it.theirs.date == question.date) else continue
     if arrival.fate is not :same(_) { continue }
     reason = questions.standing_reason(merged, arrival.theirs, question.drops) else continue
-    questions.answer(edit merged, question, reason)
+    questions.answer(edit merged, question, reason) catch _ { panic("an answer is never refused") }
     answered.push(question.date)
   }
 

@@ -4,6 +4,7 @@
 import time { Date }
 import ./entries { BranchId }
 import ./notebook { Notebook }
+import ./pairing { Pairing }
 import ./protocol { Protocol }
 import ./season { Season }
 import ./sheet { Sheet }
@@ -20,6 +21,7 @@ pub type Seen =
   | profile(id: TreeId, profile: Profile)
   | tree(id: TreeId, name: Text)
   | season(sheet: Sheet, edited: Entry?)
+  | merge(Pairing)
 
 pub fn Seen.is_still_in(self, book: Notebook) -> Bool {
   match self {
@@ -33,7 +35,23 @@ pub fn Seen.is_still_in(self, book: Notebook) -> Bool {
       now = found.season_in(sheet.season.year) else return false
       found.profile.name == sheet.profile.name and is_unchanged(sheet.season, now, edited)
     }
+    :merge(shown) =>
+      book.protocol == shown.mine.protocol
+        and shown.file.trees.all((id, _) => would_merge_alike(shown, book, id))
   }
+}
+
+// Whether the file's tree would go as the preview showed. If it would start elsewhere now, another
+// tab may have added it already.
+fn would_merge_alike(shown: Pairing, book: Notebook, id: TreeId) -> Bool {
+  started = pairing.first_destination(shown.mine, shown.file, id)
+  if pairing.first_destination(book, shown.file, id) != started { return false }
+  :mine(target) = shown.choices[id].destination else return true
+  was = shown.mine.trees[target]
+  now = book.trees.get(target) else return false
+  now.profile == was.profile
+    and not now.is_example
+    and shown.file.trees[id].seasons.all(it => now.season_in(it.year) == was.season_in(it.year))
 }
 
 fn is_unchanged(was: Season, now: Season, edited: Entry?) -> Bool {

@@ -11,11 +11,13 @@ import ../store
 import ../today { local_today }
 import ../words/losses
 import ../words/refusals
+import ./merge_dialog { MergeDialog }
 
 type Opened = nothing | refused(Flaw) | notebook(Notebook)
 
 pub view BackupDialog(on.close) {
   var opened = Opened.nothing
+  var is_merging = false
 
   action open_file(file: File) {
     restart if running
@@ -52,6 +54,11 @@ pub view BackupDialog(on.close) {
     }
   }
 
+  if @is_merging and @opened is :notebook(found) {
+    <MergeDialog file={found} on.merge={on.close()} on.close={@is_merging = false}/>
+    return
+  }
+
   <dialog.Dialog aria-label="Back up or share" on.close={on.close()}>
     <div class="stack">
       <h2>"Back up or share"</h2>
@@ -74,7 +81,8 @@ pub view BackupDialog(on.close) {
         :notebook(found) => {
           <p role="status">"That notebook has {found.trees.size.with_noun("tree", "trees")}."</p>
           <div class="row">
-            <button class="primary" on.click={add_trees(found)}>"Add its trees to mine"</button>
+            <button class="primary" on.click={@is_merging = true}>"Merge into mine"</button>
+            <button on.click={add_trees(found)}>"Add its trees to mine"</button>
             <button on.click={restore(found)}>"Replace my notebook"</button>
           </div>
         }

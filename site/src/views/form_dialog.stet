@@ -6,6 +6,7 @@ import ../words/refusals
 pub view FormDialog(
   title: Str,
   edit refusal: Refusal? = none,
+  save_label: Str = "Save",
   can_save: Bool = true,
   can_delete: Bool = false,
   on.save,
@@ -25,7 +26,7 @@ pub view FormDialog(
           <button type="button" class="ghost delete" on.click={on.delete()}>"Delete"</button>
         }
         <button type="button" on.click={on.close()}>"Cancel"</button>
-        <button class="primary" disabled={not can_save}>"Save"</button>
+        <button class="primary" disabled={not can_save}>{save_label}</button>
       </footer>
     </form>
   </dialog.AlertDialog>
