@@ -1,9 +1,16 @@
 // The cases that the owner gave for merging a teammate's notebook.
 import json
-import test_tabs { BrowserTab, css }
-import ../fixtures { count, march, my_book, my_spring, their_book, their_spring }
+import test_tabs { BrowserTab, css, open_tab }
+import ../example
+import ../fixtures {
+  answer_on, april, count, id_of, log, march, marked, my_book, my_spring, season_of, their_book,
+  their_spring, visit, watched_by,
+}
+import ../rules/entries { Branch }
 import ../rules/notebook { Notebook }
-import ./driving { open_book, open_file, ranges }
+import ../rules/protocol { Protocol }
+import ../rules/tree { Profile, Tree }
+import ./driving { download_notebook, open_book, open_file, ranges }
 
 with test_tabs
 
@@ -107,4 +114,181 @@ test "taking theirs changes the preview and then the page, and ends the clash" {
 
   open_preview(tab, clashing_file())
   expect tab.count(css(".clash")) == 0 and tab.is_visible("Nothing new")
+}
+
+fn left_out(tab: BrowserTab) -> List<Text> { tab.texts(css(".left-out")) }
+
+test "my buds stand, and a visit that counts more is left out" {
+  var theirs = their_spring()
+  theirs.set_branch(id_of(theirs, "A"), Branch { name: "a", buds: 60 })
+  count(edit theirs, april(3), 55, 44)
+
+  tab = preview_of(my_book(my_spring()), their_book(theirs))
+  expect changes(tab) == usual_changes
+  expect tab.texts(css(".remark")) == ["A keeps your 50 buds. The file has 60."]
+  expect left_out(tab)
+    == ["Their visit on Apr 3 (A 55, B 44) is left out. A has only 50 buds recorded."]
+  tab.click("Merge")
+  expect visits_in(tab) == six_visits
+  expect saved_in(tab).trees[1].seasons[0].branches == my_spring().branches
+}
+
+pub fn saved_in(tab: BrowserTab) -> Notebook {
+  json.decode<Notebook>(tab.stored(:unsent, "notebook") else "")
+}
+
+test "a season with other branches is left out, and a year that I lack still comes in" {
+  var theirs = their_spring()
+  theirs.set_branch(id_of(theirs, "B"), Branch { name: "C", buds: 50 })
+  earlier = season_of([visit(10, 0, 0, year: 2024), visit(20, 9, 0, year: 2024)], year: 2024)
+
+  tab = preview_of(my_book(my_spring()), watched_by("Observer 2", "Elder", [earlier, theirs]))
+  expect left_out(tab) == [
+    "This season is left out, since its branches don't pair one to one. Yours: A, B. Theirs: C, a.",
+  ]
+
+  expect changes(tab) == [
+    "2 visits, 0 storms and 0 prunings come in.",
+    "No season → Mar 11–20",
+    "No season → Not seen by Mar 20",
+    "0 questions will be open.",
+  ]
+
+  tab.click("Merge")
+  expect visits_in(tab) == ["Mar 20|0|0", "Mar 27|10|10", "Apr 4|45|45"]
+  tab.type("Season", "2024 season")
+  expect visits_in(tab) == ["Mar 10|0|0|Counted by Observer 2", "Mar 20|9|0|Counted by Observer 2"]
+}
+
+test "their storm joins mine, and a pruning of a branch that I counted later is left out" {
+  var mine = my_spring(), theirs = their_spring()
+  log(edit mine, :storm, april(5), [])
+  log(edit theirs, :storm, april(5), ["B"])
+  log(edit theirs, :pruning, april(3), ["A"])
+
+  tab = preview_of(my_book(mine), their_book(theirs))
+  expect changes(tab)[0] == "3 visits, 1 storm and 0 prunings come in."
+  expect tab.texts(css(".remark")) == ["Your storm on Apr 5 takes their loss of B."]
+  expect left_out(tab)
+    == ["Their pruning on Apr 3 is left out. It lost A, which has a count on Apr 4."]
+  tab.click("Merge")
+  expect tab.texts(css(".events :is(span, small)")) == ["Storm on Apr 5", "Lost: B."]
+}
+
+test "a visit that counts a branch after I lost it is left out" {
+  var mine = my_spring(), theirs = their_spring()
+  log(edit mine, :pruning, april(4), ["A"])
+  count(edit theirs, april(6), 46, 46)
+
+  tab = preview_of(my_book(mine), their_book(theirs))
+  expect left_out(tab) == ["Their visit on Apr 6 (A 46, B 46) is left out. You lost A by Apr 4."]
+  tab.click("Merge")
+  expect visits_in(tab) == six_visits
+}
+
+test "a question reopens where its counts now fall from mine, and my answer to it stays" {
+  var theirs = their_spring()
+  count(edit theirs, april(8), 20, 25)
+  count(edit theirs, april(10), 5, 8)
+  for day in [8, 10] { answer_on(edit theirs, april(day), :petal_fall) }
+
+  tab = preview_of(my_book(my_spring()), their_book(theirs))
+  expect changes(tab)[3] == "1 question will be open."
+  tab.click("Merge")
+  expect tab.texts(css(".question :is(h2, p, .answer)")) == [
+    "Why did counts run backward on Apr 8?",
+    "A fell to 20 from 45 on Apr 4. B fell to 25 from 45 on Apr 4.",
+    "Counts fell on Apr 10: natural petal fall.",
+  ]
+
+  tab.click("Checked, cause unknown")
+  open_preview(tab, their_book(theirs))
+  expect tab.is_visible("Nothing new")
+}
+
+fn larger_file() -> Notebook {
+  var file = their_book(their_spring())
+  _ = file.add_tree(Tree(Profile { name: "Young", replaces: 1 }))
+  _ = file.add_tree(example.sample.trees[1])
+  file
+}
+
+fn destinations(tab: BrowserTab) -> List<Text> { tab.texts(css("dialog option:checked")) }
+
+fn fates(tab: BrowserTab) -> List<Text> { tab.texts(css(".fate")) }
+
+test "a new tree's proposal follows its original, and a made-up tree is left out" {
+  tab = preview_of(my_book(my_spring()), larger_file())
+  expect tab.texts(css("dialog h3")) == ["elder", "Young", "Old Ferry Cherry"]
+  expect destinations(tab) == ["Merge into my Elder", "Add as a new tree"]
+  expect fates(tab) == ["Proposed to replace your Elder.", "Left out, since it's made up."]
+  expect tab.texts(css("dialog option:disabled")) == ["Merge into my Elder"]
+  tab.click("Merge")
+  expect tab.texts(css("nav a")) == ["Elder", "Young"]
+  expect saved_in(tab).trees[2].profile.replaces == 1
+}
+
+test "it's withdrawn if I leave the original out" {
+  tab = preview_of(my_book(my_spring()), larger_file())
+  tab.type("Where elder goes", "Leave out")
+  expect changes(tab).is_empty()
+    and fates(tab)[..2] == [
+      "Left out, as you chose.",
+      "Its proposal to replace elder is withdrawn, since that tree is left out.",
+    ]
+
+  tab.click("Merge")
+  expect saved_in(tab).trees.values()
+    == [my_book(my_spring()).trees[1], Tree(Profile { name: "Young" })]
+}
+
+test "with two Elders of mine, theirs starts as left out, and I can tell which to choose" {
+  var mine = my_book(my_spring())
+  _ = mine.add_tree(Tree(Profile { name: "Elder" }))
+  tab = preview_of(mine, their_book(their_spring()))
+  expect destinations(tab) == ["Leave out"] and tab.is_visible("Nothing new")
+  expect fates(tab) == ["Left out, since more than one tree has this name. Choose where it goes."]
+  expect tab.texts(css("dialog option"))[..2]
+    == ["Merge into my Elder (1 of 2 · Observer 1)", "Merge into my Elder (2 of 2)"]
+
+  tab.type("Where elder goes", "Merge into my Elder (2 of 2)")
+  tab.click("Merge")
+  expect saved_in(tab).trees.map((_, it) => it.seasons[0].visits.size) == [3, 4]
+}
+
+test "a made-up tree that I renamed Elder can't be paired with" {
+  var mine = copy example.sample
+  mine.set_profile(1, Profile { name: "Elder" })
+  tab = preview_of(mine, their_book(their_spring()))
+  expect destinations(tab) == ["Add as a new tree"]
+  expect tab.texts(css("dialog option")) == ["Add as a new tree", "Leave out"]
+}
+
+test "a tree of another name can be paired by hand, and its visits keep their name when passed on" {
+  var file = watched_by("Observer 2", "Old one", [their_spring()])
+  file.protocol = Protocol { full_bloom_percent: 60 }
+  tab = preview_of(my_book(my_spring()), file)
+  expect destinations(tab) == ["Add as a new tree"]
+  tab.type("Where Old one goes", "Merge into my Elder")
+  expect changes(tab) == usual_changes
+  tab.click("Merge")
+  expect ranges(tab) == ["Mar 25–27", "Apr 1–2"] and saved_in(tab).protocol.full_bloom_percent == 80
+  expect tab.texts(css("main > header :is(h1, p)")) == ["Elder", "Observer 1"]
+
+  third = open_tab("/", browser: "a third volunteer's")
+  third.store(:unsent, "notebook", json.encode(watched_by("Observer 3", "Elder", [
+    marked([("A", 50), ("B", 50)]),
+  ])))
+  third.reload()
+  open_file(third, download_notebook(tab))
+  third.click("Merge into mine")
+  third.click("Merge")
+  expect visits_in(third) == [
+    "Mar 20|0|0|Counted by Observer 1",
+    "Mar 24|1|1|Counted by Observer 2",
+    "Mar 27|10|10|Counted by Observer 1",
+    "Mar 31|30|35|Counted by Observer 2",
+    "Apr 2|40|42|Counted by Observer 2",
+    "Apr 4|45|45|Counted by Observer 1",
+  ]
 }
