@@ -1,12 +1,13 @@
 // What has to fit a phone or a sheet of paper. Each test asks about the layout, which moves it to
 // Chromium, where a click has to reach its target.
+import json
 import test_tabs { BrowserTab, css }
 import ../fixtures { march }
 import ../rules/entries { Branch, BranchId, Flowers, Visit }
 import ../rules/notebook { Notebook }
 import ../rules/season { Season }
 import ../rules/tree { Profile, Tree }
-import ./driving { open_book }
+import ./driving { open_book, open_file }
 
 with test_tabs
 
@@ -64,6 +65,63 @@ test "on a phone every tree can be opened and counted, however many and whatever
     expect not tab.overflows_horizontally(css("dialog, dialog label"))
     tab.click("Cancel")
   }
+}
+
+test "the desktop sidebar's buttons stay in view beside 30 trees, and every tree can be opened" {
+  set_time_limit(120s)
+  (width, height) = each((1280, 720), (800, 420))
+  tab = open_book(crowded_book("Riverside Cherry", 30, 2))
+  tab.resize(width, height)
+  for number in [1, 30] {
+    tab.click(css("nav a", text: "Riverside Cherry {number}"))
+    expect tab.texts(css("h1")) == ["Riverside Cherry {number}"]
+    for distance in [5000.0, -5000.0] {
+      tab.scroll_by(css("main"), 0.0, distance)
+      buttons = tab.bounding_boxes(css(".tools button"))
+      expect buttons.size == 5
+        and buttons.all(it => 0.0 <= it.y and it.y + it.height <= F64(height))
+    }
+  }
+}
+
+// It has a clash, a visit and a season that are left out, a new tree and a made-up one.
+fn crowded_file(name: Str) -> Notebook {
+  var file = crowded_book(name, 4, 4)
+  file.set_profile(3, Profile { name: "{name} 3", replaces: 1 })
+  file.trees[4].is_example = true
+  file.change_season(2, 2025, it => it.set_branch(5, Branch { name, buds: 9 }))
+  file.change_season(1, 2025, it => {
+    it.set_branch(1, Branch { name: "{name} 1", buds: 500 })
+    for (day, open) in [(15, 5), (20, 299), (22, 450)] {
+      visit = Visit {
+        date: march(day),
+        counts: Map.of_pairs([(1, open)]),
+        note: name,
+        counted_by: name,
+      }
+
+      it.record(visit, replacing: visit.date)
+    }
+  })
+
+  file
+}
+
+test "the preview of a merge fits a phone, whatever the names" {
+  set_time_limit(120s)
+  name = names[each(0..names.size)]
+  tab = open_book(crowded_book(name, 2, 4))
+  tab.resize(360, 740)
+  open_file(tab, json.encode(crowded_file(name)))
+  expect not tab.overflows_horizontally(css("dialog"))
+  tab.click("Merge into mine")
+  tab.click("Take theirs")
+  expect tab.count(css(".left-out")) == 2 and tab.count(css(".fate")) == 2
+  expect not tab.overflows_horizontally(css("html, dialog, dialog :is(section, fieldset, p, dl)"))
+  box = tab.bounding_box(css("dialog"))
+  expect 0.0 <= box.x and box.x + box.width <= 360.0
+  tab.click("Merge")
+  expect tab.count(css("nav a")) == 3 and not tab.overflows_horizontally(css("html"))
 }
 
 // A sheet of A4 with the usual margins is about 700 pixels wide.

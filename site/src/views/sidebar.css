@@ -1,7 +1,10 @@
 .tools { --gap: 0.15rem }
 
 @media (min-width: 48rem) {
-  .tools { flex-wrap: wrap }
+  /* The trees scroll, so that the buttons stay in view. The padding is room for a focus ring. */
+  nav { min-height: 0; margin: -0.25rem; padding: 0.25rem; overflow-y: auto }
+  nav a { flex: none }
+  .tools { flex-wrap: wrap; padding-top: 0.5rem; border-top: 1px solid var(--border) }
   .tool { flex: 1 0 100%; justify-content: flex-start }
 }
 
