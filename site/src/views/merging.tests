@@ -86,8 +86,8 @@ test "a clash shows both visits, and comes up again if I keep mine" {
   tab = preview_of(my_book(my_spring()), clashing_file())
   expect tab.texts(css(".clash :is(legend, label, p)")) == [
     "Your counts differ on Mar 27",
-    "Keep mine", "A 10, B 10.",
-    "Take theirs", "A 2, B 2. Counted by Observer 2.",
+    "Keep mine", "A: 10 · B: 10.",
+    "Take theirs", "A: 2 · B: 2. Counted by Observer 2.",
   ]
 
   if each(false, true) {
@@ -127,7 +127,7 @@ test "my buds stand, and a visit that counts more is left out" {
   expect changes(tab) == usual_changes
   expect tab.texts(css(".remark")) == ["A keeps your 50 buds. The file has 60."]
   expect left_out(tab)
-    == ["Their visit on Apr 3 (A 55, B 44) is left out. A has only 50 buds recorded."]
+    == ["Their visit on Apr 3 (A: 55 · B: 44) is left out. A has only 50 buds recorded."]
   tab.click("Merge")
   expect visits_in(tab) == six_visits
   expect saved_in(tab).trees[1].seasons[0].branches == my_spring().branches
@@ -144,7 +144,7 @@ test "a season with other branches is left out, and a year that I lack still com
 
   tab = preview_of(my_book(my_spring()), watched_by("Observer 2", "Elder", [earlier, theirs]))
   expect left_out(tab) == [
-    "This season is left out, since its branches don't pair one to one. Yours: A, B. Theirs: C, a.",
+    "This season is left out, since its branches don't pair one to one. Yours: A · B. Theirs: C · a.",
   ]
 
   expect changes(tab) == [
@@ -181,7 +181,7 @@ test "a visit that counts a branch after I lost it is left out" {
   count(edit theirs, april(6), 46, 46)
 
   tab = preview_of(my_book(mine), their_book(theirs))
-  expect left_out(tab) == ["Their visit on Apr 6 (A 46, B 46) is left out. You lost A by Apr 4."]
+  expect left_out(tab) == ["Their visit on Apr 6 (A: 46 · B: 46) is left out. You lost A by Apr 4."]
   tab.click("Merge")
   expect visits_in(tab) == six_visits
 }

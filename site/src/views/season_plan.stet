@@ -64,7 +64,7 @@ view Clash(season: Season, mine: Visit, theirs: Visit, is_taken: Bool, on.choose
           <input type="radio" name="clash-{@group}" checked={takes == is_taken} on.change={on.choose(takes)}/>
           if takes { "Take theirs" } else { "Keep mine" }
         </label>
-        <p class="muted">"{counts.by_branch(season, visit)}. {counts.remarks(visit)}"</p>
+        <p class="muted">"{season_preview.counted(season, visit)}. {counts.remarks(visit)}"</p>
       </div>
     }
   </fieldset>

@@ -10,10 +10,6 @@ pub fn on_branch(season: Season, visit: Visit, branch: BranchId) -> Text {
   if season.is_lost(branch, visit.date) { "lost" } else { "skipped" }
 }
 
-pub fn by_branch(season: Season, visit: Visit) -> Text {
-  season.branches.map((id, branch) => "{branch.name} {on_branch(season, visit, id)}").join(", ")
-}
-
 pub fn credit(visit: Visit) -> Text? { visit.counted_by.map(name => "Counted by {name}") }
 
 // Who counted the visit, and its note.

@@ -58,9 +58,11 @@ fn section(heading: Str, lines: [Text]) -> Text {
 }
 
 fn visit_line(sheet: Sheet, visit: Visit) -> Text {
-  counted = counts.by_branch(sheet.season, visit)
+  counted = sheet.season.branches.map(
+    (id, branch) => "{branch.name} {counts.on_branch(sheet.season, visit, id)}"
+  )
   share = counts.share(bloom.tally(sheet.season, visit))
-  "{dates.day(visit.date)}: {counted} ({share} open). {counts.remarks(visit)}"
+  "{dates.day(visit.date)}: {counted.join(", ")} ({share} open). {counts.remarks(visit)}"
 }
 
 // There's a row for each stage. An end of a range that's open is left blank.

@@ -1,6 +1,6 @@
 // What a merge would do with one of the file's seasons, in words.
 import ../rules/bloom
-import ../rules/entries { Event }
+import ../rules/entries { Event, Visit }
 import ../rules/merge { SeasonPlan }
 import ../rules/protocol { Protocol, Stage }
 import ../rules/questions
@@ -25,6 +25,11 @@ pub fn range_before(plan: SeasonPlan, stage: Stage, protocol: Protocol) -> Text 
 
 pub fn open_questions(season: Season) -> Text {
   "{questions.count_unanswered(season).with_noun("question", "questions")} will be open."
+}
+
+// A branch's name may have a comma in it, or end in a number.
+pub fn counted(season: Season, visit: Visit) -> Text {
+  season.branches.map((id, it) => "{it.name}: {counts.on_branch(season, visit, id)}").join(" · ")
 }
 
 // Buds that differ, and what my own entries gain.
@@ -66,18 +71,15 @@ pub fn left_out(plan: SeasonPlan) -> List<Text> {
 }
 
 fn marked(season: Season) -> Text {
-  if season.branches.is_empty() {
-    "none"
-  } else {
-    events.branch_names(season, season.branches.keys())
-  }
+  if season.branches.is_empty() { return "none" }
+  season.branches.map((_, it) => copy it.name).join(" · ")
 }
 
 fn lost_from_visit(mine: Season, arrival: VisitArrival) -> Text? {
   theirs = arrival.theirs
   day = dates.day(theirs.date)
   match arrival.fate {
-    :left_out(reason) => "Their visit on {day} ({counts.by_branch(mine, theirs)}) is left out. "
+    :left_out(reason) => "Their visit on {day} ({counted(mine, theirs)}) is left out. "
       + match reason {
         :counted_after_loss(lost_on, _) => {
           lost = theirs.counts.keys().filter(id => mine.is_lost(id, lost_on))
@@ -97,8 +99,8 @@ fn lost_from_event(merged: Season, arrival: EventArrival) -> List<Text> {
   if arrival.fate is :left_out(reason) {
     why = match reason {
       :counted_after_loss(_, day) => {
-        counted = theirs.lost.filter(id => merged.visit_on(day)?.counts.has(id) == true)
-        "It lost {events.branch_names(merged, counted)}, which has a count on {dates.day(day)}."
+        lost = theirs.lost.filter(id => merged.visit_on(day)?.counts.has(id) == true)
+        "It lost {events.branch_names(merged, lost)}, which has a count on {dates.day(day)}."
       }
       else => refusals.explain(reason)
     }

@@ -52,6 +52,6 @@ test "so is a note or a loss that gives way to mine" {
 
 test "a season that doesn't pair names both sides' branches" {
   expect left_out(plan_for(Season(2025), their_spring())) == [
-    "This season is left out, since its branches don't pair one to one. Yours: none. Theirs: b, a.",
+    "This season is left out, since its branches don't pair one to one. Yours: none. Theirs: b · a.",
   ]
 }
