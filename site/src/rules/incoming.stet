@@ -3,7 +3,7 @@ import unicode
 import ./entries { Answer, Branch, BranchId, Drop, Event, Flowers, Visit }
 import ./season { Season }
 
-pub fn is_same_name(one: Str, other: Str) -> Bool {
+fn is_same_name(one: Str, other: Str) -> Bool {
   unicode.name_key(one) == unicode.name_key(other)
 }
 

@@ -1,7 +1,7 @@
 // What a person has chosen for a merge: where each of the file's trees goes, and whose visit stays
 // in each clash.
 import time { Date }
-import ./incoming { is_same_name }
+import unicode
 import ./notebook { Notebook }
 import ./tree { TreeId }
 
@@ -10,10 +10,12 @@ pub type Destination = mine(TreeId) | new | left_out
 // `taken` has the days of the clashes where they chose "Take theirs".
 pub data Choice { destination: Destination, taken: List<Date> = [] }
 
-// `mine` is my notebook as it was when the preview opened. `choices` go by the file's ids.
+// `mine` is my notebook as it was when the preview opened. `by_name` has where each of the file's
+// trees started, and `choices` where it goes now.
 pub type Pairing {
   pub readonly mine: Notebook,
   pub readonly file: Notebook,
+  pub readonly by_name: Map<TreeId, Destination>,
   pub readonly choices: Map<TreeId, Choice>,
 }
   // Each of the file's trees has a choice, and made-up trees take no part.
@@ -34,32 +36,41 @@ pub fn is_real(book: Notebook, id: TreeId) -> Bool {
 }
 
 pub fn Pairing.new(take mine: Notebook, take file: Notebook) -> Pairing {
+  by_name = pair_by_name(mine, file)
   var choices = Map<TreeId, Choice>()
-  for id, _ in file.trees {
-    choices[id] = Choice { destination: first_destination(mine, file, id) }
+  for id, destination in by_name { choices[id] = Choice { destination } }
+  Pairing { mine, file, by_name, choices }
+}
+
+// Where each of the file's trees starts.
+pub fn pair_by_name(mine: Notebook, file: Notebook) -> Map<TreeId, Destination> {
+  (my_names, their_names) = (real_names(mine), real_names(file))
+  var found = Map<TreeId, Destination>()
+  for id, _ in file.trees { found[id] = start_of(id, my_names, their_names) }
+  found
+}
+
+// Each real tree's name, in the form that's compared.
+type Names = Map<TreeId, Text>
+
+fn real_names(book: Notebook) -> Names {
+  var names = Map<TreeId, Text>()
+  for id, listed in book.trees {
+    if not listed.is_example { names[id] = unicode.name_key(listed.profile.name) }
   }
 
-  Pairing { mine, file, choices }
+  names
 }
 
-// Where a file's tree starts, going by the names.
-pub fn first_destination(mine: Notebook, file: Notebook, id: TreeId) -> Destination {
-  if not is_real(file, id) { return :left_out }
-  name = file.trees[id].profile.name
-  target = mine.trees.keys().first_where(it => is_named(mine, it, name)) else return :new
-  if has_another(mine, target, name) or has_another(file, id, name) {
-    :left_out
-  } else {
-    :mine(target)
-  }
+fn start_of(id: TreeId, mine: Names, theirs: Names) -> Destination {
+  name = theirs.get(id) else return :left_out
+  target = mine.keys().first_where(it => mine[it] == name) else return :new
+  if repeats(mine, target) or repeats(theirs, id) { :left_out } else { :mine(target) }
 }
 
-fn is_named(book: Notebook, id: TreeId, name: Str) -> Bool {
-  is_real(book, id) and is_same_name(book.trees[id].profile.name, name)
-}
-
-fn has_another(book: Notebook, id: TreeId, name: Str) -> Bool {
-  book.trees.any((other, _) => other != id and is_named(book, other, name))
+fn repeats(names: Names, id: TreeId) -> Bool {
+  name = names[id]
+  names.any((other, it) => other != id and it == name)
 }
 
 // Where a proposal's original goes. The file may not have it.
@@ -67,7 +78,7 @@ pub fn Pairing.destination_of(self, original: TreeId?) -> Destination {
   @choices.get(original else return :left_out)?.destination else :left_out
 }
 
-pub fn Pairing.can_send(self, id: TreeId, destination: Destination) -> Bool {
+fn Pairing.can_send(self, id: TreeId, destination: Destination) -> Bool {
   if not is_real(@file, id) { return false }
   :mine(target) = destination else return true
   is_real(@mine, target)

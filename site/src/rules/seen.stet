@@ -35,17 +35,16 @@ pub fn Seen.is_still_in(self, book: Notebook) -> Bool {
       now = found.season_in(sheet.season.year) else return false
       found.profile.name == sheet.profile.name and is_unchanged(sheet.season, now, edited)
     }
+    // If the names would pair differently now, another tab may have added a tree already.
     :merge(shown) =>
       book.protocol == shown.mine.protocol
-        and shown.file.trees.all((id, _) => would_merge_alike(shown, book, id))
+        and pairing.pair_by_name(book, shown.file) == shown.by_name
+        and shown.choices.all((id, _) => has_same_target(shown, book, id))
   }
 }
 
-// Whether the file's tree would go as the preview showed. If it would start elsewhere now, another
-// tab may have added it already.
-fn would_merge_alike(shown: Pairing, book: Notebook, id: TreeId) -> Bool {
-  started = pairing.first_destination(shown.mine, shown.file, id)
-  if pairing.first_destination(book, shown.file, id) != started { return false }
+// Whether any tree of mine that the file's is paired with is as it was, in the file's years.
+fn has_same_target(shown: Pairing, book: Notebook, id: TreeId) -> Bool {
   :mine(target) = shown.choices[id].destination else return true
   was = shown.mine.trees[target]
   now = book.trees.get(target) else return false

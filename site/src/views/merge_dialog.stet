@@ -16,6 +16,7 @@ pub view MergeDialog(file: Notebook, on.merge, on.close) {
   var their_labels = tree_preview.labels(file)
   live plans = merge.preview(@chosen)
   live is_change = @plans.any(it => it.is_change())
+  live paired = Set.of(@plans.filter_map(it => if it.destination is :mine(id) { id } else { none }))
 
   fn save() {
     shown = copy @chosen
@@ -39,7 +40,7 @@ pub view MergeDialog(file: Notebook, on.merge, on.close) {
       <section class="stack their-tree">
         <h3>{label}</h3>
         if pairing.is_real(@chosen.file, plan.id) {
-          <DestinationField chosen={edit @chosen} plan={plan} label={label} targets={@my_labels}/>
+          <DestinationField label={label} destination={plan.destination} targets={@my_labels} paired={@paired} on.choose={@chosen.send(plan.id, value)}/>
         }
         if tree_preview.remark(@chosen, plan.id) is some(remark) { <p class="fate">{remark}</p> }
         for season in plan.seasons key season.year() {
@@ -54,17 +55,24 @@ pub view MergeDialog(file: Notebook, on.merge, on.close) {
   </FormDialog>
 }
 
-view DestinationField(edit chosen: Pairing, plan: TreePlan, label: Str, targets: Map<TreeId, Text>) {
+// `paired` has the trees of mine that some tree of the file's goes to.
+view DestinationField(
+  label: Str,
+  destination: Destination,
+  targets: Map<TreeId, Text>,
+  paired: Set<TreeId>,
+  on.choose: Destination,
+) {
   live options = targets.map((id, name) => (Destination.mine(id), "Merge into my {name}"))
     + [(:new, "Add as a new tree"), (:left_out, "Leave out")]
 
   <select
     aria-label="Where {label} goes"
-    value={@options.find_where(it => it.0 == plan.destination) else panic("it's one of them")}
-    on.change={@chosen.send(plan.id, @options[value].0)}
+    value={@options.find_where(it => it.0 == destination) else panic("it's one of them")}
+    on.change={on.choose(@options[value].0)}
   >
-    for i, (destination, text) in @options key i {
-      <option value={i} disabled={not @chosen.can_send(plan.id, destination)}>{text}</option>
+    for i, (option, text) in @options key i {
+      <option value={i} disabled={option != destination and option is :mine(id) and paired.has(id)}>{text}</option>
     }
   </select>
 }

@@ -29,7 +29,7 @@ pub fn remark(chosen: Pairing, id: TreeId) -> Text? {
 
 fn why_left_out(chosen: Pairing, id: TreeId) -> Text {
   if chosen.file.trees[id].is_example { return "since it's made up." }
-  if pairing.first_destination(chosen.mine, chosen.file, id) != :left_out { return "as you chose." }
+  if chosen.by_name[id] != :left_out { return "as you chose." }
   "since more than one tree has this name. Choose where it goes."
 }
 
