@@ -1,6 +1,7 @@
 import widgets/dialog
 import widgets/toasts
 import widgets/tooltips
+import ./rules/incoming
 import ./rules/season { Season }
 import ./store
 import ./today { local_today }
@@ -11,13 +12,16 @@ import ./views/unreadable_warnings { UnreadableWarnings }
 import ./views/welcome { ExampleNote, Welcome }
 
 // Nothing on the page logs a storm, a pruning or a visit for a day that hasn't come. Answering a
-// question saves a visit that's already there, whatever its date.
+// question saves a visit that's already there, whatever its date. A merge, which begins by
+// translating a file's season, takes that file's dates, and they may reach tomorrow.
+// rules/season_merge.stet claims that it adds no others.
 claim before Season.set_event(_, _, logged) {
-  any local_today returned now { logged.date <= now }
+  incoming.translate called or any local_today returned now { logged.date <= now }
 }
 
 claim before Season.record(changed, visit, _) {
   changed.visits.any(it => it.date == visit.date)
+    or incoming.translate called
     or any local_today returned now { visit.date <= now }
 }
 

@@ -46,7 +46,10 @@ pub fn one_branch(counts: [(Date, Flowers)]) -> Season {
 // A season whose branches have these names and buds, and ids that count up from 1.
 pub fn marked(branches: [(Text, Buds)], year: time.Year = 2025) -> Season {
   var made = Season(year)
-  for (name, buds) in branches { made.set_branch(made.unused_branch_id(), Branch { name, buds }) }
+  for (name, buds) in branches {
+    made.set_branch(made.unused_branch_id(), Branch { name, buds })
+  }
+
   made
 }
 

@@ -3,9 +3,7 @@ import unicode
 import ./entries { Answer, Branch, BranchId, Drop, Event, Flowers, Visit }
 import ./season { Season }
 
-fn is_same_name(one: Str, other: Str) -> Bool {
-  unicode.name_key(one) == unicode.name_key(other)
-}
+fn is_same_name(one: Str, other: Str) -> Bool { unicode.name_key(one) == unicode.name_key(other) }
 
 expect is_same_name(" elder", "Elder\u{a0}") and is_same_name("ÉRABLE", "érable")
 expect not is_same_name("Old one", each("Oldone", "Old  one", "Old one 2"))
@@ -13,13 +11,58 @@ expect not is_same_name("Old one", each("Oldone", "Old  one", "Old one 2"))
 pub data BudGap { mine: Branch, their_buds: Int }
 
 // Their entries, earliest first. They may not fit my season.
-pub data Incoming { visits: List<Visit>, events: List<Event>, bud_gaps: List<BudGap> }
+pub type Incoming {
+  pub readonly visits: List<Visit>,
+  pub readonly events: List<Event>,
+  pub readonly bud_gaps: List<BudGap>,
+}
+  claim every later in 0..@visits.size {
+    every earlier in 0..later { @visits[earlier].date < @visits[later].date }
+  }
 
 // Their id for each of my branches, in the order that I marked them.
 type Pairs = Map<BranchId, BranchId>
 
-// It's none unless the branches pair one to one.
+// Whether each branch has exactly one of its name in the other season.
+spec fn has_namesakes(season: Season, other: Season) -> Bool {
+  every _, branch in season.branches {
+    any id, _ in other.branches { is_only_namesake(other, id, branch.name) }
+  }
+}
+
+spec fn is_only_namesake(season: Season, id: BranchId, name: Str) -> Bool {
+  season.branches.has(id)
+    and every other, branch in season.branches { is_same_name(name, branch.name) == (other == id) }
+}
+
+pub spec fn do_branches_pair(mine: Season, theirs: Season) -> Bool {
+  has_namesakes(mine, theirs) and has_namesakes(theirs, mine)
+}
+
+// Whether my visit is on the day of theirs, with just its counts, each on the branch of that name.
+pub spec fn has_their_counts(
+  mine: Map<BranchId, Branch>,
+  visit: Visit,
+  theirs: Map<BranchId, Branch>,
+  original: Visit,
+) -> Bool {
+  visit.date == original.date and every id, branch in mine {
+    every their_id, namesake in theirs {
+      if is_same_name(branch.name, namesake.name) {
+        visit.counts.get(id) == original.counts.get(their_id)
+      }
+    }
+  }
+}
+
 pub fn translate(mine: Season, theirs: Season) -> Incoming? {
+  claim (result is not none) == do_branches_pair(mine, theirs)
+  claim if result is some(found) {
+    found.visits.size == theirs.visits.size and every at in 0..theirs.visits.size {
+      has_their_counts(mine.branches, found.visits[at], theirs.branches, theirs.visits[at])
+    }
+  }
+
   _ = try namesakes(theirs, mine)
   pairs = try namesakes(mine, theirs)
   Incoming {
@@ -39,10 +82,20 @@ pub fn translate(mine: Season, theirs: Season) -> Incoming? {
   }
 }
 
-// It's none unless each branch has exactly one of its name in the other season.
 fn namesakes(season: Season, other: Season) -> Pairs? {
+  claim (result is not none) == has_namesakes(season, other)
+  claim if result is some(found) {
+    every id, branch in season.branches {
+      found.get(id) is some(it) and is_only_namesake(other, it, branch.name)
+    }
+  }
+
   var pairs = Map<BranchId, BranchId>()
   for id, branch in season.branches {
+    invariant every done, named in season.branches {
+      _rest.has(done) or (pairs.get(done) is some(it) and is_only_namesake(other, it, named.name))
+    }
+
     found = try other.branches.keys()
       .first_where(it => is_same_name(branch.name, other.branches[it].name))
     if other.branches.any((it, rival) => it != found and is_same_name(branch.name, rival.name)) {
@@ -56,6 +109,8 @@ fn namesakes(season: Season, other: Season) -> Pairs? {
 }
 
 fn translate_counts(visit: Visit, pairs: Pairs) -> Map<BranchId, Flowers> {
+  claim every id, their_id in pairs { result.get(id) == visit.counts.get(their_id) }
+
   var counts = Map<BranchId, Flowers>()
   for id, their_id in pairs {
     if visit.counts.get(their_id) is some(count) { counts[id] = count }

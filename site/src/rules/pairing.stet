@@ -36,17 +36,50 @@ pub fn is_real(book: Notebook, id: TreeId) -> Bool {
 }
 
 pub fn Pairing.new(take mine: Notebook, take file: Notebook) -> Pairing {
+  claim every id, choice in result.choices {
+    choice.taken.is_empty() and is_start(result.mine, result.file, id, choice.destination)
+  }
+
   by_name = pair_by_name(mine, file)
   var choices = Map<TreeId, Choice>()
   for id, destination in by_name { choices[id] = Choice { destination } }
   Pairing { mine, file, by_name, choices }
 }
 
-// Where each of the file's trees starts.
+spec fn is_namesake(book: Notebook, id: TreeId, name: Str) -> Bool {
+  is_real(book, id) and unicode.name_key(book.trees[id].profile.name) == unicode.name_key(name)
+}
+
+spec fn is_only(book: Notebook, id: TreeId, name: Str) -> Bool {
+  every other: TreeId { is_namesake(book, other, name) == (other == id) }
+}
+
+// Whether the file's tree should start there: with my tree of that name if it repeats on neither
+// side, as new if I have none, and otherwise as left out.
+spec fn is_start(mine: Notebook, file: Notebook, id: TreeId, start: Destination) -> Bool {
+  if not is_real(file, id) { return start == :left_out }
+  name = file.trees[id].profile.name
+  has_one = any target: TreeId { is_namesake(mine, target, name) }
+  match start {
+    :mine(target) => is_only(mine, target, name) and is_only(file, id, name)
+    :new => not has_one
+    :left_out => has_one
+      and not (is_only(file, id, name) and any target: TreeId { is_only(mine, target, name) })
+  }
+}
+
 pub fn pair_by_name(mine: Notebook, file: Notebook) -> Map<TreeId, Destination> {
+  claim every id: TreeId { result.has(id) == file.trees.has(id) }
+  claim every id, start in result { is_start(mine, file, id, start) }
+
   (my_names, their_names) = (real_names(mine), real_names(file))
   var found = Map<TreeId, Destination>()
-  for id, _ in file.trees { found[id] = start_of(id, my_names, their_names) }
+  for id, _ in file.trees {
+    start = start_of(id, my_names, their_names)
+    prove is_start(mine, file, id, start)
+    found[id] = start
+  }
+
   found
 }
 
@@ -54,6 +87,11 @@ pub fn pair_by_name(mine: Notebook, file: Notebook) -> Map<TreeId, Destination> 
 type Names = Map<TreeId, Text>
 
 fn real_names(book: Notebook) -> Names {
+  claim every id: TreeId {
+    result.get(id)
+      == if is_real(book, id) { unicode.name_key(book.trees[id].profile.name) } else { none }
+  }
+
   var names = Map<TreeId, Text>()
   for id, listed in book.trees {
     if not listed.is_example { names[id] = unicode.name_key(listed.profile.name) }
@@ -62,7 +100,21 @@ fn real_names(book: Notebook) -> Names {
   names
 }
 
+spec fn is_sole(names: Names, id: TreeId, name: Str) -> Bool {
+  every other: TreeId { (names.get(other) == name) == (other == id) }
+}
+
 fn start_of(id: TreeId, mine: Names, theirs: Names) -> Destination {
+  claim match result {
+    :mine(target) =>
+      theirs.has(id) and is_sole(mine, target, theirs[id]) and is_sole(theirs, id, theirs[id])
+    :new => theirs.has(id) and every target: TreeId { mine.get(target) != theirs[id] }
+    :left_out => not theirs.has(id) or any target: TreeId {
+      mine.get(target) == theirs[id]
+        and not (is_sole(mine, target, theirs[id]) and is_sole(theirs, id, theirs[id]))
+    }
+  }
+
   name = theirs.get(id) else return :left_out
   target = mine.keys().first_where(it => mine[it] == name) else return :new
   if repeats(mine, target) or repeats(theirs, id) { :left_out } else { :mine(target) }

@@ -147,6 +147,11 @@ pub fn count_unanswered(season: Season) -> Int {
   season.visits.count(visit => question_at(season, visit) is some(asked) and asked.reason is none)
 }
 
+// That day's visit, without its answer.
+pub spec fn bare_visit(season: Season, day: Date) -> Visit? {
+  Visit { ..try season.visit_on(day), answer: none }
+}
+
 // Answers the question as the observer saw it. With no reason, it takes the answer back.
 pub fn answer(edit season: Season, question: Question, reason: Reason?) {
   // The answer is kept with its visit, and changes no count and no other visit.
@@ -155,6 +160,10 @@ pub fn answer(edit season: Season, question: Question, reason: Reason?) {
   claim every was in old season.visits {
     kept = reason.map(it => Answer { reason: it, drops: question.drops })
     season.visits.has(if was.date == question.date { Visit { ..was, answer: kept } } else { was })
+  }
+
+  claim season.year == old season.year and every day: Date {
+    identical(bare_visit(season, day), bare_visit(old season, day))
   }
 
   // It's never refused, so the page needs no way to say that it was.

@@ -50,7 +50,14 @@ pub type Refusal =
 
 pub fn Season.new(year: time.Year) -> Season { Season { year } }
 
-pub fn Season.visit_on(self, date: Date) -> Visit? { @visits.first_where(it => it.date == date) }
+pub fn Season.visit_on(self, date: Date) -> Visit? {
+  claim every visit in @visits { visit.date != date or identical(result, some(visit)) }
+  claim if result is some(found) {
+    found.date == date and any visit in @visits { identical(visit, found) }
+  }
+
+  @visits.first_where(it => it.date == date)
+}
 
 // Whether a storm or pruning took the branch on this day or earlier.
 pub fn Season.is_lost(self, id: BranchId, date: Date) -> Bool {
@@ -118,7 +125,7 @@ pub fn Season.remove_branch(edit self, id: BranchId) {
   @branches.retain((other, _) => other != id)
 }
 
-spec fn are_possible_counts(season: Season, visit: Visit) -> Bool {
+pub spec fn are_possible_counts(season: Season, visit: Visit) -> Bool {
   is_within_buds = every id, count in visit.counts {
     season.branches.get(id) is some(branch) and count <= branch.buds
   }
@@ -142,6 +149,16 @@ pub fn Season.record(edit self, visit: Visit, replacing: Date? = none) {
   claim if succeeds {
     every kept in @visits {
       kept == visit or (kept.date != replacing and (old @visits).has(kept))
+    }
+  }
+
+  // Correcting a visit changes what's found on its day, and on no other.
+  claim if succeeds and replacing == visit.date {
+    every day: Date {
+      identical(
+        @visit_on(day),
+        if day == visit.date { some(visit) } else { (old self).visit_on(day) },
+      )
     }
   }
 
@@ -183,6 +200,11 @@ pub fn Season.remove_visit(edit self, date: Date) {
 
 // Names who counted each visit that names nobody yet.
 pub fn Season.credit(edit self, observer: Str) {
+  claim identical(self, Season { ..old self, visits: @visits }) and @visits.size == old @visits.size
+  claim every at in 0..@visits.size {
+    identical(@visits[at], Visit { ..(old @visits)[at], counted_by: @visits[at].counted_by })
+  }
+
   if observer.is_blank() { return }
   @visits = @visits.map(it => Visit { ..it, counted_by: it.counted_by else Text(observer) })
 }

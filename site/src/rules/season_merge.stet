@@ -33,17 +33,77 @@ pub fn Merged.events_in(self, kind: EventKind) -> Int {
   @events.count(it => it.theirs.kind == kind and it.fate is :added | :joined)
 }
 
+// Whether every count, note and loss is still there, apart from the visits on these days.
+pub spec fn keeps_entries(was: Season, now: Season, taken: [Date]) -> Bool {
+  now.year == was.year
+    and identical(now.branches, was.branches)
+    and (every visit in was.visits { taken.has(visit.date) or keeps_visit(now, visit) })
+    and keeps_events(was, now)
+}
+
+spec fn keeps_visit(season: Season, was: Visit) -> Bool {
+  season.visit_on(was.date) is some(now)
+    and now.counts == was.counts
+    and now.counted_by == was.counted_by
+    and (was.note == "" or now.note == was.note)
+}
+
+spec fn keeps_events(was: Season, now: Season) -> Bool {
+  every id, before in was.events {
+    now.events.get(id) is some(after)
+      and after.date == before.date
+      and after.kind == before.kind
+      and (before.note == "" or after.note == before.note)
+      and every branch in before.lost { after.lost.has(branch) }
+  }
+}
+
+pub spec fn has_counts(season: Season, wanted: Visit) -> Bool {
+  season.visit_on(wanted.date) is some(found) and found.counts == wanted.counts
+}
+
+// Whether their visit gets the fate that the rules give it.
+spec fn is_fate(mine: Season, theirs: Visit, taken: [Date], fate: VisitFate) -> Bool {
+  season.are_possible_counts(mine, theirs) == (fate is not :left_out(_)) and match fate {
+    :left_out(_) => true
+    :added => mine.visit_on(theirs.date) is none
+    :same(own) => identical(mine.visit_on(theirs.date), some(own)) and own.counts == theirs.counts
+    :clash(own, is_taken) => identical(mine.visit_on(theirs.date), some(own))
+      and own.counts != theirs.counts
+      and is_taken == taken.has(theirs.date)
+  }
+}
+
+// Whether the preview is to say that this visit isn't taken.
+pub spec fn VisitArrival.stays_out(self) -> Bool { @fate is :left_out(_) | :clash(_, false) }
+
 // `taken` has the days of the clashes where I chose "Take theirs".
 pub fn merge(mine: Season, theirs: Incoming, taken: [Date]) -> Merged {
+  claim keeps_entries(mine, result.season, taken)
+  claim result.visits.size == theirs.visits.size and every at in 0..theirs.visits.size {
+    arrival = result.visits[at]
+    identical(arrival.theirs, theirs.visits[at])
+      and is_fate(mine, arrival.theirs, taken, arrival.fate)
+      and (arrival.stays_out() or has_counts(result.season, arrival.theirs))
+  }
+
+  // No visit is made up, or made of a mix of their counts and mine.
+  claim every day: Date {
+    if result.season.visit_on(day) is some(visit) {
+      (mine.visit_on(day) is some(own) and own.counts == visit.counts)
+        or any it in theirs.visits { it.date == day and it.counts == visit.counts }
+    }
+  }
+
+  // Nor is the day of a storm or pruning.
+  claim every id, event in result.season.events {
+    mine.events.has(id) or any it in theirs.events { it.date == event.date }
+  }
+
   var merged = copy mine
   visits = theirs.visits.map(it => VisitArrival { theirs: it, fate: fate_of(mine, it, taken) })
   take_visits(edit merged, visits)
-
-  var events = List<EventArrival>()
-  for event in theirs.events {
-    fate = take_event(edit merged, event, counterpart(mine, event))
-    events.push(EventArrival { theirs: event, fate })
-  }
+  events = take_events(edit merged, theirs.events)
 
   // Answers go last, since whether one fits depends on all the counts, storms and prunings.
   answered = take_answers(edit merged, visits)
@@ -51,6 +111,8 @@ pub fn merge(mine: Season, theirs: Incoming, taken: [Date]) -> Merged {
 }
 
 fn fate_of(mine: Season, theirs: Visit, taken: [Date]) -> VisitFate {
+  claim is_fate(mine, theirs, taken, result)
+
   mine.check_counts(theirs) catch e { return :left_out(e) }
   kept = mine.visit_on(theirs.date) else return :added
   if kept.counts == theirs.counts { :same(kept) } else { :clash(kept, taken.has(theirs.date)) }
@@ -65,22 +127,86 @@ fn VisitArrival.to_record(self) -> Visit? {
   if mine.note.is_empty() { Visit { ..mine, note: @theirs.note } } else { none }
 }
 
+spec fn differ_only_in_visits(was: Season, now: Season) -> Bool {
+  now.year == was.year
+    and identical(now.branches, was.branches)
+    and identical(now.events, was.events)
+}
+
+// Whether these arrivals have been recorded, each in place of any visit that day, and no others.
+spec fn has_recorded(was: Season, now: Season, arrivals: [VisitArrival]) -> Bool {
+  differ_only_in_visits(was, now)
+    and (every it in arrivals {
+      identical(now.visit_on(it.theirs.date), it.to_record() else was.visit_on(it.theirs.date))
+    })
+    and every day: Date {
+      identical(now.visit_on(day), was.visit_on(day))
+        or any it in arrivals { it.theirs.date == day }
+    }
+}
+
 fn take_visits(edit merged: Season, arrivals: [VisitArrival]) {
-  for arrival in arrivals {
+  proved require every later in 0..arrivals.size {
+    every earlier in 0..later { arrivals[earlier].theirs.date < arrivals[later].theirs.date }
+  }
+
+  proved require every it in arrivals {
+    if it.fate is :same(mine) { mine.date == it.theirs.date }
+  }
+
+  claim has_recorded(old merged, merged, arrivals)
+
+  for at, arrival in arrivals {
+    invariant has_recorded(old merged, merged, arrivals[..at])
+
     if arrival.to_record() is some(visit) {
       merged.record(visit, replacing: visit.date) catch _ { panic("its counts were checked") }
     }
   }
 }
 
+spec fn differ_only_in_events(was: Season, now: Season) -> Bool {
+  now.year == was.year
+    and identical(now.branches, was.branches)
+    and identical(now.visits, was.visits)
+}
+
+fn take_events(edit merged: Season, theirs: [Event]) -> List<EventArrival> {
+  claim differ_only_in_events(old merged, merged)
+  claim keeps_events(old merged, merged)
+  claim every id, event in merged.events {
+    (old merged).events.has(id) or any it in theirs { it.date == event.date }
+  }
+
+  mine = copy merged.events
+  var arrivals = List<EventArrival>()
+  for event in theirs {
+    invariant differ_only_in_events(old merged, merged)
+    invariant keeps_events(old merged, merged)
+    invariant every id, now in merged.events {
+      mine.has(id) or any it in theirs { it.date == now.date }
+    }
+
+    fate = take_event(edit merged, event, counterpart(mine, event))
+    arrivals.push(EventArrival { theirs: event, fate })
+  }
+
+  arrivals
+}
+
 // The id of my event of that kind and date. If I have several, one with a note is preferred, or a
 // second merge of a copied season would give that note to another of them.
-fn counterpart(mine: Season, theirs: Event) -> Int? {
-  alike = mine.events.keys().filter(id => mine.events[id].is_like(theirs))
-  alike.first_where(id => not mine.events[id].note.is_empty()) else alike.first()
+fn counterpart(mine: Map<Int, Event>, theirs: Event) -> Int? {
+  alike = mine.keys().filter(id => mine[id].is_like(theirs))
+  alike.first_where(id => not mine[id].note.is_empty()) else alike.first()
 }
 
 fn take_event(edit merged: Season, theirs: Event, joins: Int?) -> EventFate {
+  claim differ_only_in_events(old merged, merged) and keeps_events(old merged, merged)
+  claim every id, event in merged.events {
+    (old merged).events.has(id) or event.date == theirs.date
+  }
+
   if merged.visits.first_where(it => theirs.contradicts(it)) is some(later) {
     return :left_out(:counted_after_loss(theirs.date, later.date))
   }
@@ -100,10 +226,20 @@ fn take_event(edit merged: Season, theirs: Event, joins: Int?) -> EventFate {
   if joins is none { :added } else { :joined }
 }
 
+spec fn differ_only_in_answers(was: Season, now: Season) -> Bool {
+  differ_only_in_visits(was, now) and every day: Date {
+    identical(questions.bare_visit(now, day), questions.bare_visit(was, day))
+  }
+}
+
 // A visit that came in has its answer with it, so this is just for those that we both have.
 fn take_answers(edit merged: Season, arrivals: [VisitArrival]) -> List<Date> {
+  claim differ_only_in_answers(old merged, merged)
+
   var answered = List<Date>()
   for question in questions.raised_by(merged) {
+    invariant differ_only_in_answers(old merged, merged)
+
     if question.reason is not none { continue }
     arrival = arrivals.first_where(it => it.theirs.date == question.date) else continue
     if arrival.fate is not :same(_) { continue }

@@ -36,10 +36,9 @@ pub fn Seen.is_still_in(self, book: Notebook) -> Bool {
       found.profile.name == sheet.profile.name and is_unchanged(sheet.season, now, edited)
     }
     // If the names would pair differently now, another tab may have added a tree already.
-    :merge(shown) =>
-      book.protocol == shown.mine.protocol
-        and pairing.pair_by_name(book, shown.file) == shown.by_name
-        and shown.choices.all((id, _) => has_same_target(shown, book, id))
+    :merge(shown) => book.protocol == shown.mine.protocol
+      and pairing.pair_by_name(book, shown.file) == shown.by_name
+      and shown.choices.all((id, _) => has_same_target(shown, book, id))
   }
 }
 

@@ -1,4 +1,5 @@
-// The preview of a merge. It stays as it opened, and is refused if another tab changes what it shows.
+// The preview of a merge. It stays as it opened, and is refused if another tab changes what it
+// shows.
 import ../rules/merge { TreePlan }
 import ../rules/notebook { Notebook }
 import ../rules/pairing { Destination, Pairing }
@@ -40,7 +41,13 @@ pub view MergeDialog(file: Notebook, on.merge, on.close) {
       <section class="stack their-tree">
         <h3>{label}</h3>
         if pairing.is_real(@chosen.file, plan.id) {
-          <DestinationField label={label} destination={plan.destination} targets={@my_labels} paired={@paired} on.choose={@chosen.send(plan.id, value)}/>
+          <DestinationField
+            label={label}
+            destination={plan.destination}
+            targets={@my_labels}
+            paired={@paired}
+            on.choose={@chosen.send(plan.id, value)}
+          />
         }
         if tree_preview.remark(@chosen, plan.id) is some(remark) { <p class="fate">{remark}</p> }
         for season in plan.seasons key season.year() {
@@ -72,7 +79,9 @@ view DestinationField(
     on.change={on.choose(@options[value].0)}
   >
     for i, (option, text) in @options key i {
-      <option value={i} disabled={option != destination and option is :mine(id) and paired.has(id)}>{text}</option>
+      <option value={i} disabled={option != destination and option is :mine(id) and paired.has(id)}>
+        {text}
+      </option>
     }
   </select>
 }

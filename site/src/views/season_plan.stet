@@ -61,7 +61,12 @@ view Clash(season: Season, mine: Visit, theirs: Visit, is_taken: Bool, on.choose
       visit = if takes { theirs } else { mine }
       <div>
         <label>
-          <input type="radio" name="clash-{@group}" checked={takes == is_taken} on.change={on.choose(takes)}/>
+          <input
+            type="radio"
+            name="clash-{@group}"
+            checked={takes == is_taken}
+            on.change={on.choose(takes)}
+          />
           if takes { "Take theirs" } else { "Keep mine" }
         </label>
         <p class="muted">"{season_preview.counted(season, visit)}. {counts.remarks(visit)}"</p>
