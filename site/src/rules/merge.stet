@@ -6,7 +6,7 @@ import ./notebook { Notebook }
 import ./pairing { Destination, Pairing }
 import ./season { Refusal, Season }
 import ./season_merge { Merged }
-import ./tree { Tree, TreeId }
+import ./tree { Profile, Tree, TreeId }
 
 // What becomes of one of the file's seasons.
 pub type SeasonPlan =
@@ -45,7 +45,30 @@ pub fn SeasonPlan.events_in(self, kind: EventKind) -> Int {
   }
 }
 
-fn plan_season(mine: Season?, take theirs: Season, observer: Str, taken: [Date]) -> SeasonPlan {
+// Whether each of their visits is in the planned season, or is one that the plan says stays out.
+spec fn accounts_for(plan: SeasonPlan, mine: Season?, theirs: Season, taken: [Date]) -> Bool {
+  match plan {
+    :copied(copied) => mine is none
+      and copied.year == theirs.year
+      and identical(copied.branches, theirs.branches)
+      and every visit in theirs.visits { season_merge.has_counts(copied, visit) }
+    :unpaired(own, _) => identical(mine, some(own)) and not incoming.do_branches_pair(own, theirs)
+    :shared(own, _, merged) => identical(mine, some(own))
+      and incoming.do_branches_pair(own, theirs)
+      and season_merge.keeps_entries(own, merged.season, taken)
+      and merged.visits.size == theirs.visits.size
+      and every at in 0..theirs.visits.size {
+        arrival = merged.visits[at]
+        incoming.has_their_counts(own.branches, arrival.theirs, theirs.branches, theirs.visits[at])
+          and (arrival.stays_out() or season_merge.has_counts(merged.season, arrival.theirs))
+      }
+  }
+}
+
+fn plan_season(mine: Season?, original: Season, observer: Str, taken: [Date]) -> SeasonPlan {
+  claim accounts_for(result, mine, original, taken)
+
+  var theirs = copy original
   theirs.credit(observer)
   own = mine else return :copied(theirs)
   found = incoming.translate(own, theirs) else return :unpaired(own, theirs)
@@ -53,6 +76,10 @@ fn plan_season(mine: Season?, take theirs: Season, observer: Str, taken: [Date])
 }
 
 fn plan_seasons(mine: Tree, theirs: Tree, taken: [Date]) -> List<SeasonPlan> {
+  claim result.size == theirs.seasons.size and every at in 0..result.size {
+    accounts_for(result[at], mine.season_in(theirs.seasons[at].year), theirs.seasons[at], taken)
+  }
+
   theirs.seasons.map(it => plan_season(mine.season_in(it.year), it, theirs.profile.observer, taken))
 }
 
@@ -76,28 +103,126 @@ pub fn preview(chosen: Pairing) -> List<TreePlan> {
   })
 }
 
+// Whether the tree has every count, note and loss that it had, apart from the visits on these days.
+spec fn keeps_seasons(was: Tree, now: Tree, taken: [Date]) -> Bool {
+  every before in was.seasons {
+    now.season_in(before.year) is some(after) and season_merge.keeps_entries(before, after, taken)
+  }
+}
+
+// Whether each of their years is just as planned, where the preview makes the same plans.
+spec fn follows_plans(was: Tree, now: Tree, theirs: Tree, plans: [SeasonPlan]) -> Bool {
+  plans.size <= theirs.seasons.size and every at in 0..plans.size {
+    year = theirs.seasons[at].year
+    identical(now.season_in(year), plans[at].to_save() else was.season_in(year))
+  }
+}
+
+spec fn is_merged(was: Tree, now: Tree, theirs: Tree, taken: [Date]) -> Bool {
+  keeps_seasons(was, now, taken)
+    and follows_plans(was, now, theirs, plan_seasons(was, theirs, taken))
+}
+
+spec fn is_paired(chosen: Pairing, target: TreeId) -> Bool {
+  any _, choice in chosen.choices { choice.destination == :mine(target) }
+}
+
 pub fn save(edit book: Notebook, chosen: Pairing) {
+  // My rules, details and proposals stay, and so does all of a tree that isn't paired.
+  claim if succeeds {
+    book.protocol == old book.protocol and every id, was in old book.trees {
+      book.trees.get(id) is some(now)
+        and now.is_example == was.is_example
+        and now.profile == Profile { ..was.profile, replaces: (old book).original_of(was) }
+        and (is_paired(chosen, id) or identical(now.seasons, was.seasons))
+    }
+  }
+
+  claim if succeeds {
+    every id, choice in chosen.choices {
+      if choice.destination is :mine(target) {
+        (old book.trees).get(target) is some(was)
+          and book.trees.get(target) is some(now)
+          and is_merged(was, now, chosen.file.trees[id], choice.taken)
+      }
+    }
+  }
+
+  merge_paired_trees(edit book, chosen)
+  add_new_trees(edit book, chosen)
+}
+
+spec fn keeps_details(was: Notebook, now: Notebook, chosen: Pairing) -> Bool {
+  now.protocol == was.protocol
+    and (every id: TreeId { now.trees.has(id) == was.trees.has(id) })
+    and every id, before in was.trees {
+      after = now.trees[id]
+      after.profile == before.profile
+        and after.is_example == before.is_example
+        and (is_paired(chosen, id) or identical(after.seasons, before.seasons))
+    }
+}
+
+fn merge_paired_trees(edit book: Notebook, chosen: Pairing) {
+  claim if succeeds { keeps_details(old book, book, chosen) }
+  claim if succeeds {
+    every id, choice in chosen.choices {
+      if choice.destination is :mine(target) {
+        (old book.trees).get(target) is some(was)
+          and book.trees.get(target) is some(now)
+          and is_merged(was, now, chosen.file.trees[id], choice.taken)
+      }
+    }
+  }
+
   for id, choice in chosen.choices {
+    invariant keeps_details(old book, book, chosen)
+    invariant every other, done in chosen.choices {
+      if done.destination is :mine(paired) {
+        if _rest.has(other) {
+          identical(book.trees.get(paired), (old book.trees).get(paired))
+        } else {
+          (old book.trees).get(paired) is some(was)
+            and book.trees.get(paired) is some(now)
+            and is_merged(was, now, chosen.file.trees[other], done.taken)
+        }
+      }
+    }
+
     :mine(target) = choice.destination else continue
     edit own = book.trees.get(target) else fail Refusal.gone
     merge_tree(edit own, chosen.file.trees[id], choice.taken)
   }
-
-  add_new_trees(edit book, chosen)
 }
 
 fn merge_tree(edit mine: Tree, theirs: Tree, taken: [Date]) {
-  for plan in plan_seasons(mine, theirs, taken) {
+  claim mine.profile == old mine.profile and mine.is_example == old mine.is_example
+  claim is_merged(old mine, mine, theirs, taken)
+
+  plans = plan_seasons(mine, theirs, taken)
+  for at, plan in plans {
+    invariant mine.profile == old mine.profile and mine.is_example == old mine.is_example
+    invariant keeps_seasons(old mine, mine, taken)
+      and follows_plans(old mine, mine, theirs, plans[..at])
+    invariant every later in at..plans.size {
+      year = theirs.seasons[later].year
+      identical(mine.season_in(year), (old mine).season_in(year))
+    }
+
     if plan.to_save() is some(merged) { mine.put_season(merged) }
   }
 }
 
 // Adding them keeps just the proposals among themselves, so the others are made afterward.
 fn add_new_trees(edit book: Notebook, chosen: Pairing) {
+  claim notebook.keeps_all(old book, book)
+
   added = chosen.file.trees.filter((id, _) => chosen.choices[id].destination == :new)
   first = book.trees.size
   book.add_trees_of(Notebook { ..chosen.file, trees: added })
   for position in 0..added.size {
+    invariant notebook.keeps_all(old book, book)
+
     if chosen.destination_of(added.value_at(position).profile.replaces) is :mine(original) {
       book.trees.value_at(first + position).profile.replaces = original
     }

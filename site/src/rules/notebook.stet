@@ -12,7 +12,7 @@ pub Notebook is Json
 pub fn Notebook.empty() -> Notebook { Notebook { protocol: Protocol {}, trees: Map() } }
 
 // The tree's original, if it has one and this notebook has that.
-spec fn Notebook.original_of(self, young: Tree) -> TreeId? {
+pub spec fn Notebook.original_of(self, young: Tree) -> TreeId? {
   id = try young.profile.replaces
   if @trees.has(id) { id } else { none }
 }
@@ -25,7 +25,7 @@ spec fn is_kept(was: Tree, now: Tree, replaces: TreeId?) -> Bool {
 }
 
 // Whether the rules and every tree are still there, and no proposal has passed to another tree.
-spec fn keeps_all(was: Notebook, now: Notebook) -> Bool {
+pub spec fn keeps_all(was: Notebook, now: Notebook) -> Bool {
   now.protocol == was.protocol and every id, before in was.trees {
     now.trees.get(id) is some(after) and is_kept(before, after, was.original_of(before))
   }

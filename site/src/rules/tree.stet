@@ -26,12 +26,25 @@ pub Tree is Json
 
 pub fn Tree.new(take profile: Profile) -> Tree { Tree { profile } }
 
-pub fn Tree.season_in(self, year: Int) -> Season? { @seasons.first_where(it => it.year == year) }
+pub fn Tree.season_in(self, year: Int) -> Season? {
+  claim every season in @seasons { season.year != year or identical(result, some(season)) }
+  claim if result is some(found) {
+    found.year == year and any season in @seasons { identical(season, found) }
+  }
+
+  @seasons.first_where(it => it.year == year)
+}
 
 // Adds a season, in place of any that the tree has for that year.
 pub fn Tree.put_season(edit self, take added: Season) {
   claim @seasons.has(old added)
   claim every other in old @seasons { other.year == old added.year or @seasons.has(other) }
+  claim every year: Int {
+    identical(
+      @season_in(year),
+      if year == old added.year { some(old added) } else { (old self).season_in(year) },
+    )
+  }
 
   @remove_season(added.year)
   position = @seasons.find_where(other => added.year < other.year) else @seasons.size
