@@ -123,6 +123,16 @@ spec fn is_merged(was: Tree, now: Tree, theirs: Tree, taken: [Date]) -> Bool {
     and follows_plans(was, now, theirs, plan_seasons(was, theirs, taken))
 }
 
+// Whether the file's tree has been merged into the one that it's paired with, if there is one.
+spec fn has_merged(was: Notebook, now: Notebook, chosen: Pairing, id: TreeId) -> Bool {
+  require chosen.choices.has(id)
+
+  :mine(target) = chosen.choices[id].destination else return true
+  was.trees.get(target) is some(before)
+    and now.trees.get(target) is some(after)
+    and is_merged(before, after, chosen.file.trees[id], chosen.choices[id].taken)
+}
+
 spec fn is_paired(chosen: Pairing, target: TreeId) -> Bool {
   any _, choice in chosen.choices { choice.destination == :mine(target) }
 }
@@ -139,12 +149,13 @@ pub fn save(edit book: Notebook, chosen: Pairing) {
   }
 
   claim if succeeds {
-    every id, choice in chosen.choices {
-      if choice.destination is :mine(target) {
-        (old book.trees).get(target) is some(was)
-          and book.trees.get(target) is some(now)
-          and is_merged(was, now, chosen.file.trees[id], choice.taken)
-      }
+    every id, _ in chosen.choices { has_merged(old book, book, chosen, id) }
+  }
+
+  claim if succeeds { has_new_trees(old book, book, chosen) }
+  claim if succeeds {
+    every position in 0..new_trees(chosen).size {
+      has_followed(book, old book.trees.size, chosen, position)
     }
   }
 
@@ -154,6 +165,7 @@ pub fn save(edit book: Notebook, chosen: Pairing) {
 
 spec fn keeps_details(was: Notebook, now: Notebook, chosen: Pairing) -> Bool {
   now.protocol == was.protocol
+    and now.trees.size == was.trees.size
     and (every id: TreeId { now.trees.has(id) == was.trees.has(id) })
     and every id, before in was.trees {
       after = now.trees[id]
@@ -166,26 +178,16 @@ spec fn keeps_details(was: Notebook, now: Notebook, chosen: Pairing) -> Bool {
 fn merge_paired_trees(edit book: Notebook, chosen: Pairing) {
   claim if succeeds { keeps_details(old book, book, chosen) }
   claim if succeeds {
-    every id, choice in chosen.choices {
-      if choice.destination is :mine(target) {
-        (old book.trees).get(target) is some(was)
-          and book.trees.get(target) is some(now)
-          and is_merged(was, now, chosen.file.trees[id], choice.taken)
-      }
-    }
+    every id, _ in chosen.choices { has_merged(old book, book, chosen, id) }
   }
 
   for id, choice in chosen.choices {
     invariant keeps_details(old book, book, chosen)
     invariant every other, done in chosen.choices {
-      if done.destination is :mine(paired) {
-        if _rest.has(other) {
-          identical(book.trees.get(paired), (old book.trees).get(paired))
-        } else {
-          (old book.trees).get(paired) is some(was)
-            and book.trees.get(paired) is some(now)
-            and is_merged(was, now, chosen.file.trees[other], done.taken)
-        }
+      if not _rest.has(other) {
+        has_merged(old book, book, chosen, other)
+      } else if done.destination is :mine(paired) {
+        identical(book.trees.get(paired), (old book.trees).get(paired))
       }
     }
 
@@ -213,15 +215,60 @@ fn merge_tree(edit mine: Tree, theirs: Tree, taken: [Date]) {
   }
 }
 
+fn new_trees(chosen: Pairing) -> Map<TreeId, Tree> {
+  claim every id: TreeId {
+    identical(
+      result.get(id),
+      if chosen.destination_of(id) == :new { chosen.file.trees.get(id) } else { none },
+    )
+  }
+
+  chosen.file.trees.filter((id, _) => chosen.choices[id].destination == :new)
+}
+
+// Whether the new trees, and no others, come after mine, each with its details and all its seasons.
+spec fn has_new_trees(was: Notebook, now: Notebook, chosen: Pairing) -> Bool {
+  added = new_trees(chosen)
+  now.trees.size == was.trees.size + added.size and every position in 0..added.size {
+    found = now.trees.value_at(was.trees.size + position)
+    not was.trees.has(now.trees.key_at(was.trees.size + position))
+      and notebook.is_kept(added.value_at(position), found, found.profile.replaces)
+  }
+}
+
+// Whether this new tree's proposal has followed its original. `first` is where the new trees begin.
+spec fn has_followed(book: Notebook, first: Int, chosen: Pairing, position: Int) -> Bool {
+  added = new_trees(chosen)
+  if not (0 <= first and 0 <= position < added.size and first + added.size == book.trees.size) {
+    return false
+  }
+
+  replaces = book.trees.value_at(first + position).profile.replaces
+  original = added.value_at(position).profile.replaces else return replaces is none
+  match chosen.destination_of(original) {
+    :mine(target) => replaces == target
+    :new => added.position(original) is some(at) and replaces == book.trees.key_at(first + at)
+    :left_out => replaces is none
+  }
+}
+
 // Adding them keeps just the proposals among themselves, so the others are made afterward.
 fn add_new_trees(edit book: Notebook, chosen: Pairing) {
-  claim notebook.keeps_all(old book, book)
+  claim notebook.keeps_all(old book, book) and has_new_trees(old book, book, chosen)
+  claim every position in 0..new_trees(chosen).size {
+    has_followed(book, old book.trees.size, chosen, position)
+  }
 
-  added = chosen.file.trees.filter((id, _) => chosen.choices[id].destination == :new)
+  added = new_trees(chosen)
   first = book.trees.size
   book.add_trees_of(Notebook { ..chosen.file, trees: added })
   for position in 0..added.size {
-    invariant notebook.keeps_all(old book, book)
+    invariant notebook.keeps_all(old book, book) and has_new_trees(old book, book, chosen)
+    invariant every other in 0..added.size {
+      has_followed(book, first, chosen, other)
+        or (position <= other
+          and chosen.destination_of(added.value_at(other).profile.replaces) is :mine(_))
+    }
 
     if chosen.destination_of(added.value_at(position).profile.replaces) is :mine(original) {
       book.trees.value_at(first + position).profile.replaces = original

@@ -18,7 +18,7 @@ pub spec fn Notebook.original_of(self, young: Tree) -> TreeId? {
 }
 
 // Whether `now` is the same tree with the same seasons, and is proposed to replace this one.
-spec fn is_kept(was: Tree, now: Tree, replaces: TreeId?) -> Bool {
+pub spec fn is_kept(was: Tree, now: Tree, replaces: TreeId?) -> Bool {
   identical(now.seasons, was.seasons)
     and now.is_example == was.is_example
     and now.profile == Profile { ..was.profile, replaces }
