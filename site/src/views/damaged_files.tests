@@ -141,8 +141,7 @@ fn odd_season(year: time.Year, buds: Buds) -> Season {
   season
 }
 
-test "every part of the page can show the oddest trees that a file is allowed" {
-  set_time_limit(120s)
+fn odd_book() -> Notebook {
   var book = Notebook.empty()
   for (id, replaces) in [(1, 2), (2, 1), (3, 3), (4, largest)] {
     var odd = Tree(Profile { name: "", replaces })
@@ -153,6 +152,12 @@ test "every part of the page can show the oddest trees that a file is allowed" {
     book.trees[id] = odd
   }
 
+  book
+}
+
+test "every part of the page can show the oddest trees that a file is allowed" {
+  set_time_limit(120s)
+  book = odd_book()
   tab = restore(book)
   for id in book.trees.keys() {
     for year in [0, 2024, 9999] {
@@ -171,4 +176,34 @@ test "every part of the page can show the oddest trees that a file is allowed" {
       expect tab.count(css(".proposal")) == if id <= 2 { 2 } else { 0 }
     }
   }
+}
+
+test "they can be merged too, beside the largest ids" {
+  var mine = book_with_ids(largest, largest, largest)
+  mine.change_season(largest, 2025, it => it.set_branch(largest, Branch { name: "", buds: 99 }))
+  var file = odd_book()
+  file.start_season(4, odd_season(2025, 7))
+
+  tab = open_book(mine)
+  open_file(tab, json.encode(file))
+  tab.click("Merge into mine")
+  tab.type(css(".their-tree:last-of-type select"), "Merge into my Elder")
+  tab.click("Merge")
+  expect tab.count(css("nav a")) == 4
+  tab.type("Season", "2025 season")
+  expect tab.count(css(".visits tbody tr")) == 3 and tab.is_visible("Pruning on Dec 31")
+}
+
+test "a storm can't join one of mine that lost an unmarked branch, and the preview says so" {
+  var season = season_of([])
+  season.set_event(1, Event { date: march(12), kind: :storm, lost: [1] })
+  file = json.encode(book_of([("Elder", season)]))
+
+  tab = open_tab("/")
+  tab.store(:unsent, "notebook", file.replace(`"lost":[1]`, `"lost":[9]`))
+  tab.reload()
+  open_file(tab, file)
+  tab.click("Merge into mine")
+  expect tab.texts(css(".left-out"))
+    == ["Their storm on Mar 12 is left out. Yours that day lost a branch that isn't marked."]
 }

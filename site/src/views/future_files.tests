@@ -19,7 +19,7 @@ with Clock = FakeClock { ms: 1_799_490_600_000 }
 fn january(day: Int) -> Date { Date.of(2027, 1, day) else panic("January has no such day") }
 
 fn choices_in(tab: BrowserTab) -> List<Text> {
-  ["Add its trees to mine", "Replace my notebook"]
+  ["Merge into mine", "Add its trees to mine", "Replace my notebook"]
     .filter(it => tab.is_visible(it))
     .map(it => copy it)
 }
@@ -46,7 +46,18 @@ test "a file may reach tomorrow, and have an empty season in any year" {
 
   tab = open_tab("/")
   open_file(tab, json.encode(book))
-  expect choices_in(tab) == ["Add its trees to mine", "Replace my notebook"]
+  expect choices_in(tab) == ["Merge into mine", "Add its trees to mine", "Replace my notebook"]
+}
+
+test "a merge takes tomorrow's visit and storm from a teammate who's a day ahead" {
+  var season = season_of([], year: 2027)
+  season.record(Visit { ..visit(1, 0, 0), date: january(10) })
+  season.set_event(1, Event { date: january(10), kind: :storm })
+
+  tab = open_book(book_of([("Elder", season_of([], year: 2027))]))
+  open_file(tab, json.encode(book_of([("Elder", season)])))
+  for button in ["Merge into mine", "Merge"] { tab.click(button) }
+  expect tab.is_visible("Edit the visit on Jan 10") and tab.is_visible("Storm on Jan 10")
 }
 
 test "a notebook that's already in the browser opens, whatever its dates" {
@@ -99,7 +110,7 @@ test "a file is refused exactly when any entry is past the observer's tomorrow, 
     if earliest is some((_, named)) {
       expect choices_in(tab).is_empty() and refusal(tab).starts_with(named)
     } else {
-      expect choices_in(tab).size == 2 and refusal(tab) == ""
+      expect choices_in(tab).size == 3 and refusal(tab) == ""
     }
 
     tab.click("Close")

@@ -102,6 +102,7 @@ fn lost_from_event(merged: Season, arrival: EventArrival) -> List<Text> {
         lost = theirs.lost.filter(id => merged.visit_on(day)?.counts.has(id) == true)
         "It lost {events.branch_names(merged, lost)}, which has a count on {dates.day(day)}."
       }
+      :unknown_branch => "Yours that day lost a branch that isn't marked."
       else => refusals.explain(reason)
     }
 

@@ -13,7 +13,7 @@ pub fn labels(book: Notebook) -> Map<TreeId, Text> {
     alike = namesakes[unicode.name_key(profile.name)]
     name = profile.name.trim()
     if alike.size == 1 { return (id, name) }
-    place = "{alike.count(other => other <= id)} of {alike.size}"
+    place = "{(alike.find(id) else panic("it has its own name")) + 1} of {alike.size}"
     (id, "{name} ({[place, profile.byline()].filter(it => not it.is_empty()).join(" · ")})")
   })
 }
