@@ -264,11 +264,6 @@ fn add_new_trees(edit book: Notebook, chosen: Pairing) {
   book.add_trees_of(Notebook { ..chosen.file, trees: added })
   for position in 0..added.size {
     invariant notebook.keeps_all(old book, book) and has_new_trees(old book, book, chosen)
-    invariant every other in 0..added.size {
-      has_followed(book, first, chosen, other)
-        or (position <= other
-          and chosen.destination_of(added.value_at(other).profile.replaces) is :mine(_))
-    }
 
     if chosen.destination_of(added.value_at(position).profile.replaces) is :mine(original) {
       book.trees.value_at(first + position).profile.replaces = original

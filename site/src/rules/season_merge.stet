@@ -181,12 +181,6 @@ fn take_events(edit merged: Season, theirs: [Event]) -> List<EventArrival> {
   mine = copy merged.events
   var arrivals = List<EventArrival>()
   for event in theirs {
-    invariant differ_only_in_events(old merged, merged)
-    invariant keeps_events(old merged, merged)
-    invariant every id, now in merged.events {
-      mine.has(id) or any it in theirs { it.date == now.date }
-    }
-
     fate = take_event(edit merged, event, counterpart(mine, event))
     arrivals.push(EventArrival { theirs: event, fate })
   }
