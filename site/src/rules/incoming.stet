@@ -46,13 +46,15 @@ pub spec fn has_their_counts(
   theirs: Map<BranchId, Branch>,
   original: Visit,
 ) -> Bool {
-  visit.date == original.date and every id, branch in mine {
-    every their_id, namesake in theirs {
-      if is_same_name(branch.name, namesake.name) {
-        visit.counts.get(id) == original.counts.get(their_id)
+  visit.date == original.date
+    and (every id, _ in visit.counts { mine.has(id) })
+    and every id, branch in mine {
+      every their_id, namesake in theirs {
+        if is_same_name(branch.name, namesake.name) {
+          visit.counts.get(id) == original.counts.get(their_id)
+        }
       }
     }
-  }
 }
 
 pub fn translate(mine: Season, theirs: Season) -> Incoming? {
@@ -60,6 +62,12 @@ pub fn translate(mine: Season, theirs: Season) -> Incoming? {
   claim if result is some(found) {
     found.visits.size == theirs.visits.size and every at in 0..theirs.visits.size {
       has_their_counts(mine.branches, found.visits[at], theirs.branches, theirs.visits[at])
+    }
+  }
+
+  claim if result is some(found) {
+    every event in found.events {
+      any _, original in theirs.events { event.is_like(original) }
     }
   }
 
@@ -90,6 +98,10 @@ fn namesakes(season: Season, other: Season) -> Pairs? {
     }
   }
 
+  claim if result is some(found) {
+    every id, _ in found { season.branches.has(id) }
+  }
+
   var pairs = Map<BranchId, BranchId>()
   for id, branch in season.branches {
     invariant every done, named in season.branches {
@@ -109,7 +121,10 @@ fn namesakes(season: Season, other: Season) -> Pairs? {
 }
 
 fn translate_counts(visit: Visit, pairs: Pairs) -> Map<BranchId, Flowers> {
-  claim every id, their_id in pairs { result.get(id) == visit.counts.get(their_id) }
+  claim every id: BranchId {
+    result.get(id)
+      == if pairs.get(id) is some(their_id) { visit.counts.get(their_id) } else { none }
+  }
 
   var counts = Map<BranchId, Flowers>()
   for id, their_id in pairs {

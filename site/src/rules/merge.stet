@@ -60,6 +60,7 @@ spec fn accounts_for(plan: SeasonPlan, mine: Season?, theirs: Season, taken: [Da
       and every at in 0..theirs.visits.size {
         arrival = merged.visits[at]
         incoming.has_their_counts(own.branches, arrival.theirs, theirs.branches, theirs.visits[at])
+          and season_merge.is_fate(own, arrival.theirs, taken, arrival.fate)
           and (arrival.stays_out() or season_merge.has_counts(merged.season, arrival.theirs))
       }
   }
@@ -80,7 +81,16 @@ fn plan_seasons(mine: Tree, theirs: Tree, taken: [Date]) -> List<SeasonPlan> {
     accounts_for(result[at], mine.season_in(theirs.seasons[at].year), theirs.seasons[at], taken)
   }
 
-  theirs.seasons.map(it => plan_season(mine.season_in(it.year), it, theirs.profile.observer, taken))
+  var plans = List<SeasonPlan>()
+  for done, season in theirs.seasons {
+    invariant plans.size == done and every at in 0..plans.size {
+      accounts_for(plans[at], mine.season_in(theirs.seasons[at].year), theirs.seasons[at], taken)
+    }
+
+    plans.push(plan_season(mine.season_in(season.year), season, theirs.profile.observer, taken))
+  }
+
+  plans
 }
 
 // What becomes of one of the file's trees.
@@ -110,7 +120,7 @@ spec fn keeps_seasons(was: Tree, now: Tree, taken: [Date]) -> Bool {
   }
 }
 
-// Whether each of their years is just as planned, where the preview makes the same plans.
+// Whether each of their years that has a plan is just as that says.
 spec fn follows_plans(was: Tree, now: Tree, theirs: Tree, plans: [SeasonPlan]) -> Bool {
   plans.size <= theirs.seasons.size and every at in 0..plans.size {
     year = theirs.seasons[at].year

@@ -63,7 +63,7 @@ pub spec fn has_counts(season: Season, wanted: Visit) -> Bool {
 }
 
 // Whether their visit gets the fate that the rules give it.
-spec fn is_fate(mine: Season, theirs: Visit, taken: [Date], fate: VisitFate) -> Bool {
+pub spec fn is_fate(mine: Season, theirs: Visit, taken: [Date], fate: VisitFate) -> Bool {
   season.are_possible_counts(mine, theirs) == (fate is not :left_out(_)) and match fate {
     :left_out(_) => true
     :added => mine.visit_on(theirs.date) is none
