@@ -63,7 +63,7 @@ And these are the rules:
   name, or as new if you have none. If you have one and the name repeats on either side, it starts as
   left out. You can change each, but can't pair two with one. Made-up trees take no part. Your rules,
   and your trees' details and proposals, stay. A new tree's proposal follows its original, and is
-  withdrawn if that's left out.
+  withdrawn if that's left out. Pairs that you chose aren't remembered for the next merge.
 - **Seasons.** A year that you lack is copied whole. In a shared year, branches pair by name, and the
   season is left out unless they pair one to one. Where buds differ, yours stand.
 - **Visits.** One is left out if a count exceeds your buds, or it counts a branch after the day that you
@@ -76,7 +76,8 @@ And these are the rules:
 - **Storms and prunings** come after visits, earliest first. One is left out if the merged season later
   counts a branch that it lost. Otherwise it joins yours of that kind and date, keeping your note if
   you have one, or else is added. Of several such, it joins the first with a note, or else the first.
-  It takes no branch that's already lost, and counts as coming in if it adds anything.
+  It takes no branch that's already lost, and counts as coming in if it adds anything. It can't join
+  one of yours that lost an unmarked branch, and is then left out.
 - **Questions** come from the merged counts. An answer stands only where it still fits, and yours wins
   if both do.
 
@@ -158,7 +159,7 @@ The owner has settled these as they're answered here.
   whose original is missing. Another volunteer's trees keep their seasons, and change none of yours.
 - **Whatever ids a notebook has, the rules for adding a tree or a file's trees never crash,** and nor
   does finding an id for a new branch, storm or pruning. A new id is never one that's in use. That the
-  rest of the page can show any file that it takes is only tested.
+  rest of the page can show or merge any file that it takes is only tested.
 - **Saving or deleting a visit, event or branch leaves the season's other entries alone,** and an
   answer changes no count. Starting or deleting a season leaves the other seasons, and clearing the
   example leaves the trees that you added.
@@ -166,12 +167,21 @@ The owner has settled these as they're answered here.
   That the file keeps the mark, and that the report then says so, are only tested.
 - **A file that reads as a notebook is turned down exactly when it has an entry after tomorrow, or a
   loss of an unmarked or repeated branch.** The date named is the earliest such, and the tree is the
-  first in the file to have it. That the page then offers neither adding nor replacing is only tested.
-- **Nothing on the page logs a new visit, a storm or a pruning for a day after today.**
+  first in the file to have it. That the page then offers no way to take it in is only tested.
+- **A file's trees start paired by name as the rule above says.** Whatever is chosen afterward, no two
+  are paired with one, and no made-up tree takes part. Comparing two names is left to Stet's library.
+- **A merge removes or alters no count, note, loss, branch or "Counted by" of yours,** except in a visit
+  on a day where you chose Take theirs. Your rules, your trees' details and proposals, and all of an
+  unpaired tree stay. New trees come with all their seasons, and their proposals follow their originals.
+- **Every count of a paired tree ends up on that tree, on its day and the branch of that name,** unless
+  its season's branches don't pair one to one, or its visit exceeds your buds, counts a branch after
+  you lost it, or is a clash where you kept yours. That the preview then says so is only tested.
+- **No form logs a new visit, a storm or a pruning for a day after today.** A merge into a shared season
+  adds no date that the file's season doesn't have, but that may be tomorrow.
 - **The page deletes no key from the browser's storage without a yes.** That the yes was about that
   unreadable notebook, and that none is overwritten, are only tested.
 
-The last two are claimed in site/src/app.stet, and the others in site/src/rules/.
+The rules on forms and on storage are claimed in site/src/app.stet, and the others in site/src/rules/.
 
 ### Where the proofs stop
 
@@ -197,18 +207,26 @@ forms, the limit of a year ahead on a new season, saving and its failures, undo,
 the questions before a removal, backups, keeping unreadable notebooks, and that the page fits a phone
 and the printout a sheet's width. Where a printout breaks between sheets isn't tested.
 
+Of merging, these are only tested: that doing it again changes nothing, that it saves what the preview
+showed or is refused, who is named as having counted a visit, and which of their notes, storms,
+prunings and answers come in.
+
 Generated seasons check that each range holds the true date, while counts rise and once one is seen
-to fall. Two plain models, which share no logic with the rules, check a season's dates and questions
-(rules/sheet.tests) and which tree each proposal is for (rules/notebook.tests).
+to fall. Three plain models, which share no logic with the rules, check a season's dates and questions
+(rules/sheet.tests), which tree each proposal is for (rules/notebook.tests), and each merged season
+(rules/merge_model.tests).
 
 ## The code
 
 In site/src/, rules/ has the rules, with no vars or views. words/ turns their answers into
 sentences, views/ draws them, and store.stet saves each change, once rules/seen.stet finds that what
 it's about is still as the person saw it. rules/intake.stet has the checks that are only for files,
-and unreadable.stet keeps the notebooks that can't be read.
+and unreadable.stet keeps the notebooks that can't be read. For a merge, rules/pairing.stet has the
+choices, incoming.stet pairs the branches, season_merge.stet merges one season, and merge.stet the
+whole notebook.
 
 The page uses Stet's look, data tables, dialogs, toasts, tabs, menus, tooltips, file button, icons
 and undo. The chart is plain SVG, since this copy of Stet has no part for one, and it fits a phone
-without extra/zoomable. A handful of trees or branches suits a select or checkboxes better than a
-combobox, and there are too few commands to need widgets/shortcuts.
+without extra/zoomable. A few dozen trees or branches suit a select or checkboxes better than a
+combobox, and there are too few commands to need widgets/shortcuts. A merge's preview leaves
+extra/diff_view, which compares documents and code, since it has ranges and choices to show.
