@@ -108,6 +108,27 @@ that only a count that falls can show a peak between visits. The verdict stands.
 Also, the highest visit goes by flowers counted, so one that skipped a branch can lose to a later one,
 and the range may then start after the true peak.
 
+## A likely day
+
+The forecasters' spreadsheets take one date for a stage, so the page works one out from the two
+visits that its range rests on, by the team's rules as they are now.
+
+- Draw a straight line between the two visits' totals of open flowers, find where it meets the number
+  that the stage needs, and round to the nearest day, the later on a tie. That number is the one that
+  dates the range: a share is rounded up to a whole flower, and full bloom counts as first bloom too.
+- **It's always inside the range.** Rounding could give the day of the visit that fell short, as with 4
+  flowers on Mar 20 and 90 on Mar 27. But a stage is dated after that visit, so the likely day is then
+  the range's first, Mar 21. The ticket didn't cover this case, so the owner has yet to settle it.
+- A stage has none if its range is open at either end, if either visit skipped a branch, or if the two
+  counted different branches. Then nothing is shown for it. A branch that's already lost isn't skipped.
+- Field notes and the report show "Likely Apr 3" under the range, and the copied text ends the stage's
+  line with it. The CSV's last column, "likely", has the date or is blank. If either stage has one, the
+  report's method ends by saying that it's an estimate.
+- It changes no range, question or verdict. Succession and a merge's preview show no likely days.
+
+The rule has a limit: **flowers don't open at a steady rate, so a likely day is only a guess.** The
+stage could have come on any day in its range.
+
 ## What the brief left open
 
 The owner has settled these as they're answered here.
