@@ -36,3 +36,12 @@ pub fn Protocol.is_reached(self, stage: Stage, open: Int, buds: Int) -> Bool {
     :full => is_full
   }
 }
+
+// The fewest open flowers at which a tree with this many marked buds is at the stage.
+pub fn Protocol.flowers_needed(self, stage: Stage, buds: Int) -> Int {
+  for_full = (buds * @full_bloom_percent).ceil_div(100)
+  match stage {
+    :first => min(@first_bloom_flowers, for_full)
+    :full => for_full
+  }
+}

@@ -1,6 +1,8 @@
 // One tree's season, with all that's needed to read it.
+import time { Date }
 import ./bloom
 import ./bracket { Bracket }
+import ./likely
 import ./protocol { Protocol, Stage }
 import ./season { Season }
 import ./tree { Profile, TreeId }
@@ -14,3 +16,5 @@ pub data Sheet {
 }
 
 pub fn Sheet.dates_of(self, stage: Stage) -> Bracket { bloom.date_stage(@season, stage, @protocol) }
+
+pub fn Sheet.likely_day(self, stage: Stage) -> Date? { likely.day_of(@season, stage, @protocol) }

@@ -60,6 +60,30 @@ fn Diary.dates_of(self, stage: Stage) -> Bracket {
   }
 }
 
+// Whether the day's visit counted every branch that the tree still had.
+fn Diary.is_complete(self, day: Int) -> Bool {
+  @count(day, 0) is not none and (@count(day, 1) is not none or day >= (@north_lost_on else 6))
+}
+
+// Tries each day in the range, and keeps the last of those on which the line is nearest its mark.
+fn Diary.likely_day(self, stage: Stage) -> Date? {
+  found = @dates_of(stage)
+  (short, reached) = (Int((try found.last_short).day) - 1, Int((try found.first_reached).day) - 1)
+  has_north = @count(short, 1) is not none
+  if not @is_complete(short) or not @is_complete(reached) { return none }
+  if has_north != (@count(reached, 1) is not none) { return none }
+
+  var needed = @full_bloom * if has_north { 10 } else { 6 }
+  if stage == :first and @first_bloom * 10 < needed { needed = @first_bloom * 10 }
+  in_range = [5, 4, 3, 2, 1, 0].filter(day => short < day <= reached)
+  nearest = in_range.min_by(day => {
+    on_line = @total(short) * (reached - day) + @total(reached) * (day - short)
+    (on_line - needed * (reached - short)).abs()
+  })
+
+  nearest.map(day => march(day + 1))
+}
+
 // The visits are entered latest first, as when someone copies up an old notebook.
 fn Diary.as_sheet(self) -> Sheet {
   var season = season_of([])
@@ -86,4 +110,26 @@ test "the dates and questions agree with a plain model, through skips, losses an
   for stage in Stage.all { expect sheet.dates_of(stage) == diary.dates_of(stage) }
   expect questions.raised_by(sheet.season).map(it => it.date)
     == diary.visited().filter(day => diary.fell_on(day)).map(day => march(day + 1))
+}
+
+test "the likely days agree with a plain model, through skips, losses and falls" (diary: Diary) {
+  sheet = diary.as_sheet()
+  for stage in Stage.all { expect sheet.likely_day(stage) == diary.likely_day(stage) }
+}
+
+// Few drawn diaries have two complete visits that are days apart.
+test "they agree for two complete visits, however far apart and however steep the line" {
+  for width in 1..=5 {
+    for tens in 0..=6 {
+      for first_bloom in 1..=10 {
+        var days = [Day { on_south: none, on_north: none }; 6]
+        days[0] = Day { on_south: 0, on_north: 0 }
+        days[width] = Day { on_south: tens, on_north: 4 }
+        diary = Diary { days, north_lost_on: none, first_bloom, full_bloom: 8 }
+        for stage in Stage.all {
+          expect diary.as_sheet().likely_day(stage) == diary.likely_day(stage)
+        }
+      }
+    }
+  }
 }
