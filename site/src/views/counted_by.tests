@@ -32,7 +32,7 @@ test "the field notes and the report name who counted a visit, but the CSV doesn
   tab.click("Download CSV")
   spreadsheet = tab.downloads()[0].text()
   expect spreadsheet.contains(
-    "tree,place,observer,year,stage,earliest,latest,uncertainty,method\r\n"
+    "tree,place,observer,year,stage,earliest,latest,uncertainty,method,likely\r\n"
   )
   expect not spreadsheet.contains("Observer 2")
 }

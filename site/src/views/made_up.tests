@@ -22,7 +22,7 @@ fn admissions(tab: BrowserTab) -> List<Bool> {
   rows = csv.decode<Doubts>(file, ',').map(it => it.uncertainty.starts_with(sentence))
   expect rows.has(true) == file.contains(sentence)
   expect file.lines()[0]
-    .ends_with("tree,place,observer,year,stage,earliest,latest,uncertainty,method")
+    .ends_with("tree,place,observer,year,stage,earliest,latest,uncertainty,method,likely")
   [tab.has_text(css(".paper"), sentence), (tab.copied() else "").contains(sentence)] + rows
 }
 

@@ -127,14 +127,15 @@ MethodCell is csv.Csv
 test "the method says how a missed peak is dated, wherever it's given, only if there is one" {
   usual = "Marked branches: South (100 buds). First bloom is 5 flowers open among them, and full bloom is 80% of their buds. A stage is dated after the last visit that fell short, and no later than the first that reached it."
   added = " If no visit reached a stage and a count fell after the highest visit, only visits before the highest count as short."
+  caution = " A likely day is an estimate, read off a straight line between two visits."
 
   // The counts on Mar 25, Apr 8 and Apr 10. In the last two, a fall is no sign of a missed peak.
-  (open, is_missed) = each(
-    ([8, 30, 30], false),
-    ([8, 30, 10], true),
-    ([1, 3, 0], true),
-    ([8, 90, 10], false),
-    ([8, 6, 30], false),
+  (open, ending) = each(
+    ([8, 30, 30], caution),
+    ([8, 30, 10], added + caution),
+    ([1, 3, 0], added),
+    ([8, 90, 10], caution),
+    ([8, 6, 30], caution),
   )
   tab = open_young([
     (march(23), 0),
@@ -146,7 +147,7 @@ test "the method says how a missed peak is dated, wherever it's given, only if t
   tab.click("Copy as text")
   tab.click("Download CSV")
 
-  method = if is_missed { usual + added } else { usual }
+  method = usual + ending
   expect tab.texts(css(".paper > p")) == [method]
   expect (tab.copied() else "").ends_with("\n{method}\n")
   expect csv.decode<MethodCell>(tab.downloads()[0].text(), ',').map(it => copy it.method)

@@ -22,7 +22,7 @@ test "the report states every doubt, on the page and when it's copied" {
     Elder, 2025 season
 
     Dates
-    - First bloom: Mar 11–15. Still short on Mar 10, and reached by Mar 15.
+    - First bloom: Mar 11–15. Still short on Mar 10, and reached by Mar 15. Likely Mar 11.
     - Full bloom: Possibly missed, after Mar 12. Still short on Mar 12. The highest visit, on Mar 15, may already have been past the peak.
 
     Uncertainty
@@ -41,7 +41,7 @@ test "the report states every doubt, on the page and when it's copied" {
     Storms and pruning
     - Storm on Mar 20. Lost: North. Hail
 
-    Marked branches: South (60 buds), North (40 buds). First bloom is 5 flowers open among them, and full bloom is 80% of their buds. A stage is dated after the last visit that fell short, and no later than the first that reached it. If no visit reached a stage and a count fell after the highest visit, only visits before the highest count as short.
+    Marked branches: South (60 buds), North (40 buds). First bloom is 5 flowers open among them, and full bloom is 80% of their buds. A stage is dated after the last visit that fell short, and no later than the first that reached it. If no visit reached a stage and a count fell after the highest visit, only visits before the highest count as short. A likely day is an estimate, read off a straight line between two visits.
 
     """
   expect tab.copied() == expected

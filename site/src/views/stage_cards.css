@@ -20,6 +20,7 @@ header { display: flex; margin: 0; align-items: baseline; justify-content: space
 h2 { color: inherit; font: 600 0.8rem var(--font-sans); letter-spacing: 0.08em; text-transform: uppercase }
 p { margin: 0 }
 .range { font: 600 2rem/1.1 var(--font-heading) }
+.likely { color: var(--stage-ink); font-weight: 600 }
 
 .days { display: flex; gap: 4px; margin: 0 0 1.1rem; padding: 0; list-style: none }
 

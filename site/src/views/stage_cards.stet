@@ -14,6 +14,7 @@ pub view StageCards(sheet: Sheet) {
           <h2>{stage.label}</h2><span class="certainty">{dates.certainty(found)}</span>
         </header>
         <p class="range">{dates.range(found)}</p>
+        if sheet.likely_day(stage) is some(date) { <p class="likely">{dates.likely(date)}</p> }
         <DayStrip found={found}/>
         <p class="evidence muted">{dates.evidence(found)}</p>
       </article>

@@ -23,6 +23,8 @@ fn span(from: Date, to: Date) -> Text {
   if from.month == to.month { "{day(from)}–{to.day}" } else { "{day(from)} – {day(to)}" }
 }
 
+pub fn likely(date: Date) -> Text { "Likely {day(date)}" }
+
 pub fn certainty(dates: Bracket) -> Text {
   match dates.width() {
     some(1) => "Known to the day"

@@ -21,6 +21,12 @@ pub fn method(sheet: Sheet) -> Text {
     + first_bloom_exception(sheet)
     + "A stage is dated after the last visit that fell short, and no later than the first that reached it."
     + missed_peak_exception(sheet)
+    + likely_day_caution(sheet)
+}
+
+fn likely_day_caution(sheet: Sheet) -> Text {
+  if Stage.all.all(stage => sheet.likely_day(stage) is none) { return "" }
+  " A likely day is an estimate, read off a straight line between two visits."
 }
 
 fn missed_peak_exception(sheet: Sheet) -> Text {
@@ -38,7 +44,8 @@ fn first_bloom_exception(sheet: Sheet) -> Text {
 pub fn as_text(sheet: Sheet) -> Text {
   stages = Stage.all.map(stage => {
     found = sheet.dates_of(stage)
-    "{stage.label}: {dates.range(found)}. {dates.evidence(found)}"
+    likely = sheet.likely_day(stage).map(date => " {dates.likely(date)}.") else ""
+    "{stage.label}: {dates.range(found)}. {dates.evidence(found)}{likely}"
   })
 
   logged = sheet.season.events_by_date()
@@ -65,11 +72,12 @@ fn visit_line(sheet: Sheet, visit: Visit) -> Text {
   "{dates.day(visit.date)}: {counted.join(", ")} ({share} open). {counts.remarks(visit)}"
 }
 
-// There's a row for each stage. An end of a range that's open is left blank.
+// There's a row for each stage. An open end of a range is left blank, as is a missing likely day.
 pub fn as_csv(sheet: Sheet) -> Text {
   var writer = csv.Writer.for_people(',')
   writer.write_row([
     "tree", "place", "observer", "year", "stage", "earliest", "latest", "uncertainty", "method",
+    "likely",
   ])
   for stage in Stage.all {
     found = sheet.dates_of(stage)
@@ -83,6 +91,7 @@ pub fn as_csv(sheet: Sheet) -> Text {
       date_cell(found.first_reached),
       caveats.of(sheet).join(" "),
       method(sheet),
+      date_cell(sheet.likely_day(stage)),
     ])
   }
 
