@@ -39,6 +39,8 @@ pub fn Protocol.is_reached(self, stage: Stage, open: Int, buds: Int) -> Bool {
 
 // The fewest open flowers at which a tree with this many marked buds is at the stage.
 pub fn Protocol.flowers_needed(self, stage: Stage, buds: Int) -> Int {
+  claim every open in 0..=buds { @is_reached(stage, open, buds) == (open >= result) }
+
   for_full = (buds * @full_bloom_percent).ceil_div(100)
   match stage {
     :first => min(@first_bloom_flowers, for_full)
