@@ -55,8 +55,9 @@ pub fn day_of(season: Season, stage: Stage, protocol: Protocol) -> Date? {
   (from, to) = (bloom.tally(season, short), bloom.tally(season, reached))
   if from.skipped > 0 or to.skipped > 0 or not count_same_branches(short, reached) { return none }
 
-  // Both visits are judged by the same number, so the line rises through it.
   needed = protocol.flowers_needed(stage, to.buds)
+
+  // Both visits have the same buds, and so need the same number. The line must rise through it.
   prove from.buds == to.buds
   prove bloom.finding_at(season, short, stage, protocol) == :short
   prove bloom.finding_at(season, reached, stage, protocol) == :reached
@@ -94,6 +95,8 @@ pub proof fn likely_days_come_in_order(season: Season, protocol: Protocol) {
   prove bloom.tally(season, reached).skipped == 0 and bloom.tally(season, late_short).skipped == 0
   prove end == late_end
   prove start == late_start
+
+  // That line rises, so it can't meet full bloom's larger number any sooner.
   buds = bloom.tally(season, reached).buds
   (fewer, more) = (protocol.flowers_needed(:first, buds), protocol.flowers_needed(:full, buds))
   prove fewer <= more
