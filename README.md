@@ -57,7 +57,7 @@ These must always hold:
   **Take theirs**.
 - Every count in the file ends up on the right tree, day and branch, or the preview says why not.
 
-And these are the rules:
+And these are the rules, which the owner has settled:
 
 - **Trees.** Names match ignoring case and outer spaces. A file's tree starts paired with yours of that
   name, or as new if you have none. If you have one and the name repeats on either side, it starts as
@@ -164,6 +164,11 @@ The owner has settled these as they're answered here.
   never counts inside the tolerance.** Nor does that stage put the season outside, if the other
   tree's range allows one of those days. A stage is found possibly missed exactly when the rule above
   says so.
+- **A likely day is always inside its range, and full bloom's is never before first bloom's.** A stage
+  has one exactly when its range has both ends, and those two visits counted the same branches and
+  skipped none. It's the day nearest to where the line meets the flowers needed, the later on a tie, or
+  the range's first day if that would be too early. That the screen, the printout, the copied text and
+  the CSV all give that day with its range is only tested.
 - **A count never exceeds its branch's buds,** whichever of the two is edited, and no branch is
   counted after the day that it was lost. A season takes any visit, storm or pruning that fits it.
 - **A visit is questioned exactly when a count is below that branch's previous count.** The question
@@ -207,7 +212,7 @@ The rules on forms and on storage are claimed in site/src/app.stet, and the othe
 ### Where the proofs stop
 
 - They're about calls that return. Arithmetic is checked at run time, and an overflow ends the call.
-  That would take some 10^17 buds.
+  That would take some 10^16 buds.
 - They end at the rules' answers. That a form passes on what was typed, that the season which is put
   back has the change in it and is saved, and that the screen shows the right answer, are only tested.
 - Finding today's date in the observer's time zone is only tested.
@@ -233,9 +238,9 @@ showed or is refused, who is named as having counted a visit, and which of their
 prunings and answers come in.
 
 Generated seasons check that each range holds the true date, while counts rise and once one is seen
-to fall. Three plain models, which share no logic with the rules, check a season's dates and questions
-(rules/sheet.tests), which tree each proposal is for (rules/notebook.tests), and each merged season
-(rules/merge_model.tests).
+to fall. Three plain models, which share no logic with the rules, check a season's ranges, likely days
+and questions (rules/sheet.tests), which tree each proposal is for (rules/notebook.tests), and each
+merged season (rules/merge_model.tests).
 
 ## The code
 
