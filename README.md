@@ -177,20 +177,22 @@ The owner has settled these as they're answered here.
 - **A replacement is recommended exactly when enough shared seasons are inside the tolerance,** and
   they outnumber those outside. It's "Not recommended" exactly when some season is outside, and no
   more are inside than outside. Each shared year counts once.
-- **A season is inside exactly when its worst case is, at both stages, and neither tree has an open
-  question.** It's outside exactly when its best case isn't within the tolerance at some stage, with
-  or without questions. Both hold whichever days in the ranges were the true ones.
+- **A season is inside the tolerance exactly when the two trees are close enough at both stages,
+  whichever days in their ranges were the true ones,** and neither has an open question. It's outside
+  exactly when, at some stage, even the closest days are too far apart, with or without questions.
 - **A young tree is compared with the original that it names, and never with itself.** Adding,
   editing, deleting or taking in trees never passes a proposal to a different tree, and withdraws one
-  whose original is missing. Another volunteer's trees keep their seasons, and change none of yours.
-- **Whatever ids a notebook has, the rules for adding a tree or a file's trees never crash,** and nor
-  does finding an id for a new branch, storm or pruning. A new id is never one that's in use. That the
-  rest of the page can show or merge any file that it takes is only tested.
-- **Saving or deleting a visit, event or branch leaves the season's other entries alone,** and an
-  answer changes no count. Starting or deleting a season leaves the other seasons, and clearing the
-  example leaves the trees that you added.
+  whose original is missing. Trees that you add beside yours, without merging, keep their seasons and
+  change none of yours.
+- **However a notebook numbers its entries, adding a tree or a file's trees never crashes,** and nor
+  does numbering a new branch, storm or pruning. A new one never gets a number that's in use. That the
+  page can show or merge any file that it takes is only tested.
+- **Saving or deleting a visit, storm, pruning or branch leaves the season's other entries alone,** and
+  an answer changes no count. Starting or deleting a season leaves the other seasons, and clearing the
+  example leaves every tree that isn't made up.
 - **Editing a tree or its seasons, or taking it in from a file, never changes whether it's made up.**
-  That the file keeps the mark, and that the report then says so, are only tested.
+  That a tree which you start isn't marked as made up, that a file keeps the mark, and that the report
+  then says so, are only tested.
 - **A file that reads as a notebook is turned down exactly when it has an entry after tomorrow, or a
   loss of an unmarked or repeated branch.** The date named is the earliest such, and the tree is the
   first in the file to have it. That the page then offers no way to take it in is only tested.
@@ -198,14 +200,15 @@ The owner has settled these as they're answered here.
   are paired with one, and no made-up tree takes part. Comparing two names is left to Stet's library.
 - **A merge removes or alters no count, note, loss, branch or "Counted by" of yours,** except in a visit
   on a day where you chose Take theirs. Your rules, your trees' details and proposals, and all of an
-  unpaired tree stay. New trees come with all their seasons, and their proposals follow their originals.
-- **Every count of a paired tree ends up on that tree, on its day and the branch of that name,** unless
-  its season's branches don't pair one to one, or its visit exceeds your buds, counts a branch after
-  you lost it, or is a clash where you kept yours. That the preview then says so is only tested.
+  unpaired tree stay. New trees come with all their seasons.
+- **A merge works out a place for every count of a paired tree, on its day and the branch of that
+  name.** The exceptions are a season whose branches don't pair one to one, and a visit that exceeds
+  your buds, counts a branch after you lost it, or is a clash where you kept yours. That the season
+  which it works out is then saved, and that the preview names the exceptions, are only tested.
 - **No form logs a new visit, a storm or a pruning for a day after today.** A merge into a shared season
   adds no date that the file's season doesn't have, but that may be tomorrow.
-- **The page deletes no key from the browser's storage without a yes.** That the yes was about that
-  unreadable notebook, and that none is overwritten, are only tested.
+- **An unreadable notebook is never deleted until you've said yes.** That the yes was about that
+  notebook, and that none is overwritten, are only tested.
 
 The rules on forms and on storage are claimed in site/src/app.stet, and the others in site/src/rules/.
 
@@ -213,12 +216,13 @@ The rules on forms and on storage are claimed in site/src/app.stet, and the othe
 
 - They're about calls that return. Arithmetic is checked at run time, and an overflow ends the call.
   That would take some 10^16 buds.
-- They end at the rules' answers. That a form passes on what was typed, that the season which is put
-  back has the change in it and is saved, and that the screen shows the right answer, are only tested.
+- They cover the rules, and not the page around them. That a form passes on what you typed, that a
+  merge gets the choices you made (such as Keep mine or Take theirs), that each change is saved, and
+  that the screen shows the right answer, are only tested.
 - Finding today's date in the observer's time zone is only tested.
-- They're about one change at a time, and know an entry by its id or date. That it's still the entry
-  which the form showed is checked on every save, and that each form asks for the right check is only
-  tested. The browser has no lock, so of two saves within a few milliseconds, one may be lost.
+- They're about one change at a time. Every save checks that its entry is still as the form showed it,
+  but that each form makes the right check is only tested. If two tabs save within a few milliseconds
+  of each other, one save may be lost.
 
 ### Checked at run time
 
@@ -231,11 +235,12 @@ repeated.
 Everything else is only tested: the wording, the report and its CSV, the chart and drawings, the
 forms, the limit of a year ahead on a new season, saving and its failures, undo, two tabs at once,
 the questions before a removal, backups, keeping unreadable notebooks, and that the page fits a phone
-and the printout a sheet's width. Where a printout breaks between sheets isn't tested.
+and the printout a sheet's width, with up to 10 branches. Where a printout breaks between sheets isn't
+tested.
 
 Of merging, these are only tested: that doing it again changes nothing, that it saves what the preview
-showed or is refused, who is named as having counted a visit, and which of their notes, storms,
-prunings and answers come in.
+showed or is refused, that a new tree's proposal follows its original, who is named as having counted
+a visit, which of their notes, storms and prunings come in, and whose answers stand.
 
 Generated seasons check that each range holds the true date, while counts rise and once one is seen
 to fall. Three plain models, which share no logic with the rules, check a season's ranges, likely days
