@@ -64,3 +64,71 @@ Each of these follows a rule or a limit in README.md, or isn't covered there, an
 I made four slips together in a scratch copy, and all 219 claims were still proved: a merge that saves
 no shared season, "Keep mine" and "Take theirs" swapped, a new tree that loses its proposal to replace
 a tree of mine, and an added tree that's marked as made up. README.md now calls those only tested.
+
+## 2027-01-09, of 69869ce
+
+Two small bugs, both in rare cases. I found no wrong range or verdict, and no saved entry was lost. The
+code is as it was in the review above, so its bug and its nine cases stand. Rules, year and counts are
+as there, and Elder counts 0/0 on Mar 20, 10/10 on Mar 27 and 45/45 on Apr 4 unless I say otherwise.
+
+### What I tried
+
+I looked where that review didn't, on the built page in Chromium, by mouse and keyboard.
+
+- 300 drawn proposals against a separate model, 139 of them "Recommended": the verdict, each season's
+  standing, and the gap in words for 3,496 stages. All agreed.
+- About 350 random steps of editing, deleting, Undo, Redo, Back and changing season. After each, the
+  screen matched a freshly opened tab's.
+- Killing the browser just after a save, three times. A frozen tab, and one brought back by Back, while
+  another saved. Undo from inside an open form.
+- A report of 60 visits printed in dark mode, where it breaks between sheets. A merge of 12 branches on
+  a phone. Odd names, odd addresses, and files saved again by a text editor.
+- 300 trees of 3 seasons, merged. The slowest step was the preview, at 4 seconds.
+
+### Bug: a form vanishes with its counts if another tab starts a season and renames the tree
+
+- **Input.** Open Elder in two tabs, with no year in the address, as the list of trees opens it. In the
+  first, choose Log a visit, and type Mar 30 and 22 on A. In the second, start the 2027 season, and then
+  rename the tree "Elder cherry". Go back to the first.
+- **Right answer.** The form is still there, and Save is refused. README.md says of a renamed tree that
+  "what was typed stays in view", and it does after the rename alone.
+- **What it did.** The form and its counts are gone, with no message, and the tab shows 2027. It's the
+  same if the later season comes from a merge.
+
+### Bug: Undo stops after 100 changes
+
+- **Input.** Delete the visit on Apr 4, which asks no question. Save 100 other changes, in one tab and
+  with no reload. Press Undo until it's disabled.
+- **Right answer.** The visit comes back. README.md says that "Undo lasts until a reload, or until
+  another tab saves", and gives no other limit. The owner may prefer to state this one.
+- **What it did.** It undid 100 changes, and the visit stayed deleted.
+
+### For the owner to decide
+
+These follow README.md's rules, or aren't covered there. The numbers go on from the list above.
+
+10. **Losing a slow branch gives a sure date, though no flower opened.** Count 42/5 on Mar 27 and Mar 28,
+    prune B on Mar 28, and count 42 on A on Mar 29. Full bloom is "Mar 29", "Known to the day". Unlike
+    in case 2, B really was gone. The report mentions the smaller sample, but the range isn't widened.
+11. **A merge can date a stage by the wrong buds, and the report doesn't say so.** Branches left unnamed
+    become "Branch 1" and "Branch 2", so two volunteers' different branches pair. Theirs have 200 buds
+    each, and count 42/42 on Mar 29, which is 21%. Merged, that's 84% of mine, and full bloom goes from
+    "Mar 28 – Apr 4" to "Mar 28–29". Only the preview says that the buds differ.
+12. **Marking a branch late takes away the season's dates.** A storm loses B on Apr 6, and I mark C, with
+    50 buds, in its place. First bloom becomes "Mar 27 or earlier", full bloom becomes "Not seen by
+    Mar 27", and both likely days go. The form warns only that it "may widen the dates".
+13. **A real tree can be "Recommended" on made-up evidence.** Propose a tree of your own to replace the
+    example's Old Ferry Cherry. Nothing on your tree's Succession says that the original is made up,
+    even on screen.
+14. **A teammate's visit can be credited to me.** Hana sends Bo her notebook, he logs a visit on her Elder,
+    and she merges his file. That visit reads "Counted by Hana", unless he changed the tree's observer.
+15. **Two people who split a tree can't combine their counts.** On Apr 1, I count 45 on A alone, and they
+    count 45 on B alone. It's a clash, and either choice leaves a branch skipped. Together they'd show
+    full bloom, but one count has to be typed in again.
+16. **Smaller things.**
+    - A storm and a later pruning can both lose B. The report then says twice that a branch was taken.
+    - "Correct the count" on tomorrow's visit, as a file may bring, is refused until that day.
+    - A hand-edited file with "visits" misspelled is taken, with that season empty and no warning.
+    - The page at /index.html says only "There's nothing at this address.", with no link to the notebook.
+    - On a screen of 320 by 568, the last change's Undo button covers the next visit form's Save for a
+      few seconds. It didn't at 360 by 640 or larger.
