@@ -10,7 +10,7 @@ with test_tabs
 const caution = "A likely day is an estimate, read off a straight line between two visits."
 
 // Each stage's range, followed by its likely day if it has one.
-fn cards(tab: BrowserTab) -> List<Text> {
+pub fn cards(tab: BrowserTab) -> List<Text> {
   ["first", "full"].map(it => tab.texts(css(".stage-{it} :is(.range, .likely)")).join(" | "))
 }
 
