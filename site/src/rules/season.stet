@@ -1,6 +1,7 @@
 // One tree's record for one calendar year. Only the methods here can change it.
 import json { Json }
 import time { Date }
+import ./bloom
 import ./entries { Branch, BranchId, Event, Visit }
 import ./ids
 
@@ -97,6 +98,11 @@ pub fn Season.set_branch(edit self, id: BranchId, branch: Branch) {
   }
 
   claim identical(self, Season { ..old self, branches: @branches })
+
+  // Marking a branch changes nothing that a visit has found.
+  claim if not (old @branches).has(id) {
+    every visit in @visits { bloom.tally(self, visit) == bloom.tally(old self, visit) }
+  }
 
   for visit in @visits {
     if visit.counts.get(id) is some(count) and count > branch.buds {

@@ -1,8 +1,9 @@
 // Compares a season's dates with a slow, plain reading of the README, which shares no code with
 // them.
 import ../fixtures { march, north, season_of, visit }
-import ./entries { Event }
+import ./entries { Branch, Buds, Event }
 import ./questions
+import ./succession
 
 // Counts come in steps of ten, so that they often tie or land on a threshold.
 type SouthTens = Int where 0 <= it <= 6
@@ -132,4 +133,41 @@ test "they agree for two complete visits, however far apart and however steep th
       }
     }
   }
+}
+
+const west = 3
+
+test "marking a branch changes no range, likely day, question or verdict until it's counted" (
+  diary: Diary,
+  rival: Diary,
+  buds: Buds,
+  next_visit: SouthTens?,
+  is_lost: Bool,
+) {
+  var plain = diary.as_sheet()
+  if plain.season.visits.is_empty() { return }
+  var marked = copy plain
+  marked.season.set_branch(west, Branch { name: "West", buds })
+
+  // Nor does correcting it, losing it, or logging a visit that leaves it blank.
+  marked.season.set_branch(west, Branch { name: "Crown", buds: 1 + buds / 2 })
+  if is_lost {
+    marked.season.set_event(2, Event { date: march(8), kind: :pruning, lost: [west] })
+  }
+
+  if next_visit is some(tens) {
+    plain.season.record(visit(7, tens * 10, none))
+    marked.season.record(visit(7, tens * 10, none))
+  }
+
+  for stage in Stage.all {
+    expect marked.dates_of(stage) == plain.dates_of(stage)
+    expect marked.likely_day(stage) == plain.likely_day(stage)
+  }
+
+  expect questions.raised_by(marked.season) == questions.raised_by(plain.season)
+  other = [rival.as_sheet().season]
+  protocol = Protocol { ..plain.protocol, seasons_needed: 1 }
+  expect succession.compare([marked.season], other, protocol)
+    == succession.compare([plain.season], other, protocol)
 }
