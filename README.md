@@ -65,7 +65,8 @@ And these are the rules, which the owner has settled:
   and your trees' details and proposals, stay. A new tree's proposal follows its original, and is
   withdrawn if that's left out. Pairs that you chose aren't remembered for the next merge.
 - **Seasons.** A year that you lack is copied whole. In a shared year, branches pair by name, and the
-  season is left out unless they pair one to one. Where buds differ, yours stand.
+  season is left out unless they pair one to one. Your buds stand, and so does which
+  of your branches are late.
 - **Visits.** One is left out if a count exceeds your buds, or it counts a branch after the day that you
   lost it. Otherwise one on a day that you lack is added, even tomorrow's. One with just your counts
   is the same visit, and yours takes its note if it has none. Any other is a clash. **Keep mine** leaves
@@ -84,6 +85,17 @@ And these are the rules, which the owner has settled:
 Merging has a limit: **a file can't show what was deleted or moved.** So a visit that you deleted comes
 back if theirs still has it, and one that you moved comes back on its old day. The same goes for a
 storm, a pruning, a note or an answer.
+
+## A late branch
+
+A branch that's marked while its season has visits is **late**, and its form says so. It joins the
+sample at its earliest count. Visits before that show it as "not yet marked", and didn't skip it.
+
+- This must always hold: **marking a branch changes no range, likely day, question or verdict until
+  it's counted.**
+- Whether a branch is late is settled when it's first saved, and no later edit changes that. Files keep
+  which are late, and one from before this rule has none.
+- A late branch that's lost reads "lost" from that day, even if it was never counted.
 
 ## A missed peak
 
@@ -152,8 +164,8 @@ The owner has settled these as they're answered here.
 
 ### Proved
 
-- **A visit's totals are the sums over its branches,** with a skipped branch unknown and a lost one
-  left out. A stage is reached exactly when the open flowers meet the team's threshold, with a share
+- **A visit's totals are the sums over its branches,** with a skipped branch unknown, and one
+  that's lost or not yet marked left out. A stage is reached exactly when the open flowers meet the team's threshold, with a share
   rounded up to a whole flower. Full bloom counts as first bloom too. A visit decides a stage exactly
   when its skipped buds couldn't have changed the answer.
 - **A stage that was reached is dated after the last earlier visit that fell short, and no later than
@@ -169,6 +181,9 @@ The owner has settled these as they're answered here.
   skipped none. It's the day nearest to where the line meets the flowers needed, the later on a tie, or
   the range's first day if that would be too early. That the screen, the printout, the copied text and
   the CSV all give that day with its range is only tested.
+- **Marking a branch changes no visit's totals.** It's late exactly when the season has visits, and
+  correcting it never changes that. That the ranges, likely days, questions and verdicts then stay
+  until it's counted, and that files keep which branches are late, are only tested.
 - **A count never exceeds its branch's buds,** whichever of the two is edited, and no branch is
   counted after the day that it was lost. A season takes any visit, storm or pruning that fits it.
 - **A visit is questioned exactly when a count is below that branch's previous count.** The question

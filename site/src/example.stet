@@ -81,9 +81,7 @@ fn courtyard_sapling(original: Int) -> Tree {
 // east, and the north a day behind.
 fn spring(year: time.Year, start: Int, visit_days: [Int]) -> Season {
   var made = Season(year)
-  for index, name in branch_names {
-    made.set_branch(index + 1, Branch { name, buds: 54 + start - 3 * index })
-  }
+  for index, name in branch_names { made.set_branch(index + 1, name, 54 + start - 3 * index) }
 
   for day in visit_days {
     counts =

@@ -26,8 +26,8 @@ pub fn visit(day: Int, on_south: Flowers?, on_north: Flowers?, year: Int = 2025)
 // A season with 60 buds on its south branch and 40 on its north, so a flower is one percent.
 pub fn season_of(visits: [Visit], year: time.Year = 2025) -> Season {
   var made = Season(year)
-  made.set_branch(south, Branch { name: "South", buds: 60 })
-  made.set_branch(north, Branch { name: "North", buds: 40 })
+  made.set_branch(south, "South", 60)
+  made.set_branch(north, "North", 40)
   for entry in visits { made.record(entry) }
   made
 }
@@ -35,7 +35,7 @@ pub fn season_of(visits: [Visit], year: time.Year = 2025) -> Season {
 // A season with one branch of 100 buds, and the flowers that were open on it on each date.
 pub fn one_branch(counts: [(Date, Flowers)]) -> Season {
   var made = Season(2025)
-  made.set_branch(south, Branch { name: "South", buds: 100 })
+  made.set_branch(south, "South", 100)
   for (date, count) in counts {
     made.record(Visit { date, counts: Map.of([count], it => (south, it)) })
   }
@@ -46,9 +46,7 @@ pub fn one_branch(counts: [(Date, Flowers)]) -> Season {
 // A season whose branches have these names and buds, and ids that count up from 1.
 pub fn marked(branches: [(Text, Buds)], year: time.Year = 2025) -> Season {
   var made = Season(year)
-  for (name, buds) in branches {
-    made.set_branch(made.unused_branch_id(), Branch { name, buds })
-  }
+  for (name, buds) in branches { made.set_branch(made.unused_branch_id(), name, buds) }
 
   made
 }

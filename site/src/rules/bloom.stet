@@ -6,16 +6,21 @@ import ./protocol { Protocol, Stage }
 import ./questions
 import ./season { Season }
 
-// One visit's totals. `buds` are on all the branches that the tree still had, and `skipped` of them
-// are on branches that weren't counted.
+// One visit's totals. `buds` are on all the branches in its sample, and `skipped` of them are on
+// branches that weren't counted.
 pub data Tally { open: Int = 0, skipped: Int = 0, buds: Int = 0 }
   where 0 <= open and 0 <= skipped and open <= buds - skipped
 
-// Whether the tree still had the branch for this visit. It did if the visit counted it, since a
-// count on the day of a loss may have come first.
+// A late branch joins the sample at its earliest count, and a lost one leaves it on that day. One
+// that the visit counted is always in it, since a count on the day of a loss may have come first.
 spec fn is_in_sample(season: Season, visit: Visit, id: BranchId) -> Bool {
-  visit.counts.has(id)
-    or every _, event in season.events { visit.date < event.date or not event.lost.has(id) }
+  has_joined = season.branches.get(id)?.is_late != true
+    or any other in season.visits { other.date <= visit.date and other.counts.has(id) }
+  is_standing = every _, event in season.events {
+    visit.date < event.date or not event.lost.has(id)
+  }
+
+  visit.counts.has(id) or (has_joined and is_standing)
 }
 
 pub fn tally(season: Season, visit: Visit) -> Tally {
@@ -36,13 +41,34 @@ pub fn tally(season: Season, visit: Visit) -> Tally {
     if visit.counts.get(id) is some(count) {
       open += count
       buds += branch.buds
-    } else if not season.is_lost(id, visit.date) {
+    } else if not season.is_lost(id, visit.date) and not season.is_not_yet_marked(id, visit.date) {
       skipped += branch.buds
       buds += branch.buds
     }
   }
 
   Tally { open, skipped, buds }
+}
+
+// A late branch that nobody has counted adds nothing to any of the sums.
+pub proof fn late_branch_adds_nothing(was: Season, now: Season, id: BranchId, visit: Visit) {
+  require identical(now.visits, was.visits) and identical(now.events, was.events)
+  require not was.branches.has(id) and now.branches.get(id)?.is_late == true
+  require now.branches.size == was.branches.size + 1
+  require identical(now.branches.entry_list()[..was.branches.size], was.branches.entry_list())
+  require was.visits.has(visit)
+  claim if tally(was, visit) returns before {
+    if tally(now, visit) returns after { after == before }
+  }
+
+  spec marked = was.branches.entry_list()
+  spec added = now.branches.entry_list()[was.branches.size]
+  prove added.key == id
+  prove identical(now.branches.entry_list(), marked + [added])
+  prove not is_in_sample(now, visit, id)
+  prove every it in marked {
+    is_in_sample(now, visit, it.key) == is_in_sample(was, visit, it.key)
+  }
 }
 
 pub fn Tally.finding(self, stage: Stage, protocol: Protocol) -> Finding {

@@ -9,7 +9,8 @@ pub type Flowers = Int where 0 <= it <= max_buds, "Enter a count from 0 up to th
 
 pub type BranchId = Int
 
-pub data Branch { name: Text, buds: Buds }
+// A branch `is_late` if its season already had visits when it was marked.
+pub data Branch { name: Text, buds: Buds, is_late: Bool = false }
 
 // `counts` has the open flowers on each branch that was counted. One that was skipped is left out.
 // `counted_by` names the teammate whose visit this was, if a merge brought it in.

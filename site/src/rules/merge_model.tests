@@ -20,9 +20,15 @@ fn drawn_season(edit draws: Rng, year: time.Year) -> Season {
   if draws.below(8) == 0 { names.push(one_of(edit draws, ["a", "C"])) }
   draws.shuffle(edit names)
   for at, name in names {
-    made.set_branch(at + 1, Branch { name, buds: 1 + min(draws.below(6), 1) })
+    // A visit that's deleted again makes the branches after the first late.
+    if at == 1 and draws.below(4) == 0 {
+      made.record(Visit { date: march(31, year), counts: Map.of_pairs([(1, 0)]) })
+    }
+
+    made.set_branch(at + 1, name, 1 + min(draws.below(6), 1))
   }
 
+  made.remove_visit(march(31, year))
   for _ in 0..draws.below(4) {
     made.set_event(made.unused_event_id(), Event {
       date: march(3 + draws.below(4), year),
@@ -107,7 +113,13 @@ data PlainVisit {
 }
 
 data PlainEvent { day: Int, kind: EventKind, lost: List<Text>, note: Text }
-data Plain { buds: Map<Text, Int>, visits: Map<Int, PlainVisit>, events: List<PlainEvent> }
+
+data Plain {
+  buds: Map<Text, Int>,
+  late: List<Text>,
+  visits: Map<Int, PlainVisit>,
+  events: List<PlainEvent>,
+}
 
 fn name_of(season: Season, id: BranchId) -> Text { season.branches[id].name.trim().upper_ascii() }
 
@@ -118,6 +130,9 @@ fn names_in(season: Season) -> List<Text> {
 fn plain(season: Season, observer: Str = "") -> Plain {
   Plain {
     buds: Map.of(season.branches.keys(), id => (name_of(season, id), season.branches[id].buds)),
+    late: season.branches.keys()
+      .filter(id => season.branches[id].is_late)
+      .map(id => name_of(season, id)),
     visits: Map.of(
       season.visits,
       visit => (

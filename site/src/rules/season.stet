@@ -2,7 +2,7 @@
 import json { Json }
 import time { Date }
 import ./bloom
-import ./entries { Branch, BranchId, Event, Visit }
+import ./entries { Branch, BranchId, Buds, Event, Visit }
 import ./ids
 
 pub type Season {
@@ -65,6 +65,12 @@ pub fn Season.is_lost(self, id: BranchId, date: Date) -> Bool {
   @events.any((_, event) => event.date <= date and event.lost.has(id))
 }
 
+// Whether the branch is late, and no visit on this day or earlier has counted it.
+pub fn Season.is_not_yet_marked(self, id: BranchId, date: Date) -> Bool {
+  @branches.get(id)?.is_late == true
+    and not @visits.any(it => it.date <= date and it.counts.has(id))
+}
+
 // The branches that the tree still has at the season's end.
 pub fn Season.standing_branches(self) -> List<Branch> {
   standing = @branches.keys().filter(id => not @events.any((_, event) => event.lost.has(id)))
@@ -90,9 +96,20 @@ pub fn Season.unused_event_id(self) -> Int {
 }
 
 // Marks a new branch, or corrects one.
-pub fn Season.set_branch(edit self, id: BranchId, branch: Branch) {
-  claim succeeds == every visit in old @visits { (visit.counts.get(id) else 0) <= branch.buds }
-  claim if fails { identical(self, old self) } else { @branches.get(id) == branch }
+pub fn Season.set_branch(edit self, id: BranchId, name: Str, buds: Buds) {
+  claim succeeds == every visit in old @visits { (visit.counts.get(id) else 0) <= buds }
+  claim if fails {
+    identical(self, old self)
+  } else {
+    @branches.get(id) is some(now) and now.name == name and now.buds == buds
+  }
+
+  // A new branch is late exactly when there are visits, and a correction never changes that.
+  claim if succeeds {
+    @branches[id].is_late
+      == if (old @branches).get(id) is some(was) { was.is_late } else { @visits.size > 0 }
+  }
+
   claim every other: BranchId {
     other == id or @branches.get(other) == (old @branches).get(other)
   }
@@ -100,17 +117,23 @@ pub fn Season.set_branch(edit self, id: BranchId, branch: Branch) {
   claim identical(self, Season { ..old self, branches: @branches })
 
   // Marking a branch changes nothing that a visit has found.
-  claim if not (old @branches).has(id) {
-    every visit in @visits { bloom.tally(self, visit) == bloom.tally(old self, visit) }
+  claim every visit in @visits {
+    (old @branches).has(id)
+      or if bloom.tally(old self, visit) returns before {
+        if bloom.tally(self, visit) returns after { after == before }
+      }
+  } by {
+    if not (old @branches).has(id) { bloom.late_branch_adds_nothing(old self, self, id, visit) }
   }
 
   for visit in @visits {
-    if visit.counts.get(id) is some(count) and count > branch.buds {
+    if visit.counts.get(id) is some(count) and count > buds {
       fail Refusal.too_few_buds(count, visit.date)
     }
   }
 
-  @branches[id] = branch
+  is_late = @branches.get(id)?.is_late else (not @visits.is_empty())
+  @branches[id] = Branch { name, buds, is_late }
 }
 
 // This is for a branch that was marked by mistake. One that has a history leaves by an event.

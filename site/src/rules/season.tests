@@ -8,8 +8,8 @@ test "a count can equal the buds, but not exceed them" {
 
 test "the buds can't be corrected to fewer than have been counted" {
   var season = season_of([visit(20, 30, 5)])
-  expect season.set_branch(south, Branch { name: "South", buds: 29 }) fails :too_few_buds(30, _)
-  season.set_branch(south, Branch { name: "South", buds: 30 })
+  expect season.set_branch(south, "South", 29) fails :too_few_buds(30, _)
+  season.set_branch(south, "South", 30)
 }
 
 test "visits are kept in order, one to a day" {

@@ -1,6 +1,6 @@
 // Compares a season's dates with a slow, plain reading of the README, which shares no code with
 // them.
-import ../fixtures { march, north, season_of, visit }
+import ../fixtures { march, marked, north, visit }
 import ./entries { Branch, Buds, Event }
 import ./questions
 import ./succession
@@ -13,7 +13,14 @@ type DayIndex = Int where 0 <= it < 6
 
 // A day with neither count had no visit.
 data Day { on_south: SouthTens?, on_north: NorthTens? }
-data Diary { days: [Day; 6], north_lost_on: DayIndex?, first_bloom: Tens, full_bloom: Tens }
+
+data Diary {
+  days: [Day; 6],
+  north_lost_on: DayIndex?,
+  is_north_late: Bool = false,
+  first_bloom: Tens,
+  full_bloom: Tens,
+}
 
 // The flowers counted on the south branch, which is 0, or the north, which is 1.
 fn Diary.count(self, day: Int, branch: Int) -> Int? {
@@ -27,9 +34,16 @@ fn Diary.visited(self) -> List<Int> {
 
 fn Diary.total(self, day: Int) -> Int { (@count(day, 0) else 0) + (@count(day, 1) else 0) }
 
+// Whether the north branch is in the day's sample.
+fn Diary.has_north(self, day: Int) -> Bool {
+  if @count(day, 1) is not none { return true }
+  has_joined = not @is_north_late or @visited().any(it => it < day and @count(it, 1) is not none)
+  has_joined and day < (@north_lost_on else 6)
+}
+
 // Whether the tree was at the stage, if the skipped branches were all in flower or all bare.
 fn Diary.is_at(self, day: Int, stage: Stage, are_skipped_open: Bool) -> Bool {
-  has_north = @count(day, 1) is not none or day < (@north_lost_on else 6)
+  has_north = @has_north(day)
   var open = @count(day, 0) else if are_skipped_open { 60 } else { 0 }
   if has_north {
     open += @count(day, 1) else if are_skipped_open { 40 } else { 0 }
@@ -61,9 +75,9 @@ fn Diary.dates_of(self, stage: Stage) -> Bracket {
   }
 }
 
-// Whether the day's visit counted every branch that the tree still had.
+// Whether the day's visit counted every branch in its sample.
 fn Diary.is_complete(self, day: Int) -> Bool {
-  @count(day, 0) is not none and (@count(day, 1) is not none or day >= (@north_lost_on else 6))
+  @count(day, 0) is not none and (@count(day, 1) is not none or not @has_north(day))
 }
 
 // Tries each day in the range, and keeps the last of those on which the line is nearest its mark.
@@ -87,7 +101,10 @@ fn Diary.likely_day(self, stage: Stage) -> Date? {
 
 // The visits are entered latest first, as when someone copies up an old notebook.
 fn Diary.as_sheet(self) -> Sheet {
-  var season = season_of([])
+  var season = marked([("South", 60)])
+  if @is_north_late { season.record(visit(31, 0, none)) }
+  season.set_branch(north, "North", 40)
+  season.remove_visit(march(31))
   for day in reverse @visited() {
     season.record(visit(day + 1, @count(day, 0), @count(day, 1)))
   }
@@ -104,7 +121,7 @@ fn Diary.as_sheet(self) -> Sheet {
   Sheet { tree_id: 1, profile: Profile { name: "Elder" }, is_example: false, season, protocol }
 }
 
-test "the dates and questions agree with a plain model, through skips, losses and falls" (
+test "the dates and questions agree with a plain model, through skips, late branches, losses and falls" (
   diary: Diary,
 ) {
   sheet = diary.as_sheet()
@@ -113,7 +130,9 @@ test "the dates and questions agree with a plain model, through skips, losses an
     == diary.visited().filter(day => diary.fell_on(day)).map(day => march(day + 1))
 }
 
-test "the likely days agree with a plain model, through skips, losses and falls" (diary: Diary) {
+test "the likely days agree with a plain model, through skips, late branches, losses and falls" (
+  diary: Diary,
+) {
   sheet = diary.as_sheet()
   for stage in Stage.all { expect sheet.likely_day(stage) == diary.likely_day(stage) }
 }
@@ -144,30 +163,30 @@ test "marking a branch changes no range, likely day, question or verdict until i
   next_visit: SouthTens?,
   is_lost: Bool,
 ) {
-  var plain = diary.as_sheet()
-  if plain.season.visits.is_empty() { return }
-  var marked = copy plain
-  marked.season.set_branch(west, Branch { name: "West", buds })
+  var before = diary.as_sheet()
+  if before.season.visits.is_empty() { return }
+  var after = copy before
+  after.season.set_branch(west, "West", buds)
 
   // Nor does correcting it, losing it, or logging a visit that leaves it blank.
-  marked.season.set_branch(west, Branch { name: "Crown", buds: 1 + buds / 2 })
+  after.season.set_branch(west, "Crown", 1 + buds / 2)
   if is_lost {
-    marked.season.set_event(2, Event { date: march(8), kind: :pruning, lost: [west] })
+    after.season.set_event(2, Event { date: march(8), kind: :pruning, lost: [west] })
   }
 
   if next_visit is some(tens) {
-    plain.season.record(visit(7, tens * 10, none))
-    marked.season.record(visit(7, tens * 10, none))
+    before.season.record(visit(7, tens * 10, none))
+    after.season.record(visit(7, tens * 10, none))
   }
 
   for stage in Stage.all {
-    expect marked.dates_of(stage) == plain.dates_of(stage)
-    expect marked.likely_day(stage) == plain.likely_day(stage)
+    expect after.dates_of(stage) == before.dates_of(stage)
+    expect after.likely_day(stage) == before.likely_day(stage)
   }
 
-  expect questions.raised_by(marked.season) == questions.raised_by(plain.season)
+  expect questions.raised_by(after.season) == questions.raised_by(before.season)
   other = [rival.as_sheet().season]
-  protocol = Protocol { ..plain.protocol, seasons_needed: 1 }
-  expect succession.compare([marked.season], other, protocol)
-    == succession.compare([plain.season], other, protocol)
+  protocol = Protocol { ..before.protocol, seasons_needed: 1 }
+  expect succession.compare([after.season], other, protocol)
+    == succession.compare([before.season], other, protocol)
 }

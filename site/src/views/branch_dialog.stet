@@ -13,13 +13,13 @@ pub view BranchDialog(sheet: Sheet, id: BranchId? = none, original: Branch? = no
   var refusal: Refusal? = none
 
   fn save() {
-    branch = Branch { name: @name.trim(), buds: @buds else return }
+    (typed_name, typed_buds) = (Text(@name.trim()), @buds else return)
     known_id = id
     store.change_season(
       @opened,
       id.map(it => Entry.branch(it)),
       "Branch saved",
-      it => it.set_branch(known_id else it.unused_branch_id(), branch),
+      it => it.set_branch(known_id else it.unused_branch_id(), typed_name, typed_buds),
     )
     on.close()
   }
@@ -46,9 +46,10 @@ pub view BranchDialog(sheet: Sheet, id: BranchId? = none, original: Branch? = no
   >
     <label>"Name" <input value={edit @name} placeholder="South, red ribbon"/></label>
     <label>"Buds" <input inputmode="numeric" required value={edit @buds}/></label>
-    if id is none and not sheet.season.visits.is_empty() {
+    if original?.is_late else (not sheet.season.visits.is_empty()) {
       <p class="muted">
-        "The visits so far will count as having skipped this branch, which may widen the dates."
+        "This branch is late, since it's marked after the season's first visit. It joins the sample at "
+        "its earliest count. Visits before that show it as “not yet marked”, and didn't skip it."
       </p>
     }
   </FormDialog>

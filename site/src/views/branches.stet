@@ -2,6 +2,7 @@
 import icons { Icon }
 import ../rules/entries { Branch, BranchId, Visit }
 import ../rules/sheet { Sheet }
+import ../words/counts
 import ../words/dates
 import ./branch_sketch { BranchSketch }
 import ./branch_dialog { BranchDialog }
@@ -55,7 +56,7 @@ view BranchCard(sheet: Sheet, id: BranchId, branch: Branch, visit: Visit?) {
   var is_editing = false
 
   count = visit?.counts.get(id)
-  is_lost = visit is some(seen) and sheet.season.is_lost(id, seen.date)
+  absence = if visit is some(seen) { counts.absence(sheet.season, seen, id) } else { none }
 
   <li class="branch" class.uncounted={visit is not none and count is none}>
     <div class="sketch"><BranchSketch open={count else 0} buds={branch.buds}/></div>
@@ -65,7 +66,7 @@ view BranchCard(sheet: Sheet, id: BranchId, branch: Branch, visit: Visit?) {
         if count is some(open) {
           "{open} of {branch.buds} open"
         } else {
-          "{branch.buds.with_noun("bud", "buds")}, {if is_lost { "lost" } else { "not counted" }}"
+          "{branch.buds.with_noun("bud", "buds")}, {absence else "not counted"}"
         }
       </small>
     </div>

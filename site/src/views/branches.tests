@@ -23,7 +23,7 @@ test "a branch's buds can be corrected, but not to fewer than a count" {
   expect ranges(tab)[1] == "Mar 15 or earlier"
 
   submit(tab, "Mark a branch", [("Name", "West"), ("Buds", "25")])
-  expect ranges(tab)[1] == "Unknown"
+  expect ranges(tab)[1] == "Mar 15 or earlier"
 }
 
 test "a branch can be deleted only if it has no history" {

@@ -18,7 +18,7 @@ const largest = 9223372036854775807
 // One tree, with one branch that has been counted, and one storm.
 fn book_with_ids(tree: Int, branch: Int, storm: Int) -> Notebook {
   var season = Season(2025)
-  season.set_branch(branch, Branch { name: "South", buds: 100 })
+  season.set_branch(branch, "South", 100)
   season.record(Visit { date: march(10), counts: Map.of([branch], id => (id, 7)) })
   season.set_event(storm, Event { date: march(12), kind: :storm })
 
@@ -54,8 +54,9 @@ test "whatever its ids, a notebook can be added to, read and backed up" {
 
   log_visit(tab, "2025-03-20", "90", "50")
   expect tab.count(css(".events li")) == 3
+  unmarked = "not yet marked"
   expect tab.texts(css(".visits tbody tr > :nth-child(-n+4)"))
-    == ["Mar 10", "7", "skipped", "skipped", "Mar 20", "90", "50", "skipped"]
+    == ["Mar 10", "7", unmarked, unmarked, "Mar 20", "90", "50", unmarked]
 
   tab.click("Succession")
   submit(tab, "Add a young tree", [("Name", "Whip")])
@@ -104,7 +105,7 @@ test "a file is taken exactly when each loss is one that the form could have log
 
   // The 2025 season marks branches 1 and 2, and only the 2024 season marks branch 3.
   var earlier = Season(2024), later = season_of([])
-  earlier.set_branch(3, Branch { name: "West", buds: 10 })
+  earlier.set_branch(3, "West", 10)
   later.set_event(1, Event { date: march(12), kind: :storm, lost: [1] })
   later.set_event(2, Event { date: march(14), kind: each(EventKind.storm, EventKind.pruning) })
   var book = book_of([("Elder", season_of([])), ("Young", later)])
@@ -129,7 +130,7 @@ fn odd_season(year: time.Year, buds: Buds) -> Season {
   (first, last) = (Date { year, month: 1, day: 1 }, Date { year, month: 12, day: 31 })
   stray = Drop { branch: 9, since: last, was: 0, now: max_buds }
   var season = Season(year)
-  season.set_branch(-1, Branch { name: "", buds })
+  season.set_branch(-1, "", buds)
   season.record(Visit { date: first, counts: Map.of([buds], it => (-1, it)) })
   season.record(Visit {
     date: last,
@@ -180,7 +181,7 @@ test "every part of the page can show the oddest trees that a file is allowed" {
 
 test "they can be merged too, beside the largest ids" {
   var mine = book_with_ids(largest, largest, largest)
-  mine.change_season(largest, 2025, it => it.set_branch(largest, Branch { name: "", buds: 99 }))
+  mine.change_season(largest, 2025, it => it.set_branch(largest, "", 99))
   var file = odd_book()
   file.start_season(4, odd_season(2025, 7))
 

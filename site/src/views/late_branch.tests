@@ -1,10 +1,12 @@
 // A branch that's marked once its season has visits.
 import json
 import test_tabs { BrowserTab, css, open_tab }
-import ../fixtures { april, log, my_spring }
+import ../fixtures { april, count, log, march, marked, my_book, my_spring, their_book }
 import ../rules/notebook { Notebook }
+import ../rules/season { Season }
 import ./driving { download_notebook, open_file, open_on, submit }
 import ./likely_day { cards }
+import ./merging { preview_of }
 
 with test_tabs
 
@@ -61,4 +63,79 @@ test "it joins the sample at its earliest count, even one that's added to an old
   expect cards(tab) == ["Mar 21–27", "Not seen by Mar 27"]
   expect tab.texts(css(".certainty")) == ["7-day window", "Open-ended"]
   expect on_c(tab) == [unmarked, "10", "skipped"]
+}
+
+test "the branch's card and the copied text say that it's not yet marked, until it's lost" {
+  tab = open_on(my_spring())
+  mark_c(tab)
+  expect tab.texts(css(".branch small"))[2] == "50 buds, {unmarked}"
+  tab.click("Log a storm or pruning")
+  tab.type("Date", "2025-04-01")
+  for target in ["C", "Save", "Season report", "Copy as text"] { tab.click(target) }
+  expect (tab.copied() else "").lines().filter(it => it.contains("% open")) == [
+    "- Mar 20: A 0, B 0, C {unmarked} (0% open).",
+    "- Mar 27: A 10, B 10, C {unmarked} (20% open).",
+    "- Apr 4: A 45, B 45, C lost (90% open).",
+  ]
+}
+
+// Opens a branch's form, and closes it again.
+fn says_late(tab: BrowserTab, button: Str) -> Bool {
+  tab.click(button)
+  found = tab.has_text(css("dialog"), "It joins the sample at its earliest count.")
+  tab.click("Cancel")
+  found
+}
+
+test "the form says which branches are late, and correcting one doesn't change that" {
+  tab = open_on(my_spring())
+  expect says_late(tab, "Mark a branch")
+  mark_c(tab)
+  for name in ["A", "C"] {
+    submit(tab, "Edit {name}", [("Name", "{name}2"), ("Buds", "51")])
+  }
+
+  expect says_late(tab, "Edit C2") and not says_late(tab, "Edit A2")
+  expect on_c(tab) == [unmarked, unmarked, unmarked]
+}
+
+test "a branch that's marked before any visit isn't late, unless another tab logs one meanwhile" {
+  is_overtaken = each(false, true)
+  tab = open_on(marked([("A", 50), ("B", 50)]))
+  other = open_tab("/")
+  expect not says_late(tab, "Mark a branch")
+  tab.click("Mark a branch")
+  for (label, text) in [("Name", "C"), ("Buds", "50")] { tab.type(label, text) }
+  if not is_overtaken { tab.click("Save") }
+  submit(other, "Log a visit", [("Date", "2025-03-20"), ("A", "0"), ("B", "0")])
+  if is_overtaken { tab.click("Save") }
+  expect on_c(tab) == [if is_overtaken { unmarked } else { "skipped" }]
+}
+
+test "a branch that was saved before any could be late isn't" {
+  tab = open_tab("/")
+  old_text = `{"protocol":{},"trees":[[1,{"profile":{"name":"Elder"},"seasons":[{"year":2025,`
+    + `"branches":[[1,{"name":"A","buds":50}],[2,{"name":"B","buds":50}],[3,{"name":"C","buds":50}]],`
+    + `"visits":[{"date":"2025-03-20","counts":[[1,0],[2,0]]}]}]}]]}`
+  tab.store(:unsent, "notebook", old_text)
+  tab.reload()
+  expect on_c(tab) == ["skipped"] and not says_late(tab, "Edit C")
+}
+
+// C is marked before the first visit or after it.
+fn spring_with_c(is_late: Bool) -> Season {
+  var made = marked([("A", 50), ("B", 50)])
+  if not is_late { made.set_branch(3, "C", 50) }
+  count(edit made, march(20), 0, 0)
+  made.set_branch(3, "C", 50)
+  made
+}
+
+test "in a merge my branches stay late or not, whatever theirs are" {
+  is_late = each(false, true)
+  var theirs = spring_with_c(not is_late)
+  count(edit theirs, march(24), 1, 1)
+  tab = preview_of(my_book(spring_with_c(is_late)), their_book(theirs))
+  tab.click("Merge")
+  expect on_c(tab) == List.filled(2, Text(if is_late { unmarked } else { "skipped" }))
 }

@@ -16,9 +16,7 @@ const names: List<Text> = ["Gate", "South, red ribbon", "PrunusYedoensisSomeiYos
 
 fn crowded_book(name: Str, trees: Int, branches: Int) -> Notebook {
   var season = Season(2025)
-  for id in 1..=branches {
-    season.set_branch(id, Branch { name: "{name} {id}", buds: 400 })
-  }
+  for id in 1..=branches { season.set_branch(id, "{name} {id}", 400) }
 
   for (day, open) in [(10, 0), (20, 300), (24, 200)] {
     var counts = Map<BranchId, Flowers>()
@@ -89,9 +87,9 @@ fn crowded_file(name: Str) -> Notebook {
   var file = crowded_book(name, 4, 4)
   file.set_profile(3, Profile { name: "{name} 3", replaces: 1 })
   file.trees[4].is_example = true
-  file.change_season(2, 2025, it => it.set_branch(5, Branch { name, buds: 9 }))
+  file.change_season(2, 2025, it => it.set_branch(5, name, 9))
   file.change_season(1, 2025, it => {
-    it.set_branch(1, Branch { name: "{name} 1", buds: 500 })
+    it.set_branch(1, "{name} 1", 500)
     for (day, open) in [(15, 5), (20, 299), (22, 450)] {
       visit = Visit {
         date: march(day),

@@ -120,7 +120,7 @@ fn left_out(tab: BrowserTab) -> List<Text> { tab.texts(css(".left-out")) }
 
 test "my buds stand, and a visit that counts more is left out" {
   var theirs = their_spring()
-  theirs.set_branch(id_of(theirs, "A"), Branch { name: "a", buds: 60 })
+  theirs.set_branch(id_of(theirs, "A"), "a", 60)
   count(edit theirs, april(3), 55, 44)
 
   tab = preview_of(my_book(my_spring()), their_book(theirs))
@@ -139,7 +139,7 @@ pub fn saved_in(tab: BrowserTab) -> Notebook {
 
 test "a season with other branches is left out, and a year that I lack still comes in" {
   var theirs = their_spring()
-  theirs.set_branch(id_of(theirs, "B"), Branch { name: "C", buds: 50 })
+  theirs.set_branch(id_of(theirs, "B"), "C", 50)
   earlier = season_of([visit(10, 0, 0, year: 2024), visit(20, 9, 0, year: 2024)], year: 2024)
 
   tab = preview_of(my_book(my_spring()), watched_by("Observer 2", "Elder", [earlier, theirs]))

@@ -58,7 +58,7 @@ test "nothing is saved if what the preview showed has changed, even in a tab tha
   tab.click("Take theirs")
   match Change.all[each(0..Change.all.size)] {
     :recount => book.change_season(1, 2025, it => count(edit it, march(27), 11, 11))
-    :buds => book.change_season(1, 2025, it => it.set_branch(1, Branch { name: "A", buds: 90 }))
+    :buds => book.change_season(1, 2025, it => it.set_branch(1, "A", 90))
     :new_year => book.start_season(1, Season(2024))
     :lost_year => book.remove_season(1, 2025)
     :rules => book.protocol.full_bloom_percent = 60

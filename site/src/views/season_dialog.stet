@@ -28,7 +28,7 @@ pub view SeasonDialog(id: TreeId, watched: Tree, on.close) {
     for field in @fields {
       branch_id = started.unused_branch_id()
       name = if field.name.is_blank() { "Branch {branch_id}" } else { field.name.trim() }
-      started.set_branch(branch_id, Branch { name, buds: field.buds else return })
+      started.set_branch(branch_id, name, field.buds else return)
     }
 
     tree_id = id

@@ -17,7 +17,7 @@ const west = 3
 // Elder's count fell on Mar 24, and its west branch has never been counted. Whip has no season.
 fn starting_book() -> Notebook {
   var season = season_of([visit(10, 0, 0), visit(20, 30, 9), visit(24, 20, 9)])
-  season.set_branch(west, Branch { name: "West", buds: 50 })
+  season.set_branch(west, "West", 50)
   season.set_event(1, Event { date: march(12), kind: :storm })
 
   var book = Notebook.empty()
@@ -83,7 +83,7 @@ test "every form stays open and can be saved, whatever another tab adds meanwhil
   book.change_season(elder, 2025, it => {
     it.record(visit(22, 15, 9))
     it.set_event(2, Event { date: march(21), kind: :pruning })
-    it.set_branch(4, Branch { name: "Crown", buds: 80 })
+    it.set_branch(4, "Crown", 80)
   })
 
   for id in [elder, whip] { book.start_season(id, season_of([], year: 2026)) }
@@ -125,7 +125,7 @@ test "a count doesn't pass to a branch that another tab marked in place of the o
   other.click("Delete")
   submit(other, "Mark a branch", [("Name", "Crown"), ("Buds", "80")])
   tab.click("Save")
-  expect other.texts(css(".branch small"))[2] == "80 buds, not counted"
+  expect other.texts(css(".branch small"))[2] == "80 buds, not yet marked"
 }
 
 test "a visit that another tab has moved isn't saved again on its old day" {
@@ -133,7 +133,7 @@ test "a visit that another tab has moved isn't saved again on its old day" {
   other = open_tab("/")
   submit(other, "Edit the visit on Mar 20", [("Date", "2025-03-22")])
   tab.click("Save")
-  expect ranges(other)[0] == "Mar 22 or earlier"
+  expect ranges(other)[0] == "Mar 11–22"
 }
 
 test "a yes to deleting one tree doesn't delete another that was added meanwhile" {
@@ -168,8 +168,8 @@ fn Change.apply(self, edit book: Notebook) {
     :delete_visits => for day in [20, 24] { it.remove_visit(march(day)) }
     :redate_event => it.set_event(1, Event { date: march(13), kind: :storm })
     :delete_event => it.remove_event(1)
-    :recount_buds => it.set_branch(west, Branch { ..it.branches[west], buds: 55 })
-    :rename_branch => it.set_branch(west, Branch { ..it.branches[west], name: "Crown" })
+    :recount_buds => it.set_branch(west, it.branches[west].name, 55)
+    :rename_branch => it.set_branch(west, "Crown", it.branches[west].buds)
     else => {}
   })
 

@@ -7,7 +7,13 @@ import ../rules/season { Season }
 
 pub fn on_branch(season: Season, visit: Visit, branch: BranchId) -> Text {
   if visit.counts.get(branch) is some(count) { return "{count}" }
-  if season.is_lost(branch, visit.date) { "lost" } else { "skipped" }
+  absence(season, visit, branch) else "skipped"
+}
+
+// Why a visit that didn't count the branch didn't skip it either.
+pub fn absence(season: Season, visit: Visit, branch: BranchId) -> Text? {
+  if season.is_lost(branch, visit.date) { return "lost" }
+  if season.is_not_yet_marked(branch, visit.date) { "not yet marked" } else { none }
 }
 
 pub fn credit(visit: Visit) -> Text? { visit.counted_by.map(name => "Counted by {name}") }
