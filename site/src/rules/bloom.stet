@@ -149,6 +149,17 @@ spec fn counts_as_short(
   is_beforehand and finding_at(season, visit, stage, protocol) == :short
 }
 
+// Whether a flower was seen to open between the range's two visits, if it has both.
+pub spec fn saw_a_flower_open(season: Season, range: Bracket) -> Bool {
+  every short in season.visits {
+    every reached in season.visits {
+      if range.last_short == short.date and range.first_reached == reached.date {
+        any id, now in reached.counts { short.counts.get(id) is some(was) and was < now }
+      }
+    }
+  }
+}
+
 pub fn date_stage(season: Season, stage: Stage, protocol: Protocol) -> Bracket {
   // A possibly missed stage could have come on the highest visit's day, or on any later one.
   claim every peak in season.visits {

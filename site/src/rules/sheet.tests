@@ -1,6 +1,8 @@
 // Compares a season's dates with a slow, plain reading of the README, which shares no code with
 // them.
 import ../fixtures { march, marked, north, visit }
+import ../words/caveats
+import ../words/dates
 import ./entries { Branch, Buds, Event }
 import ./questions
 import ./succession
@@ -189,4 +191,24 @@ test "marking a branch changes no range, likely day, question or verdict until i
   protocol = Protocol { ..before.protocol, seasons_needed: 1 }
   expect succession.compare([after.season], other, protocol)
     == succession.compare([before.season], other, protocol)
+}
+
+test "neither a card nor the report gives a range's width unless a flower was seen to open in it" (
+  diary: Diary,
+) {
+  sheet = diary.as_sheet()
+  for at, stage in Stage.all {
+    found = sheet.dates_of(stage)
+    short = Int((found.last_short else continue).day) - 1
+    reached = Int((found.first_reached else continue).day) - 1
+    has_opened = [0, 1].any(branch => {
+      diary.count(short, branch) is some(was)
+        and diary.count(reached, branch) is some(now)
+        and was < now
+    })
+
+    for words in [dates.certainty(found), caveats.of(sheet)[at]] {
+      expect has_opened or not words.contains("day")
+    }
+  }
 }

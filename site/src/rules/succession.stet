@@ -91,6 +91,12 @@ fn compare_stage(
     result.fit != :inside
   }
 
+  // A range counts for or against a tree only if flowers opened in it, and not just because the
+  // branches changed.
+  claim if result.fit != :unsure {
+    bloom.saw_a_flower_open(original, result.original) and bloom.saw_a_flower_open(young, result.young)
+  }
+
   original_dates = bloom.date_stage(original, stage, protocol)
   young_dates = bloom.date_stage(young, stage, protocol)
   apart = Gap.between(original_dates, young_dates)
