@@ -97,6 +97,27 @@ sample at its earliest count. Visits before that show it as "not yet marked", an
   which are late, and one from before this rule has none.
 - A late branch that's lost reads "lost" from that day, even if it was never counted.
 
+## A doubtful range
+
+Losing a slow branch, or counting a late one, can carry a tree past a stage though no flower opened.
+Counts can't settle the date then, so the page uses one rule.
+
+- A range with both ends is **doubtful** if the branches in both of its visits' samples wouldn't give it
+  by themselves: on those alone, the earlier visit isn't short or the later hasn't reached the stage,
+  or there are none. A branch that a visit skipped is in its sample, and unknown.
+- It keeps its dates, but its card says "Doubtful" in place of its width. The report's uncertainty,
+  the copied text and the CSV say "Full bloom is doubtful, since the marked branches changed between
+  Mar 28 and Mar 29."
+- This must always hold: **a doubtful stage never lets a season count inside the tolerance, and never
+  puts it outside.** The other stage still can put it outside. The proposal names each doubtful stage
+  and its tree, since its bar may lie within the band.
+
+The rule has a limit: **it only looks at the two visits at a range's ends, so a range that isn't
+doubtful may still owe its dates to a change of branches.** Count 39/5 on two branches of 50 buds, prune
+the second, and count 42 on the first the next day. Full bloom is "Known to the day", though the pruned
+branch may well have held it back. A range with an open end is never doubtful, and a doubtful one isn't
+widened, so the true day may lie outside it.
+
 ## A missed peak
 
 Volunteers easily miss a peak, and it shouldn't condemn a tree. Counts can't settle whether they
@@ -152,7 +173,7 @@ The owner has settled these as they're answered here.
 - **What of a skipped or lost branch?** A skipped one is unknown, and not zero. One that a storm or
   pruning took leaves the sample from that day. The report mentions both.
 - **When are two ranges inside a tolerance?** When even their worst case is, at both stages. They're
-  outside when even their best case isn't, at either stage. Other seasons count for neither side. A
+  outside when even their best case isn't, at either stage. A doubtful stage is neither. Other seasons count for neither side. A
   tree that's still short long after the other reached a stage is outside, even if a storm stripped it.
   But if that stage is possibly missed, only its visits before the highest can show it short.
 - **Do bad seasons count against a tree?** Yes. It also needs more seasons inside than outside.
@@ -193,8 +214,12 @@ The owner has settled these as they're answered here.
   they outnumber those outside. It's "Not recommended" exactly when some season is outside, and no
   more are inside than outside. Each shared year counts once.
 - **A season is inside the tolerance exactly when the two trees are close enough at both stages,
-  whichever days in their ranges were the true ones,** and neither has an open question. It's outside
-  exactly when, at some stage, even the closest days are too far apart, with or without questions.
+  whichever days in their ranges were the true ones,** and neither has an open question or a
+  doubtful stage. It's outside exactly when, at some stage that's doubtful for neither tree, even the
+  closest days are too far apart, with or without questions.
+- **A range with both ends is doubtful unless a flower was seen to open in it,** on a branch that both
+  of its visits counted. One with an open end never is. Which other ranges are doubtful, and that the
+  page then says so, are only tested.
 - **A young tree is compared with the original that it names, and never with itself.** Adding,
   editing, deleting or taking in trees never passes a proposal to a different tree, and withdraws one
   whose original is missing. Trees that you add beside yours, without merging, keep their seasons and
@@ -258,8 +283,8 @@ showed or is refused, that a new tree's proposal follows its original, who is na
 a visit, which of their notes, storms and prunings come in, and whose answers stand.
 
 Generated seasons check that each range holds the true date, while counts rise and once one is seen
-to fall. Three plain models, which share no logic with the rules, check a season's ranges, likely days
-and questions (rules/sheet.tests), which tree each proposal is for (rules/notebook.tests), and each
+to fall. Three plain models, which share no logic with the rules, check a season's ranges, doubts,
+likely days and questions (rules/sheet.tests), which tree each proposal is for (rules/notebook.tests), and each
 merged season (rules/merge_model.tests).
 
 ## The code

@@ -1,6 +1,7 @@
 // Turns a season's counts into what each visit found, and those into the dates of each stage.
 import time { Date }
 import ./bracket { Bracket, Finding, Sighting }
+import ./doubt
 import ./entries { BranchId, Visit }
 import ./protocol { Protocol, Stage }
 import ./questions
@@ -41,7 +42,7 @@ pub fn tally(season: Season, visit: Visit) -> Tally {
     if visit.counts.get(id) is some(count) {
       open += count
       buds += branch.buds
-    } else if not season.is_lost(id, visit.date) and not season.is_not_yet_marked(id, visit.date) {
+    } else if season.is_sampled(id, visit) {
       skipped += branch.buds
       buds += branch.buds
     }
@@ -154,7 +155,7 @@ pub spec fn saw_a_flower_open(season: Season, range: Bracket) -> Bool {
   every short in season.visits {
     every reached in season.visits {
       if range.last_short == short.date and range.first_reached == reached.date {
-        any id, now in reached.counts { short.counts.get(id) is some(was) and was < now }
+        doubt.did_a_flower_open(short, reached)
       }
     }
   }
@@ -207,12 +208,20 @@ pub fn date_stage(season: Season, stage: Stage, protocol: Protocol) -> Bracket {
     }
   }
 
+  // Only a range with both ends is doubtful, and every other such range saw a flower open.
+  claim if result.is_doubtful { result.width() is not none }
+  claim result.is_doubtful or saw_a_flower_open(season, result)
+
   sightings = season.visits.map(visit => Sighting {
     date: visit.date,
     finding: finding_at(season, visit, stage, protocol),
   })
 
-  Bracket.between(sightings, peak: peak_before_fall(season))
+  found = Bracket.between(sightings, peak: peak_before_fall(season))
+  (some(start), some(end)) = (found.last_short, found.first_reached) else return found
+  short = season.visit_on(start) else panic("a range starts after a visit")
+  reached = season.visit_on(end) else panic("a range ends on a visit")
+  Bracket { ..found, is_doubtful: doubt.is_doubtful(season, short, reached, stage, protocol) }
 }
 
 // Full bloom is never dated before first bloom, and is possibly missed whenever first bloom is.

@@ -8,11 +8,12 @@ pub data Sighting { date: Date, finding: Finding }
 
 // The stage came after `last_short`, and no later than `first_reached`. An end that no visit
 // supports is left open. If the stage is possibly missed, `missed_peak` is the day of the season's
-// highest visit.
+// highest visit. A range `is_doubtful` if it rests on a change in the marked branches.
 pub data Bracket {
   last_short: Date? = none,
   first_reached: Date? = none,
   missed_peak: Date? = none,
+  is_doubtful: Bool = false,
 }
 
 // Whether the stage could have come on this day.
@@ -77,6 +78,9 @@ pub fn Bracket.between(sightings: [Sighting], peak: Date? = none) -> Bracket {
 
   // Only a stage that no visit reached can have been missed.
   claim result.missed_peak == if result.first_reached is none { peak } else { none }
+
+  // Findings alone can't show a doubt.
+  claim not result.is_doubtful
 
   // Each end is a real visit, so the range is never narrower than the evidence.
   claim if result.first_reached is some(date) {

@@ -71,6 +71,11 @@ pub fn Season.is_not_yet_marked(self, id: BranchId, date: Date) -> Bool {
     and not @visits.any(it => it.date <= date and it.counts.has(id))
 }
 
+// Whether the visit either counted the branch or skipped it.
+pub fn Season.is_sampled(self, id: BranchId, visit: Visit) -> Bool {
+  visit.counts.has(id) or not (@is_lost(id, visit.date) or @is_not_yet_marked(id, visit.date))
+}
+
 // The branches that the tree still has at the season's end.
 pub fn Season.standing_branches(self) -> List<Branch> {
   standing = @branches.keys().filter(id => not @events.any((_, event) => event.lost.has(id)))

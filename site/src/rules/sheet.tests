@@ -44,8 +44,14 @@ fn Diary.has_north(self, day: Int) -> Bool {
 }
 
 // Whether the tree was at the stage, if the skipped branches were all in flower or all bare.
-fn Diary.is_at(self, day: Int, stage: Stage, are_skipped_open: Bool) -> Bool {
-  has_north = @has_north(day)
+fn Diary.is_at(
+  self,
+  day: Int,
+  stage: Stage,
+  are_skipped_open: Bool,
+  south_only: Bool = false,
+) -> Bool {
+  has_north = @has_north(day) and not south_only
   var open = @count(day, 0) else if are_skipped_open { 60 } else { 0 }
   if has_north {
     open += @count(day, 1) else if are_skipped_open { 40 } else { 0 }
@@ -62,6 +68,13 @@ fn Diary.fell_on(self, day: Int) -> Bool {
   })
 }
 
+// The south branch is in every sample, and the north only counts if it's in both.
+fn Diary.is_doubtful(self, short: Int, reached: Int, stage: Stage) -> Bool {
+  south_only = not @has_north(short) or not @has_north(reached)
+  @is_at(short, stage, true, south_only: south_only)
+    or not @is_at(reached, stage, false, south_only: south_only)
+}
+
 fn Diary.dates_of(self, stage: Stage) -> Bracket {
   visited = @visited()
   reached = visited.first_where(day => @is_at(day, stage, false))
@@ -74,6 +87,7 @@ fn Diary.dates_of(self, stage: Stage) -> Bracket {
     last_short: short.map(day => march(day + 1)),
     first_reached: reached.map(day => march(day + 1)),
     missed_peak: peak.map(day => march(day + 1)),
+    is_doubtful: short is some(from) and reached is some(to) and @is_doubtful(from, to, stage),
   }
 }
 
@@ -210,5 +224,18 @@ test "neither a card nor the report gives a range's width unless a flower was se
     for words in [dates.certainty(found), caveats.of(sheet)[at]] {
       expect has_opened or not words.contains("day")
     }
+  }
+}
+
+test "a range is doubtful only if the branches did change, and then it has no likely day" (
+  diary: Diary,
+) {
+  sheet = diary.as_sheet()
+  for stage in Stage.all {
+    found = sheet.dates_of(stage)
+    if not found.is_doubtful { continue }
+    ends = [found.last_short, found.first_reached].filter_map(it => it)
+    expect ends.count(date => diary.has_north(Int(date.day) - 1)) == 1
+    expect sheet.likely_day(stage) is none
   }
 }

@@ -91,24 +91,35 @@ fn compare_stage(
     result.fit != :inside
   }
 
+  // A doubtful stage is neither inside nor outside.
+  claim if result.original.is_doubtful or result.young.is_doubtful { result.fit == :unsure }
+
   // A range counts for or against a tree only if flowers opened in it, and not just because the
   // branches changed.
   claim if result.fit != :unsure {
-    bloom.saw_a_flower_open(original, result.original) and bloom.saw_a_flower_open(young, result.young)
+    bloom.saw_a_flower_open(original, result.original)
+      and bloom.saw_a_flower_open(young, result.young)
   }
 
   original_dates = bloom.date_stage(original, stage, protocol)
   young_dates = bloom.date_stage(young, stage, protocol)
   apart = Gap.between(original_dates, young_dates)
+  is_doubtful = original_dates.is_doubtful or young_dates.is_doubtful
   StageComparison {
     original: original_dates,
     young: young_dates,
     gap: apart,
-    fit: apart.fit(protocol.tolerance_days),
+    fit: if is_doubtful { :unsure } else { apart.fit(protocol.tolerance_days) },
   }
 }
 
+spec fn is_doubtful_at(original: Season, young: Season, stage: Stage, protocol: Protocol) -> Bool {
+  bloom.date_stage(original, stage, protocol).is_doubtful
+    or bloom.date_stage(young, stage, protocol).is_doubtful
+}
+
 spec fn fit_at(original: Season, young: Season, stage: Stage, protocol: Protocol) -> Fit {
+  if is_doubtful_at(original, young, stage, protocol) { return :unsure }
   Gap.between(bloom.date_stage(original, stage, protocol), bloom.date_stage(young, stage, protocol))
     .fit(protocol.tolerance_days)
 }
@@ -135,6 +146,14 @@ fn compare_season(original: Season, young: Season, protocol: Protocol) -> Shared
   claim every stage: Stage {
     if bloom.is_missed(original, stage, protocol) or bloom.is_missed(young, stage, protocol) {
       result.standing != :inside
+    }
+  }
+
+  // Nor can a doubtful stage, and a season that has one is outside only by its other stage.
+  claim every stage: Stage {
+    if is_doubtful_at(original, young, stage, protocol) {
+      other_fit = if stage == :first { full_fit } else { first_fit }
+      result.standing == if other_fit == :outside { :outside } else { :unsure }
     }
   }
 

@@ -75,8 +75,14 @@ test "a doubtful stage is neither inside nor outside, but the other stage can st
   )
   sure = spring([(first.0, 0, 0), (first.1, 4, 4), (full.0, 35, 35), (full.1, 45, 45)])
   doubtful = pruned(spring([(march(20), 0, 0), (march(21), 4, 4), (march(28), 42, 5)]))
-  tab = if each(true, false) { open_on_pair(sure, doubtful) } else { open_on_pair(doubtful, sure) }
+  is_young = each(true, false)
+  tab = if is_young { open_on_pair(sure, doubtful) } else { open_on_pair(doubtful, sure) }
   tab.click("Succession")
+  name = if is_young { "Whip" } else { "Elder" }
+  expect tab.texts(css(".verdict .doubtful")) == [
+    "Full bloom in 2025 is doubtful for {name}, since its marked branches changed. That stage counts for neither side.",
+  ]
+
   expect tab.texts(css(".verdict li")) == ["2025 {standing}"]
   expect [1, 2].map(
     row => tab.attribute(css(".gaps tbody tr:nth-child({row}) svg"), "aria-label") else ""

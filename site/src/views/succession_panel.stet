@@ -43,6 +43,7 @@ view ProposalCard(proposal: Proposal) {
         }
       </ul>
       for i, note in verdicts.unseen_stages(proposal) key i { <p class="unseen">{note}</p> }
+      for i, note in verdicts.doubtful_stages(proposal) key i { <p class="doubtful">{note}</p> }
     </div>
     if not found.shared.is_empty() {
       <GapTable shared={found.shared} tolerance={protocol.tolerance_days}/>

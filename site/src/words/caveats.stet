@@ -35,6 +35,10 @@ fn about_stage(sheet: Sheet, stage: Stage) -> Text {
     return "{stage.label} wasn't seen, and may have come and gone between visits. The highest visit was on {dates.day(peak)}, and a count fell later."
   }
 
+  if found.is_doubtful and found.last_short is some(start) and found.first_reached is some(end) {
+    return "{stage.label} is doubtful, since the marked branches changed between {dates.day(start)} and {dates.day(end)}."
+  }
+
   doubt = match found.width() {
     some(1) => "is known to the day."
     some(2) => "could have come on either of 2 days."

@@ -26,6 +26,7 @@ fn span(from: Date, to: Date) -> Text {
 pub fn likely(date: Date) -> Text { "Likely {day(date)}" }
 
 pub fn certainty(dates: Bracket) -> Text {
+  if dates.is_doubtful { return "Doubtful" }
   match dates.width() {
     some(1) => "Known to the day"
     some(days) => "{days}-day window"

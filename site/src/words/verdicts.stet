@@ -66,3 +66,24 @@ pub fn unseen_stages(proposal: Proposal) -> List<Text> {
 
   found
 }
+
+// Each stage that counts for neither side because it's doubtful, wherever its bar lies.
+pub fn doubtful_stages(proposal: Proposal) -> List<Text> {
+  var found = List<Text>()
+  for season in proposal.comparison.shared {
+    for stage in Stage.all {
+      compared = season.at(stage)
+      for (name, range) in [
+        (proposal.original_name, compared.original),
+        (proposal.young_name, compared.young),
+      ] {
+        if not range.is_doubtful { continue }
+        found.push(
+          "{stage.label} in {season.year} is doubtful for {name}, since its marked branches changed. That stage counts for neither side."
+        )
+      }
+    }
+  }
+
+  found
+}
