@@ -6,9 +6,10 @@ import ../fixtures {
   answer_on, april, count, id_of, log, march, marked, my_book, my_spring, season_of, their_book,
   their_spring, visit, watched_by,
 }
-import ../rules/entries { Branch }
+import ../rules/entries { Buds, Flowers }
 import ../rules/notebook { Notebook }
 import ../rules/protocol { Protocol }
+import ../rules/season { Season }
 import ../rules/tree { Profile, Tree }
 import ./driving { download_notebook, open_book, open_file, ranges }
 
@@ -158,6 +159,38 @@ test "a season with other branches is left out, and a year that I lack still com
   expect visits_in(tab) == ["Mar 20|0|0", "Mar 27|10|10", "Apr 4|45|45"]
   tab.type("Season", "2024 season")
   expect visits_in(tab) == ["Mar 10|0|0|Counted by Observer 2", "Mar 20|9|0|Counted by Observer 2"]
+}
+
+// It has one visit, on Mar 29.
+fn spring_with_buds(on_a: Buds, on_b: Buds, open: Flowers) -> Season {
+  var made = marked([("A", on_a), ("B", on_b)])
+  count(edit made, march(29), open, open)
+  made
+}
+
+const unlike_buds =
+  "This season is left out, since branches whose buds differ so much may not be the same."
+
+test "a teammate's 21% doesn't become my full bloom, and each branch that's to blame is named" {
+  tab = preview_of(my_book(my_spring()), their_book(spring_with_buds(200, 200, 42)))
+  expect changes(tab).is_empty() and tab.is_visible("Nothing new") and tab.is_disabled("Merge")
+  expect left_out(tab) == [
+    "{unlike_buds} A has 50 buds in your notebook, and 200 in the file. B has 50 buds in your notebook, and 200 in the file.",
+  ]
+}
+
+test "a season is left out if a branch has over one and a half times the buds, on either side" {
+  (buds, is_left_out) = each((200, true), (76, true), (33, true), (75, false), (34, false))
+  earlier = marked([("A", buds), ("B", 50)], year: 2024)
+  file = watched_by("", "Elder", [earlier, spring_with_buds(buds, 50, 30)])
+  tab = preview_of(my_book(my_spring()), file)
+  reason = "{unlike_buds} A has 50 buds in your notebook, and {buds} in the file."
+  expect left_out(tab) == if is_left_out { [reason] } else { [] }
+
+  tab.click("Merge")
+  expect ranges(tab)[1] == if is_left_out { "Mar 28 – Apr 4" } else { "Mar 30 – Apr 4" }
+  seasons = saved_in(tab).trees[1].seasons
+  expect seasons[0] == earlier and (seasons[1] == my_spring()) == is_left_out
 }
 
 test "their storm joins mine, and a pruning of a branch that I counted later is left out" {
