@@ -39,6 +39,18 @@ pub spec fn do_branches_pair(mine: Season, theirs: Season) -> Bool {
   has_namesakes(mine, theirs) and has_namesakes(theirs, mine)
 }
 
+// Whether a count stands for much the same share on my branch as on theirs of that name: neither
+// has over one and a half times the other's buds.
+pub spec fn have_like_buds(mine: Map<BranchId, Branch>, theirs: Map<BranchId, Branch>) -> Bool {
+  every _, branch in mine {
+    every _, namesake in theirs {
+      if is_same_name(branch.name, namesake.name) {
+        2 * branch.buds <= 3 * namesake.buds and 2 * namesake.buds <= 3 * branch.buds
+      }
+    }
+  }
+}
+
 // Whether my visit is on the day of theirs, with just its counts, each on the branch of that name.
 pub spec fn has_their_counts(
   mine: Map<BranchId, Branch>,

@@ -55,6 +55,7 @@ spec fn accounts_for(plan: SeasonPlan, mine: Season?, theirs: Season, taken: [Da
     :unpaired(own, _) => identical(mine, some(own)) and not incoming.do_branches_pair(own, theirs)
     :shared(own, _, merged) => identical(mine, some(own))
       and incoming.do_branches_pair(own, theirs)
+      and incoming.have_like_buds(own.branches, theirs.branches)
       and season_merge.keeps_entries(own, merged.season, taken)
       and merged.visits.size == theirs.visits.size
       and every at in 0..theirs.visits.size {

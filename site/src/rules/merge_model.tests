@@ -25,7 +25,7 @@ fn drawn_season(edit draws: Rng, year: time.Year) -> Season {
       made.record(Visit { date: march(31, year), counts: Map.of_pairs([(1, 0)]) })
     }
 
-    made.set_branch(at + 1, name, 1 + min(draws.below(6), 1))
+    made.set_branch(at + 1, name, [2, 3, 3, 3, 4][draws.below(5)])
   }
 
   made.remove_visit(march(31, year))
@@ -314,6 +314,30 @@ test "every count in the file is on the right tree, day and branch, or the previ
               or it.starts_with("This season is left out")
           )
           expect now.visits.get(day)?.counts == visit.counts or is_shown_as_clash or is_explained
+        }
+      }
+    }
+  }
+}
+
+test "no count that comes in stands for over one and a half times its share, or under two thirds" (
+  seed: u32,
+) {
+  var draws = random.new(seed)
+  for _ in 0..10 {
+    chosen = drawn_pairing(edit draws)
+    book = saved(chosen)
+    for id, choice in chosen.choices {
+      :mine(target) = choice.destination else continue
+      for season in chosen.file.trees[id].seasons {
+        was = plain(chosen.mine.trees[target].season_in(season.year) else continue)
+        now = plain(book.trees[target].season_in(season.year) else panic("the year is there"))
+        for day, visit in now.visits {
+          if was.visits.get(day)?.counts == visit.counts { continue }
+          for name, _ in visit.counts {
+            growth = F64(plain(season).buds[name]) / F64(now.buds[name])
+            expect 0.66 < growth <= 1.5
+          }
         }
       }
     }
