@@ -65,8 +65,9 @@ And these are the rules, which the owner has settled:
   and your trees' details and proposals, stay. A new tree's proposal follows its original, and is
   withdrawn if that's left out. Pairs that you chose aren't remembered for the next merge.
 - **Seasons.** A year that you lack is copied whole. In a shared year, branches pair by name, and the
-  season is left out unless they pair one to one. Your buds stand, and so does which
-  of your branches are late.
+  season is left out unless they pair one to one. It's also left out if a paired branch has over one and
+  a half times as many buds in either notebook as in the other, and the preview names each such branch,
+  with both numbers. Otherwise your buds stand, and so does which of your branches are late.
 - **Visits.** One is left out if a count exceeds your buds, or it counts a branch after the day that you
   lost it. Otherwise one on a day that you lack is added, even tomorrow's. One with just your counts
   is the same visit, and yours takes its note if it has none. Any other is a clash. **Keep mine** leaves
@@ -85,6 +86,10 @@ And these are the rules, which the owner has settled:
 Merging has a limit: **a file can't show what was deleted or moved.** So a visit that you deleted comes
 back if theirs still has it, and one that you moved comes back on its old day. The same goes for a
 storm, a pruning, a note or an answer.
+
+The rule on buds has a limit too: **different branches with the same name and similar buds still
+pair.** Unnamed ones are all "Branch 1", "Branch 2" and so on, so give yours names that the team agrees
+on. Their counts are read against your buds, so 42 of their 75, which is 56%, becomes 84% of your 50.
 
 ## A late branch
 
@@ -242,9 +247,12 @@ The owner has settled these as they're answered here.
   on a day where you chose Take theirs. Your rules, your trees' details and proposals, and all of an
   unpaired tree stay. New trees come with all their seasons.
 - **A merge works out a place for every count of a paired tree, on its day and the branch of that
-  name.** The exceptions are a season whose branches don't pair one to one, and a visit that exceeds
-  your buds, counts a branch after you lost it, or is a clash where you kept yours. That the season
-  which it works out is then saved, and that the preview names the exceptions, are only tested.
+  name.** The exceptions are a season whose branches don't pair one to one or differ too much in buds,
+  and a visit that exceeds your buds, counts a branch after you lost it, or is a clash where you kept
+  yours. That the season which it works out is then saved, and that the preview names the exceptions,
+  are only tested.
+- **A shared season whose branches pair is left out exactly when one has over one and a half times as
+  many buds in either notebook as in the other.**
 - **No form logs a new visit, a storm or a pruning for a day after today.** A merge into a shared season
   adds no date that the file's season doesn't have, but that may be tomorrow.
 - **An unreadable notebook is never deleted until you've said yes.** That the yes was about that

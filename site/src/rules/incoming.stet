@@ -1,6 +1,6 @@
 // Puts a teammate's season in terms of my branches, since each notebook has its own ids for them.
 import unicode
-import ./entries { Answer, Branch, BranchId, Drop, Event, Flowers, Visit }
+import ./entries { Answer, Branch, BranchId, Buds, Drop, Event, Flowers, Visit }
 import ./season { Season }
 
 fn is_same_name(one: Str, other: Str) -> Bool { unicode.name_key(one) == unicode.name_key(other) }
@@ -8,7 +8,12 @@ fn is_same_name(one: Str, other: Str) -> Bool { unicode.name_key(one) == unicode
 expect is_same_name(" elder", "Elder\u{a0}") and is_same_name("ÉRABLE", "érable")
 expect not is_same_name("Old one", each("Oldone", "Old  one", "Old one 2"))
 
-pub data BudGap { mine: Branch, their_buds: Int }
+pub data BudGap { mine: Branch, their_buds: Buds }
+
+// With so many more buds on one side, they may well be two different branches.
+pub fn BudGap.is_too_wide(self) -> Bool {
+  2 * max(@mine.buds, @their_buds) > 3 * min(@mine.buds, @their_buds)
+}
 
 // Their entries, earliest first. They may not fit my season.
 pub type Incoming {
@@ -83,6 +88,11 @@ pub fn translate(mine: Season, theirs: Season) -> Incoming? {
     }
   }
 
+  claim if result is some(found) {
+    have_like_buds(mine.branches, theirs.branches)
+      == every gap in found.bud_gaps { not gap.is_too_wide() }
+  }
+
   _ = try namesakes(theirs, mine)
   pairs = try namesakes(mine, theirs)
   Incoming {
@@ -95,11 +105,25 @@ pub fn translate(mine: Season, theirs: Season) -> Incoming? {
       ..event,
       lost: pairs.keys().filter(id => event.lost.has(pairs[id])),
     }),
-    bud_gaps: pairs.filter_map((id, their_id) => {
-      gap = BudGap { mine: mine.branches[id], their_buds: theirs.branches[their_id].buds }
-      if gap.mine.buds != gap.their_buds { gap } else { none }
-    }),
+    bud_gaps: gaps_in(mine, theirs, pairs),
   }
+}
+
+fn gaps_in(mine: Season, theirs: Season, pairs: Pairs) -> List<BudGap> {
+  proved require every id, branch in mine.branches {
+    pairs.get(id) is some(it) and is_only_namesake(theirs, it, branch.name)
+  }
+
+  claim have_like_buds(mine.branches, theirs.branches)
+    == every gap in result { not gap.is_too_wide() }
+
+  var gaps = List<BudGap>()
+  for id, branch in mine.branches {
+    their_buds = theirs.branches[pairs[id]].buds
+    if branch.buds != their_buds { gaps.push(BudGap { mine: branch, their_buds }) }
+  }
+
+  gaps
 }
 
 fn namesakes(season: Season, other: Season) -> Pairs? {

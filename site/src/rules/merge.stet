@@ -13,10 +13,12 @@ pub type SeasonPlan =
   | copied(Season)
   | shared(mine: Season, bud_gaps: List<BudGap>, merged: Merged)
   | unpaired(mine: Season, theirs: Season)
+  | unlike_buds(mine: Season, too_wide: List<BudGap>)
 
 pub fn SeasonPlan.year(self) -> Int {
   match self {
-    :copied(season) | :shared(season, _, _) | :unpaired(season, _) => season.year
+    :copied(season) | :shared(season, _, _) | :unpaired(season, _) | :unlike_buds(season, _) =>
+      season.year
   }
 }
 
@@ -33,7 +35,7 @@ pub fn SeasonPlan.visits_in(self) -> Int {
   match self {
     :copied(theirs) => theirs.visits.size
     :shared(_, _, merged) => merged.visits_in()
-    :unpaired(_, _) => 0
+    :unpaired(_, _) | :unlike_buds(_, _) => 0
   }
 }
 
@@ -41,7 +43,7 @@ pub fn SeasonPlan.events_in(self, kind: EventKind) -> Int {
   match self {
     :copied(theirs) => theirs.events.count((_, it) => it.kind == kind)
     :shared(_, _, merged) => merged.events_in(kind)
-    :unpaired(_, _) => 0
+    :unpaired(_, _) | :unlike_buds(_, _) => 0
   }
 }
 
@@ -53,6 +55,8 @@ spec fn accounts_for(plan: SeasonPlan, mine: Season?, theirs: Season, taken: [Da
       and identical(copied.branches, theirs.branches)
       and every visit in theirs.visits { season_merge.has_counts(copied, visit) }
     :unpaired(own, _) => identical(mine, some(own)) and not incoming.do_branches_pair(own, theirs)
+    :unlike_buds(own, _) =>
+      identical(mine, some(own)) and not incoming.have_like_buds(own.branches, theirs.branches)
     :shared(own, _, merged) => identical(mine, some(own))
       and incoming.do_branches_pair(own, theirs)
       and incoming.have_like_buds(own.branches, theirs.branches)
@@ -74,6 +78,8 @@ fn plan_season(mine: Season?, original: Season, observer: Str, taken: [Date]) ->
   theirs.credit(observer)
   own = mine else return :copied(theirs)
   found = incoming.translate(own, theirs) else return :unpaired(own, theirs)
+  too_wide = found.bud_gaps.filter(it => it.is_too_wide())
+  if not too_wide.is_empty() { return :unlike_buds(own, too_wide) }
   :shared(own, found.bud_gaps, season_merge.merge(own, found, taken))
 }
 

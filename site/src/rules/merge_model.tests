@@ -234,6 +234,12 @@ fn expected(mine: Season?, theirs: Season, observer: Str, taken: [Date]) -> Plai
   own = mine else return plain(theirs, observer: observer)
   var model = plain(own)
   if names_in(own) == names_in(theirs) and model.buds.size == own.branches.size {
+    for name, buds in plain(theirs).buds {
+      if F64(buds) > 1.5 * F64(model.buds[name]) or F64(model.buds[name]) > 1.5 * F64(buds) {
+        return model
+      }
+    }
+
     days = taken.filter(it => it.year == own.year).map(it => Int(it.day))
     model.take_in(plain(theirs, observer: observer), days)
   }

@@ -181,7 +181,7 @@ test "every part of the page can show the oddest trees that a file is allowed" {
 
 test "they can be merged too, beside the largest ids" {
   var mine = book_with_ids(largest, largest, largest)
-  mine.change_season(largest, 2025, it => it.set_branch(largest, "", 99))
+  mine.change_season(largest, 2025, it => it.set_branch(largest, "", 9))
   var file = odd_book()
   file.start_season(4, odd_season(2025, 7))
 

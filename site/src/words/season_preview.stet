@@ -1,6 +1,7 @@
 // What a merge would do with one of the file's seasons, in words.
 import ../rules/bloom
 import ../rules/entries { Event, Visit }
+import ../rules/incoming { BudGap }
 import ../rules/merge { SeasonPlan }
 import ../rules/protocol { Protocol, Stage }
 import ../rules/questions
@@ -65,9 +66,16 @@ pub fn left_out(plan: SeasonPlan) -> List<Text> {
     :unpaired(mine, theirs) => [
       "This season is left out, since its branches don't pair one to one. Yours: {marked(mine)}. Theirs: {marked(theirs)}.",
     ]
+    :unlike_buds(_, too_wide) => [
+      "This season is left out, since branches whose buds differ so much may not be the same. {too_wide.map(both_buds).join(" ")}",
+    ]
     :shared(mine, _, merged) => merged.visits.filter_map(it => lost_from_visit(mine, it))
       + merged.events.flat_map(it => lost_from_event(merged.season, it))
   }
+}
+
+fn both_buds(gap: BudGap) -> Text {
+  "{gap.mine.name} has {gap.mine.buds.with_noun("bud", "buds")} in your notebook, and {gap.their_buds} in the file."
 }
 
 fn marked(season: Season) -> Text {
