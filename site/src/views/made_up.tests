@@ -4,7 +4,9 @@ import test_tabs { BrowserTab, css, open_tab, wait }
 import ../example
 import ../fixtures { season_of, visit }
 import ../rules/tree { Profile, Tree }
-import ./driving { download_notebook, log_visit, open_book, open_file, open_on, submit }
+import ./driving {
+  download_notebook, log_visit, open_book, open_file, open_on, open_on_pair, submit,
+}
 
 with test_tabs
 
@@ -85,4 +87,37 @@ test "every report says that it's made up exactly when its tree is, whatever is 
       expect admissions(tab) == List.filled(4, id != real)
     }
   }
+}
+
+// The trees that the page says are made up.
+fn named(tab: BrowserTab, is_printing: Bool) -> List<Text> {
+  tab.set_printing(is_printing)
+  found = tab.texts(css("p"))
+    .filter_map(it => Text(try it.strip_suffix(" is a made-up example, not an observation.")))
+  tab.set_printing(false)
+  found
+}
+
+test "a proposal names its made-up original, on screen and in print, and by its new name" {
+  set_time_limit(120s)
+  tab = open_tab("/")
+  submit(tab, "Add a tree", [("Name", "Mine"), ("Proposed to replace", "Old Ferry Cherry")])
+  submit(tab, "Start a season", [("Buds on branch 1", "50")])
+  for name in ["Old Ferry Cherry", "Ferry Elder"] {
+    tab.visit("/?tree=1")
+    rename(tab, name)
+    expect named(tab, true) == [name]
+
+    tab.click("Mine")
+    expect named(tab, true).is_empty()
+    tab.click("Succession")
+    expect named(tab, false) == [name] and named(tab, true) == [name]
+  }
+}
+
+test "a proposal between two real trees names neither" {
+  tab = open_on_pair(season_of([]), season_of([]))
+  tab.click("Succession")
+  expect tab.count(css(".proposal")) == 1 and not tab.screen().contains("made-up")
+  expect named(tab, true).is_empty()
 }
