@@ -2,11 +2,12 @@
 import csv
 import test_tabs { BrowserTab, css, open_tab, wait }
 import ../example
-import ../fixtures { season_of, visit }
+import ../fixtures { april, log, my_spring, season_of, visit }
 import ../rules/tree { Profile, Tree }
 import ./driving {
-  download_notebook, log_visit, open_book, open_file, open_on, open_on_pair, submit,
+  book_of, download_notebook, log_visit, open_book, open_file, open_on, open_on_pair, submit,
 }
+import ./tree_screen
 
 with test_tabs
 
@@ -90,9 +91,9 @@ test "every report says that it's made up exactly when its tree is, whatever is 
 }
 
 // The trees that the page says are made up.
-fn named(tab: BrowserTab, is_printing: Bool) -> List<Text> {
+fn named(tab: BrowserTab, is_printing: Bool, within: Str = "body") -> List<Text> {
   tab.set_printing(is_printing)
-  found = tab.texts(css("p"))
+  found = tab.texts(css("{within} p"))
     .filter_map(it => Text(try it.strip_suffix(" is a made-up example, not an observation.")))
   tab.set_printing(false)
   found
@@ -120,4 +121,39 @@ test "a proposal between two real trees names neither" {
   tab.click("Succession")
   expect tab.count(css(".proposal")) == 1 and not tab.screen().contains("made-up")
   expect named(tab, true).is_empty()
+}
+
+test "every printout says so of just the made-up trees whose dates or verdict it gives" {
+  set_time_limit(120s)
+  var season = my_spring()
+  log(edit season, :storm, april(6), [])
+  var book = book_of([("Elder", season), ("Whip", season)])
+  book.trees[2].profile.replaces = 1
+  for id in [1, 2] { book.trees[id].is_example = each(false, true) }
+  made_up = book.trees.values().filter(it => it.is_example).map(it => copy it.profile.name)
+
+  tab = open_book(book)
+  for id, open in book.trees {
+    own = made_up.filter(name => name == open.profile.name)
+    for part in tree_screen.Part.all {
+      tab.visit("/?tree={id}&part={part.name}")
+      match part {
+        :notes => expect named(tab, true) == own
+        :report => {
+          tab.set_printing(true)
+          expect tab.has_text(css("body"), sentence) == open.is_example
+          tab.set_printing(false)
+        }
+        :succession => expect named(tab, true) == made_up and named(tab, false) == made_up
+      }
+    }
+
+    // An open form is printed in place of the page.
+    tab.click("Field notes")
+    for button in ["Edit the visit on Mar 27", "Edit Storm on Apr 6"] {
+      tab.click(button)
+      expect named(tab, true, within: "dialog") == own
+      tab.click("Cancel")
+    }
+  }
 }
