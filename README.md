@@ -16,6 +16,11 @@ verdict under **Succession** change. Then choose **Start my own notebook**. An e
 begins its uncertainty with "This is a made-up example, not an observation.", on screen, in print, in
 the copied text and in each CSV row. That holds after the tree is renamed or passed on in a file.
 
+A proposal says "Old Ferry Cherry is a made-up example, not an observation." for each made-up tree in
+it, on screen and in print, and its verdict stands. So do a made-up tree's Field notes in print, and
+its forms for a visit, a storm or a pruning. This must always hold: **no printout gives a made-up
+tree's dates or verdict without saying so.**
+
 1. Add a tree and start a season, counting the buds on a few marked branches.
 2. **Log a visit** whenever you can, along with any storm or pruning. Answer the page's questions.
 3. Print, copy or download the **Season report**, which states its uncertainty.
@@ -236,8 +241,8 @@ The owner has settled these as they're answered here.
   an answer changes no count. Starting or deleting a season leaves the other seasons, and clearing the
   example leaves every tree that isn't made up.
 - **Editing a tree or its seasons, or taking it in from a file, never changes whether it's made up.**
-  That a tree which you start isn't marked as made up, that a file keeps the mark, and that the report
-  then says so, are only tested.
+  A proposal lists just those of its trees that are. That a tree which you start isn't marked as made
+  up, that a file keeps the mark, and that the page and its printouts then say so, are only tested.
 - **A file that reads as a notebook is turned down exactly when it has an entry after tomorrow, or a
   loss of an unmarked or repeated branch.** The date named is the earliest such, and the tree is the
   first in the file to have it. That the page then offers no way to take it in is only tested.

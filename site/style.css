@@ -44,6 +44,10 @@ h1, h2, p, label, .paper > ul { overflow-wrap: anywhere }
 .panel section > header { display: flex; flex-wrap: wrap; align-items: center; gap: 0.75rem; margin-bottom: 0.75rem }
 .panel section > header > h2 { flex: 1 0 auto; margin: 0 }
 
+@media screen {
+  .print-only { display: none !important }
+}
+
 @media print {
   .screen-only { display: none !important }
 

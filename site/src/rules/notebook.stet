@@ -237,15 +237,17 @@ pub fn Notebook.change_season(
   found.put_season(changed)
 }
 
+// `made_up` names those of the two trees that are examples, the original first.
 pub data Proposal {
   key young: TreeId,
   young_name: Text,
   original_name: Text,
+  made_up: List<Text>,
   comparison: Comparison,
 }
 
 // Whether this compares a young tree with the different tree that it was proposed to replace, each
-// on its own side, by the team's rules.
+// on its own side, by the team's rules, and names just those that are made up.
 spec fn Notebook.is_fair(self, proposal: Proposal) -> Bool {
   young = @trees.get(proposal.young) else return false
   original_id = young.profile.replaces else return false
@@ -253,6 +255,9 @@ spec fn Notebook.is_fair(self, proposal: Proposal) -> Bool {
   original_id != proposal.young
     and proposal.young_name == young.profile.name
     and proposal.original_name == original.profile.name
+    and proposal.made_up.size == Int(original.is_example) + Int(young.is_example)
+    and (not original.is_example or proposal.made_up.first() == original.profile.name)
+    and (not young.is_example or proposal.made_up.last() == young.profile.name)
     and proposal.comparison == succession.compare(original.seasons, young.seasons, @protocol)
 }
 
@@ -283,6 +288,7 @@ fn Notebook.proposal_of(self, id: TreeId) -> Proposal? {
     young: id,
     young_name: young.profile.name,
     original_name: original.profile.name,
+    made_up: [original, young].filter(it => it.is_example).map(it => copy it.profile.name),
     comparison: succession.compare(original.seasons, young.seasons, @protocol),
   }
 }

@@ -8,6 +8,7 @@ import ../store
 import ../today { local_today }
 import ../words/events
 import ./form_dialog { FormDialog }
+import ./made_up_note { PrintedMadeUpNote }
 
 pub view EventLog(sheet: Sheet) {
   var is_adding = false
@@ -93,6 +94,7 @@ view EventDialog(sheet: Sheet, id: Int? = none, original: Event? = none, on.clos
     on.delete={delete() catch e { @refusal = e }}
     on.close={on.close()}
   >
+    <PrintedMadeUpNote sheet={sheet}/>
     <label>
       "What happened"
       <select value={edit @kind}>

@@ -1,12 +1,14 @@
 import ../rules/sheet { Sheet }
 import ./bloom_chart { BloomChart }
 import ./branches { Branches }
+import ./made_up_note { PrintedMadeUpNote }
 import ./stage_cards { StageCards }
 import ./visits { Visits }
 import ./event_log { EventLog }
 import ./question_list { QuestionList }
 
 pub view FieldNotes(sheet: Sheet) {
+  <PrintedMadeUpNote sheet={sheet}/>
   if sheet.season.visits.is_empty() {
     <div class="empty">
       <h2>

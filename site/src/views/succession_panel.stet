@@ -3,6 +3,7 @@ import ../rules/tree { TreeId }
 import ../store
 import ../words/verdicts
 import ./gap_table { GapTable }
+import ./made_up_note { MadeUpNote }
 import ./tree_dialog { AddTreeButton }
 
 pub view SuccessionPanel(id: TreeId) {
@@ -33,6 +34,7 @@ view ProposalCard(proposal: Proposal) {
   <article class="proposal">
     <div class="verdict verdict-{found.verdict.name}">
       <h2>"Can {proposal.young_name} succeed {proposal.original_name}?"</h2>
+      for i, name in proposal.made_up key i { <MadeUpNote name={name}/> }
       <strong>{found.verdict.label}</strong>
       <p>{verdicts.reasons(found, protocol)}</p>
       <ul>

@@ -51,6 +51,8 @@ test "the reasons give the team's own numbers, and don't count a season with an 
   tab = open_tab("/?tree=2&part=succession")
   submit(tab, "Team's rules", [("Seasons that it has to match", "5")])
   expect tab.texts(css(".verdict p")) == [
+    "Old Ferry Cherry is a made-up example, not an observation.",
+    "Ferry Sapling is a made-up example, not an observation.",
     "Of 4 shared seasons, 2 counted inside the tolerance of 3 days, and 0 outside. The team asks for at least 5 inside, and more inside than outside.",
   ]
   expect tab.attribute(css(".gaps tbody tr:first-child .tolerance"), "width") == "7"

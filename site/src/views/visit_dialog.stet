@@ -8,6 +8,7 @@ import ../store
 import ../today { local_today }
 import ../words/dates
 import ./form_dialog { FormDialog }
+import ./made_up_note { PrintedMadeUpNote }
 
 data CountField { key id: BranchId, branch: Branch, count: Flowers? }
 
@@ -72,6 +73,7 @@ pub view VisitDialog(sheet: Sheet, original: Visit? = none, on.close) {
     on.delete={delete() catch e { @refusal = e }}
     on.close={on.close()}
   >
+    <PrintedMadeUpNote sheet={sheet}/>
     <label>"Date" <input type="date" required value={edit @date}/></label>
     <p class="muted">
       "Count the open flowers on each branch. Leave one blank if you didn't count it."
