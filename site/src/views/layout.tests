@@ -3,11 +3,11 @@
 import json
 import test_tabs { BrowserTab, css }
 import ../fixtures { march }
-import ../rules/entries { Branch, BranchId, Flowers, Visit }
+import ../rules/entries { BranchId, Flowers, Visit }
 import ../rules/notebook { Notebook }
 import ../rules/season { Season }
 import ../rules/tree { Profile, Tree }
-import ./driving { open_book, open_file }
+import ./driving { book_of, open_book, open_file }
 
 with test_tabs
 
@@ -142,4 +142,31 @@ test "nothing in a printed report is cut off, however many branches and whatever
   tab = open_printout(crowded_book(names[each(0..names.size)], 1, each(2, 10)))
   expect not tab.overflows_horizontally(css("html, .visits, .visits :is(td, th), .caveats"))
   expect tab.is_visible("Note") and not tab.is_visible("Download CSV")
+}
+
+// Each visit's counts go to the branches in order, and it skips the rest.
+fn visit_with(day: Int, counts: [Flowers], note: Str = "") -> Visit {
+  Visit {
+    date: march(day),
+    counts: Map.of_pairs(List.filled_by(counts.size, at => (at + 1, counts[at]))),
+    note,
+  }
+}
+
+const printed_parts = "html, .visits, .visits :is(table, tr, td, th)"
+
+test "a printed report keeps its findings and its note when a visit skipped most of many branches" {
+  set_time_limit(120s)
+  branches = each(10, 18, 30)
+  var season = Season(2025)
+  for id in 1..=branches { season.set_branch(id, "Branch {id}", 100) }
+  season.record(visit_with(20, List.filled(branches, 0)))
+  season.record(visit_with(24, [3], note: "rain, left early"))
+  season.record(visit_with(27, List.filled(branches, 90)))
+
+  tab = open_printout(book_of([("Elder", season)]))
+  expect not tab.overflows_horizontally(css(printed_parts))
+  for words in ["Short of first bloom", "Can't tell", "Full bloom", "rain, left early"] {
+    expect tab.has_text(css(".visits"), words)
+  }
 }
