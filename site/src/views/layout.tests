@@ -3,11 +3,12 @@
 import json
 import test_tabs { BrowserTab, css }
 import ../fixtures { march }
-import ../rules/entries { BranchId, Flowers, Visit }
+import ../rules/entries { BranchId, Event, Flowers, Visit, max_buds }
 import ../rules/notebook { Notebook }
 import ../rules/season { Season }
 import ../rules/tree { Profile, Tree }
 import ./driving { book_of, open_book, open_file }
+import ./tree_screen
 
 with test_tabs
 
@@ -122,11 +123,11 @@ test "the preview of a merge fits a phone, whatever the names" {
   expect tab.count(css("nav a")) == 3 and not tab.overflows_horizontally(css("html"))
 }
 
-// A sheet of A4 with the usual margins is about 700 pixels wide.
+// A sheet of A4 with the usual margins is just over 680 pixels wide.
 fn open_printout(book: Notebook) -> BrowserTab {
   tab = open_book(book)
   tab.click("Season report")
-  tab.resize(700, 1000)
+  tab.resize(680, 1000)
   tab.set_printing(true)
   tab
 }
@@ -153,7 +154,7 @@ fn visit_with(day: Int, counts: [Flowers], note: Str = "") -> Visit {
   }
 }
 
-const printed_parts = "html, .visits, .visits :is(table, tr, td, th)"
+const printed_parts = "html, .data-table, .data-table :is(table, tr, td, th)"
 
 test "a printed report keeps its findings and its note when a visit skipped most of many branches" {
   set_time_limit(120s)
@@ -168,5 +169,40 @@ test "a printed report keeps its findings and its note when a visit skipped most
   expect not tab.overflows_horizontally(css(printed_parts))
   for words in ["Short of first bloom", "Can't tell", "Full bloom", "rain, left early"] {
     expect tab.has_text(css(".visits"), words)
+  }
+}
+
+// It has the largest count, each word for a missing one, a long note, and a possibly missed stage.
+fn widest_season(name: Str, branches: Int) -> Season {
+  var season = Season(2025)
+  for id in 1..=branches {
+    season.set_branch(id, "{name} {id}", max_buds)
+    if id == 1 { season.record(visit_with(10, [0])) }
+  }
+
+  season.record(visit_with(12, List.filled(branches, 0)))
+  season.record(visit_with(14, [1]))
+  season.record(visit_with(20, List.filled(branches, max_buds / 2)))
+  season.record(Visit { ..visit_with(22, [max_buds], note: name.repeat(9)), counted_by: name })
+  season.set_event(1, Event { date: march(23), kind: :storm, lost: season.branches.keys()[1..] })
+  season.record(visit_with(24, [0]))
+  season
+}
+
+test "no table on any printout is wider than the sheet, however many branches it has" {
+  set_time_limit(120s)
+  branches = each(6, 7, 8, 40)
+  var book = book_of(names.map(name => (name, widest_season(name, branches))))
+  for id in [2, 3] { book.trees[id].profile.replaces = 1 }
+
+  tab = open_book(book)
+  tab.resize(680, 1000)
+  tab.set_printing(true)
+  for id in book.trees.keys() {
+    for part in tree_screen.Part.all {
+      tab.visit("/?tree={id}&part={part.name}")
+      expect tab.count(css(".data-table")) > 0
+        and not tab.overflows_horizontally(css(printed_parts))
+    }
   }
 }
