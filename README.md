@@ -23,7 +23,8 @@ tree's dates or verdict without saying so.**
 
 1. Add a tree and start a season, counting the buds on a few marked branches.
 2. **Log a visit** whenever you can, along with any storm or pruning. Answer the page's questions.
-3. Print, copy or download the **Season report**, which states its uncertainty.
+3. Print, copy or download the **Season report**, which states its uncertainty. With more than 6
+   branches, each visit prints as a block, with every count under its branch's name.
 4. Propose a young tree as another's replacement, and compare them under **Succession**.
 
 The notebook is kept only in your browser. **Back up or share** saves it as a file, or takes in
@@ -288,7 +289,7 @@ repeated.
 Everything else is only tested: the wording, the report and its CSV, the chart and drawings, the
 forms, the limit of a year ahead on a new season, saving and its failures, undo, two tabs at once,
 the questions before a removal, backups, keeping unreadable notebooks, and that the page fits a phone
-and the printout a sheet's width, with up to 10 branches. Where a printout breaks between sheets isn't
+and the printout a sheet's width, with up to 40 branches. Where a printout breaks between sheets isn't
 tested.
 
 Of merging, these are only tested: that doing it again changes nothing, that it saves what the preview

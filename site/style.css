@@ -51,8 +51,33 @@ h1, h2, p, label, .paper > ul { overflow-wrap: anywhere }
 @media print {
   .screen-only { display: none !important }
 
+  /* A grid doesn't grow when a visit moves to the next sheet, so what follows would overprint it. */
+  .panel, .panel > article.paper { display: block }
+  .panel > :not(.screen-only) + *, .paper > * + * { margin-top: 1.25rem !important }
+  .paper > h3 + * { margin-top: 0.75rem !important }
+
   /* Paper can't scroll, so the visits' columns have to share its width. */
   .visits :is(th, td) { padding-inline: 0.3rem; font-size: 0.8rem; white-space: normal }
   .visits thead th { min-width: 2.6rem; overflow-wrap: anywhere }
   .visits .wrap { min-width: 6rem; overflow-wrap: anywhere }
+
+  /* If they can't, each visit is a block: its day and finding, each count under its name, its note. */
+  .visits.crowded :is(table, tbody) { display: block }
+  .visits.crowded :is(thead, td:has(button), td:empty) { display: none }
+
+  .visits.crowded tbody tr {
+    display: grid;
+    grid-template-columns: repeat(6, minmax(0, 1fr));
+    gap: 0.3rem 0;
+    padding-block: 0.5rem;
+    border-bottom: 1px solid var(--border);
+    break-inside: avoid;
+  }
+
+  .visits.crowded td { height: auto; padding-block: 0; border: 0; text-align: start; overflow-wrap: anywhere; break-inside: avoid }
+  .visits.crowded :is(.day, .share, .finding) { order: -1; font-weight: 600 }
+  .visits.crowded .share::after { content: " open" }
+  .visits.crowded .finding { grid-column: 3 / -1 }
+  .visits.crowded .wrap { grid-column: 1 / -1; max-width: none }
+  .visits.crowded .numeric:not(.share)::before { content: attr(data-label) ":"; display: block; color: var(--muted-foreground) }
 }

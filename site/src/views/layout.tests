@@ -140,9 +140,11 @@ test "a printed report has room for the notes beside four named branches" {
 
 test "nothing in a printed report is cut off, however many branches and whatever their names" {
   set_time_limit(120s)
-  tab = open_printout(crowded_book(names[each(0..names.size)], 1, each(2, 10)))
+  name = names[each(0..names.size)]
+  tab = open_printout(crowded_book(name, 1, each(2, 10)))
   expect not tab.overflows_horizontally(css("html, .visits, .visits :is(td, th), .caveats"))
-  expect tab.is_visible("Note") and not tab.is_visible("Download CSV")
+  expect tab.texts(css(".visits td.wrap")).count(note => note.starts_with(name)) == 3
+  expect not tab.is_visible("Download CSV")
 }
 
 // Each visit's counts go to the branches in order, and it skips the rest.
@@ -169,6 +171,21 @@ test "a printed report keeps its findings and its note when a visit skipped most
   expect not tab.overflows_horizontally(css(printed_parts))
   for words in ["Short of first bloom", "Can't tell", "Full bloom", "rain, left early"] {
     expect tab.has_text(css(".visits"), words)
+  }
+
+  // Each count is below its day, and has a line above it for its branch's name.
+  for at, (day, first, rest) in [
+    ("Mar 20", "0", "0"), ("Mar 24", "3", "skipped"), ("Mar 27", "90", "90"),
+  ] {
+    row = ".visits tbody tr:nth-child({at + 1})"
+    expect tab.texts(css("{row} .day")) == [day]
+    heading = tab.bounding_box(css("{row} .day"))
+    for (id, count) in [(1, first), (branches, rest)] {
+      cell = css("{row} td[data-label='Branch {id}']")
+      box = tab.bounding_box(cell)
+      expect tab.texts(cell) == [count]
+      expect box.y >= heading.y + heading.height and box.height > 1.5 * heading.height
+    }
   }
 }
 

@@ -27,17 +27,24 @@ fn row_for(sheet: Sheet, full_bloom: Bracket, visit: Visit) -> Row {
 
 // A branch's column is named by its id.
 fn columns_for(sheet: Sheet, is_editable: Bool) -> List<Column> {
-  var columns: List<Column> = [data_table.column("date", "Date", sortable: false)]
+  var columns: List<Column> = [
+    data_table.column("date", "Date", sortable: false, cell_class: "day"),
+  ]
   for id, branch in sheet.season.branches {
     columns.push(data_table.column("{id}", branch.name, numeric: true, has_data: false))
   }
 
-  columns.push(data_table.column("share", "Open", sortable: false, numeric: true))
-  columns.push(data_table.column("finding", "Finding", sortable: false))
+  columns.push(
+    data_table.column("share", "Open", sortable: false, numeric: true, cell_class: "share")
+  )
+  columns.push(data_table.column("finding", "Finding", sortable: false, cell_class: "finding"))
   columns.push(data_table.column("note", "Note", sortable: false, cell_class: "wrap"))
   if is_editable { columns.push(data_table.actions_column("Edit")) }
   columns
 }
+
+// With more branches than this, a sheet of A4 may have no room for a column each.
+const max_printed_branches = 6
 
 pub view VisitTable(sheet: Sheet, is_editable: Bool = false, on.choose: Visit) {
   live full_bloom = sheet.dates_of(:full)
@@ -49,7 +56,13 @@ pub view VisitTable(sheet: Sheet, is_editable: Bool = false, on.choose: Visit) {
     page_size: 366,
   })
 
-  <data_table.Table table={@table} label="Visits" class="visits" empty="No visits yet.">
+  <data_table.Table
+    table={@table}
+    label="Visits"
+    class="visits"
+    class.crowded={sheet.season.branches.size > max_printed_branches}
+    empty="No visits yet."
+  >
     view cell(row, field) {
       visit = sheet.season.visit_on(row.date) else return
       if field.to_int() is some(branch) {
