@@ -33,7 +33,8 @@ their names, or replace the whole notebook.
 
 - Deleting a tree or a season, clearing the example and replacing the notebook each ask first, and
   name what goes. Clearing the example resets the team's rules, unless you have a tree of your own.
-  Undo lasts until a reload, or until another tab saves, whose work it leaves alone.
+  Undo goes back up to 100 changes. It lasts until a reload, or until another tab saves, whose work it
+  leaves alone.
 - A file is refused if it has a visit, storm or pruning later than tomorrow, by your own calendar.
   The page names the earliest such date and its tree. An empty season is fine in any year.
 - A file is also refused if a storm or pruning lost a branch that its season never marked, or lists
@@ -45,8 +46,8 @@ their names, or replace the whole notebook.
   and confirm, which can't be undone and leaves the notebook that the page shows. Another tab that
   was already unable to save may bring a discarded one back, until that tab is reloaded.
 - A form is refused if what it would overwrite has changed since it opened, or if its tree or one of
-  its branches has been renamed. What was typed stays in view. A yes removes no tree or season if
-  the notebook has changed since the question.
+  its branches has been renamed. What was typed stays in view, with one exception under "Other
+  limits". A yes removes no tree or season if the notebook has changed since the question.
 
 ## Merging a teammate's notebook
 
@@ -162,7 +163,7 @@ visits that its range rests on, by the team's rules as they are now.
   dates the range: a share is rounded up to a whole flower, and full bloom counts as first bloom too.
 - **It's always inside the range.** Rounding could give the day of the visit that fell short, as with 4
   flowers on Mar 20 and 90 on Mar 27. But a stage is dated after that visit, so the likely day is then
-  the range's first, Mar 21. The ticket didn't cover this case, so the owner has yet to settle it.
+  the range's first, Mar 21.
 - A stage has none if its range is open at either end, if either visit skipped a branch, or if the two
   counted different branches. Then nothing is shown for it. A branch that's already lost isn't skipped.
 - Field notes and the report show "Likely Apr 3" under the range, and the copied text ends the stage's
@@ -173,6 +174,29 @@ visits that its range rests on, by the team's rules as they are now.
 The rule has a limit: **flowers don't open at a steady rate, so a likely day is only a guess.** The
 stage could have come on any day in its range.
 
+## Other limits
+
+The owner knows of these, and has left them as they are. REVIEWS.md has an example of most.
+
+- **An open form can vanish,** with what was typed and no message, if another tab starts a later season
+  and then renames the tree.
+- **Undo stops after 100 changes,** and deleting a visit asks no question.
+- **Two tabs.** If both save within a few milliseconds, one save may be lost with no warning. A tab that
+  couldn't save stays unable to once another tab saves, so download its changes before you reload.
+- **A branch that's skipped on the day it's lost** counts as already gone, which can give a sure date.
+- **A missed peak can still condemn a tree,** with no note, if the visit nearest the peak skipped a branch.
+- **A merge keeps your date for a loss,** even if a teammate's is earlier, so their visits in between
+  count as having skipped that branch.
+- **A merge can't combine two people's counts for one day,** even on different branches. It's a clash.
+- **A teammate's visit can be credited to you,** if they logged it in a copy of your notebook and didn't
+  change the tree's observer.
+- **A proposal can go without a word.** A merge ignores one between two trees that you already have, and
+  the question before replacing the notebook doesn't name a proposal or a place that would go.
+- **Smaller things.** A storm and a pruning can both lose one branch, and the report then says so twice.
+  A visit that a file dated tomorrow can't be corrected until that day. A hand-edited file with "visits"
+  misspelled opens with that season empty. The page isn't at /index.html. On the smallest phones, the
+  Undo button can cover a form's Save for a few seconds.
+
 ## What the brief left open
 
 The owner has settled these as they're answered here.
@@ -182,7 +206,8 @@ The owner has settled these as they're answered here.
 - **Is a short visit after the petals fall "the last that fell short"?** No. Only one before the
   first visit that reached the stage counts, or the range would run backward.
 - **What of a skipped or lost branch?** A skipped one is unknown, and not zero. One that a storm or
-  pruning took leaves the sample from that day. The report mentions both.
+  pruning took leaves the sample from that day. The report mentions both, and a range that rests on
+  such a loss is doubtful.
 - **When are two ranges inside a tolerance?** When even their worst case is, at both stages. They're
   outside when even their best case isn't, at either stage. A doubtful stage is neither. Other seasons count for neither side. A
   tree that's still short long after the other reached a stage is outside, even if a storm stripped it.
@@ -305,8 +330,8 @@ merged season (rules/merge_model.tests).
 
 In site/src/, rules/ has the rules, with no vars or views. words/ turns their answers into
 sentences, views/ draws them, and store.stet saves each change, once rules/seen.stet finds that what
-it's about is still as the person saw it. rules/intake.stet has the checks that are only for files,
-and unreadable.stet keeps the notebooks that can't be read. For a merge, rules/pairing.stet has the
+it's about is still as the person saw it. rules/doubt.stet finds the doubtful ranges, rules/intake.stet
+has the checks that are only for files, and unreadable.stet keeps the notebooks that can't be read. For a merge, rules/pairing.stet has the
 choices, incoming.stet pairs the branches, season_merge.stet merges one season, and merge.stet the
 whole notebook.
 
