@@ -206,8 +206,8 @@ The owner has settled these as they're answered here.
 - **Is a short visit after the petals fall "the last that fell short"?** No. Only one before the
   first visit that reached the stage counts, or the range would run backward.
 - **What of a skipped or lost branch?** A skipped one is unknown, and not zero. One that a storm or
-  pruning took leaves the sample from that day. The report mentions both, and a range that rests on
-  such a loss is doubtful.
+  pruning took leaves the sample from that day. The report mentions both, and a loss can make a
+  range doubtful.
 - **When are two ranges inside a tolerance?** When even their worst case is, at both stages. They're
   outside when even their best case isn't, at either stage. A doubtful stage is neither. Other seasons count for neither side. A
   tree that's still short long after the other reached a stage is outside, even if a storm stripped it.

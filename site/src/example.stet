@@ -1,7 +1,7 @@
 // The made-up notebook that a first visit opens. The ferry sapling is one season short of being
 // recommended, and gets it once the old tree's storm question is answered.
 import time { Date }
-import ./rules/entries { Branch, BranchId, Event, Flowers, Visit }
+import ./rules/entries { BranchId, Event, Flowers, Visit }
 import ./rules/notebook { Notebook }
 import ./rules/season { Season }
 import ./rules/tree { Profile, Tree }

@@ -1,6 +1,6 @@
 // Short ways to write test data.
 import time { Date }
-import ./rules/entries { Branch, BranchId, Buds, Event, EventKind, Flowers, Reason, Visit }
+import ./rules/entries { BranchId, Buds, Event, EventKind, Flowers, Reason, Visit }
 import ./rules/notebook { Notebook }
 import ./rules/questions
 import ./rules/season { Season }

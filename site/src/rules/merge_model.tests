@@ -4,7 +4,7 @@ import time { Date }
 import ../fixtures { march }
 import ../words/season_preview
 import ../words/tree_preview
-import ./entries { Branch, BranchId, Event, EventKind, Flowers, Reason, Visit }
+import ./entries { BranchId, Event, EventKind, Flowers, Reason, Visit }
 import ./merge
 import ./notebook { Notebook }
 import ./pairing { Destination, Pairing }

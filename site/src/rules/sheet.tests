@@ -3,7 +3,7 @@
 import ../fixtures { march, marked, north, visit }
 import ../words/caveats
 import ../words/dates
-import ./entries { Branch, Buds, Event }
+import ./entries { Buds, Event }
 import ./questions
 import ./succession
 

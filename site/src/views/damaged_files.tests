@@ -4,7 +4,7 @@ import test_tabs { BrowserTab, css, open_tab }
 import time { Date }
 import ../example
 import ../fixtures { march, season_of }
-import ../rules/entries { Answer, Branch, Buds, Drop, Event, EventKind, Visit, max_buds }
+import ../rules/entries { Answer, Buds, Drop, Event, EventKind, Visit, max_buds }
 import ../rules/notebook { Notebook }
 import ../rules/protocol { Protocol }
 import ../rules/season { Season }

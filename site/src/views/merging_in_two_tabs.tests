@@ -2,7 +2,6 @@
 import json
 import test_tabs { css, open_tab }
 import ../fixtures { april, count, march, my_book, my_spring, their_book, their_spring }
-import ../rules/entries { Branch }
 import ../rules/notebook { Notebook }
 import ../rules/season { Season }
 import ../rules/tree { Profile, Tree }

@@ -1,7 +1,7 @@
 import icons { Icon }
 import router
 import time
-import ../rules/entries { Branch, Buds }
+import ../rules/entries { Buds }
 import ../rules/season { Refusal, Season }
 import ../rules/tree { Tree, TreeId }
 import ../store

@@ -2,7 +2,7 @@
 import json
 import test_tabs { BrowserTab, css, open_tab }
 import ../fixtures { march, season_of, visit }
-import ../rules/entries { Branch, Event }
+import ../rules/entries { Event }
 import ../rules/notebook { Notebook }
 import ../rules/protocol { Protocol }
 import ../rules/tree { Profile, Tree }
