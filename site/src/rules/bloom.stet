@@ -64,7 +64,6 @@ pub proof fn late_branch_adds_nothing(was: Season, now: Season, id: BranchId, vi
 
   spec marked = was.branches.entry_list()
   spec added = now.branches.entry_list()[was.branches.size]
-  prove added.key == id
   prove identical(now.branches.entry_list(), marked + [added])
   prove not is_in_sample(now, visit, id)
   prove every it in marked {
