@@ -17,8 +17,8 @@ begins its uncertainty with "This is a made-up example, not an observation.", on
 the copied text and in each CSV row. That holds after the tree is renamed or passed on in a file.
 
 A proposal says "Old Ferry Cherry is a made-up example, not an observation." for each made-up tree in
-it, on screen and in print, and its verdict stands. So do a made-up tree's Field notes in print, and
-its forms for a visit, a storm or a pruning. This must always hold: **no printout gives a made-up
+it, on screen and in print. Its verdict stands. A made-up tree's Field notes say the same in print, as
+do its forms for a visit, a storm or a pruning. This must always hold: **no printout gives a made-up
 tree's dates or verdict without saying so.**
 
 1. Add a tree and start a season, counting the buds on a few marked branches.
@@ -184,7 +184,8 @@ The owner knows of these, and has left them as they are. REVIEWS.md has an examp
 - **Two tabs.** If both save within a few milliseconds, one save may be lost with no warning. A tab that
   couldn't save stays unable to once another tab saves, so download its changes before you reload.
 - **A branch that's skipped on the day it's lost** counts as already gone, which can give a sure date.
-- **A missed peak can still condemn a tree,** with no note, if the visit nearest the peak skipped a branch.
+- **A missed peak can still condemn a tree,** with no note, if the visit nearest the peak skipped a
+  branch.
 - **A merge keeps your date for a loss,** even if a teammate's is earlier, so their visits in between
   count as having skipped that branch.
 - **A merge can't combine two people's counts for one day,** even on different branches. It's a clash.
@@ -209,9 +210,10 @@ The owner has settled these as they're answered here.
   pruning took leaves the sample from that day. The report mentions both, and a loss can make a
   range doubtful.
 - **When are two ranges inside a tolerance?** When even their worst case is, at both stages. They're
-  outside when even their best case isn't, at either stage. A doubtful stage is neither. Other seasons count for neither side. A
-  tree that's still short long after the other reached a stage is outside, even if a storm stripped it.
-  But if that stage is possibly missed, only its visits before the highest can show it short.
+  outside when even their best case isn't, at either stage. A doubtful stage is neither. Other seasons
+  count for neither side. A tree that's still short long after the other reached a stage is outside,
+  even if a storm stripped it. But if that stage is possibly missed, only its visits before the
+  highest can show it short.
 - **Do bad seasons count against a tree?** Yes. It also needs more seasons inside than outside.
   Once a season is outside and it hasn't, it's "Not recommended". Any other tree that falls short has
   "Not enough evidence yet".
@@ -221,10 +223,10 @@ The owner has settled these as they're answered here.
 
 ### Proved
 
-- **A visit's totals are the sums over its branches,** with a skipped branch unknown, and one
-  that's lost or not yet marked left out. A stage is reached exactly when the open flowers meet the team's threshold, with a share
-  rounded up to a whole flower. Full bloom counts as first bloom too. A visit decides a stage exactly
-  when its skipped buds couldn't have changed the answer.
+- **A visit's totals are the sums over its branches,** with a skipped branch unknown, and one that's
+  lost or not yet marked left out. A stage is reached exactly when the open flowers meet the team's
+  threshold, with a share rounded up to a whole flower. Full bloom counts as first bloom too. A visit
+  decides a stage exactly when its skipped buds couldn't have changed the answer.
 - **A stage that was reached is dated after the last earlier visit that fell short, and no later than
   the first that reached it.** One that wasn't is dated after the last visit that counts as short.
   Each end is a real visit, or is left open. A range is never backward, and never rules out a day
@@ -282,8 +284,9 @@ The owner has settled these as they're answered here.
   and a visit that exceeds your buds, counts a branch after you lost it, or is a clash where you kept
   yours. That the season which it works out is then saved, and that the preview names the exceptions,
   are only tested.
-- **A shared season whose branches pair is left out exactly when one has over one and a half times as
-  many buds in either notebook as in the other.**
+- **Where a shared season's branches pair, a merge plans to leave it out exactly when one has over one
+  and a half times as many buds in either notebook as in the other.** That the preview names the right
+  branches is only tested.
 - **No form logs a new visit, a storm or a pruning for a day after today.** A merge into a shared season
   adds no date that the file's season doesn't have, but that may be tomorrow.
 - **An unreadable notebook is never deleted until you've said yes.** That the yes was about that
@@ -321,19 +324,19 @@ Of merging, these are only tested: that doing it again changes nothing, that it 
 showed or is refused, that a new tree's proposal follows its original, who is named as having counted
 a visit, which of their notes, storms and prunings come in, and whose answers stand.
 
-Generated seasons check that each range holds the true date, while counts rise and once one is seen
-to fall. Three plain models, which share no logic with the rules, check a season's ranges, doubts,
-likely days and questions (rules/sheet.tests), which tree each proposal is for (rules/notebook.tests), and each
-merged season (rules/merge_model.tests).
+Generated seasons check that each range holds the true date, while counts rise and once one is seen to
+fall. Three plain models, which share no logic with the rules, check a season's ranges, doubts, likely
+days and questions (rules/sheet.tests), which tree each proposal is for (rules/notebook.tests), and
+each merged season (rules/merge_model.tests).
 
 ## The code
 
-In site/src/, rules/ has the rules, with no vars or views. words/ turns their answers into
-sentences, views/ draws them, and store.stet saves each change, once rules/seen.stet finds that what
-it's about is still as the person saw it. rules/doubt.stet finds the doubtful ranges, rules/intake.stet
-has the checks that are only for files, and unreadable.stet keeps the notebooks that can't be read. For a merge, rules/pairing.stet has the
-choices, incoming.stet pairs the branches, season_merge.stet merges one season, and merge.stet the
-whole notebook.
+In site/src/, rules/ has the rules, with no vars or views. words/ turns their answers into sentences,
+views/ draws them, and store.stet saves each change, once rules/seen.stet finds that what it's about
+is still as the person saw it. rules/doubt.stet finds the doubtful ranges, rules/intake.stet has the
+checks that are only for files, and unreadable.stet keeps the notebooks that can't be read. For a
+merge, rules/pairing.stet has the choices, incoming.stet pairs the branches, season_merge.stet merges
+one season, and merge.stet the whole notebook.
 
 The page uses Stet's look, data tables, dialogs, toasts, tabs, menus, tooltips, file button, icons
 and undo. The chart is plain SVG, since this copy of Stet has no part for one, and it fits a phone
