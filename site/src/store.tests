@@ -1,9 +1,8 @@
-import json
 import random
 import test_tabs { css, open_tab, wait }
 import ./fixtures { march, season_of, visit }
 import ./rules/tree { Profile, Tree }
-import ./views/driving { log_visit, open_on }
+import ./views/driving { log_visit, open_on, save_elsewhere }
 
 with test_tabs
 
@@ -80,7 +79,7 @@ test "no command erases a save that the tab hasn't heard of" {
     theirs.add_tree(Tree(Profile { name: "Elder" })),
     season_of([visit(14, 9, 0)]),
   )
-  tab.store(:unsent, "notebook", json.encode(theirs), is_heard: not is_asleep)
+  save_elsewhere(tab, theirs, is_heard: not is_asleep)
   if command == "Save" { log_visit(tab, "2025-03-20", "9", "9") } else { tab.click(command) }
 
   // Nor does a second try, once the tab has had a look at what's saved.

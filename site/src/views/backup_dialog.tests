@@ -1,6 +1,9 @@
 import test_tabs { BrowserTab, css, open_tab, role }
 import ../fixtures { season_of }
-import ./driving { download_notebook, open_file, open_on, ranges, refusal, submit }
+import ./driving {
+  add_trees, download_notebook, open_file, open_on, open_saved, ranges, refusal, restore,
+  saved_text, submit,
+}
 
 with test_tabs
 
@@ -15,8 +18,8 @@ fn offer_file(text: Str) -> BrowserTab {
 }
 
 test "another volunteer's trees join mine, and keep their own proposals" {
-  tab = offer_file(example_file())
-  tab.click("Add its trees to mine")
+  tab = open_on(season_of([]))
+  add_trees(tab, example_file())
   expect tab.texts(css("nav a"))
     == ["Elder", "Old Ferry Cherry", "Ferry Sapling", "Courtyard Sapling"]
   tab.click("Ferry Sapling")
@@ -25,9 +28,8 @@ test "another volunteer's trees join mine, and keep their own proposals" {
 }
 
 test "replacing the notebook can be undone" {
-  tab = offer_file(example_file())
-  tab.click("Replace my notebook")
-  tab.click("Replace it")
+  tab = open_on(season_of([]))
+  restore(tab, example_file())
   expect tab.count(css("nav a")) == 3
   tab.click("Undo")
   expect tab.texts(css("nav a")) == ["Elder"]
@@ -37,14 +39,12 @@ test "a backup brings back everything, and the team's rules come only with a rep
   other = open_tab("/", browser: "another volunteer's")
   other.click("Storm damage")
   submit(other, "Team's rules", [("Days that a replacement may differ by", "5")])
-  other.click("Back up or share")
-  other.click("Download the notebook")
+  backup = download_notebook(other)
 
-  tab = offer_file(other.downloads()[0].text())
+  tab = open_on(season_of([]))
   is_replaced = each(false, true)
-  tab.click(if is_replaced { "Replace my notebook" } else { "Add its trees to mine" })
-  if is_replaced { tab.click("Replace it") }
-  expect (tab.stored(:unsent, "notebook") == other.stored(:unsent, "notebook")) == is_replaced
+  if is_replaced { restore(tab, backup) } else { add_trees(tab, backup) }
+  expect (saved_text(tab) == saved_text(other)) == is_replaced
   tab.click("Old Ferry Cherry")
   expect ranges(tab) == ["Mar 24–26", "Apr 1–2"]
   expect tab.is_visible("Counts fell on Apr 5: storm damage.")
@@ -59,9 +59,7 @@ test "a file that isn't a sound notebook is refused" {
 }
 
 test "the page says so if what it saved can't be read" {
-  tab = open_tab("/")
-  tab.store(:unsent, "notebook", "damaged")
-  tab.reload()
+  tab = open_saved("damaged")
   expect tab.has_text(role(:alert), "couldn't be read")
 }
 

@@ -2,7 +2,7 @@
 import test_tabs { BrowserTab, css, open_tab }
 import ../fixtures { season_of, visit }
 import ../rules/entries { Visit }
-import ./driving { download_notebook, open_file, open_on, submit }
+import ./driving { add_trees, download_notebook, open_on, restore, submit }
 
 with test_tabs
 
@@ -43,9 +43,8 @@ test "the name outlasts an answer, an edit and a backup" {
   submit(tab, "Edit the visit on Mar 20", [("Date", "2025-03-21"), ("South", "12"), ("Note", "")])
 
   restored = open_tab("/", browser: "a new phone")
-  open_file(restored, download_notebook(tab))
-  restored.click(each("Add its trees to mine", "Replace my notebook"))
-  if restored.is_visible("Replace it") { restored.click("Replace it") }
+  backup = download_notebook(tab)
+  if each(false, true) { restore(restored, backup) } else { add_trees(restored, backup) }
   restored.click(css("nav a", text: "Elder"))
   expect restored.is_visible("Edit the visit on Mar 21")
   expect credits_in(restored) == [[], ["Counted by Observer 2"]]

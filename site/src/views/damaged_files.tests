@@ -9,7 +9,10 @@ import ../rules/notebook { Notebook }
 import ../rules/protocol { Protocol }
 import ../rules/season { Season }
 import ../rules/tree { Profile, Tree }
-import ./driving { book_of, download_notebook, log_visit, open_book, open_file, refusal, submit }
+import ./driving {
+  add_trees, book_of, download_notebook, log_visit, open_book, open_file, open_saved, preview_of,
+  refusal, restore, submit,
+}
 
 with test_tabs
 
@@ -27,16 +30,9 @@ fn book_with_ids(tree: Int, branch: Int, storm: Int) -> Notebook {
   Notebook { protocol: Protocol {}, trees: Map.of([tree], id => (id, copy elder)) }
 }
 
-fn restore(book: Notebook) -> BrowserTab {
-  tab = open_tab("/")
-  open_file(tab, json.encode(book))
-  tab.click("Replace my notebook")
-  tab.click("Replace it")
-  tab
-}
-
 test "a tree can be added after one that has the largest id" {
-  tab = restore(book_with_ids(largest, 1, 1))
+  tab = open_tab("/")
+  restore(tab, json.encode(book_with_ids(largest, 1, 1)))
   submit(tab, "Add a tree", [("Name", "Whip")])
   expect tab.texts(css("nav a")) == ["Elder", "Whip"]
 }
@@ -45,7 +41,9 @@ test "whatever its ids, a notebook can be added to, read and backed up" {
   set_time_limit(120s)
   id = each(largest, largest - 1, largest - 3, 0, -1, -largest - 1)
   book = book_with_ids(id, id, id)
-  tab = if each(false, true) { open_book(book) } else { restore(book) }
+  is_from_file = each(false, true)
+  tab = if is_from_file { open_tab("/") } else { open_book(book) }
+  if is_from_file { restore(tab, json.encode(book)) }
 
   for name in ["North", "East"] {
     submit(tab, "Mark a branch", [("Name", name), ("Buds", "50")])
@@ -60,14 +58,11 @@ test "whatever its ids, a notebook can be added to, read and backed up" {
 
   tab.click("Succession")
   submit(tab, "Add a young tree", [("Name", "Whip")])
-  open_file(tab, json.encode(example.sample))
-  tab.click("Add its trees to mine")
+  add_trees(tab, json.encode(example.sample))
   submit(tab, "Add a tree", [("Name", "Gate")])
   expect tab.texts(css("h1")) == ["Gate"]
 
-  open_file(tab, download_notebook(tab))
-  tab.click("Replace my notebook")
-  tab.click("Replace it")
+  restore(tab, download_notebook(tab))
   expect tab.texts(css("nav a"))
     == ["Elder", "Whip", "Old Ferry Cherry", "Ferry Sapling", "Courtyard Sapling", "Gate"]
   for (name, question) in [
@@ -94,9 +89,7 @@ test "a file whose storm lost a branch that was never marked is refused" {
 }
 
 test "the same notebook still opens if it's already in the browser" {
-  tab = open_tab("/")
-  tab.store(:unsent, "notebook", with_lost_branch())
-  tab.reload()
+  tab = open_saved(with_lost_branch())
   expect tab.has_text(css(".events"), "Lost: An unmarked branch") and tab.count(css(".alert")) == 0
 }
 
@@ -159,7 +152,8 @@ fn odd_book() -> Notebook {
 test "every part of the page can show the oddest trees that a file is allowed" {
   set_time_limit(120s)
   book = odd_book()
-  tab = restore(book)
+  tab = open_tab("/")
+  restore(tab, json.encode(book))
   for id in book.trees.keys() {
     for year in [0, 2024, 9999] {
       tab.visit("/?tree={id}&year={year}")
@@ -185,9 +179,7 @@ test "they can be merged too, beside the largest ids" {
   var file = odd_book()
   file.start_season(4, odd_season(2025, 7))
 
-  tab = open_book(mine)
-  open_file(tab, json.encode(file))
-  tab.click("Merge into mine")
+  tab = preview_of(mine, file)
   tab.type(css(".their-tree:last-of-type select"), "Merge into my Elder")
   tab.click("Merge")
   expect tab.count(css("nav a")) == 4
@@ -200,9 +192,7 @@ test "a storm can't join one of mine that lost an unmarked branch, and the previ
   season.set_event(1, Event { date: march(12), kind: :storm, lost: [1] })
   file = json.encode(book_of([("Elder", season)]))
 
-  tab = open_tab("/")
-  tab.store(:unsent, "notebook", file.replace(`"lost":[1]`, `"lost":[9]`))
-  tab.reload()
+  tab = open_saved(file.replace(`"lost":[1]`, `"lost":[9]`))
   open_file(tab, file)
   tab.click("Merge into mine")
   expect tab.texts(css(".left-out"))

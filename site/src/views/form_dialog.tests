@@ -1,5 +1,5 @@
 import test_tabs { open_tab }
-import ./driving { submit }
+import ./driving { saved_text, submit }
 
 test "a form that's saved as it opened changes nothing" with test_tabs {
   tab = open_tab("/")
@@ -10,16 +10,15 @@ test "a form that's saved as it opened changes nothing" with test_tabs {
     ("Days that a replacement may differ by", "4"),
     ("Seasons that it has to match", "2"),
   ])
-  before = tab.stored(:unsent, "notebook")
-  expect before is not none
+  before = saved_text(tab)
 
   for form in ["Team's rules", "Edit the visit on Apr 5", "Edit Storm on Apr 4", "Edit East"] {
     submit(tab, form, [])
-    expect not tab.is_visible("Save") and tab.stored(:unsent, "notebook") == before
+    expect not tab.is_visible("Save") and saved_text(tab) == before
   }
 
   tab.click("Ferry Sapling")
   tab.click("Tree and seasons")
   submit(tab, "Edit this tree", [])
-  expect not tab.is_visible("Save") and tab.stored(:unsent, "notebook") == before
+  expect not tab.is_visible("Save") and saved_text(tab) == before
 }

@@ -9,7 +9,7 @@ import ../rules/entries { Event, EventKind, Visit }
 import ../rules/notebook { Notebook }
 import ../rules/season { Season }
 import ../rules/tree { Profile, Tree }
-import ./driving { book_of, open_book, open_file, refusal }
+import ./driving { book_of, open_book, open_file, preview_of, refusal }
 
 with test_tabs
 
@@ -54,9 +54,8 @@ test "a merge takes tomorrow's visit and storm from a teammate who's a day ahead
   season.record(Visit { ..visit(1, 0, 0), date: january(10) })
   season.set_event(1, Event { date: january(10), kind: :storm })
 
-  tab = open_book(book_of([("Elder", season_of([], year: 2027))]))
-  open_file(tab, json.encode(book_of([("Elder", season)])))
-  for button in ["Merge into mine", "Merge"] { tab.click(button) }
+  tab = preview_of(book_of([("Elder", season_of([], year: 2027))]), book_of([("Elder", season)]))
+  tab.click("Merge")
   expect tab.is_visible("Edit the visit on Jan 10") and tab.is_visible("Storm on Jan 10")
 }
 

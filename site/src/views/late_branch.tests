@@ -1,12 +1,8 @@
 // A branch that's marked once its season has visits.
-import json
 import test_tabs { BrowserTab, css, open_tab }
 import ../fixtures { april, count, log, march, marked, my_book, my_spring, their_book }
-import ../rules/notebook { Notebook }
 import ../rules/season { Season }
-import ./driving { download_notebook, open_file, open_on, submit }
-import ./likely_day { cards }
-import ./merging { preview_of }
+import ./driving { cards, download_notebook, open_on, open_saved, preview_of, restore, submit }
 
 with test_tabs
 
@@ -28,16 +24,6 @@ fn skips(tab: BrowserTab) -> List<Text> {
   found.map(it => Text(it.cut('.').0))
 }
 
-fn restored_from(tab: BrowserTab) -> BrowserTab {
-  other = open_tab("/", browser: "a new phone")
-  other.store(:unsent, "notebook", json.encode(Notebook.empty()))
-  other.reload()
-  open_file(other, download_notebook(tab))
-  other.click("Replace my notebook")
-  other.click("Replace it")
-  other
-}
-
 test "a branch that's marked after a storm leaves the dates, even after a reload or a backup" {
   set_time_limit(120s)
   var season = my_spring()
@@ -50,8 +36,9 @@ test "a branch that's marked after a storm leaves the dates, even after a reload
   submit(tab, "Log a visit", [("Date", "2025-04-08"), ("A", "46"), ("C", "40")])
   submit(tab, "Log a visit", [("Date", "2025-04-10"), ("A", "47")])
   way = each("as it is", "reloaded", "restored")
-  if way == "reloaded" { tab.reload() }
-  shown = if way == "restored" { restored_from(tab) } else { tab }
+  shown = if way == "restored" { open_tab("/", browser: "a new phone") } else { tab }
+  if way == "reloaded" { shown.reload() }
+  if way == "restored" { restore(shown, download_notebook(tab)) }
   expect cards(shown) == usual and skips(shown) == ["Some branches weren't counted on Apr 10"]
   expect on_c(shown) == [unmarked, unmarked, unmarked, "40", "skipped"]
 }
@@ -113,12 +100,10 @@ test "a branch that's marked before any visit isn't late, unless another tab log
 }
 
 test "a branch that was saved before any could be late isn't" {
-  tab = open_tab("/")
   old_text = `{"protocol":{},"trees":[[1,{"profile":{"name":"Elder"},"seasons":[{"year":2025,`
     + `"branches":[[1,{"name":"A","buds":50}],[2,{"name":"B","buds":50}],[3,{"name":"C","buds":50}]],`
     + `"visits":[{"date":"2025-03-20","counts":[[1,0],[2,0]]}]}]}]]}`
-  tab.store(:unsent, "notebook", old_text)
-  tab.reload()
+  tab = open_saved(old_text)
   expect on_c(tab) == ["skipped"] and not says_late(tab, "Edit C")
 }
 

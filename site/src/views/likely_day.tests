@@ -1,18 +1,12 @@
-// The cases that the owner gave for a stage's likely day.
+// A stage's likely day, wherever the page gives it.
 import csv
 import test_tabs { BrowserTab, css }
 import ../fixtures { april, count, log, march, my_book, my_spring, their_book, their_spring }
-import ./driving { open_on, open_on_pair, submit }
-import ./merging { preview_of }
+import ./driving { cards, open_on, open_on_pair, preview_of, submit }
 
 with test_tabs
 
 const caution = "A likely day is an estimate, read off a straight line between two visits."
-
-// Each stage's range, followed by its likely day if it has one.
-pub fn cards(tab: BrowserTab) -> List<Text> {
-  ["first", "full"].map(it => tab.texts(css(".stage-{it} :is(.range, .likely)")).join(" | "))
-}
 
 data Row { likely: Text, method: Text }
 Row is csv.Csv

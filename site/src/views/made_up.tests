@@ -5,7 +5,8 @@ import ../example
 import ../fixtures { april, log, my_spring, season_of, visit }
 import ../rules/tree { Profile, Tree }
 import ./driving {
-  book_of, download_notebook, log_visit, open_book, open_file, open_on, open_on_pair, submit,
+  add_trees, book_of, download_notebook, log_visit, open_book, open_on, open_on_pair, restore,
+  submit,
 }
 import ./tree_screen
 
@@ -39,8 +40,7 @@ test "a made-up tree says so, even renamed and passed on, and a real one beside 
   sender = open_tab("/", browser: "another volunteer's")
   rename(sender, "Mine")
   tab = open_on(season_of([visit(10, 0, 0), visit(20, 60, 40)]))
-  open_file(tab, download_notebook(sender))
-  tab.click("Add its trees to mine")
+  add_trees(tab, download_notebook(sender))
 
   for (name, is_made_up) in [("Mine", true), ("Elder", false)] {
     tab.click(name)
@@ -75,9 +75,7 @@ test "every report says that it's made up exactly when its tree is, whatever is 
       }
       :new_visit => log_visit(tab, "2026-02-01", "0", "0")
       :restore => {
-        open_file(tab, download_notebook(tab))
-        tab.click("Replace my notebook")
-        tab.click("Replace it")
+        restore(tab, download_notebook(tab))
         tab.visit("/?tree={id}&part=report")
       }
     }

@@ -1,4 +1,4 @@
-// The cases that the owner gave for merging a teammate's notebook.
+// Merging a teammate's notebook, from its preview to what's saved.
 import json
 import test_tabs { BrowserTab, css, open_tab }
 import ../example
@@ -11,33 +11,16 @@ import ../rules/notebook { Notebook }
 import ../rules/protocol { Protocol }
 import ../rules/season { Season }
 import ../rules/tree { Profile, Tree }
-import ./driving { download_notebook, open_book, open_file, ranges }
+import ./driving {
+  download_notebook, open_file, open_preview, preview_of, ranges, save_elsewhere, saved_book,
+  saved_text, visits_in,
+}
 
 with test_tabs
-
-pub fn open_preview(tab: BrowserTab, file: Notebook) {
-  open_file(tab, json.encode(file))
-  tab.click("Merge into mine")
-}
-
-pub fn preview_of(mine: Notebook, file: Notebook) -> BrowserTab {
-  tab = open_book(mine)
-  open_preview(tab, file)
-  tab
-}
 
 // How each season would change: what comes in, both ranges, and the questions.
 fn changes(tab: BrowserTab) -> List<Text> {
   tab.texts(css("dialog :is(.coming-in, dd, .open-questions)"))
-}
-
-// Each visit's day, its counts on A and B, and who counted it.
-pub fn visits_in(tab: BrowserTab) -> List<Text> {
-  cells = ":is(td:nth-child(-n+3), th, .credit)"
-  List.filled_by(
-    tab.count(css(".visits tbody tr")),
-    at => tab.texts(css(".visits tbody tr:nth-child({at + 1}) {cells}")).join("|"),
-  )
 }
 
 const usual_changes: List<Text> = [
@@ -61,7 +44,7 @@ test "a teammate's visits narrow my ranges, come in only once, and go with one U
   tab = preview_of(mine, file)
   expect changes(tab) == usual_changes and not tab.is_visible("Nothing new")
   tab.click("Cancel")
-  expect tab.stored(:unsent, "notebook") == json.encode(mine)
+  expect saved_text(tab) == json.encode(mine)
   expect tab.texts(css("dialog .primary")) == ["Merge into mine"]
 
   tab.click("Merge into mine")
@@ -74,7 +57,7 @@ test "a teammate's visits narrow my ranges, come in only once, and go with one U
   tab.click("Cancel")
   tab.click("Close")
   tab.click("Undo the last change")
-  expect tab.stored(:unsent, "notebook") == json.encode(mine)
+  expect saved_text(tab) == json.encode(mine)
 }
 
 fn clashing_file() -> Notebook {
@@ -131,11 +114,7 @@ test "my buds stand, and a visit that counts more is left out" {
     == ["Their visit on Apr 3 (A: 55 · B: 44) is left out. A has only 50 buds recorded."]
   tab.click("Merge")
   expect visits_in(tab) == six_visits
-  expect saved_in(tab).trees[1].seasons[0].branches == my_spring().branches
-}
-
-pub fn saved_in(tab: BrowserTab) -> Notebook {
-  json.decode<Notebook>(tab.stored(:unsent, "notebook") else "")
+  expect saved_book(tab).trees[1].seasons[0].branches == my_spring().branches
 }
 
 test "a season with other branches is left out, and a year that I lack still comes in" {
@@ -189,7 +168,7 @@ test "a season is left out if a branch has over one and a half times the buds, o
 
   tab.click("Merge")
   expect ranges(tab)[1] == if is_left_out { "Mar 28 – Apr 4" } else { "Mar 30 – Apr 4" }
-  seasons = saved_in(tab).trees[1].seasons
+  seasons = saved_book(tab).trees[1].seasons
   expect seasons[0] == earlier and (seasons[1] == my_spring()) == is_left_out
 }
 
@@ -258,7 +237,7 @@ test "a new tree's proposal follows its original, and a made-up tree is left out
   expect tab.texts(css("dialog option:disabled")) == ["Merge into my Elder"]
   tab.click("Merge")
   expect tab.texts(css("nav a")) == ["Elder", "Young"]
-  expect saved_in(tab).trees[2].profile.replaces == 1
+  expect saved_book(tab).trees[2].profile.replaces == 1
 }
 
 test "it's withdrawn if I leave the original out" {
@@ -271,7 +250,7 @@ test "it's withdrawn if I leave the original out" {
     ]
 
   tab.click("Merge")
-  expect saved_in(tab).trees.values()
+  expect saved_book(tab).trees.values()
     == [my_book(my_spring()).trees[1], Tree(Profile { name: "Young" })]
 }
 
@@ -286,7 +265,7 @@ test "with two Elders of mine, theirs starts as left out, and I can tell which t
 
   tab.type("Where elder goes", "Merge into my Elder (2 of 2)")
   tab.click("Merge")
-  expect saved_in(tab).trees.map((_, it) => it.seasons[0].visits.size) == [3, 4]
+  expect saved_book(tab).trees.map((_, it) => it.seasons[0].visits.size) == [3, 4]
 }
 
 test "a made-up tree that I renamed Elder can't be paired with" {
@@ -305,13 +284,12 @@ test "a tree of another name can be paired by hand, and its visits keep their na
   tab.type("Where Old one goes", "Merge into my Elder")
   expect changes(tab) == usual_changes
   tab.click("Merge")
-  expect ranges(tab) == ["Mar 25–27", "Apr 1–2"] and saved_in(tab).protocol.full_bloom_percent == 80
+  expect ranges(tab) == ["Mar 25–27", "Apr 1–2"]
+    and saved_book(tab).protocol.full_bloom_percent == 80
   expect tab.texts(css("main > header :is(h1, p)")) == ["Elder", "Observer 1"]
 
   third = open_tab("/", browser: "a third volunteer's")
-  third.store(:unsent, "notebook", json.encode(watched_by("Observer 3", "Elder", [
-    marked([("A", 50), ("B", 50)]),
-  ])))
+  save_elsewhere(third, watched_by("Observer 3", "Elder", [marked([("A", 50), ("B", 50)])]))
   third.reload()
   open_file(third, download_notebook(tab))
   third.click("Merge into mine")

@@ -1,12 +1,12 @@
 // What becomes of a merge when another tab saves while its preview is open.
-import json
 import test_tabs { css, open_tab }
 import ../fixtures { april, count, march, my_book, my_spring, their_book, their_spring }
 import ../rules/notebook { Notebook }
 import ../rules/season { Season }
 import ../rules/tree { Profile, Tree }
-import ./driving { refusal, submit }
-import ./merging { open_preview, preview_of, saved_in, visits_in }
+import ./driving {
+  open_preview, preview_of, refusal, save_elsewhere, saved_book, submit, visits_in,
+}
 
 with test_tabs
 
@@ -67,9 +67,9 @@ test "nothing is saved if what the preview showed has changed, even in a tab tha
     :same_new_tree => _ = book.add_tree(Tree(Profile { name: "Young" }))
   }
 
-  tab.store(:unsent, "notebook", json.encode(book), is_heard: each(true, false))
+  save_elsewhere(tab, book, is_heard: each(true, false))
   tab.click("Merge")
-  expect refusal(tab) == changed and saved_in(tab) == book
+  expect refusal(tab) == changed and saved_book(tab) == book
 }
 
 test "another tab's work on other trees and years is kept beside the merge" {
@@ -77,9 +77,9 @@ test "another tab's work on other trees and years is kept beside the merge" {
   tab = preview_of(book, busy_file())
   book.start_season(1, Season(2026))
   book.start_season(book.add_tree(Tree(Profile { name: "Gate" })), my_spring())
-  tab.store(:unsent, "notebook", json.encode(book), is_heard: each(true, false))
+  save_elsewhere(tab, book, is_heard: each(true, false))
   tab.click("Merge")
-  expect saved_in(tab).trees
+  expect saved_book(tab).trees
       .map((_, it) => "{it.profile.name} {it.seasons.map(s => "{s.visits.size}").join(" ")}")
     == ["Elder 0 6 0", "Gate 3", "Young "]
 }
@@ -88,7 +88,7 @@ test "a tab that hadn't heard can merge once it opens the preview again" {
   var book = my_book(my_spring())
   tab = preview_of(book, their_book(their_spring()))
   book.change_season(1, 2025, it => count(edit it, april(2), 41, 41))
-  tab.store(:unsent, "notebook", json.encode(book), is_heard: false)
+  save_elsewhere(tab, book, is_heard: false)
   for button in ["Merge", "Cancel", "Merge into mine"] { tab.click(button) }
   expect tab.texts(css(".clash legend")) == ["Your counts differ on Apr 2"]
 }

@@ -15,7 +15,7 @@ fn open_young(counts: [(Date, Flowers)]) -> BrowserTab {
 }
 
 // The young tree's full bloom, its gap from the original's, the season's standing and the verdict.
-fn judgment(tab: BrowserTab) -> List<Text> {
+fn full_bloom_outcome(tab: BrowserTab) -> List<Text> {
   tab.click("Succession")
   cells = tab.texts(css(".gaps tbody tr:last-child > *"))
   cells[2..4] + tab.texts(css(".verdict li")) + tab.texts(css(".verdict strong"))
@@ -30,7 +30,7 @@ test "a missed peak doesn't condemn a tree, whether or not the fall is explained
   tab = open_young([(march(23), 0), (march(25), 8), (march(30), 70), (april(8), 30)])
   if each(false, true) { tab.click("Natural petal fall") }
   expect ranges(tab) == ["Mar 24–25", "Possibly missed, after Mar 25"]
-  expect judgment(tab) == [
+  expect full_bloom_outcome(tab) == [
     "Possibly missed, after Mar 25",
     "can't be told",
     "2025 Too uncertain",
@@ -47,7 +47,7 @@ test "a tree that was short long before its highest visit is still late" {
   tab = open_young([
     (march(23), 0), (march(25), 8), (april(6), 30), (april(9), 70), (april(16), 20),
   ])
-  expect judgment(tab) == [
+  expect full_bloom_outcome(tab) == [
     "Possibly missed, after Apr 6",
     "at least 6 days later",
     "2025 Outside tolerance",
@@ -85,7 +85,7 @@ test "the earlier of two equal visits is the highest, and may leave both ends op
 test "both stages can be missed" {
   tab = open_young([(march(20), 0), (march(23), 3), (april(15), 0)])
   expect ranges(tab) == ["Possibly missed, after Mar 20", "Possibly missed, after Mar 20"]
-  expect judgment(tab)[2] == "2025 Too uncertain"
+  expect full_bloom_outcome(tab)[2] == "2025 Too uncertain"
   expect come_and_gone(tab) == [
     "First bloom wasn't seen, and may have come and gone between visits. The highest visit was on Mar 23, and a count fell later.",
     "Full bloom wasn't seen, and may have come and gone between visits. The highest visit was on Mar 23, and a count fell later.",

@@ -1,10 +1,10 @@
 import json
-import test_tabs { BrowserTab, css }
+import test_tabs { css }
 import ../example
 import ../rules/notebook { Notebook }
 import ../rules/protocol { Protocol }
 import ../rules/tree { Profile, Tree }
-import ./driving { open_book }
+import ./driving { open_book, open_file, saved_book }
 
 with test_tabs
 
@@ -16,10 +16,6 @@ table Removal | clicks: List<Text>                               | yes: Str {
   everything  | ["Replace my notebook"]                          | "Replace it"
 }
 
-fn saved_in(tab: BrowserTab) -> Notebook {
-  json.decode<Notebook>(tab.stored(:unsent, "notebook") else "")
-}
-
 test "nothing is removed before a yes, and the question names just what goes" {
   set_time_limit(120s)
   var before = example.sample
@@ -29,18 +25,13 @@ test "nothing is removed before a yes, and the question names just what goes" {
 
   tab = open_book(before)
   removal = Removal.all[each(0..Removal.all.size)]
-  if removal == :everything {
-    tab.click("Back up or share")
-    tab.add_file("empty.json", "application/json", json.encode(Notebook.empty()).bytes)
-    tab.type(css("input[type=file]"), "empty.json")
-  }
-
+  if removal == :everything { open_file(tab, json.encode(Notebook.empty())) }
   for target in removal.clicks { tab.click(target) }
-  expect saved_in(tab) == before
+  expect saved_book(tab) == before
   question = tab.texts(css("dialog")).first_where(it => it.contains(removal.yes)) else ""
   tab.click(removal.yes)
 
-  after = saved_in(tab)
+  after = saved_book(tab)
   expect after != before
   expect question.contains("team's rules") == (after.protocol != before.protocol)
   for id, was in before.trees {

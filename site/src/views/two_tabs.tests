@@ -6,7 +6,7 @@ import ../rules/entries { Event }
 import ../rules/notebook { Notebook }
 import ../rules/protocol { Protocol }
 import ../rules/tree { Profile, Tree }
-import ./driving { open_book, open_on, ranges, refusal, submit }
+import ./driving { open_book, open_on, ranges, refusal, save_elsewhere, saved_text, submit }
 
 with test_tabs
 
@@ -58,13 +58,6 @@ fn fill_in(form: Form) -> BrowserTab {
   tab
 }
 
-// The page hears this as another tab's save.
-fn save_elsewhere(tab: BrowserTab, book: Notebook) {
-  tab.store(:unsent, "notebook", json.encode(book))
-}
-
-fn saved_in(tab: BrowserTab) -> Text { tab.stored(:unsent, "notebook") else "" }
-
 test "counts that are being typed outlast a new season in another tab" {
   tab = open_on(season_of([]))
   tab.click("Log a visit")
@@ -91,11 +84,11 @@ test "every form stays open and can be saved, whatever another tab adds meanwhil
   save_elsewhere(tab, book)
 
   expect tab.is_visible("Save") and tab.value(form.field) == "17"
-  expect not saved_in(tab).contains("17")
+  expect not saved_text(tab).contains("17")
   tab.click("Save")
   expect not tab.is_visible("Save")
   for added in ["17", "2025-03-22", "pruning", "Crown", "2026", "Gate"] {
-    expect saved_in(tab).contains(added)
+    expect saved_text(tab).contains(added)
   }
 }
 
@@ -208,7 +201,7 @@ test "a form neither saves nor deletes once what it's about has changed, and say
   for button in ["Save", "Delete"] {
     if button == "Delete" and not has_delete { continue }
     tab.click(button)
-    expect saved_in(tab) == json.encode(book)
+    expect saved_text(tab) == json.encode(book)
     expect refusal(tab).contains("changed after you opened it") and tab.value(form.field) == "17"
   }
 }
@@ -221,7 +214,7 @@ test "a form can still be saved after any change that isn't about it" {
   for change in Change.all.filter(it => not concerns(form, it)) { change.apply(edit book) }
   save_elsewhere(tab, book)
   tab.click("Save")
-  expect not tab.is_visible("Save") and saved_in(tab).contains("17")
+  expect not tab.is_visible("Save") and saved_text(tab).contains("17")
 }
 
 test "a yes deletes nothing if the notebook has changed since the question" {
@@ -237,6 +230,6 @@ test "a yes deletes nothing if the notebook has changed since the question" {
   each(Change.recount_visits, Change.rename_trees).apply(edit book)
   save_elsewhere(tab, book)
   tab.click(clicks[clicks.size - 1])
-  expect saved_in(tab) == json.encode(book)
+  expect saved_text(tab) == json.encode(book)
   expect tab.screen().contains("changed after you opened it")
 }

@@ -3,16 +3,9 @@ import json
 import random
 import test_tabs { BrowserTab, css, open_tab, wait }
 import ../rules/notebook { Notebook }
-import ./driving { open_file, submit }
+import ./driving { open_saved, restore, saved_text, submit }
 
 with test_tabs
-
-fn open_damaged(text: Str) -> BrowserTab {
-  tab = open_tab("/")
-  tab.store(:unsent, "notebook", text)
-  tab.reload()
-  tab
-}
 
 fn warnings_in(tab: BrowserTab) -> Int {
   tab.texts(css("main .alert")).count(it => it.contains("couldn't be read"))
@@ -34,7 +27,7 @@ fn offered_in(tab: BrowserTab) -> List<Text> {
 fn add_tree(tab: BrowserTab, name: Str) { submit(tab, "Add a tree", [("Name", name)]) }
 
 test "an unreadable notebook can be downloaded until it's discarded" {
-  tab = open_damaged("damaged 1")
+  tab = open_saved("damaged 1")
   tab.click("Storm damage")
   add_tree(tab, "Gate Cherry")
   tab.reload()
@@ -51,7 +44,7 @@ test "an unreadable notebook can be downloaded until it's discarded" {
 }
 
 test "a second unreadable notebook is offered beside the first" {
-  tab = open_damaged("damaged 1")
+  tab = open_saved("damaged 1")
   tab.click("Storm damage")
   add_tree(tab, "Gate Cherry")
   tab.store(:unsent, "notebook", "damaged 2")
@@ -98,11 +91,7 @@ test "every tab offers each unreadable notebook, whatever happens, until a yes d
       }
       :undo => if tab.is_enabled("Undo the last change") { tab.click("Undo the last change") }
       :reload => tab.reload()
-      :open_backup => {
-        open_file(tab, json.encode(Notebook.empty()))
-        tab.click("Replace my notebook")
-        tab.click("Replace it")
-      }
+      :open_backup => restore(tab, json.encode(Notebook.empty()))
       :discard | :think_again => {
         (offered, trees) = (offered_in(tab), tab.texts(css("nav a")))
         chosen = draws.below(offered.size)
@@ -153,7 +142,7 @@ test "discarding one that was damaged under an open page keeps the notebook that
 }
 
 test "a yes discards only the notebook that it was about, whatever another tab does meanwhile" {
-  tab = open_damaged("damaged 1")
+  tab = open_saved("damaged 1")
   tab.click("Discard it")
 
   other = open_tab("/")
@@ -172,7 +161,7 @@ test "a yes discards only the notebook that it was about, whatever another tab d
 test "discarding the copy of a notebook that has since become readable leaves the notebook" {
   tab = open_tab("/")
   add_tree(tab, "Gate Cherry")
-  tab.store(:unsent, "notebook.unread", tab.stored(:unsent, "notebook"))
+  tab.store(:unsent, "notebook.unread", saved_text(tab))
   tab.click("Discard it")
   tab.click("Discard the notebook")
   tab.reload()
@@ -181,7 +170,7 @@ test "discarding the copy of a notebook that has since become readable leaves th
 
 test "the warning fits a phone, and isn't printed" {
   set_time_limit(120s)
-  tab = open_damaged("damaged")
+  tab = open_saved("damaged")
   tab.resize(360, 740)
   expect warnings_in(tab) == 1 and not tab.overflows_horizontally(css("html, main .alert"))
   tab.set_printing(true)

@@ -29,15 +29,15 @@ fn open_proposal(later_counts: [(Date, Flowers)], is_young_original: Bool = fals
 
 fn notes_in(tab: BrowserTab) -> List<Text> { tab.texts(css(".proposal .unseen")) }
 
-// The replacement's full bloom, and the verdict.
-fn judgment(tab: BrowserTab) -> List<Text> {
+// The range is the replacement's full bloom.
+fn range_and_verdict(tab: BrowserTab) -> List<Text> {
   tab.texts(css(".gaps tbody tr:last-child > :nth-child(3)")) + tab.texts(css(".verdict strong"))
 }
 
 test "a tree that's turned down for a stage that nobody saw is named, on either side" {
   is_young_original = each(false, true)
   tab = open_proposal([(april(8), 30)], is_young_original: is_young_original)
-  expect judgment(tab)
+  expect range_and_verdict(tab)
     == [if is_young_original { "Mar 31 – Apr 1" } else { "Not seen by Apr 8" }, "Not recommended"]
   expect notes_in(tab) == ["Young wasn't seen at full bloom in 2025. {limit}"]
 }
@@ -47,17 +47,17 @@ test "a count that falls takes the sentence away, with the verdict" {
   tab.click("Young")
   submit(tab, "Log a visit", [("Date", "2025-04-10"), ("South", "10")])
   tab.click("Succession")
-  expect judgment(tab) == ["Possibly missed, after Mar 25", "Not enough evidence yet"]
+  expect range_and_verdict(tab) == ["Possibly missed, after Mar 25", "Not enough evidence yet"]
   expect notes_in(tab).is_empty()
 }
 
 test "nothing is said of a stage that isn't outside, or that was seen" {
   close = open_proposal([(march(30), 60)])
-  expect judgment(close) == ["Not seen by Mar 30", "Not enough evidence yet"]
+  expect range_and_verdict(close) == ["Not seen by Mar 30", "Not enough evidence yet"]
   expect notes_in(close).is_empty()
 
   seen = open_proposal([(april(8), 30), (april(12), 85)])
-  expect judgment(seen) == ["Apr 9–12", "Not recommended"] and notes_in(seen).is_empty()
+  expect range_and_verdict(seen) == ["Apr 9–12", "Not recommended"] and notes_in(seen).is_empty()
 }
 
 test "there's a sentence for just those rows that are outside and read “Not seen by”" {
