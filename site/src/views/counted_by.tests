@@ -2,7 +2,9 @@
 import test_tabs { BrowserTab, css, open_tab }
 import ../fixtures { season_of, visit }
 import ../rules/entries { Visit }
-import ./driving { add_trees, download_notebook, open_on, restore, submit }
+import ./driving {
+  add_trees, copy_report, download_csv, download_notebook, open_on, restore, submit,
+}
 
 with test_tabs
 
@@ -23,14 +25,12 @@ test "the field notes and the report name who counted a visit, but the CSV doesn
   tab.click("Season report")
   expect credits_in(tab) == [[], ["Counted by Observer 2"]]
 
-  tab.click("Copy as text")
-  expect (tab.copied() else "").lines().filter(it => it.starts_with("- Mar")) == [
+  expect copy_report(tab).lines().filter(it => it.starts_with("- Mar")) == [
     "- Mar 10: South 9, North 9 (18% open).",
     "- Mar 20: South 6, North 9 (15% open). Counted by Observer 2. Windy",
   ]
 
-  tab.click("Download CSV")
-  spreadsheet = tab.downloads()[0].text()
+  spreadsheet = download_csv(tab)
   expect spreadsheet.contains(
     "tree,place,observer,year,stage,earliest,latest,uncertainty,method,likely\r\n"
   )

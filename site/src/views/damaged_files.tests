@@ -10,8 +10,8 @@ import ../rules/protocol { Protocol }
 import ../rules/season { Season }
 import ../rules/tree { Profile, Tree }
 import ./driving {
-  add_trees, book_of, download_notebook, log_visit, open_book, open_file, open_saved, preview_of,
-  refusal, restore, submit,
+  add_trees, book_of, copy_report, download_notebook, log_visit, open_book, open_file, open_saved,
+  preview_of, refusal, restore, submit,
 }
 
 with test_tabs
@@ -165,8 +165,7 @@ test "every part of the page can show the oddest trees that a file is allowed" {
       }
 
       tab.click("Season report")
-      tab.click("Copy as text")
-      expect (tab.copied() else "").contains("{year} season")
+      expect copy_report(tab).contains("{year} season")
       tab.click("Succession")
       expect tab.count(css(".proposal")) == if id <= 2 { 2 } else { 0 }
     }

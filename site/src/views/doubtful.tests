@@ -1,11 +1,12 @@
 // A range that rests on a change in the marked branches.
-import csv
-import test_tabs { BrowserTab, css }
+import test_tabs { css }
 import time { Date }
 import ../fixtures { april, count, log, march, marked }
 import ../rules/entries { Flowers }
 import ../rules/season { Season }
-import ./driving { open_on, open_on_pair, ranges, submit }
+import ./driving {
+  certainties, copy_report, download_rows, last_download, open_on, open_on_pair, ranges, submit,
+}
 
 with test_tabs
 
@@ -21,11 +22,6 @@ fn pruned(take season: Season) -> Season {
   count(edit season, march(29), 42, none)
   season
 }
-
-fn certainties(tab: BrowserTab) -> List<Text> { tab.texts(css(".certainty")) }
-
-data Row { earliest: Text, latest: Text, uncertainty: Text }
-Row is csv.Csv
 
 test "losing a slow branch makes full bloom doubtful, unless the other reached it by itself" {
   set_time_limit(120s)
@@ -46,13 +42,10 @@ test "losing a slow branch makes full bloom doubtful, unless the other reached i
 
   expect tab.texts(css(".caveats li"))[..2]
     == ["First bloom could have come on any of 7 days.", line]
-  tab.click("Copy as text")
-  tab.click("Download CSV")
-  (copied, file) = (tab.copied() else "", tab.downloads()[0].text())
-  row = csv.decode<Row>(file, ',')[1]
+  (copied, row) = (copy_report(tab), download_rows(tab)[1])
   expect row.earliest == "2025-03-29" and row.latest == "2025-03-29"
   expect copied.contains("\n- {line}\n") and row.uncertainty.contains(line)
-  for text in [tab.screen(), copied, file] {
+  for text in [tab.screen(), copied, last_download(tab)] {
     expect text.lower_ascii().contains("known to the day") == (on_a == 39)
   }
 }

@@ -93,6 +93,10 @@ pub fn download_notebook(tab: BrowserTab) -> Text {
   tab.click("Back up or share")
   tab.click("Download the notebook")
   tab.click("Close")
+  last_download(tab)
+}
+
+pub fn last_download(tab: BrowserTab) -> Text {
   tab.downloads().last()?.text() else panic("nothing was downloaded")
 }
 
@@ -123,13 +127,39 @@ pub fn visits_in(tab: BrowserTab) -> List<Text> {
   )
 }
 
+pub fn certainties(tab: BrowserTab) -> List<Text> { tab.texts(css(".certainty")) }
+
 pub fn refusal(tab: BrowserTab) -> Text { tab.texts(css("dialog .alert")).join(" ") }
 
-pub data StageRow { stage: Text, earliest: Text, latest: Text }
-pub StageRow is csv.Csv
+// The report has to be open for this and for the downloads below.
+pub fn copy_report(tab: BrowserTab) -> Text {
+  tab.click("Copy as text")
+  tab.copied() else panic("nothing was copied")
+}
 
-// The report has to be open.
-pub fn download_rows(tab: BrowserTab) -> List<StageRow> {
+pub fn download_csv(tab: BrowserTab) -> Text {
   tab.click("Download CSV")
-  csv.decode<StageRow>(tab.downloads()[0].text(), ',')
+  last_download(tab)
+}
+
+pub data CsvRow {
+  tree: Text,
+  place: Text,
+  observer: Text,
+  year: Int,
+  stage: Text,
+  earliest: Text,
+  latest: Text,
+  uncertainty: Text,
+  method: Text,
+  likely: Text,
+}
+
+pub CsvRow is csv.Csv
+
+pub fn download_rows(tab: BrowserTab) -> List<CsvRow> { csv.decode<CsvRow>(download_csv(tab), ',') }
+
+// Each row's stage, and its range's first and last day.
+pub fn download_ranges(tab: BrowserTab) -> List<(Text, Text, Text)> {
+  download_rows(tab).map(it => (copy it.stage, copy it.earliest, copy it.latest))
 }

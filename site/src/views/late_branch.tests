@@ -2,7 +2,10 @@
 import test_tabs { BrowserTab, css, open_tab }
 import ../fixtures { april, count, log, march, marked, my_book, my_spring, their_book }
 import ../rules/season { Season }
-import ./driving { cards, download_notebook, open_on, open_saved, preview_of, restore, submit }
+import ./driving {
+  cards, certainties, copy_report, download_notebook, open_on, open_saved, preview_of, restore,
+  submit,
+}
 
 with test_tabs
 
@@ -48,7 +51,7 @@ test "it joins the sample at its earliest count, even one that's added to an old
   mark_c(tab)
   submit(tab, "Edit the visit on Mar 27", [("C", "10")])
   expect cards(tab) == ["Mar 21–27", "Not seen by Mar 27"]
-  expect tab.texts(css(".certainty")) == ["7-day window", "Open-ended"]
+  expect certainties(tab) == ["7-day window", "Open-ended"]
   expect on_c(tab) == [unmarked, "10", "skipped"]
 }
 
@@ -58,8 +61,8 @@ test "the branch's card and the copied text say that it's not yet marked, until 
   expect tab.texts(css(".branch small"))[2] == "50 buds, {unmarked}"
   tab.click("Log a storm or pruning")
   tab.type("Date", "2025-04-01")
-  for target in ["C", "Save", "Season report", "Copy as text"] { tab.click(target) }
-  expect (tab.copied() else "").lines().filter(it => it.contains("% open")) == [
+  for target in ["C", "Save", "Season report"] { tab.click(target) }
+  expect copy_report(tab).lines().filter(it => it.contains("% open")) == [
     "- Mar 20: A 0, B 0, C {unmarked} (0% open).",
     "- Mar 27: A 10, B 10, C {unmarked} (20% open).",
     "- Apr 4: A 45, B 45, C lost (90% open).",

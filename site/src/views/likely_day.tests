@@ -1,15 +1,13 @@
 // A stage's likely day, wherever the page gives it.
-import csv
 import test_tabs { BrowserTab, css }
 import ../fixtures { april, count, log, march, my_book, my_spring, their_book, their_spring }
-import ./driving { cards, open_on, open_on_pair, preview_of, submit }
+import ./driving {
+  cards, copy_report, download_rows, last_download, open_on, open_on_pair, preview_of, submit,
+}
 
 with test_tabs
 
 const caution = "A likely day is an estimate, read off a straight line between two visits."
-
-data Row { likely: Text, method: Text }
-Row is csv.Csv
 
 // Reads both stages back from Field notes, the report, its printout, the copied text and the CSV.
 // It starts and ends on Field notes.
@@ -21,8 +19,7 @@ fn expect_everywhere(tab: BrowserTab, shown: [Text], cells: [Text]) {
   expect cards(tab) == shown
   tab.set_printing(false)
 
-  tab.click("Copy as text")
-  copied = (tab.copied() else "").lines().map(line => Text(line))
+  copied = copy_report(tab).lines().map(line => Text(line))
   for at, card in shown {
     (range, likely) = card.cut_text(" | ")
     line = copied[3 + at]
@@ -34,8 +31,7 @@ fn expect_everywhere(tab: BrowserTab, shown: [Text], cells: [Text]) {
     }
   }
 
-  tab.click("Download CSV")
-  rows = csv.decode<Row>(tab.downloads().last()?.text() else "", ',')
+  rows = download_rows(tab)
   expect rows.map(it => it.likely) == cells
 
   method = tab.texts(css(".paper > p:last-child"))[0]
@@ -55,7 +51,7 @@ test "each stage has a likely day along with its range, wherever the report goes
   expect (tab.copied() else "").lines()[3]
     == "- First bloom: Mar 21–27. Still short on Mar 20, and reached by Mar 27. Likely Mar 22."
 
-  lines = tab.downloads()[0].text().lines().map(line => Text(line))
+  lines = last_download(tab).lines().map(line => Text(line))
   expect lines[0].ends_with(
     "tree,place,observer,year,stage,earliest,latest,uncertainty,method,likely"
   )

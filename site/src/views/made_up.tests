@@ -1,12 +1,11 @@
 // The example's reports mustn't pass for real ones.
-import csv
 import test_tabs { BrowserTab, css, open_tab, wait }
 import ../example
 import ../fixtures { april, log, my_spring, season_of, visit }
 import ../rules/tree { Profile, Tree }
 import ./driving {
-  add_trees, book_of, download_notebook, log_visit, open_book, open_on, open_on_pair, restore,
-  submit,
+  add_trees, book_of, copy_report, download_notebook, download_rows, last_download, log_visit,
+  open_book, open_on, open_on_pair, restore, submit,
 }
 import ./tree_screen
 
@@ -14,20 +13,16 @@ with test_tabs
 
 const sentence = "This is a made-up example, not an observation."
 
-data Doubts { uncertainty: Text }
-Doubts is csv.Csv
-
 // Whether the open report says so on the page, in the copied text and at the start of each CSV
 // row's uncertainty.
 fn admissions(tab: BrowserTab) -> List<Bool> {
-  tab.click("Copy as text")
-  tab.click("Download CSV")
-  file = tab.downloads().last()?.text() else ""
-  rows = csv.decode<Doubts>(file, ',').map(it => it.uncertainty.starts_with(sentence))
+  copied = copy_report(tab)
+  rows = download_rows(tab).map(it => it.uncertainty.starts_with(sentence))
+  file = last_download(tab)
   expect rows.has(true) == file.contains(sentence)
   expect file.lines()[0]
     .ends_with("tree,place,observer,year,stage,earliest,latest,uncertainty,method,likely")
-  [tab.has_text(css(".paper"), sentence), (tab.copied() else "").contains(sentence)] + rows
+  [tab.has_text(css(".paper"), sentence), copied.contains(sentence)] + rows
 }
 
 fn rename(tab: BrowserTab, name: Str) {

@@ -1,10 +1,9 @@
 // What each part of the page says of a season whose peak may have come between visits.
-import csv
 import test_tabs { BrowserTab, css }
 import time { Date }
 import ../fixtures { april, march, one_branch }
 import ../rules/entries { Flowers }
-import ./driving { StageRow, download_rows, open_on, open_on_pair, ranges }
+import ./driving { copy_report, download_ranges, download_rows, open_on, open_on_pair, ranges }
 
 with test_tabs
 
@@ -39,8 +38,7 @@ test "a missed peak doesn't condemn a tree, whether or not the fall is explained
   expect come_and_gone(tab) == [
     "Full bloom wasn't seen, and may have come and gone between visits. The highest visit was on Mar 30, and a count fell later.",
   ]
-  expect download_rows(tab)[1]
-    == StageRow { stage: "Full bloom", earliest: "2025-03-26", latest: "" }
+  expect download_ranges(tab)[1] == ("Full bloom", "2025-03-26", "")
 }
 
 test "a tree that was short long before its highest visit is still late" {
@@ -59,8 +57,7 @@ test "a fall before the highest visit is no sign of a missed peak" {
   tab = open_young([(march(23), 0), (march(25), 8), (march(27), 6), (march(30), 60)])
   expect ranges(tab) == ["Mar 24–25", "Not seen by Mar 30"]
   expect come_and_gone(tab).is_empty()
-  expect download_rows(tab)[1]
-    == StageRow { stage: "Full bloom", earliest: "2025-03-31", latest: "" }
+  expect download_ranges(tab)[1] == ("Full bloom", "2025-03-31", "")
 }
 
 test "a stage that was reached after a fall keeps its range" {
@@ -79,7 +76,7 @@ test "the earlier of two equal visits is the highest, and may leave both ends op
   expect come_and_gone(tab) == [
     "Full bloom wasn't seen, and may have come and gone between visits. The highest visit was on Mar 30, and a count fell later.",
   ]
-  expect download_rows(tab)[1] == StageRow { stage: "Full bloom", earliest: "", latest: "" }
+  expect download_ranges(tab)[1] == ("Full bloom", "", "")
 }
 
 test "both stages can be missed" {
@@ -121,9 +118,6 @@ test "a visit that may be past the peak says so, and whether the tree was in blo
   ]
 }
 
-data MethodCell { method: Text }
-MethodCell is csv.Csv
-
 test "the method says how a missed peak is dated, wherever it's given, only if there is one" {
   usual = "Marked branches: South (100 buds). First bloom is 5 flowers open among them, and full bloom is 80% of their buds. A stage is dated after the last visit that fell short, and no later than the first that reached it."
   added = " If no visit reached a stage and a count fell after the highest visit, only visits before the highest count as short."
@@ -144,12 +138,9 @@ test "the method says how a missed peak is dated, wherever it's given, only if t
     (april(10), open[2]),
   ])
   tab.click("Season report")
-  tab.click("Copy as text")
-  tab.click("Download CSV")
 
   method = usual + ending
   expect tab.texts(css(".paper > p")) == [method]
-  expect (tab.copied() else "").ends_with("\n{method}\n")
-  expect csv.decode<MethodCell>(tab.downloads()[0].text(), ',').map(it => copy it.method)
-    == [method, method]
+  expect copy_report(tab).ends_with("\n{method}\n")
+  expect download_rows(tab).map(it => copy it.method) == [method, method]
 }

@@ -1,8 +1,7 @@
-import csv
 import test_tabs { BrowserTab, css }
 import ../fixtures { march, north, season_of, visit }
 import ../rules/entries { Event }
-import ./driving { StageRow, download_rows, open_on, submit }
+import ./driving { copy_report, download_ranges, download_rows, open_on, submit }
 
 with test_tabs
 
@@ -17,7 +16,6 @@ fn open_troubled_report() -> BrowserTab {
 
 test "the report states every doubt, on the page and when it's copied" {
   tab = open_troubled_report()
-  tab.click("Copy as text")
   expected = """
     Elder, 2025 season
 
@@ -44,16 +42,14 @@ test "the report states every doubt, on the page and when it's copied" {
     Marked branches: South (60 buds), North (40 buds). First bloom is 5 flowers open among them, and full bloom is 80% of their buds. A stage is dated after the last visit that fell short, and no later than the first that reached it. If no visit reached a stage and a count fell after the highest visit, only visits before the highest count as short. A likely day is an estimate, read off a straight line between two visits.
 
     """
-  expect tab.copied() == expected
+  expect copy_report(tab) == expected
   expect tab.texts(css(".caveats li")).map(it => "- {it}").join("\n")
     == expected.lines()[7..12].join("\n")
 }
 
 test "the spreadsheet has each range's first and last day, and leaves an open end blank" {
-  expect download_rows(open_troubled_report()) == [
-    StageRow { stage: "First bloom", earliest: "2025-03-11", latest: "2025-03-15" },
-    StageRow { stage: "Full bloom", earliest: "2025-03-13", latest: "" },
-  ]
+  expect download_ranges(open_troubled_report())
+    == [("First bloom", "2025-03-11", "2025-03-15"), ("Full bloom", "2025-03-13", "")]
 }
 
 test "a report on a season that began too late says so" {
@@ -79,10 +75,6 @@ test "the report gives the observer's own answer, and no caveat for a storm that
   ]
 }
 
-// The columns that are the same for both stages.
-data Heading { tree: Text, place: Text, observer: Text, year: Int, uncertainty: Text, method: Text }
-Heading is csv.Csv
-
 test "each row of the spreadsheet names its tree, and has every doubt and the team's own rules" {
   tab = open_troubled_report()
   submit(tab, "Team's rules", [
@@ -96,23 +88,17 @@ test "each row of the spreadsheet names its tree, and has every doubt and the te
   doubts = tab.texts(css(".caveats li"))
   expect doubts.size == 5
   method = "Marked branches: South (60 buds), North (40 buds). First bloom is 1 flower open among them, and full bloom is 55% of their buds. A stage is dated after the last visit that fell short, and no later than the first that reached it."
-  tab.click("Download CSV")
-  about = Heading {
-    tree: "Elder",
-    place: `Gate, "east"`,
-    observer: "Hana",
-    year: 2025,
-    uncertainty: doubts.join(" "),
-    method,
+  rows = download_rows(tab)
+  expect rows.size == 2
+  for row in rows {
+    expect (row.tree, row.place, row.observer, row.year) == ("Elder", `Gate, "east"`, "Hana", 2025)
+    expect row.uncertainty == doubts.join(" ") and row.method == method
   }
-
-  expect csv.decode<Heading>(tab.downloads()[0].text(), ',') == [about, about]
 }
 
 test "a tree's name can't run as a formula in the team's spreadsheet" {
   tab = open_troubled_report()
   tab.click("Tree and seasons")
   submit(tab, "Edit this tree", [("Name", "=1+1")])
-  tab.click("Download CSV")
-  expect csv.decode<Heading>(tab.downloads()[0].text(), ',')[0].tree == "'=1+1"
+  expect download_rows(tab)[0].tree == "'=1+1"
 }

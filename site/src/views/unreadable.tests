@@ -3,7 +3,7 @@ import json
 import random
 import test_tabs { BrowserTab, css, open_tab, wait }
 import ../rules/notebook { Notebook }
-import ./driving { open_saved, restore, saved_text, submit }
+import ./driving { last_download, open_saved, restore, saved_text, submit }
 
 with test_tabs
 
@@ -20,7 +20,7 @@ fn offered_in(tab: BrowserTab) -> List<Text> {
   List.filled_by(warnings_in(tab), warning => {
     press(tab, warning, "Download the unreadable notebook")
     wait(2s)  // A browser takes only so many downloads at once.
-    tab.downloads().last()?.text() else panic("nothing was downloaded")
+    last_download(tab)
   })
 }
 
