@@ -4,7 +4,7 @@ import ./rules/entries { BranchId, Buds, Event, EventKind, Flowers, Reason, Visi
 import ./rules/notebook { Notebook }
 import ./rules/questions
 import ./rules/season { Season }
-import ./rules/tree { Profile, Tree }
+import ./rules/tree { Profile, Tree, TreeId }
 
 pub fn march(day: Int, year: Int = 2025) -> Date {
   Date.of(year, 3, day) else panic("March has no such day")
@@ -92,13 +92,28 @@ pub fn their_spring() -> Season {
   made
 }
 
-pub fn watched_by(observer: Str, name: Str, seasons: [Season]) -> Notebook {
+pub fn tree_of(
+  name: Str,
+  seasons: [Season] = [],
+  observer: Str = "",
+  replaces: TreeId? = none,
+) -> Tree {
+  var made = Tree(Profile { name, observer, replaces })
+  for season in seasons { made.put_season(season) }
+  made
+}
+
+// The trees' ids count up from 1. A tree can be proposed to replace one that comes before it.
+pub fn book_of(trees: [Tree]) -> Notebook {
   var book = Notebook.empty()
-  id = book.add_tree(Tree(Profile { name, observer }))
-  for season in seasons { book.start_season(id, season) }
+  for listed in trees { _ = book.add_tree(listed) }
   book
 }
 
-pub fn my_book(season: Season) -> Notebook { watched_by("Observer 1", "Elder", [season]) }
+pub fn my_book(season: Season) -> Notebook {
+  book_of([tree_of("Elder", [season], observer: "Observer 1")])
+}
 
-pub fn their_book(season: Season) -> Notebook { watched_by("Observer 2", " elder", [season]) }
+pub fn their_book(season: Season) -> Notebook {
+  book_of([tree_of(" elder", [season], observer: "Observer 2")])
+}

@@ -1,7 +1,6 @@
 import random
 import test_tabs { css, open_tab, wait }
-import ./fixtures { march, season_of, visit }
-import ./rules/tree { Profile, Tree }
+import ./fixtures { book_of, march, season_of, tree_of, visit }
 import ./views/driving { log_visit, open_on, save_elsewhere }
 
 with test_tabs
@@ -74,11 +73,7 @@ test "no command erases a save that the tab hasn't heard of" {
   if command == "Redo" { tab.click("Undo the last change") }
   tab.set_storage_full(false)
 
-  var theirs = Notebook.empty()
-  theirs.start_season(
-    theirs.add_tree(Tree(Profile { name: "Elder" })),
-    season_of([visit(14, 9, 0)]),
-  )
+  theirs = book_of([tree_of("Elder", [season_of([visit(14, 9, 0)])])])
   save_elsewhere(tab, theirs, is_heard: not is_asleep)
   if command == "Save" { log_visit(tab, "2025-03-20", "9", "9") } else { tab.click(command) }
 

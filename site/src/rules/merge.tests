@@ -1,5 +1,6 @@
 import ../fixtures {
-  count, march, marked, my_book, my_spring, season_of, their_book, their_spring, visit, watched_by,
+  book_of, count, march, marked, my_book, my_spring, season_of, their_book, their_spring, tree_of,
+  visit,
 }
 import ./entries { Visit }
 import ./protocol { Protocol }
@@ -21,12 +22,14 @@ test "a visit that joins my tree keeps its name, or else gets their observer's i
     year: year,
   )
 
-  book = saved(Pairing(my_book(season_of([])), watched_by(observer, "Elder", [theirs])))
+  book = saved(
+    Pairing(my_book(season_of([])), book_of([tree_of("Elder", [theirs], observer: observer)]))
+  )
   expect book.trees[1].season_in(year).map(credits) == [credited, some("Ines")]
 }
 
 test "a new tree comes just as it is" {
-  file = watched_by("Observer 2", "Gate", [their_spring()])
+  file = book_of([tree_of("Gate", [their_spring()], observer: "Observer 2")])
   expect saved(Pairing(my_book(my_spring()), file)).trees.values()
     == [my_book(my_spring()).trees[1], file.trees[1]]
 }
@@ -35,7 +38,7 @@ test "my rules, details and proposals stay" {
   var mine = my_book(my_spring()), file = their_book(their_spring())
   _ = mine.add_tree(Tree(Profile { name: "Whip", place: "Gate", replaces: 1 }))
   file.set_profile(1, Profile { name: "ELDER", place: "Pond", replaces: 1 })
-  _ = file.add_tree(Tree(Profile { name: "Whip" }))
+  _ = file.add_tree(tree_of("Whip"))
   file.protocol = Protocol { full_bloom_percent: 60 }
 
   book = saved(Pairing(mine, file))
@@ -44,7 +47,7 @@ test "my rules, details and proposals stay" {
 }
 
 test "a season whose branches don't pair is left out, and the tree's other years still come" {
-  file = watched_by("", "Elder", [season_of([], year: 2024), marked([("A", 50), ("C", 50)])])
+  file = book_of([tree_of("Elder", [season_of([], year: 2024), marked([("A", 50), ("C", 50)])])])
   expect saved(Pairing(my_book(my_spring()), file)).trees[1].seasons
     == [season_of([], year: 2024), my_spring()]
 }
@@ -56,13 +59,10 @@ test "a new tree's proposal follows its original, and is withdrawn if that's lef
   // My Whip's original is missing, and Young is about to get its id.
   mine = Notebook {
     protocol: Protocol {},
-    trees: Map.of_pairs([
-      (1, Tree(Profile { name: "Whip", replaces: 3 })),
-      (2, Tree(Profile { name: "Elder" })),
-    ]),
+    trees: Map.of_pairs([(1, tree_of("Whip", replaces: 3)), (2, tree_of("Elder"))]),
   }
 
-  var file = watched_by("", "Young", [])
+  var file = book_of([tree_of("Young")])
   file.set_profile(1, Profile { name: "Young", replaces: file.add_tree(mine.trees[2]) })
 
   var chosen = Pairing(mine, file)
@@ -76,7 +76,7 @@ test "a new tree or an empty new year is a change, and a clash that I keep isn't
   var clashing = my_spring()
   count(edit clashing, march(27), 2, 2)
   (file, is_change) = each(
-    (watched_by("", "Gate", []), true),
+    (book_of([tree_of("Gate")]), true),
     (their_book(Season(2026)), true),
     (their_book(clashing), false),
   )

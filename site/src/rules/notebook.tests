@@ -1,12 +1,9 @@
-import ../fixtures { march, north, season_of, visit }
+import ../fixtures { book_of, march, north, season_of, tree_of, visit }
 import ./entries { Event }
 
 fn pair() -> Notebook {
-  var book = Notebook.empty()
-  original = book.add_tree(Tree(Profile { name: "Elder" }))
-  _ = book.add_tree(Tree(Profile { name: "Sapling", replaces: original }))
-  book.start_season(original, season_of([visit(20, 57, 0), visit(22, 58, 0)]))
-  book
+  season = season_of([visit(20, 57, 0), visit(22, 58, 0)])
+  book_of([tree_of("Elder", [season]), tree_of("Sapling", replaces: 1)])
 }
 
 test "a tree has one season to a year, in order" {
@@ -62,8 +59,6 @@ test "nor is one that counts a lost or unmarked branch, or has an entry in the w
   expect json.try_decode<Notebook>(saved.replace(right, wrong)) is none
 }
 
-fn tree_named(name: Str, replaces: TreeId? = none) -> Tree { Tree(Profile { name, replaces }) }
-
 // A file can have any ids, and can name an original that it doesn't have.
 fn file_of(trees: List<(TreeId, Tree)>) -> Notebook {
   Notebook { protocol: Protocol { tolerance_days: 9 }, trees: Map.of_pairs(trees) }
@@ -75,11 +70,11 @@ fn proposals_in(book: Notebook) -> List<Text> {
 }
 
 test "a proposal for a tree that's missing doesn't pass to one that's added" {
-  var book = file_of([(1, tree_named("Whip", replaces: 2))])
+  var book = file_of([(1, tree_of("Whip", replaces: 2))])
   if each(false, true) {
-    _ = book.add_tree(tree_named("Gate"))
+    _ = book.add_tree(tree_of("Gate"))
   } else {
-    book.add_trees_of(file_of([(7, tree_named("Gate"))]))
+    book.add_trees_of(file_of([(7, tree_of("Gate"))]))
   }
 
   expect book.trees.keys() == [1, 2] and proposals_in(book).is_empty()
@@ -88,16 +83,16 @@ test "a proposal for a tree that's missing doesn't pass to one that's added" {
 test "a new tree isn't proposed to replace itself, if it gets its deleted original's id" {
   var book = pair()
   book.remove_tree(2)
-  id = book.add_tree(tree_named("Whip", replaces: 2))
+  id = book.add_tree(tree_of("Whip", replaces: 2))
   expect id == 2 and book.trees[id].profile.replaces is none
 }
 
 test "another notebook's proposals follow its trees, and never point at mine" {
   var book = pair()
   book.add_trees_of(file_of([
-    (9, tree_named("Whip", replaces: 2)),
-    (2, tree_named("Gate")),
-    (5, tree_named("Orphan", replaces: each(1, 3, 4, 8))),
+    (9, tree_of("Whip", replaces: 2)),
+    (2, tree_of("Gate")),
+    (5, tree_of("Orphan", replaces: each(1, 3, 4, 8))),
   ]))
   expect book.trees.map((_, it) => it.profile.replaces) == [none, some(1), some(4), none, none]
   expect proposals_in(book) == ["Sapling for Elder", "Whip for Gate"]
@@ -112,7 +107,7 @@ test "a tree that names itself as its original gets no verdict" {
 
 test "a proposal shows on no third tree" {
   var book = pair()
-  expect book.proposals_for(book.add_tree(tree_named("Gate"))).is_empty()
+  expect book.proposals_for(book.add_tree(tree_of("Gate"))).is_empty()
 }
 
 test "a change to a tree that has gone is refused" {
@@ -143,10 +138,10 @@ test "changing or deleting one season leaves the tree's others" {
 }
 
 test "clearing the example withdraws proposals for it, and resets the rules only if no tree is left" {
-  var book = file_of([(1, tree_named("Elder")), (2, tree_named("Whip", replaces: 1))])
+  var book = file_of([(1, tree_of("Elder")), (2, tree_of("Whip", replaces: 1))])
   book.trees[1].is_example = true
   book.clear_example()
-  expect book == file_of([(2, tree_named("Whip"))])
+  expect book == file_of([(2, tree_of("Whip"))])
 
   book.trees[2].is_example = true
   book.clear_example()
@@ -176,7 +171,7 @@ test "a proposal stays with the tree that it was made for, whatever is added or 
     match step {
       :add(replaces) => {
         model[name] = name_of(book, replaces)
-        _ = book.add_tree(tree_named(name, replaces: replaces))
+        _ = book.add_tree(tree_of(name, replaces: replaces))
       }
       :propose(young, replaces) => if name_of(book, young) is some(known) {
         model[known] = name_of(book, replaces)
@@ -188,8 +183,8 @@ test "a proposal stays with the tree that it was made for, whatever is added or 
       }
       :take_in(first_replaces, second_replaces) => {
         file = file_of([
-          (3, tree_named(name, replaces: first_replaces)),
-          (1, tree_named(second, replaces: second_replaces)),
+          (3, tree_of(name, replaces: first_replaces)),
+          (1, tree_of(second, replaces: second_replaces)),
         ])
         model[name] = name_of(file, first_replaces)
         model[second] = name_of(file, second_replaces)

@@ -3,14 +3,13 @@ import json
 import test_tabs { BrowserTab, css, open_tab }
 import time { Date }
 import ../example
-import ../fixtures { march, season_of }
+import ../fixtures { book_of, march, season_of, tree_of }
 import ../rules/entries { Answer, Buds, Drop, Event, EventKind, Visit, max_buds }
 import ../rules/notebook { Notebook }
 import ../rules/protocol { Protocol }
 import ../rules/season { Season }
-import ../rules/tree { Profile, Tree }
 import ./driving {
-  add_trees, book_of, copy_report, download_notebook, log_visit, open_book, open_file, open_saved,
+  add_trees, copy_report, download_notebook, log_visit, open_book, open_file, open_saved,
   preview_of, refusal, restore, submit,
 }
 
@@ -25,9 +24,7 @@ fn book_with_ids(tree: Int, branch: Int, storm: Int) -> Notebook {
   season.record(Visit { date: march(10), counts: Map.of([branch], id => (id, 7)) })
   season.set_event(storm, Event { date: march(12), kind: :storm })
 
-  var elder = Tree(Profile { name: "Elder" })
-  elder.put_season(season)
-  Notebook { protocol: Protocol {}, trees: Map.of([tree], id => (id, copy elder)) }
+  Notebook { protocol: Protocol {}, trees: Map.of_pairs([(tree, tree_of("Elder", [season]))]) }
 }
 
 test "a tree can be added after one that has the largest id" {
@@ -101,8 +98,7 @@ test "a file is taken exactly when each loss is one that the form could have log
   earlier.set_branch(3, "West", 10)
   later.set_event(1, Event { date: march(12), kind: :storm, lost: [1] })
   later.set_event(2, Event { date: march(14), kind: each(EventKind.storm, EventKind.pruning) })
-  var book = book_of([("Elder", season_of([])), ("Young", later)])
-  book.start_season(2, earlier)
+  book = book_of([tree_of("Elder", [season_of([])]), tree_of("Young", [earlier, later])])
 
   tab = open_tab("/")
   ids = ["", "0", "1", "2", "3"]
@@ -137,13 +133,9 @@ fn odd_season(year: time.Year, buds: Buds) -> Season {
 
 fn odd_book() -> Notebook {
   var book = Notebook.empty()
+  seasons = [odd_season(0, 1), odd_season(2024, max_buds), Season(9999)]
   for (id, replaces) in [(1, 2), (2, 1), (3, 3), (4, largest)] {
-    var odd = Tree(Profile { name: "", replaces })
-    for season in [odd_season(0, 1), odd_season(2024, max_buds), Season(9999)] {
-      odd.put_season(season)
-    }
-
-    book.trees[id] = odd
+    book.trees[id] = tree_of("", seasons, replaces: replaces)
   }
 
   book
@@ -189,7 +181,7 @@ test "they can be merged too, beside the largest ids" {
 test "a storm can't join one of mine that lost an unmarked branch, and the preview says so" {
   var season = season_of([])
   season.set_event(1, Event { date: march(12), kind: :storm, lost: [1] })
-  file = json.encode(book_of([("Elder", season)]))
+  file = json.encode(book_of([tree_of("Elder", [season])]))
 
   tab = open_saved(file.replace(`"lost":[1]`, `"lost":[9]`))
   open_file(tab, file)

@@ -2,39 +2,18 @@
 import csv
 import json
 import test_tabs { BrowserTab, css, open_tab }
+import ../fixtures { book_of, tree_of }
 import ../rules/notebook { Notebook }
 import ../rules/season { Season }
-import ../rules/tree { Profile, Tree }
 
 // Opens the page on a notebook that has just one tree, with this season.
-pub fn open_on(season: Season) -> BrowserTab {
-  var book = Notebook.empty()
-  id = book.add_tree(Tree(Profile { name: "Elder" }))
-  book.start_season(id, season)
-  open_book(book)
-}
+pub fn open_on(season: Season) -> BrowserTab { open_book(book_of([tree_of("Elder", [season])])) }
 
 // Opens the page on a young tree, which has been proposed to replace the original.
 pub fn open_on_pair(original: Season, young: Season) -> BrowserTab {
-  var book = Notebook.empty()
-  original_id = book.add_tree(Tree(Profile { name: "Elder" }))
-  book.start_season(original_id, original)
-  young_id = book.add_tree(Tree(Profile { name: "Whip", replaces: original_id }))
-  book.start_season(young_id, young)
-
-  tab = open_book(book)
+  tab = open_book(book_of([tree_of("Elder", [original]), tree_of("Whip", [young], replaces: 1)]))
   tab.click("Whip")
   tab
-}
-
-// A notebook of trees that have these names, and one season each.
-pub fn book_of(trees: [(Text, Season)]) -> Notebook {
-  var book = Notebook.empty()
-  for (name, season) in trees {
-    book.start_season(book.add_tree(Tree(Profile { name })), season)
-  }
-
-  book
 }
 
 pub fn open_book(book: Notebook) -> BrowserTab { open_saved(json.encode(book)) }

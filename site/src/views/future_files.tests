@@ -4,12 +4,12 @@ import json
 import random
 import test_tabs { BrowserTab, css, open_blank_tab, open_tab }
 import time { Date }
-import ../fixtures { season_of, visit }
+import ../fixtures { book_of, season_of, tree_of, visit }
 import ../rules/entries { Event, EventKind, Visit }
 import ../rules/notebook { Notebook }
 import ../rules/season { Season }
 import ../rules/tree { Profile, Tree }
-import ./driving { book_of, open_book, open_file, preview_of, refusal }
+import ./driving { open_book, open_file, preview_of, refusal }
 
 with test_tabs
 
@@ -27,7 +27,10 @@ fn choices_in(tab: BrowserTab) -> List<Text> {
 fn ahead_of_time() -> Notebook {
   var stormy = season_of([], year: 2027)
   stormy.set_event(1, Event { date: january(11), kind: :storm })
-  book_of([("Elder", season_of([visit(23, 0, 0, year: 2030)], year: 2030)), ("Young", stormy)])
+  book_of([
+    tree_of("Elder", [season_of([visit(23, 0, 0, year: 2030)], year: 2030)]),
+    tree_of("Young", [stormy]),
+  ])
 }
 
 test "a file with days that haven't come is refused, naming the earliest and its tree" {
@@ -41,7 +44,7 @@ test "a file with days that haven't come is refused, naming the earliest and its
 test "a file may reach tomorrow, and have an empty season in any year" {
   var season = season_of([], year: 2027)
   season.record(Visit { ..visit(1, 0, 0), date: january(10) })
-  var book = book_of([("Elder", season)])
+  var book = book_of([tree_of("Elder", [season])])
   book.start_season(1, Season(each(2028, 9999)))
 
   tab = open_tab("/")
@@ -54,7 +57,10 @@ test "a merge takes tomorrow's visit and storm from a teammate who's a day ahead
   season.record(Visit { ..visit(1, 0, 0), date: january(10) })
   season.set_event(1, Event { date: january(10), kind: :storm })
 
-  tab = preview_of(book_of([("Elder", season_of([], year: 2027))]), book_of([("Elder", season)]))
+  tab = preview_of(
+    book_of([tree_of("Elder", [season_of([], year: 2027)])]),
+    book_of([tree_of("Elder", [season])]),
+  )
   tab.click("Merge")
   expect tab.is_visible("Edit the visit on Jan 10") and tab.is_visible("Storm on Jan 10")
 }

@@ -2,12 +2,12 @@
 // Chromium, where a click has to reach its target.
 import json
 import test_tabs { BrowserTab, css }
-import ../fixtures { march }
+import ../fixtures { book_of, march, tree_of }
 import ../rules/entries { BranchId, Event, Flowers, Visit, max_buds }
 import ../rules/notebook { Notebook }
 import ../rules/season { Season }
-import ../rules/tree { Profile, Tree }
-import ./driving { book_of, open_book, open_file }
+import ../rules/tree { Profile }
+import ./driving { open_book, open_file }
 import ./tree_screen
 
 with test_tabs
@@ -26,22 +26,12 @@ fn crowded_book(name: Str, trees: Int, branches: Int) -> Notebook {
     season.record(Visit { date: march(day), counts, note: name, counted_by })
   }
 
-  var book = Notebook.empty()
-  for number in 1..=trees {
-    book.start_season(book.add_tree(Tree(Profile { name: "{name} {number}" })), season)
-  }
-
-  book
+  book_of(List.filled_by(trees, at => tree_of("{name} {at + 1}", [season])))
 }
 
 test "a sixth tree can be opened on a phone" {
   set_time_limit(120s)
-  var book = Notebook.empty()
-  for number in 1..=6 {
-    _ = book.add_tree(Tree(Profile { name: "Riverside Cherry {number}" }))
-  }
-
-  tab = open_book(book)
+  tab = open_book(book_of(List.filled_by(6, at => tree_of("Riverside Cherry {at + 1}"))))
   tab.resize(360, 740)
   expect not tab.overflows_horizontally(css("html"))
   tab.click("Riverside Cherry 6")
@@ -167,7 +157,7 @@ test "a printed report keeps its findings and its note when a visit skipped most
   season.record(visit_with(24, [3], note: "rain, left early"))
   season.record(visit_with(27, List.filled(branches, 90)))
 
-  tab = open_printout(book_of([("Elder", season)]))
+  tab = open_printout(book_of([tree_of("Elder", [season])]))
   expect not tab.overflows_horizontally(css(printed_parts))
   for words in ["Short of first bloom", "Can't tell", "Full bloom", "rain, left early"] {
     expect tab.has_text(css(".visits"), words)
@@ -209,7 +199,7 @@ fn widest_season(name: Str, branches: Int) -> Season {
 test "no table on any printout is wider than the sheet, however many branches it has" {
   set_time_limit(120s)
   branches = each(6, 7, 8, 40)
-  var book = book_of(names.map(name => (name, widest_season(name, branches))))
+  var book = book_of(names.map(name => tree_of(name, [widest_season(name, branches)])))
   for id in [2, 3] { book.trees[id].profile.replaces = 1 }
 
   tab = open_book(book)

@@ -1,11 +1,11 @@
 // The example's reports mustn't pass for real ones.
 import test_tabs { BrowserTab, css, open_tab, wait }
 import ../example
-import ../fixtures { april, log, my_spring, season_of, visit }
+import ../fixtures { april, book_of, log, my_spring, season_of, tree_of, visit }
 import ../rules/tree { Profile, Tree }
 import ./driving {
-  add_trees, book_of, copy_report, download_notebook, download_rows, last_download, log_visit,
-  open_book, open_on, open_on_pair, restore, submit,
+  add_trees, copy_report, download_notebook, download_rows, last_download, log_visit, open_book,
+  open_on, open_on_pair, restore, submit,
 }
 import ./tree_screen
 
@@ -120,8 +120,7 @@ test "every printout says so of just the made-up trees whose dates or verdict it
   set_time_limit(120s)
   var season = my_spring()
   log(edit season, :storm, april(6), [])
-  var book = book_of([("Elder", season), ("Whip", season)])
-  book.trees[2].profile.replaces = 1
+  var book = book_of([tree_of("Elder", [season]), tree_of("Whip", [season], replaces: 1)])
   for id in [1, 2] { book.trees[id].is_example = each(false, true) }
   made_up = book.trees.values().filter(it => it.is_example).map(it => copy it.profile.name)
 

@@ -3,14 +3,14 @@ import json
 import test_tabs { BrowserTab, css, open_tab }
 import ../example
 import ../fixtures {
-  answer_on, april, count, id_of, log, march, marked, my_book, my_spring, season_of, their_book,
-  their_spring, visit, watched_by,
+  answer_on, april, book_of, count, id_of, log, march, marked, my_book, my_spring, season_of,
+  their_book, their_spring, tree_of, visit,
 }
 import ../rules/entries { Buds, Flowers }
 import ../rules/notebook { Notebook }
 import ../rules/protocol { Protocol }
 import ../rules/season { Season }
-import ../rules/tree { Profile, Tree }
+import ../rules/tree { Profile }
 import ./driving {
   download_notebook, open_file, open_preview, preview_of, ranges, save_elsewhere, saved_book,
   saved_text, visits_in,
@@ -122,7 +122,10 @@ test "a season with other branches is left out, and a year that I lack still com
   theirs.set_branch(id_of(theirs, "B"), "C", 50)
   earlier = season_of([visit(10, 0, 0, year: 2024), visit(20, 9, 0, year: 2024)], year: 2024)
 
-  tab = preview_of(my_book(my_spring()), watched_by("Observer 2", "Elder", [earlier, theirs]))
+  tab = preview_of(
+    my_book(my_spring()),
+    book_of([tree_of("Elder", [earlier, theirs], observer: "Observer 2")]),
+  )
   expect left_out(tab) == [
     "This season is left out, since its branches don't pair one to one. Yours: A · B. Theirs: C · a.",
   ]
@@ -161,7 +164,7 @@ test "a teammate's 21% doesn't become my full bloom, and each branch that's to b
 test "a season is left out if a branch has over one and a half times the buds, on either side" {
   (buds, is_left_out) = each((200, true), (76, true), (33, true), (75, false), (34, false))
   earlier = marked([("A", buds), ("B", 50)], year: 2024)
-  file = watched_by("", "Elder", [earlier, spring_with_buds(buds, 50, 30)])
+  file = book_of([tree_of("Elder", [earlier, spring_with_buds(buds, 50, 30)])])
   tab = preview_of(my_book(my_spring()), file)
   reason = "{unlike_buds} A has 50 buds in your notebook, and {buds} in the file."
   expect left_out(tab) == if is_left_out { [reason] } else { [] }
@@ -220,7 +223,7 @@ test "a question reopens where its counts now fall from mine, and my answer to i
 
 fn larger_file() -> Notebook {
   var file = their_book(their_spring())
-  _ = file.add_tree(Tree(Profile { name: "Young", replaces: 1 }))
+  _ = file.add_tree(tree_of("Young", replaces: 1))
   _ = file.add_tree(example.sample.trees[1])
   file
 }
@@ -250,13 +253,12 @@ test "it's withdrawn if I leave the original out" {
     ]
 
   tab.click("Merge")
-  expect saved_book(tab).trees.values()
-    == [my_book(my_spring()).trees[1], Tree(Profile { name: "Young" })]
+  expect saved_book(tab).trees.values() == [my_book(my_spring()).trees[1], tree_of("Young")]
 }
 
 test "with two Elders of mine, theirs starts as left out, and I can tell which to choose" {
   var mine = my_book(my_spring())
-  _ = mine.add_tree(Tree(Profile { name: "Elder" }))
+  _ = mine.add_tree(tree_of("Elder"))
   tab = preview_of(mine, their_book(their_spring()))
   expect destinations(tab) == ["Leave out"] and tab.is_visible("Nothing new")
   expect fates(tab) == ["Left out, since more than one tree has this name. Choose where it goes."]
@@ -277,7 +279,7 @@ test "a made-up tree that I renamed Elder can't be paired with" {
 }
 
 test "a tree of another name can be paired by hand, and its visits keep their name when passed on" {
-  var file = watched_by("Observer 2", "Old one", [their_spring()])
+  var file = book_of([tree_of("Old one", [their_spring()], observer: "Observer 2")])
   file.protocol = Protocol { full_bloom_percent: 60 }
   tab = preview_of(my_book(my_spring()), file)
   expect destinations(tab) == ["Add as a new tree"]
@@ -289,7 +291,8 @@ test "a tree of another name can be paired by hand, and its visits keep their na
   expect tab.texts(css("main > header :is(h1, p)")) == ["Elder", "Observer 1"]
 
   third = open_tab("/", browser: "a third volunteer's")
-  save_elsewhere(third, watched_by("Observer 3", "Elder", [marked([("A", 50), ("B", 50)])]))
+  no_visits = marked([("A", 50), ("B", 50)])
+  save_elsewhere(third, book_of([tree_of("Elder", [no_visits], observer: "Observer 3")]))
   third.reload()
   open_file(third, download_notebook(tab))
   third.click("Merge into mine")

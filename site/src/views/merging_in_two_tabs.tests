@@ -1,9 +1,9 @@
 // What becomes of a merge when another tab saves while its preview is open.
 import test_tabs { css, open_tab }
-import ../fixtures { april, count, march, my_book, my_spring, their_book, their_spring }
+import ../fixtures { april, count, march, my_book, my_spring, their_book, their_spring, tree_of }
 import ../rules/notebook { Notebook }
 import ../rules/season { Season }
-import ../rules/tree { Profile, Tree }
+import ../rules/tree { Profile }
 import ./driving {
   open_preview, preview_of, refusal, save_elsewhere, saved_book, submit, visits_in,
 }
@@ -35,7 +35,7 @@ fn busy_file() -> Notebook {
   count(edit theirs, march(27), 2, 2)
   var file = their_book(theirs)
   file.start_season(1, Season(2024))
-  _ = file.add_tree(Tree(Profile { name: "Young", replaces: 1 }))
+  _ = file.add_tree(tree_of("Young", replaces: 1))
   file
 }
 
@@ -64,7 +64,7 @@ test "nothing is saved if what the preview showed has changed, even in a tab tha
     :rename => book.set_profile(1, Profile { name: "Gate" })
     :removal => book.remove_tree(1)
     :made_up => book.trees[1].is_example = true
-    :same_new_tree => _ = book.add_tree(Tree(Profile { name: "Young" }))
+    :same_new_tree => _ = book.add_tree(tree_of("Young"))
   }
 
   save_elsewhere(tab, book, is_heard: each(true, false))
@@ -76,7 +76,7 @@ test "another tab's work on other trees and years is kept beside the merge" {
   var book = my_book(my_spring())
   tab = preview_of(book, busy_file())
   book.start_season(1, Season(2026))
-  book.start_season(book.add_tree(Tree(Profile { name: "Gate" })), my_spring())
+  _ = book.add_tree(tree_of("Gate", [my_spring()]))
   save_elsewhere(tab, book, is_heard: each(true, false))
   tab.click("Merge")
   expect saved_book(tab).trees

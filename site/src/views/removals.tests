@@ -1,9 +1,9 @@
 import json
 import test_tabs { css }
 import ../example
+import ../fixtures { tree_of }
 import ../rules/notebook { Notebook }
 import ../rules/protocol { Protocol }
-import ../rules/tree { Profile, Tree }
 import ./driving { open_book, open_file, saved_book }
 
 with test_tabs
@@ -20,7 +20,7 @@ test "nothing is removed before a yes, and the question names just what goes" {
   set_time_limit(120s)
   var before = example.sample
   before.trees[3].profile.name = "Taken Over"
-  if each(false, true) { _ = before.add_tree(Tree(Profile { name: "My Own" })) }
+  if each(false, true) { _ = before.add_tree(tree_of("My Own")) }
   if each(false, true) { before.protocol = Protocol { tolerance_days: 1 } }
 
   tab = open_book(before)

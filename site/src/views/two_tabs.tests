@@ -1,11 +1,10 @@
 // What becomes of an open form when another tab changes the notebook.
 import json
 import test_tabs { BrowserTab, css, open_tab }
-import ../fixtures { march, season_of, visit }
+import ../fixtures { book_of, march, season_of, tree_of, visit }
 import ../rules/entries { Event }
 import ../rules/notebook { Notebook }
 import ../rules/protocol { Protocol }
-import ../rules/tree { Profile, Tree }
 import ./driving { open_book, open_on, ranges, refusal, save_elsewhere, saved_text, submit }
 
 with test_tabs
@@ -20,10 +19,7 @@ fn starting_book() -> Notebook {
   season.set_branch(west, "West", 50)
   season.set_event(1, Event { date: march(12), kind: :storm })
 
-  var book = Notebook.empty()
-  for name in ["Elder", "Whip"] { _ = book.add_tree(Tree(Profile { name })) }
-  book.start_season(elder, season)
-  book
+  book_of([tree_of("Elder", [season]), tree_of("Whip")])
 }
 
 // Every form on the page, with the clicks that open it and a field to type 17 in.
@@ -80,7 +76,7 @@ test "every form stays open and can be saved, whatever another tab adds meanwhil
   })
 
   for id in [elder, whip] { book.start_season(id, season_of([], year: 2026)) }
-  _ = book.add_tree(Tree(Profile { name: "Gate", replaces: elder }))
+  _ = book.add_tree(tree_of("Gate", replaces: elder))
   save_elsewhere(tab, book)
 
   expect tab.is_visible("Save") and tab.value(form.field) == "17"

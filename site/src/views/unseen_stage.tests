@@ -2,9 +2,9 @@
 import random
 import test_tabs { BrowserTab, css }
 import time { Date }
-import ../fixtures { april, march, one_branch, season_of, visit }
+import ../fixtures { april, book_of, march, one_branch, season_of, tree_of, visit }
 import ../rules/entries { Flowers }
-import ./driving { book_of, open_book, submit }
+import ./driving { open_book, submit }
 
 with test_tabs
 
@@ -13,8 +13,10 @@ const limit = "If its peak passed between visits, only a count that falls can sh
 // Elder came to first bloom on Mar 24–25, and to full bloom on Mar 31 – Apr 1.
 fn open_proposal(later_counts: [(Date, Flowers)], is_young_original: Bool = false) -> BrowserTab {
   var book = book_of([
-    ("Elder", one_branch([(march(23), 0), (march(25), 8), (march(30), 70), (april(1), 90)])),
-    ("Young", one_branch([(march(23), 0), (march(25), 8)] + later_counts)),
+    tree_of("Elder", [
+      one_branch([(march(23), 0), (march(25), 8), (march(30), 70), (april(1), 90)]),
+    ]),
+    tree_of("Young", [one_branch([(march(23), 0), (march(25), 8)] + later_counts)]),
   ])
   if is_young_original {
     book.trees[1].profile.replaces = 2
@@ -63,8 +65,8 @@ test "nothing is said of a stage that isn't outside, or that was seen" {
 test "there's a sentence for just those rows that are outside and read “Not seen by”" {
   set_time_limit(120s)
   var draws = random.new(1)
-  var book = book_of([("Elder", season_of([])), ("Young", season_of([]))])
-  book.trees[2].profile.replaces = 1
+  var book =
+    book_of([tree_of("Elder", [season_of([])]), tree_of("Young", [season_of([])], replaces: 1)])
   for year in 1925..2025 {
     for id in [1, 2] {
       visits = [5, 12, 19, 26].map(day => {
