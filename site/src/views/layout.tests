@@ -8,14 +8,14 @@ import ../rules/notebook { Notebook }
 import ../rules/season { Season }
 import ../rules/tree { Profile }
 import ./driving { open_book, open_file }
-import ./tree_screen
+import ./tree_screen { Part }
 
 with test_tabs
 
 // People name things with a word, with a phrase, or with a code that has no spaces.
 const names: List<Text> = ["Gate", "South, red ribbon", "PrunusYedoensisSomeiYoshino2019"]
 
-fn crowded_book(name: Str, trees: Int, branches: Int) -> Notebook {
+fn crowded_season(name: Str, branches: Int) -> Season {
   var season = Season(2025)
   for id in 1..=branches { season.set_branch(id, "{name} {id}", 400) }
 
@@ -26,6 +26,11 @@ fn crowded_book(name: Str, trees: Int, branches: Int) -> Notebook {
     season.record(Visit { date: march(day), counts, note: name, counted_by })
   }
 
+  season
+}
+
+fn crowded_book(name: Str, trees: Int, branches: Int) -> Notebook {
+  season = crowded_season(name, branches)
   book_of(List.filled_by(trees, at => tree_of("{name} {at + 1}", [season])))
 }
 
@@ -113,30 +118,6 @@ test "the preview of a merge fits a phone, whatever the names" {
   expect tab.count(css("nav a")) == 3 and not tab.overflows_horizontally(css("html"))
 }
 
-// A sheet of A4 with the usual margins is just over 680 pixels wide.
-fn open_printout(book: Notebook) -> BrowserTab {
-  tab = open_book(book)
-  tab.click("Season report")
-  tab.resize(680, 1000)
-  tab.set_printing(true)
-  tab
-}
-
-test "a printed report has room for the notes beside four named branches" {
-  set_time_limit(120s)
-  tab = open_printout(crowded_book("South, red ribbon", 1, 4))
-  expect not tab.overflows_horizontally(css("html"))
-}
-
-test "nothing in a printed report is cut off, however many branches and whatever their names" {
-  set_time_limit(120s)
-  name = names[each(0..names.size)]
-  tab = open_printout(crowded_book(name, 1, each(2, 10)))
-  expect not tab.overflows_horizontally(css("html, .visits, .visits :is(td, th), .caveats"))
-  expect tab.texts(css(".visits td.wrap")).count(note => note.starts_with(name)) == 3
-  expect not tab.is_visible("Download CSV")
-}
-
 // Each visit's counts go to the branches in order, and it skips the rest.
 fn visit_with(day: Int, counts: [Flowers], note: Str = "") -> Visit {
   Visit {
@@ -146,37 +127,13 @@ fn visit_with(day: Int, counts: [Flowers], note: Str = "") -> Visit {
   }
 }
 
-const printed_parts = "html, .data-table, .data-table :is(table, tr, td, th)"
-
-test "a printed report keeps its findings and its note when a visit skipped most of many branches" {
-  set_time_limit(120s)
-  branches = each(10, 18, 30)
+fn mostly_skipped_season(branches: Int) -> Season {
   var season = Season(2025)
   for id in 1..=branches { season.set_branch(id, "Branch {id}", 100) }
   season.record(visit_with(20, List.filled(branches, 0)))
   season.record(visit_with(24, [3], note: "rain, left early"))
   season.record(visit_with(27, List.filled(branches, 90)))
-
-  tab = open_printout(book_of([tree_of("Elder", [season])]))
-  expect not tab.overflows_horizontally(css(printed_parts))
-  for words in ["Short of first bloom", "Can't tell", "Full bloom", "rain, left early"] {
-    expect tab.has_text(css(".visits"), words)
-  }
-
-  // Each count is below its day, and has a line above it for its branch's name.
-  for at, (day, first, rest) in [
-    ("Mar 20", "0", "0"), ("Mar 24", "3", "skipped"), ("Mar 27", "90", "90"),
-  ] {
-    row = ".visits tbody tr:nth-child({at + 1})"
-    expect tab.texts(css("{row} .day")) == [day]
-    heading = tab.bounding_box(css("{row} .day"))
-    for (id, count) in [(1, first), (branches, rest)] {
-      cell = css("{row} td[data-label='Branch {id}']")
-      box = tab.bounding_box(cell)
-      expect tab.texts(cell) == [count]
-      expect box.y >= heading.y + heading.height and box.height > 1.5 * heading.height
-    }
-  }
+  season
 }
 
 // It has the largest count, each word for a missing one, a long note, and a possibly missed stage.
@@ -196,20 +153,84 @@ fn widest_season(name: Str, branches: Int) -> Season {
   season
 }
 
-test "no table on any printout is wider than the sheet, however many branches it has" {
-  set_time_limit(120s)
-  branches = each(6, 7, 8, 40)
-  var book = book_of(names.map(name => tree_of(name, [widest_season(name, branches)])))
-  for id in [2, 3] { book.trees[id].profile.replaces = 1 }
-
+// A sheet of A4 with the usual margins is just over 680 pixels wide.
+fn open_printout(book: Notebook) -> BrowserTab {
   tab = open_book(book)
   tab.resize(680, 1000)
   tab.set_printing(true)
-  for id in book.trees.keys() {
-    for part in tree_screen.Part.all {
+  tab
+}
+
+type Sample = crowded | mostly_skipped | widest
+
+fn Sample.seasons(self, branches: Int) -> List<Season> {
+  match self {
+    :crowded => names.map(name => crowded_season(name, branches))
+    :mostly_skipped => [mostly_skipped_season(branches)]
+    :widest => names.map(name => widest_season(name, branches))
+  }
+}
+
+const printed_parts = "html, .caveats, .visits, .data-table, .data-table :is(table, tr, td, th)"
+
+test "nothing on a printout is cut off, however many branches and whatever their names" {
+  set_time_limit(120s)
+  (sample, branches) = each<(Sample, Int)>(
+    (:crowded, 2),
+    (:crowded, 4),
+    (:crowded, 10),
+    (:mostly_skipped, 10),
+    (:mostly_skipped, 18),
+    (:mostly_skipped, 30),
+    (:widest, 6),
+    (:widest, 7),
+    (:widest, 8),
+    (:widest, 40),
+  )
+  var book = Notebook.empty()
+  for at, season in sample.seasons(branches) {
+    _ = book.add_tree(tree_of(names[at], [season], replaces: book.trees.keys().first()))
+  }
+
+  // Every page takes a while in Chromium, so only the widest seasons try the other parts.
+  parts = Part.all.filter(it => it == :report or sample == :widest)
+  tab = open_printout(book)
+  for id, printed in book.trees {
+    for part in parts {
       tab.visit("/?tree={id}&part={part.name}")
       expect tab.count(css(".data-table")) > 0
-        and not tab.overflows_horizontally(css(printed_parts))
+      expect not tab.overflows_horizontally(css(printed_parts))
+      if part != :report { continue }
+
+      notes = printed.seasons[0].visits.map(it => copy it.note).filter(it => it != "")
+      cells = tab.texts(css(".visits td.wrap")).filter(it => it != "")
+      expect cells.size == notes.size and not tab.is_visible("Download CSV")
+      for at, note in notes { expect cells[at].starts_with(note) }
+    }
+  }
+}
+
+test "with many branches, each visit prints as a block that has its finding, counts and note" {
+  set_time_limit(120s)
+  branches = each(10, 18, 30)
+  tab = open_printout(book_of([tree_of("Elder", [mostly_skipped_season(branches)])]))
+  tab.visit("/?part=report")
+  for words in ["Short of first bloom", "Can't tell", "Full bloom", "rain, left early"] {
+    expect tab.has_text(css(".visits"), words)
+  }
+
+  // Each count is below its day, and has a line above it for its branch's name.
+  for at, (day, first, rest) in [
+    ("Mar 20", "0", "0"), ("Mar 24", "3", "skipped"), ("Mar 27", "90", "90"),
+  ] {
+    row = ".visits tbody tr:nth-child({at + 1})"
+    expect tab.texts(css("{row} .day")) == [day]
+    heading = tab.bounding_box(css("{row} .day"))
+    for (id, count) in [(1, first), (branches, rest)] {
+      cell = css("{row} td[data-label='Branch {id}']")
+      box = tab.bounding_box(cell)
+      expect tab.texts(cell) == [count]
+      expect box.y >= heading.y + heading.height and box.height > 1.5 * heading.height
     }
   }
 }
