@@ -1,7 +1,7 @@
 import random
 import test_tabs { css, open_tab, wait }
-import ./fixtures { book_of, march, season_of, tree_of, visit }
-import ./views/driving { log_visit, open_on, save_elsewhere }
+import ./fixtures { book_of, march, my_spring, season_of, tree_of, visit }
+import ./views/driving { log_visit, open_on, save_elsewhere, submit }
 
 with test_tabs
 
@@ -82,4 +82,18 @@ test "no command erases a save that the tab hasn't heard of" {
   if tab.is_enabled("Undo the last change") { tab.click("Undo the last change") }
   tab.reload()
   expect tab.is_visible("Edit the visit on Mar 14")
+}
+
+test "Undo goes back 100 changes, and no further" {
+  set_time_limit(120s)
+  (later_changes, is_back) = each((99, true), (100, false))
+  tab = open_on(my_spring())
+  tab.click("Edit the visit on Apr 4")
+  tab.click("Delete")
+  for number in 1..=later_changes {
+    submit(tab, "Edit the visit on Mar 20", [("Note", "Note {number}")])
+  }
+
+  while tab.is_enabled("Undo the last change") { tab.click("Undo the last change") }
+  expect tab.is_visible("Edit the visit on Apr 4") == is_back
 }

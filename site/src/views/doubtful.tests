@@ -5,7 +5,8 @@ import ../fixtures { april, count, log, march, marked }
 import ../rules/entries { Flowers }
 import ../rules/season { Season }
 import ./driving {
-  certainties, copy_report, download_rows, last_download, open_on, open_on_pair, ranges, submit,
+  cards, certainties, copy_report, download_rows, last_download, open_on, open_on_pair, ranges,
+  submit,
 }
 
 with test_tabs
@@ -80,4 +81,31 @@ test "a doubtful stage is neither inside nor outside, but the other stage can st
   expect [1, 2].map(
     row => tab.attribute(css(".gaps tbody tr:nth-child({row}) svg"), "aria-label") else ""
   ) == [first_fit, "unsure"]
+}
+
+// B is lost between the two visits, and A has 42 flowers at both.
+fn stormy_spring() -> Season {
+  var made = spring([(march(20), 0, 0), (march(27), 42, 5)])
+  log(edit made, :storm, march(30), ["B"])
+  count(edit made, april(4), 42, none)
+  made
+}
+
+test "a doubtful range keeps its dates and its evidence, and has no likely day" {
+  tab = open_on(stormy_spring())
+  expect cards(tab) == ["Mar 21–27 | Likely Mar 21", "Mar 28 – Apr 4"]
+  expect certainties(tab) == ["7-day window", "Doubtful"]
+  expect tab.texts(css(".stage-full .evidence")) == ["Still short on Mar 27, and reached by Apr 4."]
+  tab.click("Season report")
+  expect tab.texts(css(".caveats li"))[1]
+    == "Full bloom is doubtful, since the marked branches changed between Mar 27 and Apr 4."
+}
+
+test "a stage that's doubtful for both trees is named twice, for the original first" {
+  tab = open_on_pair(stormy_spring(), stormy_spring())
+  tab.click("Succession")
+  expect tab.texts(css(".verdict li")) == ["2025 Too uncertain"]
+  expect tab.texts(css(".verdict .doubtful")) == ["Elder", "Whip"].map(
+    name => "Full bloom in 2025 is doubtful for {name}, since its marked branches changed. That stage counts for neither side."
+  )
 }

@@ -1,6 +1,7 @@
 // A branch that's marked once its season has visits.
 import test_tabs { BrowserTab, css, open_tab }
 import ../fixtures { april, count, log, march, marked, my_book, my_spring, their_book }
+import ../rules/entries { Visit }
 import ../rules/season { Season }
 import ./driving {
   cards, certainties, copy_report, download_notebook, open_on, open_saved, preview_of, restore,
@@ -53,6 +54,31 @@ test "it joins the sample at its earliest count, even one that's added to an old
   expect cards(tab) == ["Mar 21–27", "Not seen by Mar 27"]
   expect certainties(tab) == ["7-day window", "Open-ended"]
   expect on_c(tab) == [unmarked, "10", "skipped"]
+}
+
+test "it leaves the sample again if its only count is taken back" {
+  tab = open_on(my_spring())
+  mark_c(tab)
+  for typed in ["10", ""] { submit(tab, "Edit the visit on Mar 27", [("C", typed)]) }
+  expect on_c(tab) == [unmarked, unmarked, unmarked] and skips(tab).is_empty()
+  expect cards(tab) == usual
+}
+
+test "it isn't late in the next season, so a visit there can skip it" {
+  var season = my_spring()
+  log(edit season, :storm, april(6), ["B"])
+  tab = open_on(season)
+  mark_c(tab)
+  tab.click("New season")
+  expect [1, 2].map(number => tab.value("Branch {number}")) == ["A", "C"]
+  tab.type("Year", "2026")
+  for number in [1, 2] { tab.type("Buds on branch {number}", "50") }
+  tab.click("Save")
+
+  submit(tab, "Log a visit", [("Date", "2026-03-20"), ("A", "0")])
+  expect tab.texts(css(".visits tbody tr > :nth-child(-n+5)"))
+    == ["Mar 20", "0", "skipped", "0–50%", "Can't tell"]
+  expect tab.texts(css(".branch small")) == ["0 of 50 open", "50 buds, not counted"]
 }
 
 test "the branch's card and the copied text say that it's not yet marked, until it's lost" {
@@ -126,4 +152,16 @@ test "in a merge my branches stay late or not, whatever theirs are" {
   tab = preview_of(my_book(spring_with_c(is_late)), their_book(theirs))
   tab.click("Merge")
   expect on_c(tab) == List.filled(2, Text(if is_late { unmarked } else { "skipped" }))
+}
+
+test "taking a teammate's count on my late branch brings it into the sample from that day" {
+  var mine = my_spring(), theirs = marked([("A", 50), ("B", 50), ("C", 50)])
+  mine.set_branch(3, "C", 50)
+  theirs.record(Visit { date: march(27), counts: Map.of([1, 2, 3], id => (id, 10)) })
+  tab = preview_of(my_book(mine), their_book(theirs))
+  expect tab.texts(css(".clash p"))[0] == "A: 10 · B: 10 · C: {unmarked}."
+  tab.click("Take theirs")
+  expect tab.texts(css("dialog .stage-full dd")) == ["Mar 28 – Apr 4 → Not seen by Mar 27"]
+  tab.click("Merge")
+  expect on_c(tab) == [unmarked, "10", "skipped"]
 }

@@ -190,6 +190,25 @@ test "their storm joins mine, and a pruning of a branch that I counted later is 
   expect tab.texts(css(".events :is(span, small)")) == ["Storm on Apr 5", "Lost: B."]
 }
 
+test "two storms of theirs can join one of mine, which takes both losses and the first note" {
+  var mine = my_spring(), theirs = my_spring()
+  log(edit mine, :storm, april(5), [])
+  log(edit theirs, :storm, april(5), ["A"], note: "Hail")
+  log(edit theirs, :storm, april(5), ["B"], note: "Wind")
+
+  tab = preview_of(my_book(mine), their_book(theirs))
+  expect changes(tab)[0] == "0 visits, 2 storms and 0 prunings come in."
+  expect tab.texts(css(".remark")) == [
+    "Your storm on Apr 5 takes their loss of A, B.",
+    "Your storm on Apr 5 takes their note: Hail",
+  ]
+
+  expect left_out(tab)
+    == ["The note on their storm on Apr 5 is left out, since yours has one: Wind"]
+  tab.click("Merge")
+  expect tab.texts(css(".events :is(span, small)")) == ["Storm on Apr 5", "Lost: A, B. Hail"]
+}
+
 test "a visit that counts a branch after I lost it is left out" {
   var mine = my_spring(), theirs = their_spring()
   log(edit mine, :pruning, april(4), ["A"])
