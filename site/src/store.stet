@@ -5,7 +5,8 @@ import widgets/dialog
 import widgets/toasts
 import ./example
 import ./rules/notebook { Notebook }
-import ./rules/season { Refusal, Season }
+import ./rules/refusal { Refusal }
+import ./rules/season { Season }
 import ./rules/seen { Entry, Seen }
 import ./rules/sheet { Sheet }
 import ./unreadable

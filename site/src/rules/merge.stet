@@ -4,7 +4,8 @@ import ./entries { EventKind }
 import ./incoming { BudGap }
 import ./notebook { Notebook }
 import ./pairing { Destination, Pairing }
-import ./season { Refusal, Season }
+import ./refusal { Refusal }
+import ./season { Season }
 import ./season_merge { Merged }
 import ./tree { Profile, Tree, TreeId }
 

@@ -2,7 +2,8 @@
 import json { Json }
 import ./ids
 import ./protocol { Protocol }
-import ./season { Refusal, Season }
+import ./refusal { Refusal }
+import ./season { Season }
 import ./tree { Profile, Tree, TreeId }
 import ./succession { Comparison }
 

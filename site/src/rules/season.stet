@@ -4,6 +4,7 @@ import time { Date }
 import ./bloom
 import ./entries { Branch, BranchId, Buds, Event, Visit }
 import ./ids
+import ./refusal { Refusal }
 
 pub type Season {
   pub readonly year: time.Year,
@@ -31,23 +32,6 @@ pub type Season {
   claim every _, event in @events { event.date.year == @year }
 
 pub Season is Json
-
-// Why a change wasn't made. Something is `gone` if another tab has deleted it meanwhile, and
-// `changed` if it's no longer as the person saw it.
-pub type Refusal =
-  | wrong_year(year: Int)
-  | in_future
-  | already_visited(date: Date)
-  | nothing_counted
-  | unknown_branch
-  | too_many_flowers(branch: Branch)
-  | too_few_buds(counted: Int, date: Date)
-  | counted_after_loss(lost_on: Date, counted_on: Date)
-  | branch_in_use
-  | already_started(year: Int)
-  | too_far_ahead
-  | gone
-  | changed
 
 pub fn Season.new(year: time.Year) -> Season { Season { year } }
 

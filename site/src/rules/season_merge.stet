@@ -3,7 +3,8 @@ import time { Date }
 import ./entries { Event, EventKind, Visit }
 import ./incoming { Incoming }
 import ./questions
-import ./season { Refusal, Season }
+import ./refusal { Refusal }
+import ./season { Season }
 
 pub type VisitFate =
   | added

@@ -9,8 +9,8 @@ import ../rules/intake { Flaw }
 import ../rules/notebook { Notebook }
 import ../store
 import ../today { local_today }
-import ../words/losses
 import ../words/refusals
+import ../words/removals
 import ./merge_dialog { MergeDialog }
 
 type Opened = nothing | refused(Flaw) | notebook(Notebook)
@@ -44,7 +44,7 @@ pub view BackupDialog(on.close) {
 
     if await store.remove_if_confirmed(
       "Replace your notebook with that one?",
-      detail: losses.warning(store.book, found),
+      detail: removals.warning(store.book, found),
       accept: "Replace it",
       done: "Notebook replaced",
       remove: it => it = found,

@@ -1,5 +1,5 @@
 import ../rules/entries { Branch, BranchId, Buds }
-import ../rules/season { Refusal }
+import ../rules/refusal { Refusal }
 import ../rules/seen { Entry }
 import ../rules/sheet { Sheet }
 import ../store

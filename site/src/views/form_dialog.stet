@@ -1,5 +1,5 @@
 import widgets/dialog
-import ../rules/season { Refusal }
+import ../rules/refusal { Refusal }
 import ../words/refusals
 
 // A form in a dialog. A stray tap outside doesn't close it, since that would lose what was typed.

@@ -1,8 +1,7 @@
 import ../rules/sheet { Sheet }
+import ../words/caveats
 
-pub view MadeUpNote(name: Str, ...p) {
-  <p ...><b>"{name} is a made-up example, not an observation."</b></p>
-}
+pub view MadeUpNote(name: Str, ...p) {<p ...><b>{caveats.made_up(name)}</b></p>}
 
 // On screen, the note at the top of the page says so already.
 pub view PrintedMadeUpNote(sheet: Sheet) {

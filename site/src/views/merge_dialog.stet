@@ -3,7 +3,7 @@
 import ../rules/merge { TreePlan }
 import ../rules/notebook { Notebook }
 import ../rules/pairing { Destination, Pairing }
-import ../rules/season { Refusal }
+import ../rules/refusal { Refusal }
 import ../rules/tree { TreeId }
 import ../store
 import ../words/tree_preview

@@ -1,5 +1,5 @@
 import ../rules/protocol { FlowerThreshold, Percent, Protocol, SeasonCount, Tolerance }
-import ../rules/season { Refusal }
+import ../rules/refusal { Refusal }
 import ../store
 import ./form_dialog { FormDialog }
 

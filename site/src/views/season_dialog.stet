@@ -2,7 +2,8 @@ import icons { Icon }
 import router
 import time
 import ../rules/entries { Buds }
-import ../rules/season { Refusal, Season }
+import ../rules/refusal { Refusal }
+import ../rules/season { Season }
 import ../rules/tree { Tree, TreeId }
 import ../store
 import ../today { local_today }

@@ -1,5 +1,5 @@
 import router
-import ../rules/season { Refusal }
+import ../rules/refusal { Refusal }
 import ../rules/tree { Profile, Tree, TreeId }
 import ../store
 import ./form_dialog { FormDialog }

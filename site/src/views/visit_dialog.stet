@@ -1,7 +1,8 @@
 import time { Date }
 import ../rules/entries { Branch, BranchId, Flowers, Visit }
 import ../rules/questions
-import ../rules/season { Refusal, Season }
+import ../rules/refusal { Refusal }
+import ../rules/season { Season }
 import ../rules/seen { Entry }
 import ../rules/sheet { Sheet }
 import ../store

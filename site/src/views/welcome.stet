@@ -1,7 +1,7 @@
 // What a newcomer sees: a note above the example, and then the start of their own notebook.
 import router
 import ../store
-import ../words/losses
+import ../words/removals
 import ./branch_sketch { BranchSketch }
 import ./tree_dialog { AddTreeButton }
 
@@ -13,7 +13,7 @@ pub view ExampleNote() {
     cleared.clear_example()
     if await store.remove_if_confirmed(
       "Start your own notebook?",
-      detail: "{losses.warning(store.book, cleared)} Any tree that you've added stays.",
+      detail: "{removals.warning(store.book, cleared)} Any tree that you've added stays.",
       accept: "Clear the example",
       done: "Example cleared",
       remove: it => it.clear_example(),

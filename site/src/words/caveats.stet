@@ -8,7 +8,7 @@ import ./events
 
 pub fn of(sheet: Sheet) -> List<Text> {
   var found = List<Text>()
-  if sheet.is_example { found.push("This is a made-up example, not an observation.") }
+  if sheet.is_example { found.push(made_up("This")) }
   for stage in Stage.all { found.push(about_stage(sheet, stage)) }
   for question in questions.raised_by(sheet.season) { found.push(about_question(sheet, question)) }
 
@@ -28,6 +28,9 @@ pub fn of(sheet: Sheet) -> List<Text> {
 
   found
 }
+
+// `subject` is a tree's name, or "This" in that tree's own report.
+pub fn made_up(subject: Str) -> Text { "{subject} is a made-up example, not an observation." }
 
 fn about_stage(sheet: Sheet, stage: Stage) -> Text {
   found = sheet.dates_of(stage)

@@ -1,6 +1,6 @@
 // Tells a person why an entry or a file wasn't taken, and what to do about it.
 import ../rules/intake { Flaw }
-import ../rules/season { Refusal }
+import ../rules/refusal { Refusal }
 import ./dates
 
 pub fn explain(refusal: Refusal) -> Text {

@@ -1,16 +1,16 @@
-// What a change to the whole notebook would cost, for the question that's asked first.
+// What a change to the whole notebook would remove, for the question that's asked first.
 import ../rules/notebook { Notebook }
 
 pub fn warning(before: Notebook, after: Notebook) -> Text {
-  lost = before.trees.values().filter(was => {
+  removed = before.trees.values().filter(was => {
     not after.trees.any(
       (_, now) => now.profile.name == was.profile.name and now.seasons == was.seasons
     )
   })
 
   var sentences = List<Text>()
-  if not lost.is_empty() {
-    names = lost.map(it => copy it.profile.name).join(", ")
+  if not removed.is_empty() {
+    names = removed.map(it => copy it.profile.name).join(", ")
     sentences.push("This removes {names}, with anything that you've entered there.")
   }
 
