@@ -61,14 +61,14 @@ pub spec fn has_their_counts(
   mine: Map<BranchId, Branch>,
   visit: Visit,
   theirs: Map<BranchId, Branch>,
-  original: Visit,
+  their_visit: Visit,
 ) -> Bool {
-  visit.date == original.date
+  visit.date == their_visit.date
     and (every id, _ in visit.counts { mine.has(id) })
     and every id, branch in mine {
       every their_id, namesake in theirs {
         if is_same_name(branch.name, namesake.name) {
-          visit.counts.get(id) == original.counts.get(their_id)
+          visit.counts.get(id) == their_visit.counts.get(their_id)
         }
       }
     }
@@ -84,7 +84,7 @@ pub fn translate(mine: Season, theirs: Season) -> Incoming? {
 
   claim if result is some(found) {
     every event in found.events {
-      any _, original in theirs.events { event.is_like(original) }
+      any _, their_event in theirs.events { event.is_like(their_event) }
     }
   }
 

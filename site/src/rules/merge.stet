@@ -72,13 +72,13 @@ spec fn accounts_for(plan: SeasonPlan, mine: Season?, theirs: Season, taken: [Da
   }
 }
 
-fn plan_season(mine: Season?, original: Season, observer: Str, taken: [Date]) -> SeasonPlan {
-  claim accounts_for(result, mine, original, taken)
+fn plan_season(mine: Season?, theirs: Season, observer: Str, taken: [Date]) -> SeasonPlan {
+  claim accounts_for(result, mine, theirs, taken)
 
-  var theirs = copy original
-  theirs.credit(observer)
-  own = mine else return :copied(theirs)
-  found = incoming.translate(own, theirs) else return :unpaired(own, theirs)
+  var credited = copy theirs
+  credited.credit(observer)
+  own = mine else return :copied(credited)
+  found = incoming.translate(own, credited) else return :unpaired(own, credited)
   too_wide = found.bud_gaps.filter(it => it.is_too_wide())
   if not too_wide.is_empty() { return :unlike_buds(own, too_wide) }
   :shared(own, found.bud_gaps, season_merge.merge(own, found, taken))

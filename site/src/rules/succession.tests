@@ -89,8 +89,8 @@ test "either stage alone can put a season outside, or keep it from counting" {
 
 test "an open question holds back a good season, but doesn't hide a bad one" {
   (late, expected) = each((0, Standing.questioned), (7, Standing.outside))
-  var doubtful = spring(2025, late)
-  doubtful.record(visit(30, 1, 1))
-  expect compare_season(spring(2025), doubtful, Protocol {}).standing == expected
-  expect compare_season(doubtful, spring(2025), Protocol {}).standing == expected
+  var fallen = spring(2025, late)
+  fallen.record(visit(30, 1, 1))
+  expect compare_season(spring(2025), fallen, Protocol {}).standing == expected
+  expect compare_season(fallen, spring(2025), Protocol {}).standing == expected
 }

@@ -6,10 +6,10 @@ import ../store
 import ./form_dialog { FormDialog }
 
 // Marks a new branch, or corrects the one that has this `id`.
-pub view BranchDialog(sheet: Sheet, id: BranchId? = none, original: Branch? = none, on.close) {
+pub view BranchDialog(sheet: Sheet, id: BranchId? = none, edited: Branch? = none, on.close) {
   var opened = sheet
-  var name: Text = original?.name else ""
-  var buds: Buds? = original?.buds
+  var name: Text = edited?.name else ""
+  var buds: Buds? = edited?.buds
   var refusal: Refusal? = none
 
   fn save() {
@@ -46,7 +46,7 @@ pub view BranchDialog(sheet: Sheet, id: BranchId? = none, original: Branch? = no
   >
     <label>"Name" <input value={edit @name} placeholder="South, red ribbon"/></label>
     <label>"Buds" <input inputmode="numeric" required value={edit @buds}/></label>
-    if original?.is_late else (not sheet.season.visits.is_empty()) {
+    if edited?.is_late else (not sheet.season.visits.is_empty()) {
       <p class="muted">
         "This branch is late, since it's marked after the season's first visit. It joins the sample at "
         "its earliest count. Visits before that show it as “not yet marked”, and didn't skip it."

@@ -74,13 +74,7 @@ view BranchCard(sheet: Sheet, id: BranchId, branch: Branch, visit: Visit?) {
       <Icon name={icons.pencil}/>
     </button>
     if @is_editing {
-      <BranchDialog
-        key={id}
-        sheet={sheet}
-        id={id}
-        original={branch}
-        on.close={@is_editing = false}
-      />
+      <BranchDialog key={id} sheet={sheet} id={id} edited={branch} on.close={@is_editing = false}/>
     }
   </li>
 }

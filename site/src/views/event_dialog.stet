@@ -9,12 +9,12 @@ import ./form_dialog { FormDialog }
 import ./made_up_note { PrintedMadeUpNote }
 
 // Logs a new storm or pruning, or corrects the one that has this `id`.
-pub view EventDialog(sheet: Sheet, id: Int? = none, original: Event? = none, on.close) {
+pub view EventDialog(sheet: Sheet, id: Int? = none, edited: Event? = none, on.close) {
   var opened = sheet
-  var kind = original?.kind else EventKind.storm
-  var date: Date? = original?.date else today.suggest_in(sheet.season.year)
-  var lost: List<BranchId> = original?.lost else []
-  var note: Text = original?.note else ""
+  var kind = edited?.kind else EventKind.storm
+  var date: Date? = edited?.date else today.suggest_in(sheet.season.year)
+  var lost: List<BranchId> = edited?.lost else []
+  var note: Text = edited?.note else ""
   var refusal: Refusal? = none
 
   fn save() {

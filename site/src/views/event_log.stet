@@ -44,7 +44,7 @@ pub view EventLog(sheet: Sheet) {
         key={id}
         sheet={sheet}
         id={id}
-        original={copy sheet.season.events.get(id)}
+        edited={copy sheet.season.events.get(id)}
         on.close={@editing = none}
       />
     }

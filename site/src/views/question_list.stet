@@ -19,7 +19,7 @@ pub view QuestionList(sheet: Sheet) {
     />
   }
   if @correcting is some(visit) {
-    <VisitDialog key={visit.date} sheet={sheet} original={visit} on.close={@correcting = none}/>
+    <VisitDialog key={visit.date} sheet={sheet} edited={visit} on.close={@correcting = none}/>
   }
 }
 

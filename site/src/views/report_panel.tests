@@ -14,7 +14,7 @@ fn open_troubled_report() -> BrowserTab {
   tab
 }
 
-test "the report states every doubt, on the page and when it's copied" {
+test "the report states every caveat, on the page and when it's copied" {
   tab = open_troubled_report()
   expected = """
     Elder, 2025 season
@@ -75,7 +75,7 @@ test "the report gives the observer's own answer, and no caveat for a storm that
   ]
 }
 
-test "each row of the spreadsheet names its tree, and has every doubt and the team's own rules" {
+test "each row of the spreadsheet names its tree, and has every caveat and the team's own rules" {
   tab = open_troubled_report()
   submit(tab, "Team's rules", [
     ("Flowers open for first bloom", "1"),
@@ -85,14 +85,14 @@ test "each row of the spreadsheet names its tree, and has every doubt and the te
   submit(tab, "Edit this tree", [("Place", `Gate, "east"`), ("Observer", "Hana")])
   expect tab.attribute(css(".threshold line"), "y1") == "45%"
 
-  doubts = tab.texts(css(".caveats li"))
-  expect doubts.size == 5
+  caveats = tab.texts(css(".caveats li"))
+  expect caveats.size == 5
   method = "Marked branches: South (60 buds), North (40 buds). First bloom is 1 flower open among them, and full bloom is 55% of their buds. A stage is dated after the last visit that fell short, and no later than the first that reached it."
   rows = download_rows(tab)
   expect rows.size == 2
   for row in rows {
     expect (row.tree, row.place, row.observer, row.year) == ("Elder", `Gate, "east"`, "Hana", 2025)
-    expect row.uncertainty == doubts.join(" ") and row.method == method
+    expect row.uncertainty == caveats.join(" ") and row.method == method
   }
 }
 

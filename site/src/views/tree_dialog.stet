@@ -4,13 +4,13 @@ import ../rules/tree { Profile, Tree, TreeId }
 import ../store
 import ./form_dialog { FormDialog }
 
-// Adds a tree, or edits the one that has this `id`.
-pub view TreeDialog(id: TreeId? = none, original: Profile = Profile { name: "" }, on.close) {
-  var opened = original
-  var name = original.name
-  var place = original.place
-  var observer = original.observer
-  var replaces = original.replaces
+// Adds a tree, or edits the one that has this `id`. The fields start with the `initial` details.
+pub view TreeDialog(id: TreeId? = none, initial: Profile = Profile { name: "" }, on.close) {
+  var opened = initial
+  var name = initial.name
+  var place = initial.place
+  var observer = initial.observer
+  var replaces = initial.replaces
   var refusal: Refusal? = none
   live others = store.book.trees.keys().filter(other => other != id)
 
@@ -48,7 +48,7 @@ pub view TreeDialog(id: TreeId? = none, original: Profile = Profile { name: "" }
 
     deleted = id else return
     _ = await store.remove_if_confirmed(
-      "Delete {original.name} and all its seasons?",
+      "Delete {initial.name} and all its seasons?",
       accept: "Delete the tree",
       done: "Tree deleted",
       remove: it => it.remove_tree(deleted),
@@ -91,6 +91,6 @@ pub view AddTreeButton(replaces: TreeId? = none, children: view(), ...button) {
 // Draw this once, in a part of the page that's always there.
 pub view AddTreeDialog() {
   if @adding is some(blank) {
-    <TreeDialog key={blank.replaces else 0} original={blank} on.close={@adding = none}/>
+    <TreeDialog key={blank.replaces else 0} initial={blank} on.close={@adding = none}/>
   }
 }

@@ -27,6 +27,6 @@ pub view TreeMenu(id: TreeId, watched: Tree, year: Int?) {
     }
   </menus.Menu>
   if @is_editing {
-    <TreeDialog key={id} id={id} original={watched.profile} on.close={@is_editing = false}/>
+    <TreeDialog key={id} id={id} initial={watched.profile} on.close={@is_editing = false}/>
   }
 }

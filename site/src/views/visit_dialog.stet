@@ -13,10 +13,10 @@ import ./made_up_note { PrintedMadeUpNote }
 
 data CountField { key id: BranchId, branch: Branch, count: Flowers? }
 
-// Logs a new visit, or corrects the `original`.
-pub view VisitDialog(sheet: Sheet, original: Visit? = none, on.close) {
+// Logs a new visit, or corrects the `edited` one.
+pub view VisitDialog(sheet: Sheet, edited: Visit? = none, on.close) {
   var opened = sheet
-  var date: Date? = if original is some(visit) {
+  var date: Date? = if edited is some(visit) {
     visit.date
   } else {
     today.suggest_in(sheet.season.year)
@@ -25,10 +25,10 @@ pub view VisitDialog(sheet: Sheet, original: Visit? = none, on.close) {
   var fields = sheet.season.branches.map((id, branch) => CountField {
     id,
     branch,
-    count: original?.counts.get(id),
+    count: edited?.counts.get(id),
   })
 
-  var note: Text = original?.note else ""
+  var note: Text = edited?.note else ""
   var refusal: Refusal? = none
 
   live counts = Map.of(@fields.filter_map(it => (it.id, try it.count)), entry => entry)
@@ -36,16 +36,16 @@ pub view VisitDialog(sheet: Sheet, original: Visit? = none, on.close) {
     date: day,
     counts: @counts,
     note: @note.trim(),
-    answer: original?.answer,
-    counted_by: original?.counted_by,
+    answer: edited?.answer,
+    counted_by: edited?.counted_by,
   })
 
-  live others = without(sheet.season, original)
+  live others = without(sheet.season, edited)
 
   fn save() {
     visit = @draft else return
     if visit.date > local_today() { fail Refusal.in_future }
-    replacing = original?.date
+    replacing = edited?.date
     store.change_season(
       @opened,
       replacing.map(it => Entry.visit(it)),
@@ -56,7 +56,7 @@ pub view VisitDialog(sheet: Sheet, original: Visit? = none, on.close) {
   }
 
   fn delete() {
-    visit = original else return
+    visit = edited else return
     store.change_season(
       @opened,
       :visit(visit.date),
@@ -67,9 +67,9 @@ pub view VisitDialog(sheet: Sheet, original: Visit? = none, on.close) {
   }
 
   <FormDialog
-    title={if original is none { "New visit" } else { "Edit visit" }}
+    title={if edited is none { "New visit" } else { "Edit visit" }}
     refusal={edit @refusal}
-    can_delete={original is not none}
+    can_delete={edited is not none}
     on.save={save() catch e { @refusal = e }}
     on.delete={delete() catch e { @refusal = e }}
     on.close={on.close()}
@@ -81,7 +81,7 @@ pub view VisitDialog(sheet: Sheet, original: Visit? = none, on.close) {
     </p>
     <div class="counts">
       for i, field in @fields {
-        warning = doubt_about(field, @others, @draft)
+        warning = warning_about(field, @others, @draft)
         <label>
           {field.branch.name}
           <input
@@ -101,13 +101,13 @@ pub view VisitDialog(sheet: Sheet, original: Visit? = none, on.close) {
 }
 
 // A visit that's being moved to a later day mustn't be compared with itself.
-fn without(take others: Season, original: Visit?) -> Season {
-  if original is some(visit) { others.remove_visit(visit.date) }
+fn without(take others: Season, edited: Visit?) -> Season {
+  if edited is some(visit) { others.remove_visit(visit.date) }
   others
 }
 
 // The best time to question a count is while the observer is still under the tree.
-fn doubt_about(field: CountField, others: Season, draft: Visit?) -> Text? {
+fn warning_about(field: CountField, others: Season, draft: Visit?) -> Text? {
   if (field.count else 0) > field.branch.buds { return "More than its {field.branch.buds} buds" }
   visit = try draft
   if others.is_lost(field.id, visit.date) { return "Logged as lost" }

@@ -11,7 +11,7 @@ pub view Visits(sheet: Sheet) {
     <header><h2>"Visits"</h2></header>
     <VisitTable sheet={sheet} is_editable={true} on.choose={@editing = value}/>
     if @editing is some(visit) {
-      <VisitDialog key={visit.date} sheet={sheet} original={visit} on.close={@editing = none}/>
+      <VisitDialog key={visit.date} sheet={sheet} edited={visit} on.close={@editing = none}/>
     }
   </section>
 }

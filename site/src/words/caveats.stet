@@ -42,7 +42,7 @@ fn about_stage(sheet: Sheet, stage: Stage) -> Text {
     return "{stage.label} is doubtful, since the marked branches changed between {dates.day(start)} and {dates.day(end)}."
   }
 
-  doubt = match found.width() {
+  width = match found.width() {
     some(1) => "is known to the day."
     some(2) => "could have come on either of 2 days."
     some(days) => "could have come on any of {days} days."
@@ -51,7 +51,7 @@ fn about_stage(sheet: Sheet, stage: Stage) -> Text {
     none => "hasn't been seen, so it has no latest date."
   }
 
-  "{stage.label} {doubt}"
+  "{stage.label} {width}"
 }
 
 fn about_question(sheet: Sheet, question: Question) -> Text {
