@@ -180,14 +180,11 @@ pub fn compare(original: [Season], young: [Season], protocol: Protocol) -> Compa
   spec inside = result.shared.count(it => it.standing == :inside)
   spec outside = result.shared.count(it => it.standing == :outside)
   claim (result.verdict == :recommended) == (inside >= protocol.seasons_needed and inside > outside)
-  claim (result.verdict == :mismatched) == (outside > 0 and outside >= inside)
 
   // A tree is never turned down for want of evidence, or while it matches more often than not.
-  claim if result.verdict == :mismatched {
-    inside * 2 <= result.shared.size and any season in result.shared { season.standing == :outside }
-  }
+  claim (result.verdict == :mismatched) == (outside > 0 and outside >= inside)
 
-  // Only the years that both trees have are compared, and none of those is left out.
+  // Only the years that both trees have are compared.
   claim every season in result.shared {
     any ours in original {
       any theirs in young {
@@ -196,9 +193,7 @@ pub fn compare(original: [Season], young: [Season], protocol: Protocol) -> Compa
     }
   }
 
-  claim result.shared.size == original.count(ours => young.any(theirs => theirs.year == ours.year))
-
-  // No year stands in for another, so a good season can't be counted twice.
+  // None of those is left out or stands in for another, so a good season can't be counted twice.
   claim result.shared.map(it => it.year)
     == original
       .filter(ours => young.any(theirs => theirs.year == ours.year))
