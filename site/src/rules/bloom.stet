@@ -39,13 +39,13 @@ pub fn tally(season: Season, visit: Visit) -> Tally {
 
   var open = 0, skipped = 0, buds = 0
   for id, branch in season.branches {
-    if visit.counts.get(id) is some(count) {
-      open += count
-      buds += branch.buds
-    } else if season.is_sampled(id, visit) {
-      skipped += branch.buds
-      buds += branch.buds
+    match season.state_at(visit, id) {
+      :counted(count) => open += count
+      :skipped => skipped += branch.buds
+      :lost | :not_yet_marked => continue
     }
+
+    buds += branch.buds
   }
 
   Tally { open, skipped, buds }

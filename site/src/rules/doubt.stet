@@ -25,12 +25,13 @@ pub fn is_doubtful(
   for id, branch in season.branches {
     invariant least_after <= most_before or did_a_flower_open(short, reached)
 
-    if not season.is_sampled(id, short) or not season.is_sampled(id, reached) { continue }
+    (before, after) = (season.state_at(short, id), season.state_at(reached, id))
+    if not before.is_in_sample() or not after.is_in_sample() { continue }
 
     // A skipped branch may have been all in flower, or all bare.
     buds += branch.buds
-    most_before += short.counts.get(id) else branch.buds
-    least_after += reached.counts.get(id) else 0
+    most_before += before.count() else branch.buds
+    least_after += after.count() else 0
   }
 
   buds == 0

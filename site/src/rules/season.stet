@@ -2,7 +2,7 @@
 import json { Json }
 import time { Date }
 import ./bloom
-import ./entries { Branch, BranchId, Buds, Event, Visit }
+import ./entries { Branch, BranchId, Buds, Event, Flowers, Visit }
 import ./ids
 import ./refusal { Refusal }
 
@@ -49,15 +49,27 @@ pub fn Season.is_lost(self, id: BranchId, date: Date) -> Bool {
   @events.any((_, event) => event.date <= date and event.lost.has(id))
 }
 
-// Whether the branch is late, and no visit on this day or earlier has counted it.
-pub fn Season.is_not_yet_marked(self, id: BranchId, date: Date) -> Bool {
-  @branches.get(id)?.is_late == true
-    and not @visits.any(it => it.date <= date and it.counts.has(id))
+// How a branch stood at a visit.
+pub type BranchState = counted(Flowers) | skipped | lost | not_yet_marked
+
+pub fn BranchState.is_in_sample(self) -> Bool { self is :counted(_) | :skipped }
+
+pub fn BranchState.count(self) -> Flowers? {
+  if self is :counted(flowers) { flowers } else { none }
 }
 
-// Whether the visit either counted the branch or skipped it.
-pub fn Season.is_sampled(self, id: BranchId, visit: Visit) -> Bool {
-  visit.counts.has(id) or not (@is_lost(id, visit.date) or @is_not_yet_marked(id, visit.date))
+// A count comes first, since one on the day of a loss may have been made before it.
+pub fn Season.state_at(self, visit: Visit, id: BranchId) -> BranchState {
+  if visit.counts.get(id) is some(count) { return :counted(count) }
+  if @is_lost(id, visit.date) { return :lost }
+  has_joined = @branches.get(id)?.is_late != true
+    or @visits.any(it => it.date <= visit.date and it.counts.has(id))
+  if has_joined { :skipped } else { :not_yet_marked }
+}
+
+// Whether the branch is late, or would be if it were marked now.
+pub fn Season.is_late(self, id: BranchId) -> Bool {
+  @branches.get(id)?.is_late else (not @visits.is_empty())
 }
 
 // The branches that the tree still has at the season's end.
@@ -121,8 +133,7 @@ pub fn Season.set_branch(edit self, id: BranchId, name: Str, buds: Buds) {
     }
   }
 
-  is_late = @branches.get(id)?.is_late else (not @visits.is_empty())
-  @branches[id] = Branch { name, buds, is_late }
+  @branches[id] = Branch { name, buds, is_late: @is_late(id) }
 }
 
 // This is for a branch that was marked by mistake. One that has a history leaves by an event.

@@ -69,3 +69,16 @@ test "logging or deleting one event leaves the others" {
   season.set_event(season.unused_event_id(), Event { date: march(14), kind: :pruning })
   expect season.events_by_date().map(((_, it)) => it.date.day) == [12, 14, 16]
 }
+
+test "at a visit, a branch is counted, skipped, lost or not yet marked" {
+  var season = season_of([visit(10, 0, none)])
+  season.remove_branch(north)
+  season.set_branch(north, "North", 40)
+  for (day, on_north) in [(12, some(3)), (14, none), (16, some(5)), (18, none)] {
+    season.record(visit(day, 0, on_north))
+  }
+
+  season.set_event(1, Event { date: march(16), kind: :storm, lost: [north] })
+  expect season.visits.map(it => season.state_at(it, north))
+    == [:not_yet_marked, :counted(3), :skipped, :counted(5), :lost]
+}

@@ -46,7 +46,7 @@ pub view BranchDialog(sheet: Sheet, id: BranchId? = none, edited: Branch? = none
   >
     <label>"Name" <input value={edit @name} placeholder="South, red ribbon"/></label>
     <label>"Buds" <input inputmode="numeric" required value={edit @buds}/></label>
-    if edited?.is_late else (not sheet.season.visits.is_empty()) {
+    if sheet.season.is_late(id else sheet.season.unused_branch_id()) {
       <p class="muted">
         "This branch is late, since it's marked after the season's first visit. It joins the sample at "
         "its earliest count. Visits before that show it as “not yet marked”, and didn't skip it."

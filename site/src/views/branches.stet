@@ -55,20 +55,13 @@ pub view Branches(sheet: Sheet) {
 view BranchCard(sheet: Sheet, id: BranchId, branch: Branch, visit: Visit?) {
   var is_editing = false
 
-  count = visit?.counts.get(id)
-  absence = if visit is some(seen) { counts.absence(sheet.season, seen, id) } else { none }
+  state = visit.map(it => sheet.season.state_at(it, id))
 
-  <li class="branch" class.uncounted={visit is not none and count is none}>
-    <div class="sketch"><BranchSketch open={count else 0} buds={branch.buds}/></div>
+  <li class="branch" class.uncounted={state is some(:skipped | :lost | :not_yet_marked)}>
+    <div class="sketch"><BranchSketch open={state?.count() else 0} buds={branch.buds}/></div>
     <div>
       <strong>{branch.name}</strong>
-      <small class="muted">
-        if count is some(open) {
-          "{open} of {branch.buds} open"
-        } else {
-          "{branch.buds.with_noun("bud", "buds")}, {absence else "not counted"}"
-        }
-      </small>
+      <small class="muted">{counts.on_card(branch, state)}</small>
     </div>
     <button class="ghost icon small" aria-label="Edit {branch.name}" on.click={@is_editing = true}>
       <Icon name={icons.pencil}/>

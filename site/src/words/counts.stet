@@ -1,19 +1,31 @@
 // Counts in words.
 import ../rules/bloom { Tally }
 import ../rules/bracket { Finding }
-import ../rules/entries { BranchId, Visit }
+import ../rules/entries { Branch, BranchId, Visit }
 import ../rules/protocol { Protocol }
-import ../rules/season { Season }
+import ../rules/season { BranchState, Season }
 
-pub fn on_branch(season: Season, visit: Visit, branch: BranchId) -> Text {
-  if visit.counts.get(branch) is some(count) { return "{count}" }
-  absence(season, visit, branch) else "skipped"
+pub fn on_branch(season: Season, visit: Visit, id: BranchId) -> Text {
+  state_text(season.state_at(visit, id))
 }
 
-// Why a visit that didn't count the branch didn't skip it either.
-pub fn absence(season: Season, visit: Visit, branch: BranchId) -> Text? {
-  if season.is_lost(branch, visit.date) { return "lost" }
-  if season.is_not_yet_marked(branch, visit.date) { "not yet marked" } else { none }
+fn state_text(state: BranchState) -> Text {
+  match state {
+    :counted(count) => "{count}"
+    :skipped => "skipped"
+    :lost => "lost"
+    :not_yet_marked => "not yet marked"
+  }
+}
+
+// A branch has no state if its season has no visits.
+pub fn on_card(branch: Branch, state: BranchState?) -> Text {
+  buds = branch.buds.with_noun("bud", "buds")
+  match state {
+    some(:counted(open)) => "{open} of {branch.buds} open"
+    some(:skipped) | none => "{buds}, not counted"
+    some(absent) => "{buds}, {state_text(absent)}"
+  }
 }
 
 pub fn credit(visit: Visit) -> Text? { visit.counted_by.map(name => "Counted by {name}") }
