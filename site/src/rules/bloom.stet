@@ -2,7 +2,7 @@
 import time { Date }
 import ./bracket { Bracket, Finding, Sighting }
 import ./doubt
-import ./entries { BranchId, Visit }
+import ./entries { BranchId, Buds, Visit }
 import ./protocol { Protocol, Stage }
 import ./questions
 import ./season { Season }
@@ -51,17 +51,22 @@ pub fn tally(season: Season, visit: Visit) -> Tally {
   Tally { open, skipped, buds }
 }
 
-// A late branch that nobody has counted adds nothing to any of the sums.
-pub proof fn late_branch_adds_nothing(was: Season, now: Season, id: BranchId, visit: Visit) {
-  require identical(now.visits, was.visits) and identical(now.events, was.events)
-  require not was.branches.has(id) and now.branches.get(id)?.is_late == true
-  require now.branches.size == was.branches.size + 1
-  require identical(now.branches.entry_list()[..was.branches.size], was.branches.entry_list())
-  require was.visits.has(visit)
-  claim if tally(was, visit) returns before {
-    if tally(now, visit) returns after { after == before }
-  }
+// Marking a branch changes nothing that a visit has found.
+pub proof fn marking_a_branch_keeps_each_tally(
+  was: Season,
+  id: BranchId,
+  name: Str,
+  buds: Buds,
+  visit: Visit,
+) {
+  require not was.branches.has(id) and was.visits.has(visit)
+  claim with_branch(was, id, name, buds) is some(now)
+    and if tally(was, visit) returns before {
+      if tally(now, visit) returns after { after == before }
+    }
 
+  // The new branch is late and nobody has counted it, so it adds nothing to any of the sums.
+  now = with_branch(was, id, name, buds) else return
   spec marked = was.branches.entry_list()
   spec added = now.branches.entry_list()[was.branches.size]
   prove identical(now.branches.entry_list(), marked + [added])
@@ -69,6 +74,12 @@ pub proof fn late_branch_adds_nothing(was: Season, now: Season, id: BranchId, vi
   prove every it in marked {
     is_in_sample(now, visit, it.key) == is_in_sample(was, visit, it.key)
   }
+}
+
+spec fn with_branch(season: Season, id: BranchId, name: Str, buds: Buds) -> Season? {
+  var marked = copy season
+  marked.set_branch(id, name, buds) catch _ { return none }
+  marked
 }
 
 pub fn Tally.finding(self, stage: Stage, protocol: Protocol) -> Finding {

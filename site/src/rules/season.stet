@@ -1,7 +1,6 @@
 // One tree's record for one calendar year. Only the methods here can change it.
 import json { Json }
 import time { Date }
-import ./bloom
 import ./entries { Branch, BranchId, Buds, Event, Flowers, Visit }
 import ./ids
 import ./refusal { Refusal }
@@ -96,7 +95,7 @@ pub fn Season.unused_event_id(self) -> Int {
   ids.unused(@events.keys())
 }
 
-// Marks a new branch, or corrects one.
+// Marks a new branch, or corrects one. bloom.stet proves that a new one changes no visit's totals.
 pub fn Season.set_branch(edit self, id: BranchId, name: Str, buds: Buds) {
   claim succeeds == every visit in old @visits { (visit.counts.get(id) else 0) <= buds }
   claim if fails {
@@ -115,17 +114,13 @@ pub fn Season.set_branch(edit self, id: BranchId, name: Str, buds: Buds) {
     other == id or @branches.get(other) == (old @branches).get(other)
   }
 
-  claim identical(self, Season { ..old self, branches: @branches })
-
-  // Marking a branch changes nothing that a visit has found.
-  claim every visit in @visits {
-    (old @branches).has(id)
-      or if bloom.tally(old self, visit) returns before {
-        if bloom.tally(self, visit) returns after { after == before }
-      }
-  } by {
-    if not (old @branches).has(id) { bloom.late_branch_adds_nothing(old self, self, id, visit) }
+  // A new branch goes last.
+  claim if succeeds and not (old @branches).has(id) {
+    @branches.size == old @branches.size + 1
+      and identical(@branches.entry_list()[..old @branches.size], (old @branches).entry_list())
   }
+
+  claim identical(self, Season { ..old self, branches: @branches })
 
   for visit in @visits {
     if visit.counts.get(id) is some(count) and count > buds {
