@@ -1,6 +1,6 @@
 // Turns a season's counts into what each visit found, and those into the dates of each stage.
 import time { Date }
-import ./bracket { Bracket, Finding, Sighting }
+import ./bracket { Bracket }
 import ./doubt
 import ./entries { BranchId, Buds, Visit }
 import ./protocol { Protocol, Stage }
@@ -82,6 +82,9 @@ spec fn with_branch(season: Season, id: BranchId, name: Str, buds: Buds) -> Seas
   marked
 }
 
+// A visit is `unclear` if the branches that it skipped could have tipped it either way.
+pub type Finding = short | unclear | reached
+
 pub fn Tally.finding(self, stage: Stage, protocol: Protocol) -> Finding {
   // A visit decides a stage only if the skipped branches couldn't have changed the answer.
   claim every open in @open..=@open + @skipped {
@@ -151,7 +154,7 @@ spec fn counts_as_short(
   stage: Stage,
   protocol: Protocol,
 ) -> Bool {
-  is_beforehand = if (found.first_reached else found.missed_peak) is some(end) {
+  is_beforehand = if (found.first_reached() else found.missed_peak()) is some(end) {
     visit.date < end
   } else {
     true
@@ -164,7 +167,7 @@ spec fn counts_as_short(
 pub spec fn saw_a_flower_open(season: Season, range: Bracket) -> Bool {
   every short in season.visits {
     every reached in season.visits {
-      if range.last_short == short.date and range.first_reached == reached.date {
+      if range.last_short() == short.date and range.first_reached() == reached.date {
         doubt.did_a_flower_open(short, reached)
       }
     }
@@ -175,16 +178,17 @@ pub fn date_stage(season: Season, stage: Stage, protocol: Protocol) -> Bracket {
   // A possibly missed stage could have come on the highest visit's day, or on any later one.
   claim every peak in season.visits {
     if is_missed_at(season, peak, stage, protocol) {
-      result.missed_peak == peak.date and every day: Date { day < peak.date or result.allows(day) }
+      result.missed_peak() == peak.date
+        and every day: Date { day < peak.date or result.allows(day) }
     }
   }
 
   // No other stage is called possibly missed.
-  claim if result.missed_peak is not none { is_missed(season, stage, protocol) }
+  claim if result.missed_peak() is not none { is_missed(season, stage, protocol) }
 
   claim every visit in season.visits {
     match finding_at(season, visit, stage, protocol) {
-      :reached => result.first_reached is some(end) and end <= visit.date
+      :reached => result.first_reached() is some(end) and end <= visit.date
       :short => result.may_be_past_peak(visit.date) or not result.allows(visit.date)
       :unclear => true
     }
@@ -196,50 +200,118 @@ pub fn date_stage(season: Season, stage: Stage, protocol: Protocol) -> Bracket {
   }
 
   // The range is never empty or backward, and a stage that was seen is never called missed.
-  claim if result.first_reached is some(end) { result.allows(end) and result.missed_peak is none }
+  claim if result.first_reached() is some(end) {
+    result.allows(end) and result.missed_peak() is none
+  }
 
   // A range opens after every short visit that came before the stage was seen, or may have passed.
   claim every visit in season.visits {
     if counts_as_short(season, visit, result, stage, protocol) {
-      result.last_short is some(start) and visit.date <= start
+      result.last_short() is some(start) and visit.date <= start
     }
   }
 
   // Each end is the date of a visit that found what it stands for.
-  claim if result.first_reached is some(end) {
+  claim if result.first_reached() is some(end) {
     any visit in season.visits {
       visit.date == end and finding_at(season, visit, stage, protocol) == :reached
     }
   }
 
-  claim if result.last_short is some(start) {
+  claim if result.last_short() is some(start) {
     any visit in season.visits {
       visit.date == start and finding_at(season, visit, stage, protocol) == :short
     }
   }
 
   // Only a range with both ends is doubtful, and every other such range saw a flower open.
-  claim if result.is_doubtful { result.width() is not none }
-  claim result.is_doubtful or saw_a_flower_open(season, result)
+  claim if result.is_doubtful() { result.width() is not none }
+  claim result.is_doubtful() or saw_a_flower_open(season, result)
 
-  sightings = season.visits.map(visit => Sighting {
-    date: visit.date,
-    finding: finding_at(season, visit, stage, protocol),
-  })
+  if first_to_reach(season, stage, protocol) is some(reached) {
+    short =
+      last_short_before(season, reached.date, stage, protocol) else return :reached_by(reached.date)
+    if doubt.is_doubtful(season, short, reached, stage, protocol) {
+      return :doubtful(short.date, reached.date)
+    }
 
-  found = Bracket.between(sightings, peak: peak_before_fall(season))
-  (some(start), some(end)) = (found.last_short, found.first_reached) else return found
-  short = season.visit_on(start) else panic("a range starts after a visit")
-  reached = season.visit_on(end) else panic("a range ends on a visit")
-  Bracket { ..found, is_doubtful: doubt.is_doubtful(season, short, reached, stage, protocol) }
+    return :between(short.date, reached.date)
+  }
+
+  peak = peak_before_fall(season)
+  match (last_short_before(season, peak, stage, protocol)?.date, peak) {
+    (short, some(highest)) => :missed(short, highest)
+    (some(short), none) => :not_seen(short)
+    (none, none) => :unknown
+  }
+}
+
+// The short visit and the one that reached the stage, if its range has both ends.
+pub fn ends_of(season: Season, stage: Stage, protocol: Protocol) -> (Visit, Visit)? {
+  claim if date_stage(season, stage, protocol) returns range {
+    if result is some((short, reached)) {
+      range.last_short() == short.date and range.first_reached() == reached.date
+    } else {
+      range.width() is none
+    }
+  }
+
+  claim if result is some((short, reached)) {
+    identical(season.visit_on(short.date), some(short))
+      and identical(season.visit_on(reached.date), some(reached))
+  }
+
+  reached = try first_to_reach(season, stage, protocol)
+  (try last_short_before(season, reached.date, stage, protocol), reached)
+}
+
+// The visit that the stage's range ends on.
+pub fn first_to_reach(season: Season, stage: Stage, protocol: Protocol) -> Visit? {
+  claim every visit in season.visits {
+    if finding_at(season, visit, stage, protocol) == :reached {
+      result is some(first) and first.date <= visit.date
+    }
+  }
+
+  claim if result is some(first) {
+    finding_at(season, first, stage, protocol) == :reached
+      and any visit in season.visits { identical(visit, first) }
+  }
+
+  season.visits.first_where(it => finding_at(season, it, stage, protocol) == :reached)
+}
+
+// The visit that a range starts after. Flowers fall, so one that's short on the `limit` or later,
+// once the stage has been seen or may have passed, says nothing of when it came.
+fn last_short_before(season: Season, limit: Date?, stage: Stage, protocol: Protocol) -> Visit? {
+  claim every visit in season.visits {
+    if is_before(visit.date, limit) and finding_at(season, visit, stage, protocol) == :short {
+      result is some(last) and visit.date <= last.date
+    }
+  }
+
+  claim if result is some(last) {
+    is_before(last.date, limit)
+      and finding_at(season, last, stage, protocol) == :short
+      and any visit in season.visits { identical(visit, last) }
+  }
+
+  season.visits.last_where(
+    it => is_before(it.date, limit) and finding_at(season, it, stage, protocol) == :short
+  )
+}
+
+fn is_before(date: Date, limit: Date?) -> Bool {
+  if limit is some(end) { date < end } else { true }
 }
 
 // Full bloom is never dated before first bloom, and is possibly missed whenever first bloom is.
 pub proof fn stages_come_in_order(season: Season, protocol: Protocol) {
   claim if date_stage(season, :first, protocol) returns first {
     if date_stage(season, :full, protocol) returns full {
-      (if full.first_reached is some(later) { first.first_reached is some(end) and end <= later })
-        and (if first.missed_peak is not none { full.missed_peak == first.missed_peak })
+      (if full.first_reached() is some(later) {
+        first.first_reached() is some(end) and end <= later
+      }) and (if first.missed_peak() is not none { full.missed_peak() == first.missed_peak() })
     }
   }
 }

@@ -3,7 +3,7 @@ import ./entries { Event, Flowers }
 
 fn days_of(season: Season, stage: Stage, protocol: Protocol = Protocol {}) -> (Int?, Int?) {
   found = date_stage(season, stage, protocol)
-  (found.last_short.map(it => Int(it.day)), found.first_reached.map(it => Int(it.day)))
+  (found.last_short().map(it => Int(it.day)), found.first_reached().map(it => Int(it.day)))
 }
 
 test "a stage is reached at its threshold, and not one flower before" {
@@ -59,18 +59,16 @@ test "the highest visit goes by flowers counted, and not by their share" {
   var season =
     season_of([visit(10, 0, 0), visit(14, 30, 30), visit(17, 45, none), visit(20, 44, none)])
   season.set_event(1, Event { date: march(15), kind: :storm, lost: [north] })
-  expect date_stage(season, :full, Protocol {})
-    == Bracket { last_short: march(10), missed_peak: march(14) }
+  expect date_stage(season, :full, Protocol {}) == :missed(march(10), march(14))
 }
 
 test "one branch's fall is a sign of a missed peak only if it's after the highest visit" {
   var season = season_of([visit(10, 10, 10), visit(14, 50, 9)])
-  expect date_stage(season, :full, Protocol {}) == Bracket { last_short: march(14) }
+  expect date_stage(season, :full, Protocol {}) == :not_seen(march(14))
 
   // The total holds, but the north branch falls again.
   season.record(visit(18, 51, 8))
-  expect date_stage(season, :full, Protocol {})
-    == Bracket { last_short: march(10), missed_peak: march(14) }
+  expect date_stage(season, :full, Protocol {}) == :missed(march(10), march(14))
 }
 
 test "a total that drops because a branch was skipped or lost isn't a fall" {
@@ -79,7 +77,7 @@ test "a total that drops because a branch was skipped or lost isn't a fall" {
     season.set_event(1, Event { date: march(12), kind: :storm, lost: [north] })
   }
 
-  expect date_stage(season, :full, Protocol {}) == Bracket { last_short: march(14) }
+  expect date_stage(season, :full, Protocol {}) == :not_seen(march(14))
 }
 
 type Growth = Int where 0 <= it <= 30

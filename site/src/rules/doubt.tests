@@ -2,7 +2,7 @@ import ../fixtures { count, log, march, marked }
 import ./bloom
 
 fn doubts(season: Season) -> List<Bool> {
-  Stage.all.map(stage => bloom.date_stage(season, stage, Protocol {}).is_doubtful)
+  Stage.all.map(stage => bloom.date_stage(season, stage, Protocol {}).is_doubtful())
 }
 
 test "a range is doubtful if its visits have no branch in common" {

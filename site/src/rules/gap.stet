@@ -18,7 +18,7 @@ pub fn Gap.between(original: Bracket, young: Bracket) -> Gap {
 
 // The days from the earliest date that `first` allows to the latest that `second` does.
 fn longest_wait(first: Bracket, second: Bracket) -> Int? {
-  time.days_between(try first.last_short, try second.first_reached) - 1
+  time.days_between(try first.last_short(), try second.first_reached()) - 1
 }
 
 pub fn Gap.fit(self, tolerance: Tolerance) -> Fit {
@@ -47,15 +47,15 @@ pub proof fn fit_holds_for_true_dates(
 
 // Whether even the first day that `second` allows is too long after the last that `first` does.
 spec fn surely_lags(first: Bracket, second: Bracket, tolerance: Tolerance) -> Bool {
-  first.first_reached is some(end)
-    and second.last_short is some(short)
+  first.first_reached() is some(end)
+    and second.last_short() is some(short)
     and time.days_between(end, short) + 1 > tolerance
 }
 
 // Whether even the last day that `second` allows is soon enough after the first that `first` does.
 spec fn surely_keeps_up(first: Bracket, second: Bracket, tolerance: Tolerance) -> Bool {
-  first.last_short is some(short)
-    and second.first_reached is some(end)
+  first.last_short() is some(short)
+    and second.first_reached() is some(end)
     and time.days_between(short, end) <= tolerance + 1
 }
 

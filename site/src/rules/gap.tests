@@ -2,8 +2,8 @@ import ../fixtures { march }
 
 test "a gap spans exactly the differences that the two ranges allow" {
   (start, width, original_width, tolerance) = (each(5..=16), each(1..=4), each(1..=4), each(0, 3))
-  original = Bracket { last_short: march(10), first_reached: march(10 + original_width) }
-  young = Bracket { last_short: march(start), first_reached: march(start + width) }
+  original = Bracket.between(march(10), march(10 + original_width))
+  young = Bracket.between(march(start), march(start + width))
 
   var differences = List<Int>()
   for original_day in 11..=10 + original_width {
@@ -17,9 +17,9 @@ test "a gap spans exactly the differences that the two ranges allow" {
 }
 
 test "an open range can rule a match out, but never in" {
-  original = Bracket { last_short: march(10), first_reached: march(11) }
-  expect Gap.between(original, Bracket { first_reached: march(11) }).fit(60) == :unsure
-  expect Gap.between(original, Bracket { last_short: march(13) }).fit(3) == :unsure
-  expect Gap.between(original, Bracket { last_short: march(14) }).fit(3) == :outside
-  expect Gap.between(original, Bracket {}).fit(3) == :unsure
+  original = Bracket.between(march(10), march(11))
+  expect Gap.between(original, :reached_by(march(11))).fit(60) == :unsure
+  expect Gap.between(original, :not_seen(march(13))).fit(3) == :unsure
+  expect Gap.between(original, :not_seen(march(14))).fit(3) == :outside
+  expect Gap.between(original, :unknown).fit(3) == :unsure
 }

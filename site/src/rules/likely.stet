@@ -20,38 +20,28 @@ spec fn is_past(season: Season, short: Visit, reached: Visit, needed: Int, half_
 }
 
 pub fn day_of(season: Season, stage: Stage, protocol: Protocol) -> Date? {
-  spec range = bloom.date_stage(season, stage, protocol)
+  spec ends = bloom.ends_of(season, stage, protocol)
 
   // A forecaster is never given a day that the visits rule out, or one for an open-ended range.
-  claim if result is some(day) { range.allows(day) and range.width() is not none }
+  claim if bloom.date_stage(season, stage, protocol) returns range {
+    if result is some(day) { range.allows(day) and range.width() is not none }
+  }
 
   // A range with both ends has a likely day exactly when its two visits can be compared.
-  claim every short in season.visits {
-    every reached in season.visits {
-      if range.last_short == short.date and range.first_reached == reached.date {
-        (result is not none) == are_comparable(season, short, reached)
-      }
-    }
-  }
+  claim (result is not none)
+    == (ends is some((short, reached)) and are_comparable(season, short, reached))
 
   // The line meets the flowers needed within half a day of it, and a tie goes to the later day.
   // The one exception is the range's first day, which also takes a line that meets them sooner.
-  claim every short in season.visits {
-    every reached in season.visits {
-      if range.last_short == short.date
-          and range.first_reached == reached.date
-          and result is some(day) {
-        needed = protocol.flowers_needed(stage, bloom.tally(season, reached).buds)
-        days = time.days_between(short.date, day)
-        is_past(season, short, reached, needed, 2 * days + 1)
-          and (days == 1 or not is_past(season, short, reached, needed, 2 * days - 1))
-      }
-    }
+  claim if ends is some((short, reached)) and result is some(day) {
+    needed = protocol.flowers_needed(stage, bloom.tally(season, reached).buds)
+    days = time.days_between(short.date, day)
+    short.date < day <= reached.date
+      and is_past(season, short, reached, needed, 2 * days + 1)
+      and (days == 1 or not is_past(season, short, reached, needed, 2 * days - 1))
   }
 
-  found = bloom.date_stage(season, stage, protocol)
-  short = season.visit_on(try found.last_short) else panic("a range starts after a visit")
-  reached = season.visit_on(try found.first_reached) else panic("a range ends on a visit")
+  (short, reached) = try bloom.ends_of(season, stage, protocol)
   (from, to) = (bloom.tally(season, short), bloom.tally(season, reached))
   if from.skipped > 0 or to.skipped > 0 or not count_same_branches(short, reached) { return none }
 
@@ -80,21 +70,26 @@ pub proof fn likely_days_come_in_order(season: Season, protocol: Protocol) {
     if day_of(season, :full, protocol) returns some(full) { first <= full }
   }
 
-  spec early = bloom.date_stage(season, :first, protocol)
-  spec late = bloom.date_stage(season, :full, protocol)
   if day_of(season, :first, protocol) is none or day_of(season, :full, protocol) is none { return }
-  (some(start), some(end)) = (early.last_short, early.first_reached) else return
-  (some(late_start), some(late_end)) = (late.last_short, late.first_reached) else return
-  if end <= late_start { return }
+  (short, reached) = bloom.ends_of(season, :first, protocol) else return
+  (late_short, late_reached) = bloom.ends_of(season, :full, protocol) else return
+  (start, end) = (short.date, reached.date)
+  if end <= late_short.date { return }
 
   // Ranges that overlap rest on the same two visits, so both days are read off one line.
-  short = season.visit_on(start) else return
-  reached = season.visit_on(end) else return
-  late_short = season.visit_on(late_start) else return
-  bloom.stages_come_in_order(season, protocol)
   prove bloom.tally(season, reached).skipped == 0 and bloom.tally(season, late_short).skipped == 0
-  prove end == late_end
-  prove start == late_start
+  prove bloom.finding_at(season, late_reached, :full, protocol) == :reached
+  prove bloom.finding_at(season, late_reached, :first, protocol) == :reached
+  prove end <= late_reached.date
+  prove bloom.finding_at(season, reached, :full, protocol) != :unclear
+  prove bloom.finding_at(season, reached, :full, protocol) == :reached
+  prove end == late_reached.date
+  prove bloom.finding_at(season, short, :first, protocol) == :short
+  prove bloom.finding_at(season, short, :full, protocol) == :short
+  prove bloom.finding_at(season, late_short, :first, protocol) != :unclear
+  prove bloom.finding_at(season, late_short, :first, protocol) == :short
+  prove start == late_short.date
+  prove identical(short, late_short) and identical(reached, late_reached)
 
   // That line rises, so it can't meet full bloom's larger number any sooner.
   buds = bloom.tally(season, reached).buds
@@ -111,7 +106,6 @@ pub proof fn likely_days_come_in_order(season: Season, protocol: Protocol) {
   prove (fewer - from) * 2 * time.days_between(start, end)
     <= (more - from) * 2 * time.days_between(start, end)
   prove (to - from) * (2 * wait - 1) < (to - from) * (2 * late_wait + 1)
-  prove bloom.tally(season, short).buds == buds
   prove from < to
   prove wait <= late_wait
 }

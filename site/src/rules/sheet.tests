@@ -75,7 +75,9 @@ fn Diary.is_doubtful(self, short: Int, reached: Int, stage: Stage) -> Bool {
     or not @is_at(reached, stage, false, south_only: south_only)
 }
 
-fn Diary.dates_of(self, stage: Stage) -> Bracket {
+// The days of the last visit that counts as short, the first that reached the stage, and the
+// highest if the stage is possibly missed.
+fn Diary.landmarks(self, stage: Stage) -> (Int?, Int?, Int?) {
   visited = @visited()
   reached = visited.first_where(day => @is_at(day, stage, false))
   highest = visited.first_where(day => visited.all(other => @total(other) <= @total(day)))
@@ -83,11 +85,18 @@ fn Diary.dates_of(self, stage: Stage) -> Bracket {
   peak = if is_missed { highest } else { none }
   short =
     visited.last_where(day => day < (reached else peak else 6) and not @is_at(day, stage, true))
-  Bracket {
-    last_short: short.map(day => march(day + 1)),
-    first_reached: reached.map(day => march(day + 1)),
-    missed_peak: peak.map(day => march(day + 1)),
-    is_doubtful: short is some(from) and reached is some(to) and @is_doubtful(from, to, stage),
+  (short, reached, peak)
+}
+
+fn Diary.dates_of(self, stage: Stage) -> Bracket {
+  match @landmarks(stage) {
+    (short, _, some(peak)) => :missed(short.map(day => march(day + 1)), march(peak + 1))
+    (some(short), some(reached), none) if @is_doubtful(short, reached, stage) =>
+      :doubtful(march(short + 1), march(reached + 1))
+    (some(short), some(reached), none) => :between(march(short + 1), march(reached + 1))
+    (some(short), none, none) => :not_seen(march(short + 1))
+    (none, some(reached), none) => :reached_by(march(reached + 1))
+    (none, none, none) => :unknown
   }
 }
 
@@ -98,8 +107,7 @@ fn Diary.is_complete(self, day: Int) -> Bool {
 
 // Tries each day in the range, and keeps the last of those on which the line is nearest its mark.
 fn Diary.likely_day(self, stage: Stage) -> Date? {
-  found = @dates_of(stage)
-  (short, reached) = (Int((try found.last_short).day) - 1, Int((try found.first_reached).day) - 1)
+  (some(short), some(reached), _) = @landmarks(stage) else return none
   has_north = @count(short, 1) is not none
   if not @is_complete(short) or not @is_complete(reached) { return none }
   if has_north != (@count(reached, 1) is not none) { return none }
@@ -213,8 +221,8 @@ test "neither a card nor the report gives a range's width unless a flower was se
   sheet = diary.as_sheet()
   for at, stage in Stage.all {
     found = sheet.dates_of(stage)
-    short = Int((found.last_short else continue).day) - 1
-    reached = Int((found.first_reached else continue).day) - 1
+    short = Int((found.last_short() else continue).day) - 1
+    reached = Int((found.first_reached() else continue).day) - 1
     has_opened = [0, 1].any(branch => {
       diary.count(short, branch) is some(was)
         and diary.count(reached, branch) is some(now)
@@ -233,8 +241,8 @@ test "a range is doubtful only if the branches did change, and then it has no li
   sheet = diary.as_sheet()
   for stage in Stage.all {
     found = sheet.dates_of(stage)
-    if not found.is_doubtful { continue }
-    ends = [found.last_short, found.first_reached].filter_map(it => it)
+    if not found.is_doubtful() { continue }
+    ends = [found.last_short(), found.first_reached()].filter_map(it => it)
     expect ends.count(date => diary.has_north(Int(date.day) - 1)) == 1
     expect sheet.likely_day(stage) is none
   }

@@ -92,7 +92,7 @@ fn compare_stage(
   }
 
   // A doubtful stage is neither inside nor outside.
-  claim if result.original.is_doubtful or result.young.is_doubtful { result.fit == :unsure }
+  claim if result.original.is_doubtful() or result.young.is_doubtful() { result.fit == :unsure }
 
   // A range counts for or against a tree only if flowers opened in it, and not just because the
   // branches changed.
@@ -104,7 +104,7 @@ fn compare_stage(
   original_dates = bloom.date_stage(original, stage, protocol)
   young_dates = bloom.date_stage(young, stage, protocol)
   apart = Gap.between(original_dates, young_dates)
-  is_doubtful = original_dates.is_doubtful or young_dates.is_doubtful
+  is_doubtful = original_dates.is_doubtful() or young_dates.is_doubtful()
   StageComparison {
     original: original_dates,
     young: young_dates,
@@ -114,8 +114,8 @@ fn compare_stage(
 }
 
 spec fn is_doubtful_at(original: Season, young: Season, stage: Stage, protocol: Protocol) -> Bool {
-  bloom.date_stage(original, stage, protocol).is_doubtful
-    or bloom.date_stage(young, stage, protocol).is_doubtful
+  bloom.date_stage(original, stage, protocol).is_doubtful()
+    or bloom.date_stage(young, stage, protocol).is_doubtful()
 }
 
 spec fn fit_at(original: Season, young: Season, stage: Stage, protocol: Protocol) -> Fit {

@@ -45,8 +45,8 @@ pub view BloomChart(sheet: Sheet) {
 view Windows(sheet: Sheet, axis: Axis) {
   for stage in Stage.all {
     found = sheet.dates_of(stage)
-    left = axis.x(found.last_short else continue)
-    right = axis.x(found.first_reached else continue)
+    left = axis.x(found.last_short() else continue)
+    right = axis.x(found.first_reached() else continue)
     <rect class="window stage-{stage.name}" x="{left}%" width="{right - left}%" height="100%"/>
   }
 }

@@ -27,7 +27,7 @@ const max_days_between = 6
 
 view DayStrip(found: Bracket) {
   <ol class="days" aria-hidden="true">
-    if found.last_short is some(date) {
+    if found.last_short() is some(date) {
       <li class="visited">"{date.day}"<small>"short"</small></li>
     }
     if days_between(found) is some(days) {
@@ -35,7 +35,7 @@ view DayStrip(found: Bracket) {
     } else {
       <li class="possible many">"···"</li>
     }
-    if found.first_reached is some(date) {
+    if found.first_reached() is some(date) {
       <li class="visited possible">"{date.day}"<small>"reached"</small></li>
     }
   </ol>
@@ -43,7 +43,7 @@ view DayStrip(found: Bracket) {
 
 // The days between the two visits, or none if there are too many to draw.
 fn days_between(found: Bracket) -> List<Date>? {
-  end = try found.first_reached
+  end = try found.first_reached()
   days = (try found.earliest()).through(end).filter(date => date != end)
   if days.size <= max_days_between { days } else { none }
 }

@@ -15,7 +15,7 @@ Row is fields.Fields
 // Full bloom's dates serve for both stages: if first bloom is possibly missed, so is full bloom.
 fn row_for(sheet: Sheet, full_bloom: Bracket, visit: Visit) -> Row {
   total = bloom.tally(sheet.season, visit)
-  is_past = full_bloom.first_reached is some(date) and date < visit.date
+  is_past = full_bloom.first_reached() is some(date) and date < visit.date
   finding = counts.finding(total, sheet.protocol, full_bloom.may_be_past_peak(visit.date))
   Row {
     date: visit.date,

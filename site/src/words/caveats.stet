@@ -1,4 +1,5 @@
 // Everything that a forecaster should know before relying on a season's dates.
+import time
 import ../rules/bloom
 import ../rules/protocol { Stage }
 import ../rules/questions { Question }
@@ -33,25 +34,17 @@ pub fn of(sheet: Sheet) -> List<Text> {
 pub fn made_up(subject: Str) -> Text { "{subject} is a made-up example, not an observation." }
 
 fn about_stage(sheet: Sheet, stage: Stage) -> Text {
-  found = sheet.dates_of(stage)
-  if found.missed_peak is some(peak) {
-    return "{stage.label} wasn't seen, and may have come and gone between visits. The highest visit was on {dates.day(peak)}, and a count fell later."
+  "{stage.label} " + match sheet.dates_of(stage) {
+    :between(short, reached) => match time.days_between(short, reached) {
+      1 => "is known to the day."
+      2 => "could have come on either of 2 days."
+      days => "could have come on any of {days} days."
+    }
+    :doubtful(short, reached) => "is doubtful, since the marked branches changed between {dates.day(short)} and {dates.day(reached)}."
+    :reached_by(_) => "has no earliest date, since no earlier visit found it short."
+    :missed(_, peak) => "wasn't seen, and may have come and gone between visits. The highest visit was on {dates.day(peak)}, and a count fell later."
+    :not_seen(_) | :unknown => "hasn't been seen, so it has no latest date."
   }
-
-  if found.is_doubtful and found.last_short is some(start) and found.first_reached is some(end) {
-    return "{stage.label} is doubtful, since the marked branches changed between {dates.day(start)} and {dates.day(end)}."
-  }
-
-  width = match found.width() {
-    some(1) => "is known to the day."
-    some(2) => "could have come on either of 2 days."
-    some(days) => "could have come on any of {days} days."
-    none if found.first_reached is not none =>
-      "has no earliest date, since no earlier visit found it short."
-    none => "hasn't been seen, so it has no latest date."
-  }
-
-  "{stage.label} {width}"
 }
 
 fn about_question(sheet: Sheet, question: Question) -> Text {

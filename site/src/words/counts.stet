@@ -1,6 +1,5 @@
 // Counts in words.
-import ../rules/bloom { Tally }
-import ../rules/bracket { Finding }
+import ../rules/bloom { Finding, Tally }
 import ../rules/entries { Branch, BranchId, Visit }
 import ../rules/protocol { Protocol }
 import ../rules/season { BranchState, Season }

@@ -7,14 +7,13 @@ pub fn day(date: Date) -> Text { "{month(date)} {date.day}" }
 pub fn month(date: Date) -> Str { time.month_names[date.month - 1].first_bytes(3) }
 
 pub fn range(dates: Bracket) -> Text {
-  is_missed = dates.missed_peak is not none
-  match (dates.last_short, dates.first_reached) {
-    (some(_), some(end)) => span(dates.earliest() else end, end)
-    (none, some(end)) => "{day(end)} or earlier"
-    (some(short), none) if is_missed => "Possibly missed, after {day(short)}"
-    (none, none) if is_missed => "Possibly missed"
-    (some(short), none) => "Not seen by {day(short)}"
-    (none, none) => "Unknown"
+  match dates {
+    :between(_, reached) | :doubtful(_, reached) => span(dates.earliest() else reached, reached)
+    :reached_by(reached) => "{day(reached)} or earlier"
+    :missed(some(short), _) => "Possibly missed, after {day(short)}"
+    :missed(none, _) => "Possibly missed"
+    :not_seen(short) => "Not seen by {day(short)}"
+    :unknown => "Unknown"
   }
 }
 
@@ -26,24 +25,24 @@ fn span(from: Date, to: Date) -> Text {
 pub fn likely(date: Date) -> Text { "Likely {day(date)}" }
 
 pub fn certainty(dates: Bracket) -> Text {
-  if dates.is_doubtful { return "Doubtful" }
-  match dates.width() {
-    some(1) => "Known to the day"
-    some(days) => "{days}-day window"
-    none => "Open-ended"
+  match dates {
+    :between(short, reached) => match time.days_between(short, reached) {
+      1 => "Known to the day"
+      days => "{days}-day window"
+    }
+    :doubtful(_, _) => "Doubtful"
+    :reached_by(_) | :missed(_, _) | :not_seen(_) | :unknown => "Open-ended"
   }
 }
 
 pub fn evidence(dates: Bracket) -> Text {
-  if dates.missed_peak is some(peak) {
-    before = dates.last_short.map(short => "Still short on {day(short)}. ") else ""
-    return "{before}The highest visit, on {day(peak)}, may already have been past the peak."
-  }
-
-  match (dates.last_short, dates.first_reached) {
-    (some(short), some(end)) => "Still short on {day(short)}, and reached by {day(end)}."
-    (none, some(end)) => "Reached by {day(end)}, and no earlier visit found it short."
-    (some(short), none) => "Short on {day(short)}, and no visit has found it reached."
-    (none, none) => "No visit has settled it either way."
+  match dates {
+    :between(short, reached) | :doubtful(short, reached) =>
+      "Still short on {day(short)}, and reached by {day(reached)}."
+    :reached_by(reached) => "Reached by {day(reached)}, and no earlier visit found it short."
+    :missed(short, peak) => (short.map(it => "Still short on {day(it)}. ") else "")
+      + "The highest visit, on {day(peak)}, may already have been past the peak."
+    :not_seen(short) => "Short on {day(short)}, and no visit has found it reached."
+    :unknown => "No visit has settled it either way."
   }
 }

@@ -30,13 +30,12 @@ fn likely_day_caution(sheet: Sheet) -> Text {
 }
 
 fn missed_peak_exception(sheet: Sheet) -> Text {
-  if Stage.all.all(stage => sheet.dates_of(stage).missed_peak is none) { return "" }
+  if Stage.all.all(stage => sheet.dates_of(stage).missed_peak() is none) { return "" }
   " If no visit reached a stage and a count fell after the highest visit, only visits before the highest count as short."
 }
 
 fn first_bloom_exception(sheet: Sheet) -> Text {
-  date = sheet.dates_of(:first).first_reached else return ""
-  visit = sheet.season.visit_on(date) else panic("a range ends on a visit")
+  visit = bloom.first_to_reach(sheet.season, :first, sheet.protocol) else return ""
   if bloom.tally(sheet.season, visit).open >= sheet.protocol.first_bloom_flowers { return "" }
   "Full bloom counts as first bloom too, even with fewer flowers than that. "
 }
@@ -88,7 +87,7 @@ pub fn as_csv(sheet: Sheet) -> Text {
       "{sheet.season.year}",
       stage.label,
       date_cell(found.earliest()),
-      date_cell(found.first_reached),
+      date_cell(found.first_reached()),
       caveats.of(sheet).join(" "),
       method(sheet),
       date_cell(sheet.likely_day(stage)),

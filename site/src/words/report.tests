@@ -14,7 +14,7 @@ fn sheet_of(open: [(Int, Flowers)], protocol: Protocol) -> Sheet {
 
 test "the method doesn't say 50 flowers of a first bloom that was dated by 48" {
   sheet = sheet_of([(20, 48)], Protocol { first_bloom_flowers: 50 })
-  expect sheet.dates_of(:first).first_reached == march(20)
+  expect sheet.dates_of(:first).first_reached() == march(20)
   expect method(sheet).contains("First bloom is 50 flowers") and method(sheet).contains(exception)
 }
 
@@ -29,7 +29,8 @@ test "the method states the exception exactly when first bloom's date rests on i
 ) {
   protocol = Protocol { first_bloom_flowers: flowers, full_bloom_percent: percent }
   sheet = sheet_of([(10, before_storm), (20, after_storm)], protocol)
-  dated_by = sheet.dates_of(:first).first_reached
+  dated_by = sheet.dates_of(:first)
+    .first_reached()
     .map(date => if date == march(10) { before_storm } else { after_storm })
   expect method(sheet).contains(exception) == (dated_by is some(open) and open < flowers)
 }

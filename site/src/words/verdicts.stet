@@ -50,9 +50,9 @@ pub fn unseen_stages(proposal: Proposal) -> List<Text> {
     for stage in Stage.all {
       compared = season.at(stage)
       if compared.fit != :outside { continue }
-      name = if compared.young.is_not_seen_yet() {
+      name = if compared.young is :not_seen(_) {
         proposal.young_name
-      } else if compared.original.is_not_seen_yet() {
+      } else if compared.original is :not_seen(_) {
         proposal.original_name
       } else {
         continue
@@ -77,7 +77,7 @@ pub fn doubtful_stages(proposal: Proposal) -> List<Text> {
         (proposal.original_name, compared.original),
         (proposal.young_name, compared.young),
       ] {
-        if not range.is_doubtful { continue }
+        if not range.is_doubtful() { continue }
         found.push(
           "{stage.label} in {season.year} is doubtful for {name}, since its marked branches changed. That stage counts for neither side."
         )
