@@ -326,6 +326,38 @@ test "every count in the file is on the right tree, day and branch, or the previ
   }
 }
 
+test "the fates say just which notes and losses are in the merged season" (seed: u32) {
+  var draws = random.new(seed)
+  for _ in 0..10 {
+    for plan in merge.preview(drawn_pairing(edit draws)).flat_map(it => it.seasons) {
+      :shared(mine, _, merged) = plan else continue
+      for arrival in merged.visits {
+        :same(was, note) = arrival.fate else continue
+        now = merged.season.visit_on(was.date) else panic("my visit stays")
+        expect (note == :taken) == (now.note != was.note)
+        expect (note == :left_out)
+          == (arrival.theirs.note != "" and arrival.theirs.note != now.note)
+      }
+
+      var rebuilt = copy mine.events
+      for arrival in merged.events {
+        (:added(brought) | :joined(_, brought)) = arrival.fate else continue
+        theirs = arrival.theirs
+        alike = merged.season.events.values().filter(it => it.is_like(theirs))
+        expect brought.losses_left_out
+          == theirs.lost.filter(id => alike.all(it => not it.lost.has(id)))
+        expect (brought.note == :left_out)
+          == (theirs.note != "" and alike.all(it => it.note != theirs.note))
+        :joined(id, _) = arrival.fate else continue
+        rebuilt[id].lost += brought.losses_taken
+        if brought.note == :taken { rebuilt[id].note += theirs.note }
+      }
+
+      expect merged.season.events.filter((id, _) => mine.events.has(id)) == rebuilt
+    }
+  }
+}
+
 test "no count that comes in stands for over one and a half times its share, or under two thirds" (
   seed: u32,
 ) {

@@ -1,21 +1,35 @@
-// Merges a teammate's entries into my season of the same year.
+// Merges a teammate's entries into my season of the same year. Each entry's fate says what's taken
+// from it and what's left out, and both the merged season and the preview's words follow from that.
 import time { Date }
-import ./entries { Event, EventKind, Visit }
+import ./entries { BranchId, Event, EventKind, Visit }
 import ./incoming { Incoming }
 import ./questions
 import ./refusal { Refusal }
 import ./season { Season }
 
+// A note of theirs is `nothing_new` if it's blank, or if it's there already.
+pub type NoteFate = taken | left_out | nothing_new
+
 pub type VisitFate =
   | added
-  | same(mine: Visit)
+  | same(mine: Visit, note: NoteFate)
   | clash(mine: Visit, is_taken: Bool)
   | left_out(Refusal)
 
 pub data VisitArrival { theirs: Visit, fate: VisitFate }
 
-// One that has `joined` mine gave it a loss or a note, and one that's the `same` had none to give.
-pub type EventFate = added | joined | same | left_out(Refusal)
+// What a storm or pruning of theirs brings. A branch that's already lost isn't taken again, and it
+// counts as left out unless an event of the same kind and date lost it.
+pub data Contribution {
+  losses_taken: List<BranchId> = [],
+  losses_left_out: List<BranchId> = [],
+  note: NoteFate = :nothing_new,
+}
+
+fn Contribution.adds_anything(self) -> Bool { not @losses_taken.is_empty() or @note == :taken }
+
+// `id` is that of my event of the same kind and date.
+pub type EventFate = added(Contribution) | joined(id: Int, Contribution) | left_out(Refusal)
 
 pub data EventArrival { theirs: Event, fate: EventFate }
 
@@ -31,7 +45,7 @@ pub data Merged {
 pub fn Merged.visits_in(self) -> Int { @visits.count(it => it.comes_in()) }
 
 pub fn Merged.events_in(self, kind: EventKind) -> Int {
-  @events.count(it => it.theirs.kind == kind and it.fate is :added | :joined)
+  @events.count(it => it.theirs.kind == kind and it.comes_in())
 }
 
 // Whether every count, note and loss is still there, apart from the visits on these days.
@@ -68,7 +82,9 @@ pub spec fn is_fate(mine: Season, theirs: Visit, taken: [Date], fate: VisitFate)
   season.are_possible_counts(mine, theirs) == (fate is not :left_out(_)) and match fate {
     :left_out(_) => true
     :added => mine.visit_on(theirs.date) is none
-    :same(own) => identical(mine.visit_on(theirs.date), some(own)) and own.counts == theirs.counts
+    :same(own, note) => identical(mine.visit_on(theirs.date), some(own))
+      and own.counts == theirs.counts
+      and (note == :taken) == (own.note == "" and theirs.note != "")
     :clash(own, is_taken) => identical(mine.visit_on(theirs.date), some(own))
       and own.counts != theirs.counts
       and is_taken == taken.has(theirs.date)
@@ -116,7 +132,15 @@ fn fate_of(mine: Season, theirs: Visit, taken: [Date]) -> VisitFate {
 
   mine.check_counts(theirs) catch e { return :left_out(e) }
   kept = mine.visit_on(theirs.date) else return :added
-  if kept.counts == theirs.counts { :same(kept) } else { :clash(kept, taken.has(theirs.date)) }
+  if kept.counts != theirs.counts { return :clash(kept, taken.has(theirs.date)) }
+  :same(kept, note_fate(kept.note, theirs.note, is_known: kept.note == theirs.note))
+}
+
+// Their note never takes the place of mine.
+fn note_fate(mine: Str, theirs: Str, is_known: Bool) -> NoteFate {
+  if theirs.is_empty() { return :nothing_new }
+  if mine.is_empty() { return :taken }
+  if is_known { :nothing_new } else { :left_out }
 }
 
 pub fn VisitArrival.comes_in(self) -> Bool { @fate is :added | :clash(_, true) }
@@ -124,8 +148,7 @@ pub fn VisitArrival.comes_in(self) -> Bool { @fate is :added | :clash(_, true) }
 // It's none if that day stays as I have it.
 fn VisitArrival.to_record(self) -> Visit? {
   if @comes_in() { return @theirs }
-  :same(mine) = @fate else return none
-  if mine.note.is_empty() { Visit { ..mine, note: @theirs.note } } else { none }
+  if @fate is :same(mine, :taken) { Visit { ..mine, note: @theirs.note } } else { none }
 }
 
 spec fn differ_only_in_visits(was: Season, now: Season) -> Bool {
@@ -152,7 +175,7 @@ fn take_visits(edit merged: Season, arrivals: [VisitArrival]) {
   }
 
   proved require every it in arrivals {
-    if it.fate is :same(mine) { mine.date == it.theirs.date }
+    if it.fate is :same(mine, _) { mine.date == it.theirs.date }
   }
 
   claim has_recorded(old merged, merged, arrivals)
@@ -170,6 +193,14 @@ spec fn differ_only_in_events(was: Season, now: Season) -> Bool {
   now.year == was.year
     and identical(now.branches, was.branches)
     and identical(now.visits, was.visits)
+}
+
+fn EventArrival.comes_in(self) -> Bool {
+  match @fate {
+    :added(_) => true
+    :joined(_, brought) => brought.adds_anything()
+    :left_out(_) => false
+  }
 }
 
 fn take_events(edit merged: Season, theirs: [Event]) -> List<EventArrival> {
@@ -208,17 +239,34 @@ fn take_event(edit merged: Season, theirs: Event, joins: Int?) -> EventFate {
 
   id = joins else merged.unused_event_id()
   was = copy merged.events.get(id) else Event { date: theirs.date, kind: theirs.kind }
-  now = Event {
-    ..was,
-    lost: was.lost + theirs.lost.filter(it => not merged.events.any((_, e) => e.lost.has(it))),
-    note: if was.note.is_empty() { theirs.note } else { was.note },
+  brought = contribution(merged, theirs, was)
+  if joins is none or brought.adds_anything() {
+    now = Event {
+      ..was,
+      lost: was.lost + brought.losses_taken,
+      note: if brought.note == :taken { theirs.note } else { was.note },
+    }
+
+    // This is refused only if mine lost an unmarked branch, as one from an old file may have.
+    merged.set_event(id, now) catch e { return :left_out(e) }
   }
 
-  if joins is not none and now == was { return :same }
+  if joins is none { :added(brought) } else { :joined(id, brought) }
+}
 
-  // This is refused only if mine lost an unmarked branch, as one from an old file may have.
-  merged.set_event(id, now) catch e { return :left_out(e) }
-  if joins is none { :added } else { :joined }
+// `target` is the event that theirs goes into, which is blank if it's being added.
+fn contribution(merged: Season, theirs: Event, target: Event) -> Contribution {
+  is_known = merged.events.any((_, it) => it.is_like(theirs) and it.note == theirs.note)
+  var brought = Contribution { note: note_fate(target.note, theirs.note, is_known: is_known) }
+  for id in theirs.lost {
+    if not merged.events.any((_, it) => it.lost.has(id)) {
+      brought.losses_taken.push(id)
+    } else if not merged.events.any((_, it) => it.is_like(theirs) and it.lost.has(id)) {
+      brought.losses_left_out.push(id)
+    }
+  }
+
+  brought
 }
 
 spec fn differ_only_in_answers(was: Season, now: Season) -> Bool {
@@ -237,7 +285,7 @@ fn take_answers(edit merged: Season, arrivals: [VisitArrival]) -> List<Date> {
 
     if question.reason is not none { continue }
     arrival = arrivals.first_where(it => it.theirs.date == question.date) else continue
-    if arrival.fate is not :same(_) { continue }
+    if arrival.fate is not :same(_, _) { continue }
     reason = questions.standing_reason(merged, arrival.theirs, question.drops) else continue
     questions.answer(edit merged, question, reason) catch _ { panic("an answer is never refused") }
     answered.push(question.date)

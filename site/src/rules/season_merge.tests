@@ -9,7 +9,8 @@ fn dates_in(season: Season) -> List<Date> { season.visits.map(it => it.date) }
 
 test "visits on days that I lack are added, and one with my counts is the same visit" {
   found = merged(my_spring(), their_spring())
-  expect found.visits.map(it => it.fate) == [:added, :same(my_spring().visits[1]), :added, :added]
+  expect found.visits.map(it => it.fate)
+    == [:added, :same(my_spring().visits[1], :nothing_new), :added, :added]
   expect dates_in(found.season) == [march(20), march(24), march(27), march(31), april(2), april(4)]
 }
 
@@ -57,7 +58,7 @@ test "so does a count after the day that I lost its branch, but not one on that 
 }
 
 test "a storm joins mine of that day, and a pruning is left out if I counted its branch later" {
-  (my_note, kept) = each(("", "Hail"), ("Gale", "Gale"))
+  (my_note, kept, note) = each(("", "Hail", NoteFate.taken), ("Gale", "Gale", NoteFate.left_out))
   var mine = my_spring(), theirs = their_spring()
   log(edit mine, :storm, april(5), [], note: my_note)
   log(edit theirs, :storm, april(5), ["B"], note: "Hail")
@@ -65,8 +66,11 @@ test "a storm joins mine of that day, and a pruning is left out if I counted its
   log(edit theirs, :pruning, april(5), [])
 
   found = merged(mine, theirs)
-  expect found.events.map(it => it.fate)
-    == [:left_out(:counted_after_loss(april(3), april(4))), :joined, :added]
+  expect found.events.map(it => it.fate) == [
+    :left_out(:counted_after_loss(april(3), april(4))),
+    :joined(1, Contribution { losses_taken: [2], note }),
+    :added(Contribution {}),
+  ]
   expect found.season.events.values() == [
     Event { date: april(5), kind: :storm, lost: [2], note: kept },
     Event { date: april(5), kind: :pruning },

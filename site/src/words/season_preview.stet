@@ -1,12 +1,13 @@
 // What a merge would do with one of the file's seasons, in words.
 import ../rules/bloom
-import ../rules/entries { Event, Visit }
+import ../rules/entries { BranchId, Event, Visit }
 import ../rules/incoming { BudGap }
 import ../rules/merge { SeasonPlan }
 import ../rules/protocol { Protocol, Stage }
 import ../rules/questions
+import ../rules/refusal { Refusal }
 import ../rules/season { Season }
-import ../rules/season_merge { EventArrival, VisitArrival }
+import ../rules/season_merge { Contribution, EventArrival, VisitArrival }
 import ./counts
 import ./dates
 import ./events
@@ -41,22 +42,34 @@ pub fn remarks(plan: SeasonPlan) -> List<Text> {
   )
 
   for arrival in merged.visits {
-    if arrival.fate is :same(kept) and kept.note.is_empty() and not arrival.theirs.note.is_empty() {
+    if arrival.fate is :same(kept, :taken) {
       found.push("Your visit on {dates.day(kept.date)} takes their note: {arrival.theirs.note}")
     }
   }
 
-  for id, was in mine.events {
-    now = merged.season.events[id]
-    gained = now.lost.filter(it => not was.lost.has(it))
-    if not gained.is_empty() {
-      found.push("Your {title(was)} takes their loss of {events.branch_names(mine, gained)}.")
-    }
-
-    if now.note != was.note { found.push("Your {title(was)} takes their note: {now.note}") }
-  }
+  for id, _ in mine.events { found += gains_of_event(mine, id, merged.events) }
 
   found + merged.answered.map(it => "The question about {dates.day(it)} takes their answer.")
+}
+
+// Several of their storms or prunings may have joined this one of mine.
+fn gains_of_event(mine: Season, id: Int, arrivals: [EventArrival]) -> List<Text> {
+  var losses = List<BranchId>(), note: Text? = none
+  for arrival in arrivals {
+    if arrival.fate is :joined(target, brought) and target == id {
+      losses += brought.losses_taken
+      if brought.note == :taken { note = arrival.theirs.note }
+    }
+  }
+
+  own = mine.events[id]
+  var found = List<Text>()
+  if not losses.is_empty() {
+    found.push("Your {title(own)} takes their loss of {events.branch_names(mine, losses)}.")
+  }
+
+  if note is some(taken) { found.push("Your {title(own)} takes their note: {taken}") }
+  found
 }
 
 // All that's left out and why, apart from the clashes.
@@ -69,8 +82,8 @@ pub fn left_out(plan: SeasonPlan) -> List<Text> {
     :unlike_buds(_, too_wide) => [
       "This season is left out, since branches whose buds differ so much may not be the same. {too_wide.map(both_buds).join(" ")}",
     ]
-    :shared(mine, _, merged) => merged.visits.filter_map(it => lost_from_visit(mine, it))
-      + merged.events.flat_map(it => lost_from_event(merged.season, it))
+    :shared(mine, _, merged) => merged.visits.filter_map(it => left_out_of_visit(mine, it))
+      + merged.events.flat_map(it => left_out_of_event(merged.season, it))
   }
 }
 
@@ -83,7 +96,7 @@ fn marked(season: Season) -> Text {
   season.branches.map((_, it) => copy it.name).join(" · ")
 }
 
-fn lost_from_visit(mine: Season, arrival: VisitArrival) -> Text? {
+fn left_out_of_visit(mine: Season, arrival: VisitArrival) -> Text? {
   theirs = arrival.theirs
   day = dates.day(theirs.date)
   match arrival.fate {
@@ -95,39 +108,43 @@ fn lost_from_visit(mine: Season, arrival: VisitArrival) -> Text? {
         }
         else => refusals.explain(reason)
       }
-    :same(kept)
-      if not kept.note.is_empty() and not theirs.note.is_empty() and kept.note != theirs.note =>
-        "Their note on {day} is left out, since that visit has yours: {theirs.note}"
+    :same(_, :left_out) =>
+      "Their note on {day} is left out, since that visit has yours: {theirs.note}"
     else => none
   }
 }
 
-fn lost_from_event(merged: Season, arrival: EventArrival) -> List<Text> {
+fn left_out_of_event(merged: Season, arrival: EventArrival) -> List<Text> {
   theirs = arrival.theirs
-  if arrival.fate is :left_out(reason) {
-    why = match reason {
-      :counted_after_loss(_, day) => {
-        lost = theirs.lost.filter(id => merged.visit_on(day)?.counts.has(id) == true)
-        "It lost {events.branch_names(merged, lost)}, which has a count on {dates.day(day)}."
-      }
-      :unknown_branch => "Yours that day lost a branch that isn't marked."
-      else => refusals.explain(reason)
-    }
-
-    return ["Their {title(theirs)} is left out. {why}"]
+  match arrival.fate {
+    :left_out(reason) => [
+      "Their {title(theirs)} is left out. {why_refused(merged, theirs, reason)}",
+    ]
+    :added(brought) | :joined(_, brought) => parts_left_out(merged, theirs, brought)
   }
+}
 
-  alike = merged.events.values().filter(it => it.is_like(theirs))
+fn why_refused(merged: Season, theirs: Event, reason: Refusal) -> Text {
+  match reason {
+    :counted_after_loss(_, day) => {
+      lost = theirs.lost.filter(id => merged.visit_on(day)?.counts.has(id) == true)
+      "It lost {events.branch_names(merged, lost)}, which has a count on {dates.day(day)}."
+    }
+    :unknown_branch => "Yours that day lost a branch that isn't marked."
+    else => refusals.explain(reason)
+  }
+}
+
+fn parts_left_out(merged: Season, theirs: Event, brought: Contribution) -> List<Text> {
   var found = List<Text>()
-  not_taken = theirs.lost.filter(id => not alike.any(it => it.lost.has(id)))
-  if not not_taken.is_empty() {
-    names = events.branch_names(merged, not_taken)
+  if not brought.losses_left_out.is_empty() {
+    names = events.branch_names(merged, brought.losses_left_out)
     found.push(
       "The loss of {names} is left out of their {title(theirs)}, since it's already logged."
     )
   }
 
-  if not theirs.note.is_empty() and not alike.any(it => it.note == theirs.note) {
+  if brought.note == :left_out {
     found.push("The note on their {title(theirs)} is left out, since yours has one: {theirs.note}")
   }
 
