@@ -1,4 +1,5 @@
-// The notebook, as it's saved in the browser. Every change to it goes through this file.
+// The notebook, as it's saved in the browser, and its Undo. Every change goes through this file.
+import page
 import storage
 import extra/undo { History }
 import widgets/dialog
@@ -9,25 +10,29 @@ import ./rules/refusal { Refusal }
 import ./rules/season { Season }
 import ./rules/seen { Entry, Seen }
 import ./rules/sheet { Sheet }
-import ./unreadable
 import ./words/refusals
 
-const notebook_key = "notebook"
+pub const notebook_key = "notebook"
 
 // Counts can't be made again, so they go in the area that outlasts a crash.
+pub const area = page.StorageArea.unsent
+
 live saved = storage.slot(
   notebook_key,
   example.sample,
-  area: :unsent,
+  area: area,
   shows_notice: false,
   on.outside_change: forget_history(),
 )
 
 var history = History<Notebook>.new(max_steps: 100)
-pub var unreadable_texts: List<Text> = []
+
+// How many times this tab has tried to save a change, an Undo or a Redo.
+pub var saves_tried = 0
 
 pub live book = @saved.value
 pub live is_unsaved = @saved.has_failed
+pub live is_unreadable = @saved.is_unreadable
 pub live can_undo = @history.can_undo()
 pub live can_redo = @history.can_redo()
 
@@ -42,7 +47,7 @@ pub fn change<R: Owned>(
     (copy it, make_change(edit it))
   })
 
-  find_unreadable()
+  @saves_tried += 1
   @history.record(before)
   offer_undo(if @saved.has_failed { "Not saved in this browser" } else { done })
   outcome
@@ -109,7 +114,7 @@ pub fn redo_change() {
 fn put_back(restored: Notebook) {
   shown = copy @book
   @saved.change(it => if it == shown { it = restored })
-  find_unreadable()
+  @saves_tried += 1
 }
 
 // Undo would otherwise erase what another tab has saved.
@@ -118,41 +123,8 @@ fn forget_history() {
   @history.clear()
 }
 
-// The copies' keys begin with the notebook's, so this hears of those too.
-live other_tabs = storage.watch(notebook_key, on.outside_change: find_unreadable())
-
-task follow_unreadable {
-  restart on @saved.is_unreadable
-
-  find_unreadable()
-}
-
-// Any save can turn one up, since a tab that was asleep hasn't heard what was written meanwhile.
-fn find_unreadable() {
-  // A slot whose save has failed stops following what's stored.
-  is_suspect = @saved.is_unreadable or @saved.has_failed
-  in_place = if is_suspect { unreadable.text_at(notebook_key) } else { none }
-  @unreadable_texts = unreadable.gather(in_place)
-}
-
-pub fn discard_if_confirmed(text: Str) {
-  if not await dialog.confirm(
-    "Discard the unreadable notebook?",
-    detail: "Unless you've downloaded it, nobody will be able to repair it. This can't be undone.",
-    accept: "Discard the notebook",
-    is_destructive: true,
-  ) {
-    return
-  }
-
-  // Emptying its place would bring back the example. But the page may be showing the last notebook
-  // that it could read, or changes that had no room, so that's saved instead.
-  shown = copy @book
-  is_in_place = unreadable.text_at(notebook_key) == text
-  if is_in_place { _ = Storage.set(:unsent, notebook_key, none) }
-
-  // The copies go second, or another tab would make a new one.
-  unreadable.remove_copies(text)
-  if is_in_place and (shown != example.sample or @is_unsaved) { @saved.set(shown) }
-  find_unreadable()
+// Fills the notebook's place once that has been emptied. An empty place opens on the example, so
+// that needs no saving, unless it's to clear a save that failed.
+pub fn save_again(shown: Notebook) {
+  if shown != example.sample or @is_unsaved { @saved.set(shown) }
 }

@@ -1,17 +1,17 @@
 import browser
 import icons { Icon }
-import ../store
+import ../unreadable
 
 pub view UnreadableWarnings() {
   action discard(text: Text) {
     skip if running
 
-    await store.discard_if_confirmed(text)
+    await unreadable.discard_if_confirmed(text)
   }
 
-  count = store.unreadable_texts.size
+  count = unreadable.texts.size
 
-  for i, text in store.unreadable_texts key text {
+  for i, text in unreadable.texts key text {
     <div class="alert danger stack screen-only" role="alert">
       <p>
         if count == 1 { "A saved notebook" } else { "Saved notebook {i + 1} of {count}" }
