@@ -1,5 +1,5 @@
 import test_tabs { css, open_tab }
-import ./driving { log_visit, ranges, submit }
+import ./driving { cards, log_visit, ranges, submit }
 
 test "a newcomer goes from an empty notebook to a dated season" with test_tabs {
   tab = open_tab("/")
@@ -18,6 +18,23 @@ test "a newcomer goes from an empty notebook to a dated season" with test_tabs {
   log_visit(tab, "2027-02-27", "25", "15")
   expect ranges(tab) == ["Feb 21–27", "Feb 21–27"]
   expect not tab.is_visible("Start my own notebook")
+}
+
+test "the README's example gives the ranges and likely days that it shows" with test_tabs {
+  tab = open_tab("/")
+  tab.click("Start my own notebook")
+  tab.click("Clear the example")
+  submit(tab, "Add your first tree", [("Name", "Elder")])
+  tab.click("Start a season")
+  submit(tab, "Another branch", [
+    ("Year", "2025"), ("Branch 1", "A"), ("Buds on branch 1", "50"), ("Branch 2", "B"),
+    ("Buds on branch 2", "50"),
+  ])
+  for (date, open) in [("2025-03-20", "0"), ("2025-03-27", "10"), ("2025-04-04", "45")] {
+    submit(tab, "Log a visit", [("Date", date), ("A", open), ("B", open)])
+  }
+
+  expect cards(tab) == ["Mar 21–27 | Likely Mar 22", "Mar 28 – Apr 4 | Likely Apr 3"]
 }
 
 test "clearing the example keeps a tree that was added beside it" with test_tabs {
